@@ -1,0 +1,70 @@
+// A recipe: what's learned from the samples, and saved as JSON for a person to read.
+import json { Json }
+
+// Names have no spaces, so none can clash with the records' "source file" column.
+pub type FieldName = Text where is_field_name(it), "has to be ASCII letters, digits or _"
+
+pub const name_chars = ascii_set_where(c => c is 'a'..='z' | 'A'..='Z' | '0'..='9' | '_')
+
+fn is_field_name(name: Str) -> Bool {
+  not name.is_empty() and name.bytes.all(byte => name_chars.has(byte))
+}
+
+// The sides of a value.
+pub type Side = before | after
+
+pub type CharClass = digits | uppercase | lowercase | non_ascii
+
+pub table class_of(byte: u8) -> CharClass? {
+  '0'..='9' => :digits
+  'A'..='Z' => :uppercase
+  'a'..='z' => :lowercase
+  128..=255 => :non_ascii
+  else      => none
+}
+
+// The ASCII characters that are in no class, such as a space or a comma, are allowed one by one.
+pub type Symbols = Text
+  where it.bytes.all(byte => class_of(byte) is none),
+    "can only have spaces, control characters and ASCII punctuation"
+
+// How to find one value. It's one or more allowed characters, with an anchor right before it and
+// another right after it. An empty anchor stands for the start or the end of the notice.
+pub data Rule {
+  name: FieldName,
+  before: Text,
+  after: Text,
+  // The anchor that says which value this is, and so has to occur exactly once in a notice. The
+  // other only says where the value stops. With no label, just the pair of them has to be unique.
+  label: Side?,
+  classes: List<CharClass>,
+  symbols: Symbols,
+}
+
+pub fn Rule.anchor(self, side: Side) -> Str {
+  match side {
+    :before => @before
+    :after => @after
+  }
+}
+
+pub fn Rule.allows(self, byte: u8) -> Bool {
+  if class_of(byte) is some(class) { @classes.has(class) } else { @symbols.bytes.has(byte) }
+}
+
+pub data Recipe { fields: List<Rule> }
+  where not fields.is_empty(), "a recipe needs at least one field",
+    has_distinct_names(fields), "two fields have the same name"
+
+fn has_distinct_names(rules: [Rule]) -> Bool {
+  every i in 0..rules.size {
+    every j in 0..i { rules[i].name != rules[j].name }
+  }
+}
+
+pub Recipe is Json { is_saved = true }
+
+pub fn Recipe.to_json(self) -> Text { "{json.pretty(json.encode(self))}\n" }
+
+// A misspelled member is refused, since a lost "label" would quietly loosen its rule.
+pub fn Recipe.from_json(saved: [u8]) -> Recipe { json.decode_strict<Recipe>(saved) }

@@ -1,0 +1,22 @@
+const total = `{"name":"total","before":"Total: ","after":"\n","label":"before","classes":["digits"],"symbols":"."}`
+
+fn read_fields(fields: Str) -> Recipe { Recipe.from_json("\{\"fields\":[{fields}]}") }
+
+test "a recipe reads back as it was saved" (rule: Rule) {
+  recipe = Recipe { fields: [rule] }
+  expect Recipe.from_json(recipe.to_json()) == recipe
+}
+
+test "a rule allows its classes and its symbols, and nothing else" {
+  rule = read_fields(total).fields[0]
+  allowed = List.filled_by(256, byte => u8(byte)).filter(byte => rule.allows(byte))
+  expect allowed == ".0123456789".bytes
+}
+
+test "a damaged recipe is refused" {
+  expect read_fields("") fails json.Error { .. }
+  expect read_fields("{total},{total}") fails json.Error { .. }
+  expect read_fields(total.replace("label", "lable")) fails json.Error { .. }
+  expect read_fields(total.replace("total", "source file")) fails json.Error { .. }
+  expect read_fields(total.replace(`"."`, `"a"`)) fails json.Error { .. }
+}
