@@ -1,0 +1,109 @@
+// Applies one rule to a notice, in time that's linear in the notice's size.
+//
+// A span *fits* a rule if it isn't empty, has the rule's anchors on its two sides, and holds only
+// allowed characters. A notice has a value if the label occurs once and exactly one span fits.
+import ./byte_set { ByteSet }
+import ./needle { Needle }
+import ./recipe { Rule, Side }
+
+// The bytes start..end of a notice.
+pub data Span { start: Size, end: Size } where start < end
+
+// Why a notice has no value for a rule.
+pub type Doubt =
+  | missing_anchor(Side)
+  | repeated_label(side: Side, first: Size, second: Size)
+  | competing(Span, Span)
+  | nothing_fits
+
+pub type Finding = value(Span) | doubt(Doubt)
+
+// An anchor's *position* is where it touches the value: the end of the one before, and the start of
+// the one after. It has no needle if it stands for the notice's edge.
+type Anchor { side: Side, needle: Needle? }
+
+fn Anchor.new(side: Side, phrase: [u8]) -> Anchor {
+  Anchor { side, needle: if phrase.is_empty() { none } else { Needle(phrase) } }
+}
+
+// Returns the anchor's first position in from..=to.
+fn Anchor.next(self, notice: [u8], from: Size, to: Size) -> Size? {
+  require to <= notice.size
+
+  some(needle) = @needle else {
+    edge = if @side is :before { 0 } else { notice.size }
+    return if from <= edge <= to { edge } else { none }
+  }
+
+  size = needle.phrase.size
+  match @side {
+    :before => (try needle.find(notice[..to], max(from - size, 0))) + size
+    :after => needle.find(notice.first_items(to + size), from)
+  }
+}
+
+// A rule that's prepared for searching.
+pub type Matcher { before: Anchor, after: Anchor, label: Side?, allowed: ByteSet }
+
+pub fn Matcher.new(rule: Rule) -> Matcher {
+  Matcher {
+    before: Anchor(:before, rule.before),
+    after: Anchor(:after, rule.after),
+    label: rule.label,
+    allowed: ByteSet(byte => rule.allows(byte)),
+  }
+}
+
+pub fn Matcher.find(self, notice: [u8]) -> Finding {
+  some(side) = @label else return @only_fit(notice, 0, notice.size)
+
+  // This is the only pass over the whole notice. The rest looks just beside the label.
+  label = if side is :before { @before } else { @after }
+  at = label.next(notice, 0, notice.size) else return :doubt(:missing_anchor(side))
+  if label.next(notice, at + 1, notice.size) is some(again) {
+    return :doubt(:repeated_label(side, at, again))
+  }
+
+  match side {
+    :before => @only_fit(notice, at, at)
+    :after => @only_fit(notice, @allowed.run_start(notice, at), at)
+  }
+}
+
+// Every span that fits has to start in from..=to.
+fn Matcher.only_fit(self, notice: [u8], from: Size, to: Size) -> Finding {
+  (first, run_end) = @first_fit(notice, from, to) else return :doubt(@why_nothing_fits(notice))
+  if @after.next(notice, first.end + 1, run_end) is some(end) {
+    return :doubt(:competing(first, Span { start: first.start, end }))
+  }
+
+  if @first_fit(notice, first.start + 1, to) is some((second, _)) {
+    return :doubt(:competing(first, second))
+  }
+
+  :value(first)
+}
+
+// Returns the first and shortest span that fits and starts in from..=to, and the end of the run of
+// allowed characters that it's in.
+fn Matcher.first_fit(self, notice: [u8], from: Size, to: Size) -> (Span, Size)? {
+  var at = from
+  while at <= to {
+    start = try @before.next(notice, at, to)
+    run_end = @allowed.run_end(notice, start)
+    if @after.next(notice, start + 1, run_end) is some(end) {
+      return (Span { start, end }, run_end)
+    }
+
+    // A later start in this run would find no end either, and trying each would be quadratic.
+    at = run_end + 1
+  }
+
+  none
+}
+
+fn Matcher.why_nothing_fits(self, notice: [u8]) -> Doubt {
+  if @before.next(notice, 0, notice.size) is none { return :missing_anchor(:before) }
+  if @after.next(notice, 0, notice.size) is none { return :missing_anchor(:after) }
+  :nothing_fits
+}

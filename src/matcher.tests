@@ -1,0 +1,118 @@
+import ./plain
+
+fn number_rule(before: Str, after: Str, label: Side?, symbols: Str = ".") -> Rule {
+  Rule { name: "total", before, after, label, classes: [:digits], symbols }
+}
+
+fn span(start: Size, end: Size) -> Span { Span { start, end } }
+
+test "a value is the span between its anchors" {
+  total = Matcher(number_rule("Total: ", "\n", :before))
+  expect total.find("Hi\nTotal: 12.50\nBye\n") == :value(span(10, 15))
+
+  count = Matcher(number_rule("\n", " items", :after))
+  expect count.find("Hi\n7\n12 items\n") == :value(span(5, 7))
+}
+
+test "an empty anchor is the notice's edge" {
+  whole = Matcher(number_rule("", "", none))
+  expect whole.find("123") == :value(span(0, 3))
+  expect whole.find("123\n") == :doubt(:nothing_fits)
+  expect whole.find("") == :doubt(:nothing_fits)
+}
+
+test "a notice with a missing anchor has no value" {
+  total = Matcher(number_rule("Total: ", "\n", :before))
+  expect total.find("Sum: 12.50\n") == :doubt(:missing_anchor(:before))
+  expect total.find("Total: 12.5") == :doubt(:missing_anchor(:after))
+}
+
+test "part of a value is never taken for the whole" {
+  total = Matcher(number_rule("Total: ", "\n", :before))
+  expect total.find("Total: 1,200.00\n") == :doubt(:nothing_fits)
+  expect total.find("Total: -5\n") == :doubt(:nothing_fits)
+  expect total.find("Total: \n") == :doubt(:nothing_fits)
+}
+
+test "a second label competes, whatever follows it" {
+  total = Matcher(number_rule("Total: ", "\n", :before))
+  second = each("2", "1", "see below")
+  expect total.find("Total: 1\nTotal: {second}\n") == :doubt(:repeated_label(:before, 7, 16))
+}
+
+test "two places to stop or to start compete" {
+  expect Matcher(number_rule("#", ".", :before)).find("#1.5.")
+    == :doubt(:competing(span(1, 2), span(1, 4)))
+  expect Matcher(number_rule(".", "%", :after)).find(".1.5%")
+    == :doubt(:competing(span(1, 4), span(3, 4)))
+  expect Matcher(number_rule("|", "|", none)).find("|1|x|2|")
+    == :doubt(:competing(span(1, 2), span(5, 6)))
+}
+
+// Checks the value, or else that the reason for having none is true.
+fn expect_plain_answer(rule: Rule, notice: [u8]) {
+  finding = Matcher(rule).find(notice)
+  if plain.search(rule, notice) is some((start, end)) {
+    expect finding == :value(span(start, end))
+    return
+  }
+
+  :doubt(doubt) = finding else panic("a doubtful notice has a value")
+  positions = [plain.starts(rule, notice), plain.ends(rule, notice)]
+  match doubt {
+    :missing_anchor(side) => expect positions[Int(side)].is_empty()
+    :repeated_label(side, first, second) => {
+      expect rule.label == side
+      expect positions[Int(side)].first_items(2) == [first, second]
+    }
+    :competing(a, b) => {
+      expect plain.fits(rule, notice).first_items(2) == [(a.start, a.end), (b.start, b.end)]
+    }
+    :nothing_fits => {
+      expect plain.fits(rule, notice).is_empty()
+      expect positions.all(found => not found.is_empty())
+    }
+  }
+}
+
+// Some of these anchors are allowed in a value too, and some overlap themselves or each other.
+const anchors: List<Text> = ["", "x", ".", "..", "x1"]
+const labels: List<Side?> = [none, :before, :after]
+
+test "every short notice gets the plain search's answer" {
+  rule = number_rule(anchors[each(0..5)], anchors[each(0..5)], labels[each(0..3)])
+  var notices: List<Text> = [""]
+  for _ in 0..5 {
+    notices = notices.flat_map(notice => ["1", ".", "x"].map(next => "{notice}{next}"))
+    for notice in notices { expect_plain_answer(rule, notice) }
+  }
+}
+
+type Piece = before | after | digits(u8) | dot | accent | filler(u8)
+
+test "a long notice gets the plain search's answer" (
+  before: u8,
+  after: u8,
+  label: Side?,
+  is_accent_allowed: Bool,
+  head: List<Piece>,
+  value_size: u8,
+  tail: List<Piece>,
+) {
+  var rule = number_rule(anchors[Int(before) % 5], anchors[Int(after) % 5], label)
+  if is_accent_allowed { rule.classes.push(:non_ascii) }
+  middle: List<Piece> = [:before, :digits(value_size), :after]
+  var notice = ""
+  for piece in head.first_items(4) + middle + tail.first_items(4) {
+    notice.add(match piece {
+      :before => rule.before
+      :after => rule.after
+      :digits(size) => "7".repeat(Int(size) % 80)
+      :dot => "."
+      :accent => "é"
+      :filler(size) => "-".repeat(Int(size) % 80)
+    })
+  }
+
+  expect_plain_answer(rule, notice)
+}

@@ -1,0 +1,46 @@
+// The plain search that the real one is tested against. It tries every span of a notice, and calls
+// none of the program's code.
+import ./recipe { Rule }
+
+fn is_allowed(rule: Rule, byte: u8) -> Bool {
+  rule.classes.has(:digits) and byte.is_digit()
+    or rule.classes.has(:uppercase) and byte is 'A'..='Z'
+    or rule.classes.has(:lowercase) and byte is 'a'..='z'
+    or rule.classes.has(:non_ascii) and byte > 127
+    or rule.symbols.bytes.has(byte)
+}
+
+// Returns each place where a value could start.
+pub fn starts(rule: Rule, notice: [u8]) -> List<Int> {
+  if rule.before == "" { return [0] }
+  List.filled_by(notice.size + 1, at => at).filter(at => notice[..at].ends_with(rule.before))
+}
+
+// Returns each place where a value could end.
+pub fn ends(rule: Rule, notice: [u8]) -> List<Int> {
+  if rule.after == "" { return [notice.size] }
+  List.filled_by(notice.size + 1, at => at).filter(at => notice[at..].starts_with(rule.after))
+}
+
+// Returns the start and end of every span that could be the value.
+pub fn fits(rule: Rule, notice: [u8]) -> List<(Int, Int)> {
+  all_ends = ends(rule, notice)
+  var found = List<(Int, Int)>()
+  for start in starts(rule, notice) {
+    for end in all_ends {
+      if start < end and notice[start..end].all(byte => is_allowed(rule, byte)) {
+        found.push((start, end))
+      }
+    }
+  }
+
+  found
+}
+
+// Returns the start and end of the value, or none if the notice has to be set aside.
+pub fn search(rule: Rule, notice: [u8]) -> (Int, Int)? {
+  if rule.label == :before and starts(rule, notice).size != 1 { return none }
+  if rule.label == :after and ends(rule, notice).size != 1 { return none }
+  [only] = fits(rule, notice) else return none
+  only
+}
