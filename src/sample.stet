@@ -1,0 +1,80 @@
+// Reads a sample: a notice in which each wanted value is marked as {{name=value}}.
+import ./matcher { Span }
+import ./recipe { FieldName, name_chars }
+
+pub data Mark { name: FieldName, span: Span }
+
+// `notice` is the text without its marks, and `marks` says where in it the values are, in order.
+pub type Sample {
+  pub readonly file: Text,
+  pub readonly notice: Text,
+  pub readonly marks: List<Mark>,
+}
+
+pub table MarkProblem | message: Str {
+  unclosed            | "isn't closed by }}"
+  empty               | "has no value"
+  repeated            | "appears a second time"
+}
+
+pub data BadMark { file: Text, line: Int, name: Text, problem: MarkProblem }
+
+pub BadMark is Shown {
+  fn text(self) -> Text {
+    "{@file}: line {@line}: the mark for {@name} {@problem.message}"
+  }
+}
+
+// Returns the number, from 1, of the line that has the byte at `at`.
+pub fn line_number(text: [u8], at: Size) -> Int {
+  require at <= text.size
+
+  1 + text[..at].count(byte => byte == '\n')
+}
+
+pub fn Sample.parse(file: Str, marked: Str) -> Sample {
+  var notice = "", marks = List<Mark>(), done: Size = 0
+  while next_opening(marked, done) is some(opening) {
+    (value, rest) = marked[opening.value_start..].cut_text("}}")
+    problem: MarkProblem? = if rest is none or next_opening(value, 0) is not none {
+      :unclosed
+    } else if value.is_empty() {
+      :empty
+    } else if marks.any(mark => mark.name == opening.name) {
+      :repeated
+    } else {
+      none
+    }
+
+    if problem is some(found) {
+      line = line_number(marked, opening.start)
+      fail BadMark { file, line, name: opening.name, problem: found }
+    }
+
+    notice.add(marked[done..opening.start])
+    span = Span { start: notice.size, end: notice.size + value.size }
+    marks.push(Mark { name: opening.name, span })
+    notice.add(value)
+    done = opening.value_start + value.size + "}}".size
+  }
+
+  notice.add(marked[done..])
+  Sample { file, notice, marks }
+}
+
+// The {{name= that begins a mark.
+data Opening { start: Size, name: FieldName, value_start: Size }
+
+// Braces that aren't followed by a name and = are ordinary text, as a notice may have its own.
+fn next_opening(text: Str, from: Size) -> Opening? {
+  var at = from
+  loop {
+    start = at + (try text.bytes[at..].find_bytes(`{{`))
+    name_end = text.bytes.skip(start + 2, name_chars)
+    if name_end > start + 2 and text.get(name_end) == '=' {
+      return Opening { start, name: text[start + 2..name_end], value_start: name_end + 1 }
+    }
+
+    at = start + 1
+  }
+}

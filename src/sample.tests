@@ -1,0 +1,45 @@
+fn Sample.values(self) -> List<Text> {
+  @marks.map(mark => "{mark.name}={@notice[mark.span.start..mark.span.end]}")
+}
+
+test "marks are taken out, and their values stay" {
+  sample = Sample.parse("a", `Order {{id=A-1}} for {{name=José = Joe}}.`)
+  expect sample.notice == "Order A-1 for José = Joe."
+  expect sample.values() == ["id=A-1", "name=José = Joe"]
+}
+
+test "other braces are ordinary text" {
+  sample = Sample.parse("a", `{{ x }} {{=}} {{y}} {{{id=1}}} {{`)
+  expect sample.notice == `{{ x }} {{=}} {{y}} {1} {{`
+  expect sample.values() == ["id=1"]
+}
+
+test "a bad mark is refused, with its line" {
+  expect Sample.parse("a", "\n" + `{{id=1`) fails BadMark { line: 2, problem: :unclosed, .. }
+  expect Sample.parse("a", `{{id=1} {{n=2}}`) fails BadMark { name: "id", problem: :unclosed, .. }
+  expect Sample.parse("a", `{{id=}}`) fails BadMark { problem: :empty, .. }
+  expect Sample.parse("a", `{{id=1}} {{id=1}}`) fails BadMark { problem: :repeated, .. }
+}
+
+test "marking any values gives back the notice and those values" (pieces: List<(Text, Text)>) {
+  var marked = "", notice = "", values = List<Text>()
+  for i, (text, value) in pieces {
+    fixed = text.replace(`{`, "(")
+    wanted = "v{value.replace(`{`, "(").replace("}", ")")}"
+    marked.add("{fixed}\{\{f{i}={wanted}}}")
+    notice.add("{fixed}{wanted}")
+    values.push("f{i}={wanted}")
+  }
+
+  sample = Sample.parse("a", marked)
+  expect sample.notice == notice
+  expect sample.values() == values
+}
+
+type Token = open | close | name | equals | accent
+
+test "any mix of braces is read or refused" (tokens: List<Token>) {
+  marked = tokens.map(token => [`{`, "}", "n", "=", "é"][Int(token)]).join("")
+  sample = Sample.parse("a", marked) catch _ { return }
+  expect sample.notice.size == marked.size - sample.marks.sum(mark => mark.name.size + 5)
+}
