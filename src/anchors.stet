@@ -1,0 +1,60 @@
+// Proposes anchors from the text that all the samples have beside a value.
+//
+// The shortest text that works in a few samples, such as "l: ", would match far too much in
+// thousands of notices. So an anchor runs to a line break, to a number, which is likely to vary, or
+// for at least three words.
+import unicode
+import ./recipe { Side }
+
+const min_words = 3
+
+// `contexts` has each sample's text on one side of the value, as far as the next mark. Returns the
+// possible anchors, shortest first, and none if the samples share no text there. Each one extends
+// the one before it, so it occurs in no more places.
+pub fn propose(contexts: [Str], side: Side) -> List<Str> {
+  require contexts.size > 0
+
+  outward = contexts.map(context => {
+    if side is :before { context.char_list().reversed() } else { context.char_list() }
+  })
+
+  var shared = 0
+  while shared < outward[0].size and outward.all(chars => chars.get(shared) == outward[0][shared]) {
+    shared += 1
+  }
+
+  is_word_cut = outward.any(chars => chars.get(shared) is some(next) and is_in_word(next))
+  context = contexts[0]
+  anchor_sizes(outward[0][..shared], is_word_cut).map(size => {
+    if side is :before { context.last_bytes(size) } else { context.first_bytes(size) }
+  })
+}
+
+// `fixed` is the shared text, starting at the value and reading away from it. Returns the sizes, in
+// bytes, at which an anchor may stop.
+fn anchor_sizes(fixed: [Char], is_word_cut: Bool) -> List<Int> {
+  var sizes = List<Int>(), size = 0, outside_word = 0, words = 0, previous = Char(' ')
+  for c in fixed {
+    if unicode.is_digit(c) and not unicode.is_digit(previous) { sizes.push(size) }
+    if unicode.is_letter(c) and not unicode.is_letter(previous) { words += 1 }
+    size += c.utf8_size()
+    if not is_in_word(c) {
+      outside_word = size
+      if c == '\n' or words >= min_words { sizes.push(size) }
+    }
+
+    previous = c
+  }
+
+  // Ann and Jan end alike by chance, so part of a word is only a last resort.
+  if is_word_cut { sizes.push(outside_word) }
+  sizes.push(size)
+  sizes.retain(each => each > 0)
+  sizes.sort()
+  sizes.dedup()
+  sizes
+}
+
+fn is_in_word(c: Char) -> Bool { unicode.is_letter(c) or unicode.is_digit(c) }
+
+pub fn has_word(anchor: Str) -> Bool { anchor.chars.any(c => unicode.is_letter(c)) }

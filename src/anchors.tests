@@ -1,0 +1,40 @@
+fn proposed(contexts: [Str], side: Side) -> List<Text> {
+  propose(contexts, side).map(anchor => "{anchor}")
+}
+
+test "an anchor runs to a line break" {
+  expect proposed(["Ann\nShip to:\n  ", "Bob\nShip to:\n  "], :before) == ["\n  ", "\nShip to:\n  "]
+  expect proposed([" kg\r\nA", " kg\r\nB"], :after) == [" kg\r\n"]
+}
+
+test "on a long line, an anchor has three words" {
+  expect proposed(["Thank you for your order "], :before)[0] == " for your order "
+  expect proposed([" has been sent to you"], :after)[0] == " has been sent "
+  expect proposed(["<tr><td>Total</td><td>"], :before)[0] == ">Total</td><td>"
+}
+
+test "an anchor stops at a number, even one that the samples share" {
+  expect proposed(["On 2027-01-07, total ", "On 2027-01-07, total "], :before)[0] == ", total "
+}
+
+test "part of a word is a last resort" {
+  expect proposed(["Ann, order ", "Jan, order "], :before) == [", order ", "n, order "]
+  expect proposed(["田中様注文：", "佐藤様注文："], :before) == ["：", "様注文："]
+}
+
+test "characters that only share a byte aren't shared" {
+  expect proposed([" é", " è"], :after) == [" "]
+  expect proposed(["a", "b"], :before) == []
+  expect proposed(["", "b"], :after) == []
+}
+
+test "each anchor is in every sample, and extends the last" (shared: Text, a: Text, b: Text) {
+  afters = propose([shared + a, shared + b], :after)
+  befores = propose([a + shared, b + shared], :before)
+  expect afters.all(anchor => (shared + a).starts_with(anchor) and (shared + b).starts_with(anchor))
+  expect befores.all(anchor => (a + shared).ends_with(anchor) and (b + shared).ends_with(anchor))
+  for anchors in [afters, befores] {
+    expect anchors.map(anchor => anchor.size).is_sorted()
+    expect (anchors.last() else "").size >= shared.size
+  }
+}
