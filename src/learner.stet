@@ -1,0 +1,174 @@
+// Learns a recipe from marked samples.
+import ./anchors
+import ./matcher { Matcher, Span }
+import ./recipe { CharClass, FieldName, Recipe, Rule, Side, class_of }
+import ./sample { Sample }
+
+pub type Refusal =
+  | no_marks
+  | unmarked(field: Text, file: Text)
+  | no_fixed_text(field: Text, side: Side)
+  | ambiguous(field: Text, file: Text)
+
+pub Refusal is Shown {
+  fn text(self) -> Text {
+    match self {
+      :no_marks => `no sample has a mark, such as {{total=12.50}}`
+      :unmarked(field, file) => "{file}: {field} isn't marked here, though it is in another sample"
+      :no_fixed_text(field, side) => "the samples share no text right {side.name} {field}. "
+        + "Mark more of the value, or learn each layout by itself"
+      :ambiguous(field, file) => "{file}: the text around {field} also fits another value. "
+        + "Mark a larger value that's next to some fixed words"
+    }
+  }
+}
+
+// The recipe's fields are in the order of the first sample's marks.
+pub fn learn(samples: [Sample]) -> Recipe {
+  claim if succeeds {
+    every sample in samples { reproduces(result, sample) }
+  }
+
+  var names = List<FieldName>()
+  for sample in samples {
+    for mark in sample.marks { names.push_unique(mark.name) }
+  }
+
+  if names.is_empty() { fail Refusal.no_marks }
+  recipe = Recipe {
+    fields: names.map(name => learn_rule(name, samples.map(sample => example_of(sample, name)))),
+  }
+
+  for sample in samples {
+    if not reproduces(recipe, sample) { panic("each rule was tried on every sample") }
+  }
+
+  recipe
+}
+
+// Whether the recipe has just the sample's fields, and finds each one exactly where it's marked.
+fn reproduces(recipe: Recipe, sample: Sample) -> Bool {
+  recipe.fields.size == sample.marks.size and sample.marks.all(mark => recipe.fields.any(rule => {
+    rule.name == mark.name and Matcher(rule).find(sample.notice) == :value(mark.span)
+  }))
+}
+
+// One field of one sample. `before` and `after` reach to the next marks, since an anchor mustn't
+// depend on another value.
+data Example { file: Str, notice: Str, span: Span, before: Str, after: Str }
+
+fn example_of(sample: Sample, name: Str) -> Example {
+  marks = sample.marks
+  at = marks.find_where(mark => mark.name == name) else fail Refusal.unmarked(name, sample.file)
+  span = marks[at].span
+  from = if at > 0 { marks[at - 1].span.end } else { 0 }
+  to = if at + 1 < marks.size { marks[at + 1].span.start } else { sample.notice.size }
+  Example {
+    file: sample.file,
+    notice: sample.notice,
+    span,
+    before: sample.notice[from..span.start],
+    after: sample.notice[span.end..to],
+  }
+}
+
+// The kinds of label, best first. Words say more about a value than punctuation does, and usually
+// come before it.
+table LabelKind | side: Side | needs_word: Bool {
+  words_before  | :before    | true
+  words_after   | :after     | true
+  other_before  | :before    | false
+  other_after   | :after     | false
+}
+
+fn learn_rule(name: FieldName, examples: [Example]) -> Rule {
+  befores = possible_anchors(name, examples, :before)
+  afters = possible_anchors(name, examples, :after)
+  (classes, symbols) = characters_of(examples)
+
+  // If the longest anchors leave a value in doubt, so do all the others.
+  longest = Rule {
+    name,
+    before: befores[befores.size - 1],
+    after: afters[afters.size - 1],
+    label: none,
+    classes,
+    symbols,
+  }
+
+  if first_miss(longest, examples) is some(at) { fail Refusal.ambiguous(name, examples[at].file) }
+
+  var rule = longest
+  for kind in LabelKind.all {
+    if kind.needs_word and not anchors.has_word(longest.anchor(kind.side)) { continue }
+    labeled = Rule { ..longest, label: kind.side }
+    if first_miss(labeled, examples) is none {
+      rule = labeled
+      break
+    }
+  }
+
+  shorten(edit rule, :before, befores, examples)
+  shorten(edit rule, :after, afters, examples)
+  rule
+}
+
+// Returns at least one anchor, shortest first.
+fn possible_anchors(name: Str, examples: [Example], side: Side) -> List<Str> {
+  is_at_edge = examples.all(example => {
+    if side is :before { example.span.start == 0 } else { example.span.end == example.notice.size }
+  })
+
+  if is_at_edge { return [""] }
+
+  contexts = examples.map(example => if side is :before { example.before } else { example.after })
+  proposed = anchors.propose(contexts, side)
+  if proposed.is_empty() { fail Refusal.no_fixed_text(name, side) }
+  proposed
+}
+
+// Gives a rule that works the shortest of `options` with which it still does. A label that has a
+// word keeps one. A longer anchor never does worse, which allows a binary search.
+fn shorten(edit rule: Rule, side: Side, options: [Str], examples: [Example]) {
+  needs_word = rule.label == side and anchors.has_word(rule.anchor(side))
+  best = options.partition_point(anchor => {
+    needs_word and not anchors.has_word(anchor)
+      or first_miss(with_anchor(rule, side, anchor), examples) is not none
+  })
+
+  rule = with_anchor(rule, side, options[best])
+}
+
+fn with_anchor(rule: Rule, side: Side, anchor: Str) -> Rule {
+  match side {
+    :before => Rule { ..rule, before: anchor }
+    :after => Rule { ..rule, after: anchor }
+  }
+}
+
+// Returns the position of the first example whose marked value the rule doesn't find.
+fn first_miss(rule: Rule, examples: [Example]) -> Int? {
+  matcher = Matcher(rule)
+  examples.find_where(example => matcher.find(example.notice) != :value(example.span))
+}
+
+// Returns the classes and the symbols that the examples' values are made of.
+fn characters_of(examples: [Example]) -> (List<CharClass>, Text) {
+  var seen = [false; 256]
+  for example in examples {
+    for byte in example.notice.bytes[example.span.start..example.span.end] { seen[byte] = true }
+  }
+
+  var classes = List<CharClass>(), symbols = ""
+  for byte in 0..256 {
+    if not seen[byte] { continue }
+    match class_of(u8(byte)) {
+      // Lowercase means words, and a few samples can't be expected to show every kind of letter.
+      some(:lowercase) => classes.extend([:uppercase, :lowercase, :non_ascii])
+      some(class) => classes.push(class)
+      none => symbols.push_char(Char(u8(byte)))
+    }
+  }
+
+  (CharClass.all.filter(class => classes.has(class)), symbols)
+}

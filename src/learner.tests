@@ -1,0 +1,134 @@
+import ./plain
+
+fn learn_from(texts: [Str]) -> Recipe {
+  learn(List.filled_by(texts.size, i => Sample.parse("s{i + 1}", texts[i])))
+}
+
+// Returns the first field's anchors and label.
+fn anchors_from(texts: [Str]) -> (Text, Text, Side?) {
+  rule = learn_from(texts).fields[0]
+  (rule.before, rule.after, rule.label)
+}
+
+// A sample with | for each line break.
+fn lines(text: Str) -> Text { text.replace("|", "\n") }
+
+test "a rule has short anchors and its values' characters" {
+  recipe = learn_from([
+    lines(`Hello Ann|Your order|Number: {{id=A-17}}|For: {{name=Ann Lee}}|Thanks`),
+    lines(`Hello Bob|Your order|Number: {{id=B-2}}|For: {{name=Bob O'Day}}|Thanks`),
+  ])
+
+  expect recipe.fields == [
+    Rule {
+      name: "id",
+      before: "\nNumber: ",
+      after: "\n",
+      label: :before,
+      classes: [:digits, :uppercase],
+      symbols: "-",
+    },
+    Rule {
+      name: "name",
+      before: "\nFor: ",
+      after: "\n",
+      label: :before,
+      classes: [:uppercase, :lowercase, :non_ascii],
+      symbols: " '",
+    },
+  ]
+}
+
+test "a label grows until it's unique in every sample" {
+  expect anchors_from([
+    lines(`.|Ship to|Name: {{to=Ann}}|`),
+    lines(`.|Bill to|Name: Cy|Ship to|Name: {{to=Bob}}|`),
+  ]) == ("\nShip to\nName: ", "\n", :before)
+}
+
+test "the other anchor grows until the value has one end" {
+  expect anchors_from([lines(`To:|{{address=1 High St|Leeds}}|Phone|Fax|`)])
+    == ("To:\n", "\nPhone\n", :before)
+}
+
+test "words after a value are its label if there are none before it" {
+  expect anchors_from([lines(`Ann|{{n=2}} items|`), lines(`Bob|{{n=13}} items|`)])
+    == ("\n", " items\n", :after)
+}
+
+test "punctuation is the label if there are no words" {
+  expect anchors_from([lines(`Ann @ {{n=2}}|`), lines(`Bob @ {{n=3}}|`)]) == (" @ ", "\n", :before)
+}
+
+test "a pair of anchors can be unique when neither is" {
+  expect anchors_from([`Ann;{{n=2}};x;y`, `Bob;{{n=13}};z;w`]) == (";", ";", none)
+}
+
+test "a value may be at the notice's edge" {
+  expect anchors_from([`{{n=12}}`, `{{n=3}}`]) == ("", "", :before)
+}
+
+test "an anchor never includes another marked value" {
+  recipe = learn_from([`Pay {{currency=EUR}} {{total=5}}.`, `Pay {{currency=EUR}} {{total=6}}.`])
+  expect recipe.fields[1].before == " "
+}
+
+test "samples that teach no recipe are refused" {
+  expect learn_from([]) fails :no_marks
+  expect learn_from(["plain"]) fails :no_marks
+  expect learn_from([`a {{n=1}}.`, "a 1."]) fails :unmarked("n", "s2")
+  expect learn_from([`a{{n=1}}.`, `b{{n=1}}.`]) fails :no_fixed_text("n", :before)
+  expect learn_from([`a {{n=1}}{{unit=kg}}.`]) fails :no_fixed_text("n", :after)
+  expect learn_from([`a,{{n=1}},x`, `b,{{n=2}},3,y`]) fails :ambiguous("n", "s2")
+}
+
+test "the final check rejects a recipe that's wrong in any way" {
+  sample = Sample.parse("s", `a={{n=1}}; b=1;`)
+  rule = learn([sample]).fields[0]
+  expect reproduces(Recipe { fields: [rule] }, sample)
+  expect not reproduces(Recipe { fields: [Rule { ..rule, before: "b=" }] }, sample)
+  expect not reproduces(Recipe { fields: [Rule { ..rule, name: "m" }] }, sample)
+  expect not reproduces(Recipe { fields: [rule, Rule { ..rule, name: "m" }] }, sample)
+}
+
+table Bit | text: Str {
+  word    | "No"
+  accent  | "é"
+  colon   | ":"
+  space   | " "
+  newline | "\n"
+  digit   | "7"
+}
+
+fn text_of(bits: [Bit]) -> Text { bits.first_items(6).map(bit => bit.text).join("") }
+
+data Filling { head: List<Bit>, first: Bit, rest: List<Bit>, tail: List<Bit> }
+
+fn Filling.value(self) -> Text { "{@first.text}{text_of(@rest)}" }
+
+fn Filling.sample(self, before: Str, after: Str) -> Sample {
+  Sample.parse("s", "{text_of(@head)}{before}\{\{v={@value()}}}{after}{text_of(@tail)}")
+}
+
+test "by a plain search, an accepted recipe finds every marked value" (
+  before: List<Bit>,
+  after: List<Bit>,
+  fillings: List<Filling>,
+) {
+  samples = fillings.first_items(3).map(filling => filling.sample(text_of(before), text_of(after)))
+  recipe = learn(samples) catch _ { return }
+  for sample in samples {
+    span = sample.marks[0].span
+    expect plain.search(recipe.fields[0], sample.notice) == (span.start, span.end)
+  }
+}
+
+test "a value between a clear label and a clear end is always learned" (
+  first: Filling,
+  more: List<Filling>,
+) {
+  fillings = [first] + more.first_items(3)
+  recipe = learn(fillings.map(filling => filling.sample("\nTotal=", ";\n")))
+  rule = recipe.fields[0]
+  expect (rule.before, rule.after, rule.label) == ("\nTotal=", ";\n", :before)
+}
