@@ -8,10 +8,13 @@ import ./recipe { Side }
 
 const min_words = 3
 
+// Ann and Jan end alike by chance, so the samples may share part of a word that isn't fixed text.
+pub type Reach = whole_words | part_words
+
 // `contexts` has each sample's text on one side of the value, as far as the next mark. Returns the
 // possible anchors, shortest first, and none if the samples share no text there. Each one extends
 // the one before it, so it occurs in no more places.
-pub fn propose(contexts: [Str], side: Side) -> List<Str> {
+pub fn propose(contexts: [Str], side: Side, reach: Reach) -> List<Str> {
   require contexts.size > 0
 
   outward = contexts.map(context => {
@@ -25,18 +28,18 @@ pub fn propose(contexts: [Str], side: Side) -> List<Str> {
 
   is_word_cut = outward.any(chars => chars.get(shared) is some(next) and is_in_word(next))
   context = contexts[0]
-  anchor_sizes(outward[0][..shared], is_word_cut).map(size => {
+  anchor_sizes(outward[0][..shared], is_word_cut, reach).map(size => {
     if side is :before { context.last_bytes(size) } else { context.first_bytes(size) }
   })
 }
 
 // `fixed` is the shared text, starting at the value and reading away from it. Returns the sizes, in
 // bytes, at which an anchor may stop.
-fn anchor_sizes(fixed: [Char], is_word_cut: Bool) -> List<Int> {
+fn anchor_sizes(fixed: [Char], is_word_cut: Bool, reach: Reach) -> List<Int> {
   var sizes = List<Int>(), size = 0, outside_word = 0, words = 0, previous = Char(' ')
   for c in fixed {
     if unicode.is_digit(c) and not unicode.is_digit(previous) { sizes.push(size) }
-    if unicode.is_letter(c) and not unicode.is_letter(previous) { words += 1 }
+    if unicode.is_letter(c) and not (is_spelling(c) and is_spelling(previous)) { words += 1 }
     size += c.utf8_size()
     if not is_in_word(c) {
       outside_word = size
@@ -46,15 +49,17 @@ fn anchor_sizes(fixed: [Char], is_word_cut: Bool) -> List<Int> {
     previous = c
   }
 
-  // Ann and Jan end alike by chance, so part of a word is only a last resort.
   if is_word_cut { sizes.push(outside_word) }
-  sizes.push(size)
+  if not is_word_cut or reach is :part_words { sizes.push(size) }
   sizes.retain(each => each > 0)
   sizes.sort()
   sizes.dedup()
   sizes
 }
 
-fn is_in_word(c: Char) -> Bool { unicode.is_letter(c) or unicode.is_digit(c) }
+// Chinese and Japanese have no spaces, so each of their wide letters counts as a word by itself.
+fn is_spelling(c: Char) -> Bool { unicode.is_letter(c) and unicode.char_width(c) < 2 }
+
+fn is_in_word(c: Char) -> Bool { is_spelling(c) or unicode.is_digit(c) }
 
 pub fn has_word(anchor: Str) -> Bool { anchor.chars.any(c => unicode.is_letter(c)) }

@@ -1,5 +1,5 @@
-fn proposed(contexts: [Str], side: Side) -> List<Text> {
-  propose(contexts, side).map(anchor => "{anchor}")
+fn proposed(contexts: [Str], side: Side, reach: Reach = :whole_words) -> List<Text> {
+  propose(contexts, side, reach).map(anchor => "{anchor}")
 }
 
 test "an anchor runs to a line break" {
@@ -17,9 +17,14 @@ test "an anchor stops at a number, even one that the samples share" {
   expect proposed(["On 2027-01-07, total ", "On 2027-01-07, total "], :before)[0] == ", total "
 }
 
-test "part of a word is a last resort" {
-  expect proposed(["Ann, order ", "Jan, order "], :before) == [", order ", "n, order "]
-  expect proposed(["田中様注文：", "佐藤様注文："], :before) == ["：", "様注文："]
+test "part of a word is only proposed on request" {
+  contexts = ["Ann, order ", "Jan, order "]
+  expect proposed(contexts, :before) == [", order "]
+  expect proposed(contexts, :before, :part_words) == [", order ", "n, order "]
+}
+
+test "a wide letter is a word" {
+  expect proposed(["田中様の注文：", "佐藤様の注文："], :before) == ["の注文：", "様の注文："]
 }
 
 test "characters that only share a byte aren't shared" {
@@ -29,8 +34,8 @@ test "characters that only share a byte aren't shared" {
 }
 
 test "each anchor is in every sample, and extends the last" (shared: Text, a: Text, b: Text) {
-  afters = propose([shared + a, shared + b], :after)
-  befores = propose([a + shared, b + shared], :before)
+  afters = propose([shared + a, shared + b], :after, :part_words)
+  befores = propose([a + shared, b + shared], :before, :part_words)
   expect afters.all(anchor => (shared + a).starts_with(anchor) and (shared + b).starts_with(anchor))
   expect befores.all(anchor => (a + shared).ends_with(anchor) and (b + shared).ends_with(anchor))
   for anchors in [afters, befores] {

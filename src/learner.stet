@@ -1,5 +1,5 @@
 // Learns a recipe from marked samples.
-import ./anchors
+import ./anchors { Reach }
 import ./matcher { Matcher, Span }
 import ./recipe { CharClass, FieldName, Recipe, Rule, Side, class_of }
 import ./sample { Sample }
@@ -82,8 +82,12 @@ table LabelKind | side: Side | needs_word: Bool {
 }
 
 fn learn_rule(name: FieldName, examples: [Example]) -> Rule {
-  befores = possible_anchors(name, examples, :before)
-  afters = possible_anchors(name, examples, :after)
+  learn_within(:whole_words, name, examples) catch _ { learn_within(:part_words, name, examples) }
+}
+
+fn learn_within(reach: Reach, name: FieldName, examples: [Example]) -> Rule {
+  befores = possible_anchors(name, examples, :before, reach)
+  afters = possible_anchors(name, examples, :after, reach)
   (classes, symbols) = characters_of(examples)
 
   // If the longest anchors leave a value in doubt, so do all the others.
@@ -114,7 +118,7 @@ fn learn_rule(name: FieldName, examples: [Example]) -> Rule {
 }
 
 // Returns at least one anchor, shortest first.
-fn possible_anchors(name: Str, examples: [Example], side: Side) -> List<Str> {
+fn possible_anchors(name: Str, examples: [Example], side: Side, reach: Reach) -> List<Str> {
   is_at_edge = examples.all(example => {
     if side is :before { example.span.start == 0 } else { example.span.end == example.notice.size }
   })
@@ -122,7 +126,7 @@ fn possible_anchors(name: Str, examples: [Example], side: Side) -> List<Str> {
   if is_at_edge { return [""] }
 
   contexts = examples.map(example => if side is :before { example.before } else { example.after })
-  proposed = anchors.propose(contexts, side)
+  proposed = anchors.propose(contexts, side, reach)
   if proposed.is_empty() { fail Refusal.no_fixed_text(name, side) }
   proposed
 }

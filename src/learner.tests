@@ -56,6 +56,12 @@ test "words after a value are its label if there are none before it" {
     == ("\n", " items\n", :after)
 }
 
+test "part of a word is a last resort" {
+  expect anchors_from([lines(`Ann|{{n=2}} items|`), lines(`Jan|{{n=13}} items|`)])
+    == ("\n", " items\n", :after)
+  expect anchors_from([`xID{{n=2}}.`, `yID{{n=3}}.`]) == ("ID", ".", :before)
+}
+
 test "punctuation is the label if there are no words" {
   expect anchors_from([lines(`Ann @ {{n=2}}|`), lines(`Bob @ {{n=3}}|`)]) == (" @ ", "\n", :before)
 }
