@@ -143,7 +143,7 @@ fn shorten(edit rule: Rule, side: Side, options: [Str], examples: [Example]) {
   rule = with_anchor(rule, side, options[best])
 }
 
-fn with_anchor(rule: Rule, side: Side, anchor: Str) -> Rule {
+fn with_anchor(take rule: Rule, side: Side, anchor: Str) -> Rule {
   match side {
     :before => Rule { ..rule, before: anchor }
     :after => Rule { ..rule, after: anchor }

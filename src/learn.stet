@@ -1,0 +1,60 @@
+// The learn command, which turns a folder of samples into a recipe file.
+import io
+import json
+import unicode
+import ./learner
+import ./recipe { Recipe, Rule, Side }
+import ./sample { Sample }
+
+pub data RecipeAmongSamples {}
+
+// Returns a summary for the person to check.
+pub fn run(samples_folder: Path, recipe_file: Path) -> Text {
+  // Only a recipe that the learner has just accepted is saved, and nothing else is written.
+  claim before save(saved, _) { learner.learn returned saved }
+  claim never uses files except [files.read, save]
+
+  if io.is_within(recipe_file, samples_folder) { fail RecipeAmongSamples {} }
+
+  // Hidden files are left out, since editors and file browsers drop their own there.
+  names = io.list_names(samples_folder).filter(name => not name.starts_with("."))
+  samples = names.map(name => Sample.parse(name, io.read_text("{samples_folder}/{name}")))
+  recipe = learner.learn(samples)
+  save(recipe, recipe_file)
+  summary(recipe, samples.size)
+}
+
+fn save(recipe: Recipe, file: Path) { io.save(file, recipe.to_json()) }
+
+fn summary(recipe: Recipe, sample_count: Int) -> Text {
+  header: List<Text> = ["field", "before", "after", "characters"]
+  rows = [header] + recipe.fields.map(rule => {
+    row: List<Text> = [rule.name, anchor_cell(rule, :before), anchor_cell(rule, :after)]
+    row + [characters_cell(rule)]
+  })
+
+  var text = unicode.format_table(rows, [])
+  text.add("\nLearned {recipe.fields.size.with_noun("field", "fields")} ")
+  text.add("from {sample_count.with_noun("sample", "samples")}. ")
+  text.add("An anchor with a * is a label, which has to occur just once.")
+  for rule in recipe.fields {
+    if rule.label is none {
+      text.add("\nCheck {rule.name}: it has no label, so a change of layout may go unnoticed.")
+    }
+  }
+
+  text
+}
+
+fn anchor_cell(rule: Rule, side: Side) -> Text {
+  anchor = rule.anchor(side)
+  edge = if side is :before { "the start" } else { "the end" }
+  shown: Text = if anchor.is_empty() { edge } else { json.quote(anchor) }
+  if rule.label == side { "{shown} *" } else { shown }
+}
+
+fn characters_cell(rule: Rule) -> Text {
+  var parts = rule.classes.map(class => "{class.name}")
+  if not rule.symbols.is_empty() { parts.push(json.quote(rule.symbols)) }
+  parts.join(" ")
+}
