@@ -137,7 +137,7 @@ fn shorten(edit rule: Rule, side: Side, options: [Str], examples: [Example]) {
   needs_word = rule.label == side and anchors.has_word(rule.anchor(side))
   best = options.partition_point(anchor => {
     needs_word and not anchors.has_word(anchor)
-      or first_miss(with_anchor(rule, side, anchor), examples) is not none
+      or first_miss(with_anchor(copy rule, side, anchor), examples) is not none
   })
 
   rule = with_anchor(rule, side, options[best])

@@ -14,7 +14,7 @@ pub type Doubt =
   | missing_anchor(Side)
   | repeated_label(side: Side, first: Size, second: Size)
   | competing(Span, Span)
-  | nothing_fits
+  | nothing_fits(near: Size)
 
 pub type Finding = value(Span) | doubt(Doubt)
 
@@ -103,7 +103,7 @@ fn Matcher.first_fit(self, notice: [u8], from: Size, to: Size) -> (Span, Size)? 
 }
 
 fn Matcher.why_nothing_fits(self, notice: [u8]) -> Doubt {
-  if @before.next(notice, 0, notice.size) is none { return :missing_anchor(:before) }
-  if @after.next(notice, 0, notice.size) is none { return :missing_anchor(:after) }
-  :nothing_fits
+  start = @before.next(notice, 0, notice.size) else return :missing_anchor(:before)
+  end = @after.next(notice, 0, notice.size) else return :missing_anchor(:after)
+  :nothing_fits(if @label == :after { end } else { start })
 }

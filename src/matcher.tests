@@ -17,8 +17,8 @@ test "a value is the span between its anchors" {
 test "an empty anchor is the notice's edge" {
   whole = Matcher(number_rule("", "", none))
   expect whole.find("123") == :value(span(0, 3))
-  expect whole.find("123\n") == :doubt(:nothing_fits)
-  expect whole.find("") == :doubt(:nothing_fits)
+  expect whole.find("123\n") == :doubt(:nothing_fits(0))
+  expect whole.find("") == :doubt(:nothing_fits(0))
 }
 
 test "a notice with a missing anchor has no value" {
@@ -29,9 +29,9 @@ test "a notice with a missing anchor has no value" {
 
 test "part of a value is never taken for the whole" {
   total = Matcher(number_rule("Total: ", "\n", :before))
-  expect total.find("Total: 1,200.00\n") == :doubt(:nothing_fits)
-  expect total.find("Total: -5\n") == :doubt(:nothing_fits)
-  expect total.find("Total: \n") == :doubt(:nothing_fits)
+  expect total.find("Total: 1,200.00\n") == :doubt(:nothing_fits(7))
+  expect total.find("Total: -5\n") == :doubt(:nothing_fits(7))
+  expect total.find("Total: \n") == :doubt(:nothing_fits(7))
 }
 
 test "a second label competes, whatever follows it" {
@@ -68,7 +68,8 @@ fn expect_plain_answer(rule: Rule, notice: [u8]) {
     :competing(a, b) => {
       expect plain.fits(rule, notice).first_items(2) == [(a.start, a.end), (b.start, b.end)]
     }
-    :nothing_fits => {
+    :nothing_fits(near) => {
+      expect near == positions[Int(rule.label else :before)][0]
       expect plain.fits(rule, notice).is_empty()
       expect positions.all(found => not found.is_empty())
     }

@@ -1,0 +1,72 @@
+// Applies a whole recipe to a notice, which gives either a record or the reasons for a review.
+import json
+import ./matcher { Doubt, Matcher, Span }
+import ./recipe { Recipe, Rule }
+import ./sample { line_number }
+
+// How much of a notice a reason quotes on each side of a position.
+const excerpt_bytes = 40
+
+pub data Problem { field: Text, reason: Text }
+
+// A record has a value for each of the recipe's fields, in order, borrowed from the notice.
+pub type Outcome = record(List<Str>) | set_aside(List<Problem>)
+
+type Field { rule: Rule, matcher: Matcher }
+
+pub type Extractor { fields: List<Field> }
+
+pub fn Extractor.new(recipe: Recipe) -> Extractor {
+  Extractor { fields: recipe.fields.map(rule => Field { rule, matcher: Matcher(rule) }) }
+}
+
+pub fn Extractor.read(self, notice: [u8]) -> Outcome {
+  var values = List<Str>(), problems = List<Problem>()
+  for field in @fields {
+    match field.matcher.find(notice) {
+      :value(span) => if notice[span.start..span.end].utf8() is some(value) {
+        values.push(value)
+      } else {
+        reason = "the value on line {line_number(notice, span.start)} isn't UTF-8"
+        problems.push(Problem { field: field.rule.name, reason })
+      }
+      :doubt(doubt) => {
+        problems.push(Problem {
+          field: field.rule.name,
+          reason: explain(doubt, field.rule, notice),
+        })
+      }
+    }
+  }
+
+  if problems.is_empty() { :record(values) } else { :set_aside(problems) }
+}
+
+fn explain(doubt: Doubt, rule: Rule, notice: [u8]) -> Text {
+  match doubt {
+    :missing_anchor(side) => "missing anchor: {json.quote(rule.anchor(side))}"
+    :repeated_label(_, first, second) => {
+      "repeated label: {excerpt(notice, first)} and {excerpt(notice, second)}"
+    }
+    :competing(first, second) => {
+      "competing values: {quote_span(notice, first)} and {quote_span(notice, second)}"
+    }
+    :nothing_fits(near) => "no value fits: {excerpt(notice, near)}"
+  }
+}
+
+// Quotes the part of a line that's around a position.
+fn excerpt(notice: [u8], at: Size) -> Text {
+  left = notice[..at].last_items(excerpt_bytes)
+  right = notice[at..].first_items(excerpt_bytes)
+  start = at - (left.cut_last('\n').1 else left).size
+  quote(notice, start, at + right.find_or_end('\n'))
+}
+
+fn quote_span(notice: [u8], span: Span) -> Text {
+  quote(notice, span.start, min(span.end, span.start + 2 * excerpt_bytes))
+}
+
+fn quote(notice: [u8], start: Size, end: Size) -> Text {
+  "{json.quote(notice[start..end].utf8_lossy())} on line {line_number(notice, start)}"
+}

@@ -1,0 +1,68 @@
+fn extractor() -> Extractor {
+  name = Rule {
+    name: "name",
+    before: "For: ",
+    after: ".",
+    label: :before,
+    classes: [:uppercase, :lowercase, :non_ascii],
+    symbols: " .",
+  }
+
+  total = Rule {
+    name: "total",
+    before: "\nTotal: ",
+    after: "\n",
+    label: :before,
+    classes: [:digits],
+    symbols: "",
+  }
+
+  Extractor(Recipe { fields: [name, total] })
+}
+
+fn problems(notice: [u8]) -> List<Text> {
+  match extractor().read(notice) {
+    :record(_) => []
+    :set_aside(found) => found.map(problem => "{problem.field}: {problem.reason}")
+  }
+}
+
+test "a record has its values in the recipe's order" {
+  expect extractor().read("\nTotal: 007\nFor: José Ruiz.") == :record(["José Ruiz", "007"])
+}
+
+test "one doubtful field sets the whole notice aside" {
+  expect problems("For: Ann.\nSum: 5\n") == [`total: missing anchor: "\nTotal: "`]
+}
+
+test "each doubtful field has its reason" {
+  expect problems("For: A. Lee.\nTotal: 5\nTotal: 6\n") == [
+    `name: competing values: "A" on line 1 and "A. Lee" on line 1`,
+    `total: repeated label: "Total: 5" on line 2 and "Total: 6" on line 3`,
+  ]
+  expect problems("For: Ann.\nTotal: 5 €\n") == [`total: no value fits: "Total: 5 €" on line 2`]
+}
+
+test "a value has to be UTF-8, but the rest of its notice needn't be" {
+  latin_e: List<u8> = [0xe9]
+  expect problems(concat([latin_e, "For: Ann.\nTotal: 5\n"])) == []
+  expect problems(concat(["For: Jos", latin_e, ".\nTotal: 5\n"]))
+    == ["name: the value on line 1 isn't UTF-8"]
+}
+
+test "a reason quotes only a little of a long line" {
+  [reason] = problems("For: Ann.\nTotal: {"x".repeat(1000)}\n") else panic("one problem")
+  expect reason == "total: no value fits: \"Total: {"x".repeat(40)}\" on line 2"
+}
+
+test "a damaged notice gives a reason, or values that are in it" (position: u8, byte: u8?) {
+  var notice = copy "For: José.\nTotal: 12\n".bytes
+  at = Int(position) % notice.size
+  if byte is some(other) { notice[at] = other } else { notice.truncate(at) }
+  match extractor().read(notice) {
+    :record(values) => {
+      expect notice.contains("For: {values[0]}.") and notice.contains("\nTotal: {values[1]}\n")
+    }
+    :set_aside(found) => expect not found.is_empty()
+  }
+}
