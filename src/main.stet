@@ -1,22 +1,32 @@
 // The command line of glean.
 import cli
 import io
+import json
 import system
+import ./extract
 import ./learn
 import ./learner { Refusal }
+import ./recipe { Recipe }
 import ./sample { BadMark }
 
 // Learns the fixed text around marked values, and pulls the same values from other notices.
 type Command =
   // learn a recipe from a folder of notices with values marked as {{name=value}}
   | learn(samples: cli.File, LearnOptions)
+  // apply a recipe to every file in a folder of notices
+  | extract(recipe: cli.File, backlog: cli.File, ExtractOptions)
 
 data LearnOptions {
   out: cli.File,  // where to save the recipe
 }
 
+data ExtractOptions {
+  out: cli.File,  // a new or empty folder, for records.csv, review.csv and review/
+}
+
 Command is cli.Cli
 LearnOptions is cli.Cli { out as "-o --out RECIPE" }
+ExtractOptions is cli.Cli { out as "-o --out FOLDER" }
 
 // Prints the message on standard error, with any control characters escaped, and returns the code.
 fn report_error(exit_code: u8, message: Str) -> u8 {
@@ -27,6 +37,9 @@ fn main() -> u8 {
   command = cli.read<Command>("glean") catch e { return cli.report(e) }
   match command {
     :learn(samples, options) => run_learn(samples.path(), options.out.path())
+    :extract(recipe, backlog, options) => {
+      run_extract(recipe.path(), backlog.path(), options.out.path())
+    }
   }
 }
 
@@ -42,4 +55,20 @@ fn run_learn(samples: Path, recipe: Path) -> u8 {
 
   Console.print(summary)
   0
+}
+
+fn run_extract(recipe_file: Path, backlog: Path, out: Path) -> u8 {
+  counts = extract.run(Recipe.from_json(io.read(recipe_file)), backlog, out) catch e {
+    return report_error(2, match e {
+      json.Error(error) => "the recipe is invalid: {error}"
+      extract.OutputProblem(:inside_backlog) => "the output folder can't be inside the backlog"
+      extract.OutputProblem(:not_empty) => "the output folder isn't empty"
+      io.Error(error) => "{error}"
+    })
+  }
+
+  records = counts.records.with_noun("record", "records")
+  Console.print("{records}, {counts.set_aside} set aside for review")
+  if counts.unreadable == 0 { return 0 }
+  report_error(1, "couldn't read {counts.unreadable.with_noun("file", "files")}: see review.csv")
 }

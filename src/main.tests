@@ -1,5 +1,9 @@
 // These tests run the real main on a simulated machine.
-import server/scenarios { CommandResult, check_all_or_nothing, read_file, run_command, write_file }
+import sim
+import server/scenarios {
+  CommandResult, check_all_or_nothing, check_concurrent, power_loss, read_file, run_command,
+  write_file,
+}
 
 fn notice(id: Str, name: Str, total: Str) -> Text {
   "Thanks!\nOrder: {id}\nCustomer: {name}\nTotal: {total} EUR\n"
@@ -74,5 +78,87 @@ test "whatever fails, the recipe is the old one or the new one" with scenarios {
   with_samples(() => {
     write_file("recipe", "old")
     check_all_or_nothing("learn samples -o recipe")
+  })
+}
+
+const good_notice = notice("C-7", "Zoë Hart", "1,050.00")
+const changed_notice = good_notice.replace("Total", "Amount")
+const doubled_notice = good_notice + "Order: D-8\n"
+
+const extract_all = "extract recipe backlog -o out"
+const expected_records = "source file,id,name,total\ngood,C-7,Zoë Hart,\"1,050.00\"\n"
+
+// Runs a test's commands on a machine that has a recipe and three notices.
+fn with_backlog(scene: fn()) {
+  with_samples(() => {
+    expect run_command("learn samples -o recipe").exit_code == 0
+    write_file("backlog/changed", changed_notice)
+    write_file("backlog/good", good_notice)
+    write_file("backlog/may/doubled", doubled_notice)
+    scene()
+  })
+}
+
+fn expect_full_results() {
+  expect read_file("out/records.csv") == expected_records
+  expect (read_file("out/review.csv") else "").lines() == [
+    "source file,field,reason",
+    `changed,total,"missing anchor: ""\nTotal: """`,
+    `may/doubled,id,"repeated label: ""Order: C-7"" on line 2 and ""Order: D-8"" on line 5"`,
+  ]
+  expect read_file("out/review/changed") == changed_notice
+  expect read_file("out/review/may/doubled") == doubled_notice
+  expect read_file("out/review/good") == none
+}
+
+test "extract makes records and a pile" with scenarios {
+  with_backlog(() => {
+    expect run_command(extract_all)
+      == CommandResult { stdout: "1 record, 2 set aside for review\n" }
+    power_loss()
+    expect_full_results()
+  })
+}
+
+test "extract changes neither the backlog nor earlier results" with scenarios {
+  with_backlog(() => {
+    expect run_command("extract recipe backlog -o {each("backlog", "backlog/out")}")
+      == failure(2, "the output folder can't be inside the backlog")
+    expect run_command(extract_all).exit_code == 0
+    expect run_command("extract recipe samples -o out")
+      == failure(2, "the output folder isn't empty")
+    expect_full_results()
+    expect read_file("backlog/changed") == changed_notice
+  })
+}
+
+test "extract refuses a damaged recipe or a missing backlog" with scenarios {
+  with_backlog(() => {
+    expect run_command("extract recipe nowhere -o out")
+      == failure(2, `"nowhere": no such file or folder`)
+    write_file("recipe", `{"fields":[]}`)
+    expect run_command(extract_all)
+      == failure(2, "the recipe is invalid: a recipe needs at least one field")
+  })
+}
+
+test "two runs into one folder don't mix their results" with scenarios {
+  with_backlog(() => check_concurrent(extract_all, "extract recipe samples -o out"))
+}
+
+test "whatever fails, records only appear beside a whole pile" with scenarios {
+  with_backlog(() => {
+    var exit_code = 0
+    simulate(() => { exit_code = run_command(extract_all).exit_code })
+    power_loss()
+    if exit_code == 0 { expect_full_results() }
+    if read_file("out/records.csv") is some(records) {
+      reasons = read_file("out/review.csv") else panic("the reasons are saved first")
+      for (name, text) in [("changed", changed_notice), ("may/doubled", doubled_notice)] {
+        expect read_file("out/review/{name}") == text or reasons.contains("\n{name},,")
+      }
+
+      expect (records == expected_records) != reasons.contains("\ngood,,")
+    }
   })
 }
