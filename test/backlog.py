@@ -1,0 +1,141 @@
+#!/usr/bin/env python3
+# Runs the built program on a generated backlog, and compares its results with what went into each
+# notice and with a regular-expression search. An argument sets the number of notices.
+import csv
+import json
+import os
+import random
+import re
+import subprocess
+import sys
+import time
+
+COUNT = int(sys.argv[1]) if len(sys.argv) > 1 else 20_000
+FIELDS = ["order", "date", "customer", "items", "total"]
+TEMPLATE = """From: orders@shop.example
+Subject: Thank you for order {subject}
+
+{advert}
+Order number: {order}
+Placed on {date} by {customer} (account {account})
+{items} items will ship soon.
+Subtotal: {subtotal} EUR
+Total: {total} EUR
+{terms}
+"""
+WORDS = "the order of a Total new offer items on by our number terms: ship EUR (see) 12".split()
+CLASSES = {"digits": b"0-9", "uppercase": b"A-Z", "lowercase": b"a-z", "non_ascii": b"\x80-\xff"}
+rng = random.Random(1)
+PROSE = [" ".join(["*"] + rng.choices(WORDS, k=rng.randrange(400)) + ["*"]) for _ in range(200)]
+
+# Each of these changes a notice so that it has to be set aside.
+CHANGES = [
+    lambda text: text.replace("\nTotal: ", "\nNet Total: "),
+    lambda text: text + "Order number: ZZ-1\n",
+    lambda text: text.replace("\nTotal: ", "\nTotal: -"),
+    lambda text: text[: text.index("\nTotal: ") + 9],
+    lambda text: "",
+]
+
+
+def any_values():
+    return {
+        "order": f"{rng.choice(['A', 'EU', 'US'])}-{rng.randrange(10**7)}",
+        "date": f"2026-{rng.randint(1, 12):02}-{rng.randint(1, 28):02}",
+        "customer": rng.choice(["Ann Lee", "José Núñez", "Bo", "Mary Jo Smith", "王芳"]),
+        "items": str(rng.randint(2, 120)),
+        "total": f"{rng.randrange(10**6) / 100:,.2f}",
+    }
+
+
+def fill(values):
+    return TEMPLATE.format(
+        subject=rng.randrange(10**7),
+        advert=rng.choice(PROSE),
+        account=rng.randrange(10**5),
+        subtotal=rng.randrange(1000),
+        terms=rng.choice(PROSE),
+        **values,
+    )
+
+
+def write(path, text):
+    os.makedirs(os.path.dirname(path), exist_ok=True)
+    with open(path, "wb") as file:
+        file.write(text.encode())
+
+
+def read(path):
+    with open(path, "rb") as file:
+        return file.read()
+
+
+def read_rows(path):
+    with open(path, newline="", encoding="utf-8") as file:
+        return list(csv.reader(file))
+
+
+def run(*arguments):
+    start = time.monotonic()
+    subprocess.run([os.environ["PROGRAM"], *arguments], check=True, timeout=120)
+    print(f"{arguments[0]} took {time.monotonic() - start:.2f} s")
+
+
+def pattern_for(rule):
+    allowed = b"".join(CLASSES[name] for name in rule["classes"])
+    allowed += re.escape(rule["symbols"].encode())
+    before, after = (re.escape(rule[side].encode()) for side in ("before", "after"))
+    return re.compile(b"%s([%s]+)(?=%s)" % (before, allowed, after))
+
+
+def check_backlog():
+    for i in range(6):
+        marks = {name: "{{%s=%s}}" % (name, value) for name, value in any_values().items()}
+        write(f"samples/{i}", fill(marks))
+    run("learn", "samples", "-o", "recipe.json")
+
+    records, pile = [], []
+    for i in range(COUNT):
+        name, values = f"{i // 5000:04}/{i:07}.txt", any_values()
+        text = fill(values)
+        if rng.random() < 0.02:
+            text = rng.choice(CHANGES)(text)
+            pile.append(name)
+        else:
+            records.append([name] + [values[field] for field in FIELDS])
+        write(f"backlog/{name}", text)
+    run("extract", "recipe.json", "backlog", "-o", "out")
+
+    assert read_rows("out/records.csv") == [["source file"] + FIELDS] + records
+    assert sorted({row[0] for row in read_rows("out/review.csv")[1:]}) == pile
+    assert sum(len(files) for _, _, files in os.walk("out/review")) == len(pile)
+    for name in pile:
+        assert read(f"out/review/{name}") == read(f"backlog/{name}"), name
+
+    patterns = [pattern_for(rule) for rule in json.loads(read("recipe.json"))["fields"]]
+    for name, *values in records:
+        notice = read(f"backlog/{name}")
+        for pattern, value in zip(patterns, values):
+            assert pattern.findall(notice) == [value.encode()], name
+
+
+# Every byte here could start a value, so a search that tried each start would never finish.
+def check_hostile_notice():
+    rule = {"name": "n", "before": " ", "after": ";", "classes": ["digits"], "symbols": " "}
+    write("hostile/recipe.json", json.dumps({"fields": [rule]}))
+    write("hostile/backlog/spaces", " " * 50_000_000 + "x 7;")
+    run("extract", "hostile/recipe.json", "hostile/backlog", "-o", "hostile/out")
+    assert read_rows("hostile/out/records.csv") == [["source file", "n"], ["spaces", "7"]]
+
+
+# These share megabytes of text, which offers hundreds of thousands of anchors.
+def check_large_samples():
+    for i in range(3):
+        write(f"large/{i}", "a b\n" * 500_000 + "Total: {{total=%d}}\n" % i + "c d\n" * 500_000)
+    run("learn", "large", "-o", "large.json")
+    assert json.loads(read("large.json"))["fields"][0]["before"] == "\nTotal: "
+
+
+check_backlog()
+check_hostile_notice()
+check_large_samples()
