@@ -1,7 +1,9 @@
 // The extract command, which sorts a folder of notices into records and a pile to review.
 import cores
 import csv
+import file_trees
 import io
+import system
 import ./extractor { Extractor }
 import ./recipe { Recipe }
 
@@ -28,9 +30,7 @@ pub fn run(recipe: Recipe, backlog_path: Path, out_path: Path) -> Counts {
 
   backlog = io.Folder.open_to_read(backlog_path)
   if io.is_within(out_path, backlog_path) { fail OutputProblem.inside_backlog }
-  names = backlog
-    .walk("", _ => true)
-    .filter_map(entry => if entry.stat.kind is :folder { none } else { entry.name })
+  names = list_notices(backlog)
 
   out = io.Folder.open_or_create(out_path)
   _lock = out.lock()
@@ -53,7 +53,24 @@ pub fn run(recipe: Recipe, backlog_path: Path, out_path: Path) -> Counts {
   }
 }
 
-fn sort_batch(extractor: Extractor, backlog: io.Folder, names: [Str], pile: io.Folder) -> Batch {
+// Returns the path of everything below the folder but its subfolders, in order of name. Unlike
+// io.walk, this doesn't look up each file, which would keep the other cores waiting.
+fn list_notices(backlog: io.Folder) -> List<Text> {
+  var names = List<Text>()
+  file_trees.walk_in(backlog, entry => {
+    match entry.event {
+      :found(:folder) | :leaving(..) => {}
+      :found(_) => names.push(system.decode_file_name(entry.relative_path))
+      :failed(reason) => fail file_trees.error_at(entry, reason)
+    }
+
+    :enter
+  })
+
+  names
+}
+
+fn sort_batch(extractor: Extractor, backlog: io.Folder, names: [Text], pile: io.Folder) -> Batch {
   var records = new_sheet(), reasons = new_sheet(), counts = Counts {}
   for name in names {
     notice = backlog.read(name) catch e {
