@@ -15,6 +15,12 @@ const source_column = "source file"
 // Enough notices that handing them to a core costs little beside reading them.
 const batch_size = 64
 
+// A spreadsheet would run a cell that starts with =, and needs a byte-order mark to read UTF-8.
+pub table SheetStyle | prefix: Str {
+  exact              | ""
+  spreadsheet        | "\u{feff}"
+}
+
 pub type OutputProblem = inside_backlog | not_empty
 
 // A notice that's unreadable is listed for review too, but isn't counted as set aside.
@@ -23,7 +29,7 @@ pub data Counts { records: Int = 0, set_aside: Int = 0, unreadable: Int = 0 }
 // The rows that some notices add to the two sheets.
 data Batch { records: Text, reasons: Text, counts: Counts }
 
-pub fn run(recipe: Recipe, backlog_path: Path, out_path: Path) -> Counts {
+pub fn run(recipe: Recipe, backlog_path: Path, out_path: Path, style: SheetStyle) -> Counts {
   // The records mark a finished run, so they're saved last.
   claim before save_records { io.Folder.sync_tree returned _ and save_reasons returned _ }
   claim if succeeds { save_records returned _ }
@@ -40,12 +46,12 @@ pub fn run(recipe: Recipe, backlog_path: Path, out_path: Path) -> Counts {
 
   extractor = Extractor(recipe)
   batches = cores.map(names.chunks(batch_size).list(), part => {
-    sort_batch(extractor, backlog, part, pile)
+    sort_batch(extractor, backlog, part, pile, style)
   })
 
   pile.sync_tree()
-  save_reasons(out, batches)
-  save_records(out, recipe, batches)
+  save_reasons(out, batches, style)
+  save_records(out, recipe, batches, style)
   Counts {
     records: batches.sum(batch => batch.counts.records),
     set_aside: batches.sum(batch => batch.counts.set_aside),
@@ -70,8 +76,14 @@ fn list_notices(backlog: io.Folder) -> List<Text> {
   names
 }
 
-fn sort_batch(extractor: Extractor, backlog: io.Folder, names: [Text], pile: io.Folder) -> Batch {
-  var records = new_sheet(), reasons = new_sheet(), counts = Counts {}
+fn sort_batch(
+  extractor: Extractor,
+  backlog: io.Folder,
+  names: [Text],
+  pile: io.Folder,
+  style: SheetStyle,
+) -> Batch {
+  var records = style.writer(), reasons = style.writer(), counts = Counts {}
   for name in names {
     notice = backlog.read(name) catch e {
       reasons.write_row([name, "", "unreadable: {e.unquoted()}"])
@@ -105,26 +117,31 @@ fn add_to_pile(pile: io.Folder, name: Str, notice: [u8]) {
   file.close()
 }
 
-fn save_reasons(out: io.Folder, batches: [Batch]) {
+fn save_reasons(out: io.Folder, batches: [Batch], style: SheetStyle) {
   out.save_with(reasons_file, add => {
-    add(header([source_column, "field", "reason"]))
+    add(style.header([source_column, "field", "reason"]))
     for batch in batches { add(batch.reasons) }
   })
 }
 
-fn save_records(out: io.Folder, recipe: Recipe, batches: [Batch]) {
+fn save_records(out: io.Folder, recipe: Recipe, batches: [Batch], style: SheetStyle) {
   var columns: List<Text> = [source_column]
   for rule in recipe.fields { columns.push(rule.name) }
   out.save_with(records_file, add => {
-    add(header(columns))
+    add(style.header(columns))
     for batch in batches { add(batch.records) }
   })
 }
 
-fn new_sheet() -> csv.Writer { csv.Writer.for_programs(',', line_ending: :lf) }
+fn SheetStyle.writer(self) -> csv.Writer {
+  match self {
+    :exact => csv.Writer.for_programs(',', line_ending: :lf)
+    :spreadsheet => csv.Writer.for_people(',')
+  }
+}
 
-fn header(columns: [Text]) -> Text {
-  var sheet = new_sheet()
+fn SheetStyle.header(self, columns: [Text]) -> Text {
+  var sheet = @writer()
   sheet.write_row(columns)
-  sheet.take_text()
+  "{@prefix}{sheet.take_text()}"
 }

@@ -21,7 +21,8 @@ data LearnOptions {
 }
 
 data ExtractOptions {
-  out: cli.File,  // a new or empty folder, for records.csv, review.csv and review/
+  out: cli.File,      // a new or empty folder, for records.csv, review.csv and review/
+  spreadsheet: Bool,  // mark the sheets as UTF-8, and put a ' before what could run as a formula
 }
 
 Command is cli.Cli
@@ -38,7 +39,8 @@ fn main() -> u8 {
   match command {
     :learn(samples, options) => run_learn(samples.path(), options.out.path())
     :extract(recipe, backlog, options) => {
-      run_extract(recipe.path(), backlog.path(), options.out.path())
+      style: extract.SheetStyle = if options.spreadsheet { :spreadsheet } else { :exact }
+      run_extract(recipe.path(), backlog.path(), options.out.path(), style)
     }
   }
 }
@@ -57,8 +59,8 @@ fn run_learn(samples: Path, recipe: Path) -> u8 {
   0
 }
 
-fn run_extract(recipe_file: Path, backlog: Path, out: Path) -> u8 {
-  counts = extract.run(Recipe.from_json(io.read(recipe_file)), backlog, out) catch e {
+fn run_extract(recipe_file: Path, backlog: Path, out: Path, style: extract.SheetStyle) -> u8 {
+  counts = extract.run(Recipe.from_json(io.read(recipe_file)), backlog, out, style) catch e {
     return report_error(2, match e {
       json.Error(error) => "the recipe is invalid: {error}"
       extract.OutputProblem(:inside_backlog) => "the output folder can't be inside the backlog"

@@ -1,4 +1,5 @@
 // These tests run the real main on a simulated machine.
+import csv
 import sim
 import server/scenarios {
   CommandResult, check_all_or_nothing, check_concurrent, power_loss, read_file, run_command,
@@ -117,6 +118,22 @@ test "extract makes records and a pile" with scenarios {
       == CommandResult { stdout: "1 record, 2 set aside for review\n" }
     power_loss()
     expect_full_results()
+  })
+}
+
+test "a value is exact, unless it's guarded for a spreadsheet" with scenarios {
+  with_samples(() => {
+    write_file("samples/3.txt", notice(`{{id==X}}`, `{{name=Cy}}`, `{{total=5}}`))
+    expect run_command("learn samples -o recipe").exit_code == 0
+    write_file("backlog/a", notice("=A1", "Ann", "5"))
+
+    expect run_command(extract_all).exit_code == 0
+    expect read_file("out/records.csv") == "source file,id,name,total\na,=A1,Ann,5\n"
+
+    expect run_command("extract recipe backlog -o sheets --spreadsheet").exit_code == 0
+    sheet = read_file("sheets/records.csv") else ""
+    expect sheet.starts_with("\u{feff}")
+    expect csv.rows(sheet, ',')[1] == ["a", "'=A1", "Ann", "5"]
   })
 }
 
