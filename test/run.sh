@@ -24,7 +24,38 @@ expect_text out usage
 expect_exit 2 "$PROGRAM" learn missing -o recipe.json
 expect_text err 'no such file or folder'
 
-mkdir samples
-printf 'Total: {{total=12.50}}\n' > samples/a
-expect_exit 0 "$PROGRAM" learn samples -o recipe.json
-expect_text recipe.json '"before": "Total: "'
+example=$(dirname "$0")/../example
+expect_exit 0 "$PROGRAM" learn "$example/samples" -o recipe.json
+expect_exit 0 "$PROGRAM" extract recipe.json "$example/backlog" -o results
+expect_text out '2 records, 3 set aside for review'
+diff - results/records.csv <<'END'
+source file,customer,order,date,items,total
+a.txt,José Núñez,FK-11210,2027-01-04,4,64.95
+b.txt,Priya Rao,FK-11211,2027-01-04,25,"2,310.00"
+END
+for name in c.txt d.txt e.txt; do cmp "$example/backlog/$name" "results/review/$name"; done
+
+# The pile is a backlog too.
+expect_exit 0 "$PROGRAM" extract recipe.json results/review -o again
+expect_text out '0 records, 3 set aside for review'
+
+# A link or a pipe is listed, and doesn't stop the other notices.
+mkdir odd
+cp "$example/backlog/a.txt" odd/
+ln -s a.txt odd/link
+mkfifo odd/pipe
+expect_exit 1 "$PROGRAM" extract recipe.json odd -o odd-results
+expect_text err "couldn't read 2 files"
+expect_text odd-results/records.csv FK-11210
+expect_text odd-results/review.csv 'link,,"unreadable'
+expect_text odd-results/review.csv 'pipe,,"unreadable'
+
+# A link can't hide that the output is inside an input.
+ln -s odd shortcut
+expect_exit 2 "$PROGRAM" extract recipe.json odd -o shortcut/results
+expect_text err "can't be inside the backlog"
+
+mkdir empty
+expect_exit 0 "$PROGRAM" extract recipe.json empty -o no-results
+expect_text out '0 records, 0 set aside for review'
+expect_exit 1 "$PROGRAM" learn empty -o no-recipe.json
