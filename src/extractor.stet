@@ -20,9 +20,37 @@ pub fn Extractor.new(recipe: Recipe) -> Extractor {
   Extractor { fields: recipe.fields.map(rule => Field { rule, matcher: Matcher(rule) }) }
 }
 
+// The bytes that the search finds for a field, or none if it's in doubt.
+spec fn Field.found(self, notice: [u8]) -> [u8]? {
+  :value(span) = @matcher.find(notice) else return none
+  notice.slice(span.start, span.end)
+}
+
+spec fn Field.has_text(self, notice: [u8]) -> Bool {
+  @found(notice) is some(value) and value.utf8() is not none
+}
+
 pub fn Extractor.read(self, notice: [u8]) -> Outcome {
+  // A record has every field, and each value is exactly what the search found.
+  claim if result is :record(values) {
+    values.size == @fields.size
+      and every i in 0..values.size { @fields[i].found(notice) == values[i].bytes }
+  }
+
+  // A notice is only set aside if some field has no usable value, and then a reason is given.
+  claim if result is :set_aside(problems) {
+    problems.size > 0 and any i in 0..@fields.size { not @fields[i].has_text(notice) }
+  }
+
   var values = List<Str>(), problems = List<Problem>()
-  for field in @fields {
+  for at, field in @fields {
+    invariant values.size + problems.size == at
+    invariant if problems.is_empty() {
+      every i in 0..at { @fields[i].found(notice) == values[i].bytes }
+    } else {
+      any i in 0..at { not @fields[i].has_text(notice) }
+    }
+
     match field.matcher.find(notice) {
       :value(span) => if notice[span.start..span.end].utf8() is some(value) {
         values.push(value)
