@@ -5,8 +5,9 @@
   since it may hold two orders or two items that happen to agree.
 - May a notice lack a field, or have a list of items? For now it may not. A record has exactly one
   value for each field.
-- A spreadsheet may change an exact value such as 007, or run one that starts with =. The spec asks
-  for exact values, so they're the default, and guarding them is an option.
+- A spreadsheet may show an exact value such as 007 as 7, or run one that starts with =. The spec asks
+  for exact values, so they're the default. `--spreadsheet` guards against formulas, but not against
+  lost zeros, since numbers that are marked as text can't be added up.
 
 ## Rules that must always hold
 1. A recipe is only accepted if it finds exactly what I marked, in every sample.
@@ -15,3 +16,27 @@
 4. No notice is lost. Each is either one record or in the review pile, and never both.
 5. My samples, my backlog and my earlier results are never changed.
 6. A run that was cut short never looks finished.
+
+## Other rules
+- Samples are UTF-8. Hidden files among them are ignored, and a subfolder is an error.
+- A mark's name is ASCII letters, digits or _. Its value isn't empty, may have several lines, and ends
+  at the first }}. A sample marks each name once. Other braces are ordinary text.
+- The recipe can't be saved among the samples, nor the results inside the backlog. A new recipe
+  replaces an old one.
+- Columns are in the order of the first sample's marks, and rows in order of file name.
+- An anchor is the shortest that works of those that reach a line break, a number or a third word, or
+  else is all the text that the samples share there. It never includes another marked value, and
+  includes part of a word only if nothing else works.
+- A value that starts or ends every sample is anchored to that edge of the notice.
+- A label with words is preferred, and then one that comes before the value. If neither anchor is
+  unique but the pair is, the field has no label, and `learn` warns of it.
+- A value with no fixed text that sets it apart, such as the middle line of an address, can't be
+  learned. Mark the whole address.
+- A digit in a marked value allows every digit, a capital every ASCII capital, and a non-ASCII
+  character every other. A lowercase letter allows all letters and non-ASCII characters. Spaces and
+  punctuation are only allowed if a sample's value has them.
+- Notices are compared byte for byte, so case, spacing and CR LF line endings all count as layout.
+  Nothing is decoded, whether it's HTML or quoted-printable mail.
+- A notice needn't be UTF-8, but it's set aside if one of its values isn't.
+- review.csv has a row for each doubtful field. A link, a pipe or a file that can't be read gets a row
+  there too, but no copy. A subfolder that can't be listed stops the run.
