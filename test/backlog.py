@@ -10,6 +10,8 @@ import subprocess
 import sys
 import time
 
+import loads
+
 COUNT = int(sys.argv[1]) if len(sys.argv) > 1 else 20_000
 FIELDS = ["order", "date", "customer", "items", "total"]
 TEMPLATE = """From: orders@shop.example
@@ -88,6 +90,14 @@ def pattern_for(rule):
     return re.compile(b"%s([%s]+)(?=%s)" % (before, allowed, after))
 
 
+def check_results(backlog, out, records, pile):
+    assert read_rows(f"{out}/records.csv") == records
+    assert sorted({row[0] for row in read_rows(f"{out}/review.csv")[1:]}) == pile
+    assert sum(len(files) for _, _, files in os.walk(f"{out}/review")) == len(pile)
+    for name in pile:
+        assert read(f"{out}/review/{name}") == read(f"{backlog}/{name}"), name
+
+
 def check_backlog():
     for i in range(6):
         marks = {name: "{{%s=%s}}" % (name, value) for name, value in any_values().items()}
@@ -105,18 +115,20 @@ def check_backlog():
             records.append([name] + [values[field] for field in FIELDS])
         write(f"backlog/{name}", text)
     run("extract", "recipe.json", "backlog", "-o", "out")
-
-    assert read_rows("out/records.csv") == [["source file"] + FIELDS] + records
-    assert sorted({row[0] for row in read_rows("out/review.csv")[1:]}) == pile
-    assert sum(len(files) for _, _, files in os.walk("out/review")) == len(pile)
-    for name in pile:
-        assert read(f"out/review/{name}") == read(f"backlog/{name}"), name
+    check_results("backlog", "out", [["source file"] + FIELDS] + records, pile)
 
     patterns = [pattern_for(rule) for rule in json.loads(read("recipe.json"))["fields"]]
     for name, *values in records:
         notice = read(f"backlog/{name}")
         for pattern, value in zip(patterns, values):
             assert pattern.findall(notice) == [value.encode()], name
+
+
+def check_client(client, count):
+    records, pile = loads.generate(client, count)
+    run("learn", f"{client}/samples", "-o", f"{client}/recipe.json")
+    run("extract", f"{client}/recipe.json", f"{client}/backlog", "-o", f"{client}/out")
+    check_results(f"{client}/backlog", f"{client}/out", records, pile)
 
 
 # Every byte here could start a value, so a search that tried each start would never finish.
@@ -137,5 +149,7 @@ def check_large_samples():
 
 
 check_backlog()
+check_client("text", 20_000)
+check_client("html", 4_000)
 check_hostile_notice()
 check_large_samples()
