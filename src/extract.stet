@@ -1,9 +1,8 @@
 // The extract command, which sorts a folder of notices into records and a pile to review.
 import cores
 import csv
-import file_trees
 import io
-import system
+import ./backlog { Group, Walk }
 import ./extractor { Extractor }
 import ./recipe { Recipe }
 
@@ -11,9 +10,6 @@ const records_file = "records.csv"
 const reasons_file = "review.csv"
 const pile_folder = "review"
 const source_column = "source file"
-
-// Enough notices that handing them to a core costs little beside reading them.
-const batch_size = 64
 
 // A spreadsheet would run a cell that starts with =, and needs a byte-order mark to read UTF-8.
 pub table SheetStyle | prefix: Str {
@@ -26,6 +22,9 @@ pub type OutputProblem = inside_backlog | not_empty
 // A notice that's unreadable is listed for review too, but isn't counted as set aside.
 pub data Counts { records: Int = 0, set_aside: Int = 0, unreadable: Int = 0 }
 
+// A folder of the backlog couldn't be listed. The output is emptied, so that it can be used again.
+data Unlistable { error: io.Error }
+
 // The rows that some notices add to the two sheets.
 data Batch { records: Text, reasons: Text, counts: Counts }
 
@@ -36,7 +35,6 @@ pub fn run(recipe: Recipe, backlog_path: Path, out_path: Path, style: SheetStyle
 
   backlog = io.Folder.open_to_read(backlog_path)
   if io.is_within(out_path, backlog_path) { fail OutputProblem.inside_backlog }
-  names = list_notices(backlog)
 
   out = io.Folder.open_or_create(out_path)
   _lock = out.lock()
@@ -45,9 +43,17 @@ pub fn run(recipe: Recipe, backlog_path: Path, out_path: Path, style: SheetStyle
   pile = out.subfolder(pile_folder)
 
   extractor = Extractor(recipe)
-  batches = cores.map(names.chunks(batch_size).list(), part => {
-    sort_batch(extractor, backlog, part, pile, style)
-  })
+  (batches, _) = cores.fold_stream(
+    Walk(cores.count()),
+    (edit walk) => walk.next_batch(backlog) catch error { fail Unlistable { error } },
+    :in_order,
+    List<Batch>(),
+    groups => sort_batch(extractor, backlog, groups, pile, style),
+    (edit done, take batch) => done.push(batch),
+  ) catch Unlistable(failure) {
+    out.remove_tree(pile_folder)
+    fail failure.error
+  }
 
   pile.sync_tree()
   save_reasons(out, batches, style)
@@ -59,61 +65,53 @@ pub fn run(recipe: Recipe, backlog_path: Path, out_path: Path, style: SheetStyle
   }
 }
 
-// Returns the path of everything below the folder but its subfolders, in order of name. Unlike
-// io.walk, this doesn't look up each file, which would keep the other cores waiting.
-fn list_notices(backlog: io.Folder) -> List<Text> {
-  var names = List<Text>()
-  file_trees.walk_in(backlog, entry => {
-    match entry.event {
-      :found(:folder) | :leaving(..) => {}
-      :found(_) => names.push(system.decode_file_name(entry.relative_path))
-      :failed(reason) => fail file_trees.error_at(entry, reason)
-    }
-
-    :enter
-  })
-
-  names
-}
-
 fn sort_batch(
   extractor: Extractor,
   backlog: io.Folder,
-  names: [Text],
+  groups: [Group],
   pile: io.Folder,
   style: SheetStyle,
 ) -> Batch {
   var records = style.writer(), reasons = style.writer(), counts = Counts {}
-  for name in names {
-    notice = backlog.read(name) catch e {
-      reasons.write_row([name, "", "unreadable: {e.unquoted()}"])
-      counts.unreadable += 1
-      continue
-    }
-
-    match extractor.read(notice) {
-      :record(values) => {
-        records.write_cell(name)
-        for value in values { records.write_cell(value) }
-        records.end_row()
-        counts.records += 1
+  for group in groups {
+    var shelf = Shelf { pile, path: group.folder }
+    group.read_each(backlog, (path, name, contents) => match contents {
+      :unreadable(error) => {
+        reasons.write_row([path, "", "unreadable: {error.unquoted()}"])
+        counts.unreadable += 1
       }
-      :set_aside(problems) => {
-        add_to_pile(pile, name, notice)
-        for problem in problems { reasons.write_row([name, problem.field, problem.reason]) }
-        counts.set_aside += 1
+      :notice(notice) => match extractor.read(notice) {
+        :record(values) => {
+          records.write_cell(path)
+          for value in values { records.write_cell(value) }
+          records.end_row()
+          counts.records += 1
+        }
+        :set_aside(problems) => {
+          shelf.add(name, notice)
+          for problem in problems { reasons.write_row([path, problem.field, problem.reason]) }
+          counts.set_aside += 1
+        }
       }
-    }
+    })
   }
 
   Batch { records: records.take_text(), reasons: reasons.take_text(), counts }
 }
 
+// One folder of the pile, which is made when its first notice is added, and then kept open.
+type Shelf { pile: read io.Folder, path: Str, subfolder: io.Folder? = none }
+
 // The pile is synced once, at the end.
-fn add_to_pile(pile: io.Folder, name: Str, notice: [u8]) {
-  if name.cut_last('/') is (folder, some(_)) { pile.make_folders(folder, durable: false) }
-  file = pile.create_new(name, replacing: none)
-  file.add(notice)
+fn Shelf.add(edit self, name: Str, notice: [u8]) {
+  if @subfolder is none and not @path.is_empty() {
+    @pile.make_folders(@path, durable: false)
+    @subfolder = @pile.subfolder(@path)
+  }
+
+  folder = @subfolder else @pile
+  file = folder.create_new(name, replacing: none)
+  file.write_at(0, notice)
   file.close()
 }
 

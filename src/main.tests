@@ -2,8 +2,8 @@
 import csv
 import sim
 import server/scenarios {
-  CommandResult, check_all_or_nothing, check_concurrent, power_loss, read_file, run_command,
-  write_file,
+  CommandResult, check_all_or_nothing, check_concurrent, main_host, power_loss, read_file,
+  run_command, write_file,
 }
 
 fn notice(id: Str, name: Str, total: Str) -> Text {
@@ -156,6 +156,17 @@ test "extract refuses a damaged recipe or a missing backlog" with scenarios {
     write_file("recipe", `{"fields":[]}`)
     expect run_command(extract_all)
       == failure(2, "the recipe is invalid: a recipe needs at least one field")
+  })
+}
+
+test "a subfolder that can't be listed stops the run, which can then be repeated" with scenarios {
+  with_backlog(() => {
+    main_host().edit_disk(disk => { disk.denied = ["backlog/may"] })
+    expect run_command(extract_all) == failure(2, `"may": access is denied`)
+
+    main_host().edit_disk(disk => { disk.denied = [] })
+    expect run_command(extract_all).exit_code == 0
+    expect_full_results()
   })
 }
 

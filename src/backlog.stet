@@ -1,0 +1,129 @@
+// Walks a backlog in order of name, and deals its notices out in batches. A folder is only listed
+// when its turn comes, so the walk never holds all the names.
+import file_trees
+import io
+import system
+
+// Enough notices that opening their folder, or handing them to a core, costs little.
+const default_group_size = 256
+
+// A batch's rows wait in memory for their turn, so even a whole folder's batch has a limit.
+const max_groups_of_folder = 16
+
+// Some neighboring files of one folder, whose path is empty if it's the backlog itself. Their names
+// are joined by slashes, which takes a third of the memory that a list would.
+pub type Group { pub readonly folder: Text, joined_names: Text, size: Int }
+
+fn Group.names(self) -> List<Str> { @joined_names.split('/').list() }
+
+pub type Contents = notice(List<u8>) | unreadable(io.Error)
+
+// Calls `visit` with each file's path in the backlog, its name and its contents.
+pub fn Group.read_each<E>(self, backlog: io.Folder, visit: fn(Str, Str, Contents) fails E) {
+  // A read by a bare name takes fewer system calls. If the folder can't be opened, reading by the
+  // whole path gives each notice its own reason.
+  folder: io.Folder? = if @folder.is_empty() {
+    none
+  } else {
+    backlog.subfolder(@folder) catch _ { none }
+  }
+
+  var path = join_path(@folder, "")
+  name_at = path.size
+  for name in @names() {
+    path.truncate(name_at)
+    path.add(name)
+    contents = Contents.notice(
+      if folder is some(open) { open.read(name) } else { backlog.read(path) }
+    ) catch e {
+      Contents.unreadable(e)
+    }
+
+    visit(path, name, contents)
+  }
+}
+
+fn join_path(folder: Str, name: Str) -> Text {
+  if folder.is_empty() { name } else { "{folder}/{name}" }
+}
+
+type Pending = folder(Text) | files(Group)
+
+// The next thing to visit is the last of `pending`.
+pub type Walk { pending: List<Pending>, unlisted_folders: Int, core_count: Int, group_size: Int }
+
+pub fn Walk.new(core_count: Int, group_size: Int = default_group_size) -> Walk {
+  require group_size > 0
+
+  Walk { pending: [:folder("")], unlisted_folders: 1, core_count, group_size }
+}
+
+// Returns none after the last batch, and fails if a folder can't be listed.
+pub fn Walk.next_batch(edit self, backlog: io.Folder) -> List<Group>? {
+  var batch = List<Group>(), size = 0
+  while size < @group_size or @should_finish_folder(batch) {
+    next = @pending.pop() else break
+    match take next {
+      :folder(path) => @enter(backlog, path)
+      :files(group) => {
+        size += group.size
+        batch.push(group)
+      }
+    }
+  }
+
+  if batch.is_empty() { none } else { batch }
+}
+
+// Cores that work in the same folder wait for the system's locks on it. So each gets a folder to
+// itself, until too few are left to keep them all busy.
+fn Walk.should_finish_folder(self, batch: [Group]) -> Bool {
+  1 < @core_count <= @unlisted_folders
+    and batch.size < max_groups_of_folder
+    and @pending.last() is some(:files(next))
+    and next.folder == batch[batch.size - 1].folder
+}
+
+fn Walk.enter(edit self, backlog: io.Folder, path: Str) {
+  @unlisted_folders -= 1
+  var contents = if path.is_empty() {
+    list_folder(backlog, path, @group_size)
+  } else {
+    folder = backlog.subfolder(path) catch e {
+      if e.reason is :missing { return }  // It has been removed since it was found.
+      fail io.Error { ..e, path }
+    }
+
+    list_folder(folder, path, @group_size)
+  }
+
+  while contents.pop() is some(item) {
+    if item is :folder(_) { @unlisted_folders += 1 }
+    @pending.push(item)
+  }
+}
+
+// Unlike io's listings, this doesn't look up each file, which would keep the other cores waiting.
+fn list_folder(folder: io.Folder, path: Str, group_size: Int) -> List<Pending> {
+  var contents = List<Pending>()
+  file_trees.walk_in(folder, entry => {
+    name = system.decode_file_name(entry.relative_path)
+    match entry.event {
+      :found(:folder) => contents.push(:folder(join_path(path, name)))
+      :found(_) => if edit contents.last() is some(:files(group)) and group.size < group_size {
+        group.joined_names.add("/{name}")
+        group.size += 1
+      } else {
+        contents.push(:files(Group { folder: path, joined_names: name, size: 1 }))
+      }
+      :leaving(..) => {}
+      :failed(reason) => {
+        fail io.Error { ..file_trees.error_at(entry, reason), path: join_path(path, name) }
+      }
+    }
+
+    :skip
+  })
+
+  contents
+}

@@ -1,0 +1,57 @@
+import system { FakeDisk }
+
+with Fs, Disk, FileInfo, FileControl = FakeDisk.new()
+
+fn backlog_of(paths: [Text]) -> io.Folder {
+  io.make_folders("backlog")
+  for path in paths { Fs.files["backlog/{path}"] = [] }
+  io.Folder.open_to_read("backlog")
+}
+
+fn batches_of(take walk: Walk, backlog: io.Folder) -> List<List<Text>> {
+  var batches = List<List<Text>>()
+  while walk.next_batch(backlog) is some(batch) {
+    batches.push(batch.flat_map(group => group.names().map(name => join_path(group.folder, name))))
+  }
+
+  batches
+}
+
+// Lists the whole tree at once.
+fn plain_paths(backlog: io.Folder) -> List<Text> {
+  var paths = List<Text>()
+  file_trees.walk_in(backlog, entry => {
+    if entry.event is :found(:file) { paths.push(system.decode_file_name(entry.relative_path)) }
+    :enter
+  })
+
+  paths
+}
+
+// These sort among each other, and on both sides of a slash.
+const folders: List<Text> = ["", "a/", "a/a/", "a/c/", "a.d/", "c/", "c/c/c/"]
+const files: List<Text> = [".hidden", "0", "a-", "a0", "b", "z", "é"]
+
+test "a walk gives each file once, in a plain walk's order" (
+  places: List<(u8, u8)>,
+  cores: u8,
+  group_size: u8,
+) {
+  backlog = backlog_of(places.map(((folder, file)) => folders[folder % 7] + files[file % 7]))
+  walk = Walk(cores % 4 + 1, group_size % 3 + 1)
+  expect batches_of(walk, backlog).flatten() == plain_paths(backlog)
+}
+
+test "a core gets a whole folder, until the cores outnumber the folders that are left" {
+  backlog = backlog_of(["a/1", "a/2", "a/3", "b/1", "b/2", "b/3", "c/1"])
+  expect batches_of(Walk(2, group_size: 2), backlog)
+    == [["a/1", "a/2", "a/3"], ["b/1", "b/2"], ["b/3", "c/1"]]
+}
+
+test "a folder that's removed before its turn is passed over" {
+  backlog = backlog_of(["a", "b/1", "c"])
+  var walk = Walk(1, group_size: 1)
+  _ = walk.next_batch(backlog)
+  io.remove_tree("backlog/b")
+  expect batches_of(walk, backlog) == [["c"]]
+}
