@@ -1,26 +1,26 @@
 // The extract command, which sorts a folder of notices into records and a pile to review.
 import cores
-import csv
 import io
 import ./backlog { Group, Walk }
 import ./extractor { Extractor }
 import ./recipe { Recipe }
+import ./sheet { Sheet, SheetStyle }
 
 const records_file = "records.csv"
 const reasons_file = "review.csv"
 const pile_folder = "review"
 const source_column = "source file"
 
-// A spreadsheet would run a cell that starts with =, and needs a byte-order mark to read UTF-8.
-pub table SheetStyle | prefix: Str {
-  exact              | ""
-  spreadsheet        | "\u{feff}"
-}
-
 pub type OutputProblem = inside_backlog | not_empty
 
 // A notice that's unreadable is listed for review too, but isn't counted as set aside.
 pub data Counts { records: Int = 0, set_aside: Int = 0, unreadable: Int = 0 }
+
+fn Counts.add(edit self, more: Counts) {
+  @records += more.records
+  @set_aside += more.set_aside
+  @unreadable += more.unreadable
+}
 
 // A folder of the backlog couldn't be listed. The output is emptied, so that it can be used again.
 data Unlistable { error: io.Error }
@@ -42,28 +42,39 @@ pub fn run(recipe: Recipe, backlog_path: Path, out_path: Path, style: SheetStyle
   out.make_folders(pile_folder)
   pile = out.subfolder(pile_folder)
 
+  var columns: List<Text> = [source_column]
+  for rule in recipe.fields { columns.push(rule.name) }
+  records = Sheet.begin(out, records_file, columns, style)
+  reasons = Sheet.begin(out, reasons_file, [source_column, "field", "reason"], style)
+
   extractor = Extractor(recipe)
-  (batches, _) = cores.fold_stream(
+  (counts, _) = cores.fold_stream(
     Walk(cores.count()),
     (edit walk) => walk.next_batch(backlog) catch error { fail Unlistable { error } },
     :in_order,
-    List<Batch>(),
+    Counts {},
     groups => sort_batch(extractor, backlog, groups, pile, style),
-    (edit done, take batch) => done.push(batch),
+    (edit total, take batch) => {
+      records.add(batch.records)
+      reasons.add(batch.reasons)
+      total.add(batch.counts)
+    },
   ) catch Unlistable(failure) {
+    records.discard(out)
+    reasons.discard(out)
     out.remove_tree(pile_folder)
     fail failure.error
   }
 
   pile.sync_tree()
-  save_reasons(out, batches, style)
-  save_records(out, recipe, batches, style)
-  Counts {
-    records: batches.sum(batch => batch.counts.records),
-    set_aside: batches.sum(batch => batch.counts.set_aside),
-    unreadable: batches.sum(batch => batch.counts.unreadable),
-  }
+  save_reasons(reasons, out)
+  save_records(records, out)
+  counts
 }
+
+// These have their own names so that run's claims can tell them apart.
+fn save_reasons(reasons: Sheet, out: io.Folder) { reasons.save(out) }
+fn save_records(records: Sheet, out: io.Folder) { records.save(out) }
 
 fn sort_batch(
   extractor: Extractor,
@@ -113,33 +124,4 @@ fn Shelf.add(edit self, name: Str, notice: [u8]) {
   file = folder.create_new(name, replacing: none)
   file.write_at(0, notice)
   file.close()
-}
-
-fn save_reasons(out: io.Folder, batches: [Batch], style: SheetStyle) {
-  out.save_with(reasons_file, add => {
-    add(style.header([source_column, "field", "reason"]))
-    for batch in batches { add(batch.reasons) }
-  })
-}
-
-fn save_records(out: io.Folder, recipe: Recipe, batches: [Batch], style: SheetStyle) {
-  var columns: List<Text> = [source_column]
-  for rule in recipe.fields { columns.push(rule.name) }
-  out.save_with(records_file, add => {
-    add(style.header(columns))
-    for batch in batches { add(batch.records) }
-  })
-}
-
-fn SheetStyle.writer(self) -> csv.Writer {
-  match self {
-    :exact => csv.Writer.for_programs(',', line_ending: :lf)
-    :spreadsheet => csv.Writer.for_people(',')
-  }
-}
-
-fn SheetStyle.header(self, columns: [Text]) -> Text {
-  var sheet = @writer()
-  sheet.write_row(columns)
-  "{@prefix}{sheet.take_text()}"
 }

@@ -8,6 +8,7 @@ import ./learn
 import ./learner { Refusal }
 import ./recipe { Recipe }
 import ./sample { BadMark }
+import ./sheet { SheetStyle }
 
 // Learns the fixed text around marked values, and pulls the same values from other notices.
 type Command =
@@ -39,7 +40,7 @@ fn main() -> u8 {
   match command {
     :learn(samples, options) => run_learn(samples.path(), options.out.path())
     :extract(recipe, backlog, options) => {
-      style: extract.SheetStyle = if options.spreadsheet { :spreadsheet } else { :exact }
+      style: SheetStyle = if options.spreadsheet { :spreadsheet } else { :exact }
       run_extract(recipe.path(), backlog.path(), options.out.path(), style)
     }
   }
@@ -59,7 +60,7 @@ fn run_learn(samples: Path, recipe: Path) -> u8 {
   0
 }
 
-fn run_extract(recipe_file: Path, backlog: Path, out: Path, style: extract.SheetStyle) -> u8 {
+fn run_extract(recipe_file: Path, backlog: Path, out: Path, style: SheetStyle) -> u8 {
   counts = extract.run(Recipe.from_json(io.read(recipe_file)), backlog, out, style) catch e {
     return report_error(2, match e {
       json.Error(error) => "the recipe is invalid: {error}"
