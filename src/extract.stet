@@ -77,7 +77,7 @@ fn save_reasons(reasons: Sheet, out: io.Folder) { reasons.save(out) }
 fn save_records(records: Sheet, out: io.Folder) { records.save(out) }
 
 fn sort_batch(
-  extractor: Extractor,
+  take extractor: Extractor,
   backlog: io.Folder,
   groups: [Group],
   pile: io.Folder,
@@ -91,17 +91,20 @@ fn sort_batch(
         reasons.write_row([path, "", "unreadable: {error.unquoted()}"])
         counts.unreadable += 1
       }
-      :notice(notice) => match extractor.read(notice) {
-        :record(values) => {
-          records.write_cell(path)
-          for value in values { records.write_cell(value) }
-          records.end_row()
-          counts.records += 1
-        }
-        :set_aside(problems) => {
-          shelf.add(name, notice)
-          for problem in problems { reasons.write_row([path, problem.field, problem.reason]) }
-          counts.set_aside += 1
+      :notice(notice) => {
+        if counts.records + counts.set_aside == 0 { extractor.tune(notice) }
+        match extractor.read(notice) {
+          :record(values) => {
+            records.write_cell(path)
+            for value in values { records.write_cell(value) }
+            records.end_row()
+            counts.records += 1
+          }
+          :set_aside(problems) => {
+            shelf.add(name, notice)
+            for problem in problems { reasons.write_row([path, problem.field, problem.reason]) }
+            counts.set_aside += 1
+          }
         }
       }
     })

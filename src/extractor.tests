@@ -1,3 +1,6 @@
+import ./plain
+import ./recipe { Side }
+
 fn extractor() -> Extractor {
   name = Rule {
     name: "name",
@@ -64,5 +67,47 @@ test "a damaged notice gives a reason, or values that are in it" (position: u8, 
       expect notice.contains("For: {values[0]}.") and notice.contains("\nTotal: {values[1]}\n")
     }
     :set_aside(found) => expect not found.is_empty()
+  }
+}
+
+// Some are too short for the sieve, some overlap, and some could be part of a value.
+const anchors: List<Text> = ["", ";", ".", "No: ", "Lot No: ", "....", "1.1.1", " kg;", "</td><td>"]
+
+data AnyField { before: u8, after: u8, label: Side?, digits: u8, gap: u8 }
+
+test "a whole recipe gets the plain search's answer" (
+  first: AnyField,
+  rest: List<AnyField>,
+  is_tuned: Bool,
+) {
+  var rules = List<Rule>(), notice = ""
+  for i, field in [first] + rest.first_items(3) {
+    before = anchors[field.before % anchors.size]
+    after = anchors[field.after % anchors.size]
+    rules.push(Rule {
+      name: "f{i}",
+      before,
+      after,
+      label: field.label,
+      classes: [:digits],
+      symbols: ".",
+    })
+
+    notice.add("{before}{"1".repeat(field.digits % 40)}{after}{"-".repeat(field.gap % 80)}")
+  }
+
+  var reader = Extractor(Recipe { fields: rules })
+  if is_tuned { reader.tune(notice) }
+  doubtful = rules.filter(rule => plain.search(rule, notice) is none)
+  match reader.read(notice) {
+    :record(values) => {
+      expect doubtful.is_empty()
+      spans = rules.filter_map(rule => plain.search(rule, notice))
+      expect values == spans.map(((start, end)) => notice[start..end])
+    }
+    :set_aside(found) => expect found == doubtful.map(rule => {
+      :doubt(doubt) = Matcher(rule).find(notice) else panic("a doubtful field has a value")
+      Problem { field: rule.name, reason: explain(doubt, rule, notice) }
+    })
   }
 }

@@ -5,6 +5,7 @@
 import ./byte_set { ByteSet }
 import ./needle { Needle }
 import ./recipe { Rule, Side }
+import ./sieve { Places }
 
 // The bytes start..end of a notice.
 pub data Span { start: Size, end: Size } where start < end
@@ -64,6 +65,21 @@ pub fn Matcher.find(self, notice: [u8]) -> Finding {
     return :doubt(:repeated_label(side, at, again))
   }
 
+  @beside_label(notice, side, at)
+}
+
+// Gives the same answer as `find`, for a caller that has already searched for the label.
+pub fn Matcher.find_by_label(self, notice: [u8], places: Places) -> Finding {
+  side = @label else panic("only a rule that has a label has places for it")
+  offset = if side is :before { @before.needle?.phrase.size else 0 } else { 0 }
+  match places {
+    :nowhere => :doubt(:missing_anchor(side))
+    :once(at) => @beside_label(notice, side, at + offset)
+    :repeated(at, again) => :doubt(:repeated_label(side, at + offset, again + offset))
+  }
+}
+
+fn Matcher.beside_label(self, notice: [u8], side: Side, at: Size) -> Finding {
   match side {
     :before => @only_fit(notice, at, at)
     :after => @only_fit(notice, @allowed.run_start(notice, at), at)

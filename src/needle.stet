@@ -22,7 +22,7 @@ pub fn Needle.new(phrase: [u8]) -> Needle {
 }
 
 // A rough rank of how often a byte turns up in a notice. It only affects speed.
-table commonness(byte: u8) -> Int {
+pub table commonness(byte: u8) -> Int {
   ' '                             => 5
   'e' or 't' or 'a' or 'o' or 'i' or 'n' or 'r' => 4
   's' or 'l' or 'd' or '<' or '>' or '\n' or '\r' => 3
