@@ -3,6 +3,7 @@ import cores
 import io
 import ./backlog { Group, Walk }
 import ./extractor { Extractor }
+import ./pile { Shelf, with_early_syncs }
 import ./recipe { Recipe }
 import ./sheet { Sheet, SheetStyle }
 
@@ -48,17 +49,20 @@ pub fn run(recipe: Recipe, backlog_path: Path, out_path: Path, style: SheetStyle
   reasons = Sheet.begin(out, reasons_file, [source_column, "field", "reason"], style)
 
   extractor = Extractor(recipe)
-  (counts, _) = cores.fold_stream(
-    Walk(cores.count()),
-    (edit walk) => walk.next_batch(backlog) catch error { fail Unlistable { error } },
-    :in_order,
-    Counts {},
-    groups => sort_batch(extractor, backlog, groups, pile, style),
-    (edit total, take batch) => {
-      records.add(batch.records)
-      reasons.add(batch.reasons)
-      total.add(batch.counts)
-    },
+  (counts, _) = with_early_syncs(
+    pile,
+    () => cores.fold_stream(
+      Walk(cores.count()),
+      (edit walk) => walk.next_batch(backlog) catch error { fail Unlistable { error } },
+      :in_order,
+      Counts {},
+      groups => sort_batch(extractor, backlog, groups, pile, style),
+      (edit total, take batch) => {
+        records.add(batch.records)
+        reasons.add(batch.reasons)
+        total.add(batch.counts)
+      },
+    ),
   ) catch Unlistable(failure) {
     records.discard(out)
     reasons.discard(out)
@@ -85,7 +89,7 @@ fn sort_batch(
 ) -> Batch {
   var records = style.writer(), reasons = style.writer(), counts = Counts {}
   for group in groups {
-    var shelf = Shelf { pile, path: group.folder }
+    var shelf = Shelf(pile, group.folder)
     group.read_each(backlog, (path, name, contents) => match contents {
       :unreadable(error) => {
         reasons.write_row([path, "", "unreadable: {error.unquoted()}"])
@@ -111,20 +115,4 @@ fn sort_batch(
   }
 
   Batch { records: records.take_text(), reasons: reasons.take_text(), counts }
-}
-
-// One folder of the pile, which is made when its first notice is added, and then kept open.
-type Shelf { pile: read io.Folder, path: Str, subfolder: io.Folder? = none }
-
-// The pile is synced once, at the end.
-fn Shelf.add(edit self, name: Str, notice: [u8]) {
-  if @subfolder is none and not @path.is_empty() {
-    @pile.make_folders(@path, durable: false)
-    @subfolder = @pile.subfolder(@path)
-  }
-
-  folder = @subfolder else @pile
-  file = folder.create_new(name, replacing: none)
-  file.write_at(0, notice)
-  file.close()
 }
