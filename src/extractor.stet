@@ -36,7 +36,7 @@ pub fn Extractor.new(recipe: Recipe) -> Extractor {
 // Makes it faster on notices that resemble this one, and changes no answer.
 pub fn Extractor.tune(edit self, typical: [u8]) { @sieve = Sieve(@labels, typical) }
 
-fn Field.find(self, notice: [u8], label_places: [Places]) -> Finding {
+inline fn Field.find(self, notice: [u8], label_places: [Places]) -> Finding {
   some(index) = @label_index else return @matcher.find(notice)
   @matcher.find_by_label(notice, label_places[index])
 }

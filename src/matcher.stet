@@ -43,8 +43,30 @@ fn Anchor.next(self, notice: [u8], from: Size, to: Size) -> Size? {
   }
 }
 
+inline fn Anchor.is_at(self, notice: [u8], at: Size) -> Bool {
+  some(needle) = @needle else return at == (if @side is :before { 0 } else { notice.size })
+  match @side {
+    :before => notice[..at].ends_with(needle.phrase)
+    :after => notice[at..].starts_with(needle.phrase)
+  }
+}
+
 // A rule that's prepared for searching.
-pub type Matcher { before: Anchor, after: Anchor, label: Side?, allowed: ByteSet }
+pub type Matcher {
+  before: Anchor,
+  after: Anchor,
+  label: Side?,
+  allowed: ByteSet,
+  takes_whole_run: Bool,
+}
+
+// Whether a value has to be the whole run of allowed characters beside its label. It does if the
+// other anchor touches it with a character that isn't allowed, and so can't be inside the run.
+fn takes_whole_run(rule: Rule) -> Bool {
+  side = rule.label else return false
+  touching = if side is :before { rule.after.bytes.first() } else { rule.before.bytes.last() }
+  not (touching is some(byte) and rule.allows(byte))
+}
 
 pub fn Matcher.new(rule: Rule) -> Matcher {
   Matcher {
@@ -52,6 +74,7 @@ pub fn Matcher.new(rule: Rule) -> Matcher {
     after: Anchor(:after, rule.after),
     label: rule.label,
     allowed: ByteSet(byte => rule.allows(byte)),
+    takes_whole_run: takes_whole_run(rule),
   }
 }
 
@@ -69,7 +92,7 @@ pub fn Matcher.find(self, notice: [u8]) -> Finding {
 }
 
 // Gives the same answer as `find`, for a caller that has already searched for the label.
-pub fn Matcher.find_by_label(self, notice: [u8], places: Places) -> Finding {
+pub inline fn Matcher.find_by_label(self, notice: [u8], places: Places) -> Finding {
   side = @label else panic("only a rule that has a label has places for it")
   offset = if side is :before { @before.needle?.phrase.size else 0 } else { 0 }
   match places {
@@ -79,10 +102,29 @@ pub fn Matcher.find_by_label(self, notice: [u8], places: Places) -> Finding {
   }
 }
 
-fn Matcher.beside_label(self, notice: [u8], side: Side, at: Size) -> Finding {
+inline fn Matcher.beside_label(self, notice: [u8], side: Side, at: Size) -> Finding {
+  if @takes_whole_run {
+    span = @whole_run(notice, side, at) else return :doubt(@why_nothing_fits(notice))
+    return :value(span)
+  }
+
   match side {
     :before => @only_fit(notice, at, at)
     :after => @only_fit(notice, @allowed.run_start(notice, at), at)
+  }
+}
+
+// Returns the run of allowed characters beside the label, if it fits.
+inline fn Matcher.whole_run(self, notice: [u8], side: Side, at: Size) -> Span? {
+  match side {
+    :before => {
+      end = @allowed.run_end(notice, at)
+      if at < end and @after.is_at(notice, end) { Span { start: at, end } } else { none }
+    }
+    :after => {
+      start = @allowed.run_start(notice, at)
+      if start < at and @before.is_at(notice, start) { Span { start, end: at } } else { none }
+    }
   }
 }
 

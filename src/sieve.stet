@@ -10,6 +10,9 @@ pub const window_size = 4
 const block = 64
 const bucket_count = 8
 
+// How many blocks are filtered before their hits are compared.
+const stretch = 64
+
 // A bucket lets through any mixture of its phrases' windows, so it only gets two.
 const phrases_in_pass = 2 * bucket_count
 
@@ -69,17 +72,26 @@ simd fn Pass.scan(self, text: [u8], edit found: [Places]) {
     return
   }
 
-  tables = copy @tables
+  // Hits are gathered without a branch, since no predictor can guess which blocks have them.
+  var bases = [0; stretch], hits = [u64(0); stretch]
   last = end - block
   var at: Size = 0
   while at < last {
-    hits = hits_in_block(tables, text, at)
-    if hits != 0 { @compare_hits(text, at, hits, edit found) }
-    at += block
+    stop = min(last, at + stretch * block)
+    var count = 0
+    while at < stop {
+      in_block = hits_in_block(@tables, text, at)
+      bases[count] = at
+      hits[count] = in_block
+      count += Int(in_block != 0)
+      at += block
+    }
+
+    for i in 0..count { @compare_hits(text, bases[i], hits[i], edit found) }
   }
 
   // The last block overlaps the one before it, whose hits mustn't count twice.
-  @compare_hits(text, at, hits_in_block(tables, text, last) >> (at - last), edit found)
+  @compare_hits(text, at, hits_in_block(@tables, text, last) >> (at - last), edit found)
 }
 
 inline fn buckets_at(tables: [[u8; 32]; window_size], text: [u8], at: Size) -> u8 {

@@ -44,6 +44,13 @@ test "a phrase is found once at every position around the edges of blocks" {
   }
 }
 
+test "hits in every block of a long text don't hide a phrase at the edge of a stretch" {
+  sieve = Sieve([copy "....".bytes, copy "No: ".bytes], [])
+  at = stretch * block + each(-4..4)
+  expect sieve.find("{".".repeat(at)}No: {".".repeat(each(0, 64, 200))}")
+    == [:repeated(0, 1), :once(at)]
+}
+
 test "there may be more phrases than one pass takes" {
   phrases = List<Phrase>.filled_by(40, i => copy "<{i.zero_pad(2)}>".bytes)
   text = phrases.flatten()
