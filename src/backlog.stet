@@ -16,6 +16,11 @@ pub type Group { pub readonly folder: Text, joined_names: Text, size: Int }
 
 fn Group.names(self) -> List<Str> { @joined_names.split('/').list() }
 
+// Returns the first notice if it can be read. If it can't, `read_each` will say why.
+pub fn Group.peek(self, backlog: io.Folder) -> List<u8>? {
+  backlog.read(join_path(@folder, @joined_names.cut('/').0)) catch _ { none }
+}
+
 pub type Contents = notice(List<u8>) | unreadable(io.Error)
 
 // Calls `visit` with each file's path in the backlog, its name and its contents.

@@ -1,6 +1,7 @@
 // The extract command, which sorts a folder of notices into records and a pile to review.
 import cores
 import io
+import tasks
 import ./backlog { Group, Walk }
 import ./extractor { Extractor }
 import ./pile { Shelf, with_early_syncs }
@@ -11,6 +12,9 @@ const records_file = "records.csv"
 const reasons_file = "review.csv"
 const pile_folder = "review"
 const source_column = "source file"
+
+// While a read waits for the disk, its core goes on with another group.
+const reads_at_once = 4
 
 pub type OutputProblem = inside_backlog | not_empty
 
@@ -27,7 +31,7 @@ fn Counts.add(edit self, more: Counts) {
 data Unlistable { error: io.Error }
 
 // The rows that some notices add to the two sheets.
-data Batch { records: Text, reasons: Text, counts: Counts }
+data Rows { records: Text, reasons: Text, counts: Counts }
 
 pub fn run(recipe: Recipe, backlog_path: Path, out_path: Path, style: SheetStyle) -> Counts {
   // The records mark a finished run, so they're saved last.
@@ -57,10 +61,10 @@ pub fn run(recipe: Recipe, backlog_path: Path, out_path: Path, style: SheetStyle
       :in_order,
       Counts {},
       groups => sort_batch(extractor, backlog, groups, pile, style),
-      (edit total, take batch) => {
-        records.add(batch.records)
-        reasons.add(batch.reasons)
-        total.add(batch.counts)
+      (edit total, take batch) => for rows in batch {
+        records.add(rows.records)
+        reasons.add(rows.reasons)
+        total.add(rows.counts)
       },
     ),
   ) catch Unlistable(failure) {
@@ -86,33 +90,43 @@ fn sort_batch(
   groups: [Group],
   pile: io.Folder,
   style: SheetStyle,
-) -> Batch {
-  var records = style.writer(), reasons = style.writer(), counts = Counts {}
-  for group in groups {
-    var shelf = Shelf(pile, group.folder)
-    group.read_each(backlog, (path, name, contents) => match contents {
-      :unreadable(error) => {
-        reasons.write_row([path, "", "unreadable: {error.unquoted()}"])
-        counts.unreadable += 1
-      }
-      :notice(notice) => {
-        if counts.records + counts.set_aside == 0 { extractor.tune(notice) }
-        match extractor.read(notice) {
-          :record(values) => {
-            records.write_cell(path)
-            for value in values { records.write_cell(value) }
-            records.end_row()
-            counts.records += 1
-          }
-          :set_aside(problems) => {
-            shelf.add(name, notice)
-            for problem in problems { reasons.write_row([path, problem.field, problem.reason]) }
-            counts.set_aside += 1
-          }
-        }
-      }
-    })
-  }
+) -> List<Rows> {
+  if groups[0].peek(backlog) is some(typical) { extractor.tune(typical) }
+  tasks.map(
+    groups,
+    max_tasks: reads_at_once,
+    group => sort_group(extractor, backlog, group, pile, style),
+  )
+}
 
-  Batch { records: records.take_text(), reasons: reasons.take_text(), counts }
+fn sort_group(
+  extractor: Extractor,
+  backlog: io.Folder,
+  group: Group,
+  pile: io.Folder,
+  style: SheetStyle,
+) -> Rows {
+  var records = style.writer(), reasons = style.writer(), counts = Counts {}
+  var shelf = Shelf(pile, group.folder)
+  group.read_each(backlog, (path, name, contents) => match contents {
+    :unreadable(error) => {
+      reasons.write_row([path, "", "unreadable: {error.unquoted()}"])
+      counts.unreadable += 1
+    }
+    :notice(notice) => match extractor.read(notice) {
+      :record(values) => {
+        records.write_cell(path)
+        for value in values { records.write_cell(value) }
+        records.end_row()
+        counts.records += 1
+      }
+      :set_aside(problems) => {
+        shelf.add(name, notice)
+        for problem in problems { reasons.write_row([path, problem.field, problem.reason]) }
+        counts.set_aside += 1
+      }
+    }
+  })
+
+  Rows { records: records.take_text(), reasons: reasons.take_text(), counts }
 }
