@@ -124,7 +124,8 @@ inline fn Pass.compare_at(self, text: [u8], at: Size, edit found: [Places]) {
   while candidates != 0 {
     i = masks.first_set_bit(candidates)
     start = at - @probes[i].window_at
-    if start >= 0 and text[start..].starts_with(@probes[i].phrase) { found[i].add(start) }
+    is_needed = start >= 0 and found[i] is not :repeated(..)
+    if is_needed and text[start..].starts_with(@probes[i].phrase) { found[i].add(start) }
     candidates = masks.clear_first_set_bit(candidates)
   }
 }

@@ -140,6 +140,32 @@ def check_hostile_notice():
     assert read_rows("hostile/out/records.csv") == [["source file", "n"], ["spaces", "7"]]
 
 
+# The label is at every position, so comparing it at each would never finish.
+def check_hostile_label():
+    rule = {"name": "n", "before": " " * 500_000, "after": ";", "label": "before"}
+    write("hostile/label.json", json.dumps({"fields": [{**rule, "classes": [], "symbols": "-"}]}))
+    run("extract", "hostile/label.json", "hostile/backlog", "-o", "hostile/label")
+    assert read_rows("hostile/label/review.csv")[1][2].startswith("repeated label")
+
+
+# Files lie between subfolders of all sizes, so several cores make the same folders of the pile.
+def check_ragged_tree():
+    rule = {"name": "n", "before": "No: ", "after": "", "label": "before", "classes": ["digits"]}
+    write("ragged/recipe.json", json.dumps({"fields": [{**rule, "symbols": ""}]}))
+    numbers = {}
+    for i in range(12_000):
+        folders = [str(min(rng.randrange(30), 9)) for _ in range(rng.randrange(4))]
+        name = "/".join(folders + [f"{i}.txt"])
+        numbers[name] = str(i) if i % 3 else "none"
+        write(f"ragged/backlog/{name}", f"No: {numbers[name]}")
+    run("extract", "ragged/recipe.json", "ragged/backlog", "-o", "ragged/out")
+
+    names = sorted(numbers, key=lambda name: name.split("/"))
+    records = [[name, numbers[name]] for name in names if numbers[name] != "none"]
+    pile = sorted(name for name in names if numbers[name] == "none")
+    check_results("ragged/backlog", "ragged/out", [["source file", "n"]] + records, pile)
+
+
 # These share megabytes of text, which offers hundreds of thousands of anchors.
 def check_large_samples():
     for i in range(3):
@@ -152,4 +178,6 @@ check_backlog()
 check_client("text", 20_000)
 check_client("html", 4_000)
 check_hostile_notice()
+check_hostile_label()
+check_ragged_tree()
 check_large_samples()
