@@ -38,12 +38,12 @@ pub fn with_early_syncs<T: Owned, E>(pile: io.Folder, fill: fn() -> T fails E | 
   filled
 }
 
-// A lost write may be reported to just one sync, so none is abandoned and no failure is ignored.
+// A lost write may be reported to just one sync, so none that begins is abandoned or ignored.
 fn keep_syncing(pile: io.Folder) {
   while tasks.sleep(sync_interval) is :woke {
     match tasks.uncanceled(forever, () => FileControl.sync_filesystem(pile.handle)) {
-      :done => {}
-      :failed(:invalid) => return  // This disk can only be synced a file at a time.
+      :done | :failed(:busy) => {}
+      :failed(:invalid | :unsupported) => return  // This disk can only be synced a file at a time.
       :failed(reason) => fail pile.error("", reason)
       :timed_out | :canceled | :malformed => fail pile.error("", :other)
     }

@@ -27,7 +27,13 @@ test "an early sync that fails is reported" {
 }
 
 test "a disk that can't be synced whole does without early syncs" {
-  FileControl.sync_filesystem.answer_next(:failed(:invalid))
+  FileControl.sync_filesystem.answer_next(:failed(each(:invalid, :unsupported)))
   expect fill_slowly() == 2
   expect FileControl.sync_filesystem.calls.size == 1
+}
+
+test "an early sync that can't begin is tried again" {
+  FileControl.sync_filesystem.answer_next(:failed(:busy))
+  expect fill_slowly() == 2
+  expect FileControl.sync_filesystem.calls.size == 2
 }
