@@ -35,8 +35,13 @@ data Rows { records: Text, reasons: Text, counts: Counts }
 
 pub fn run(recipe: Recipe, backlog_path: Path, out_path: Path, style: SheetStyle) -> Counts {
   // The records mark a finished run, so they're saved last.
-  claim before save_records { io.Folder.sync_tree returned _ and save_reasons returned _ }
-  claim if succeeds { save_records returned _ }
+  claim before Sheet.save_as(_, _, name) {
+    if name == records_file {
+      io.Folder.sync_tree returned _ and Sheet.save_as(name: reasons_file) returned _
+    }
+  }
+
+  claim if succeeds { Sheet.save_as(name: records_file) returned _ }
 
   backlog = io.Folder.open_to_read(backlog_path)
   if io.is_within(out_path, backlog_path) { fail OutputProblem.inside_backlog }
@@ -75,14 +80,10 @@ pub fn run(recipe: Recipe, backlog_path: Path, out_path: Path, style: SheetStyle
   }
 
   pile.sync_tree()
-  save_reasons(reasons, out)
-  save_records(records, out)
+  reasons.save_as(out, reasons_file)
+  records.save_as(out, records_file)
   counts
 }
-
-// These have their own names so that run's claims can tell them apart.
-fn save_reasons(reasons: Sheet, out: io.Folder) { reasons.save(out) }
-fn save_records(records: Sheet, out: io.Folder) { records.save(out) }
 
 fn sort_batch(
   take extractor: Extractor,

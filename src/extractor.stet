@@ -42,25 +42,25 @@ inline fn Field.find(self, notice: [u8], label_places: [Places]) -> Finding {
 }
 
 // The bytes that the search finds for a field, or none if it's in doubt.
-spec fn Field.found(self, notice: [u8]) -> [u8]? {
-  :value(span) = @matcher.find(notice) else return none
+spec fn Field.found(self, sieve: Sieve, notice: [u8]) -> [u8]? {
+  :value(span) = @find(notice, sieve.find(notice)) else return none
   notice.slice(span.start, span.end)
 }
 
-spec fn Field.has_text(self, notice: [u8]) -> Bool {
-  @found(notice) is some(value) and value.utf8() is not none
+spec fn Field.has_text(self, sieve: Sieve, notice: [u8]) -> Bool {
+  @found(sieve, notice) is some(value) and value.utf8() is not none
 }
 
 pub fn Extractor.read(self, notice: [u8]) -> Outcome {
   // A record has every field, and each value is exactly what the search found.
-  tested claim if result is :record(values) {
+  claim if result is :record(values) {
     values.size == @fields.size
-      and every i in 0..values.size { @fields[i].found(notice) == values[i].bytes }
+      and every i in 0..values.size { @fields[i].found(@sieve, notice) == values[i].bytes }
   }
 
   // A notice is only set aside if some field has no usable value, and then a reason is given.
-  tested claim if result is :set_aside(problems) {
-    problems.size > 0 and any i in 0..@fields.size { not @fields[i].has_text(notice) }
+  claim if result is :set_aside(problems) {
+    problems.size > 0 and any i in 0..@fields.size { not @fields[i].has_text(@sieve, notice) }
   }
 
   label_places = @sieve.find(notice)
@@ -69,9 +69,9 @@ pub fn Extractor.read(self, notice: [u8]) -> Outcome {
   for at, field in @fields {
     invariant values.size + problems.size == at
     invariant if problems.is_empty() {
-      every i in 0..at { @fields[i].found(notice) == values[i].bytes }
+      every i in 0..at { @fields[i].found(@sieve, notice) == values[i].bytes }
     } else {
-      any i in 0..at { not @fields[i].has_text(notice) }
+      any i in 0..at { not @fields[i].has_text(@sieve, notice) }
     }
 
     match field.find(notice, label_places) {

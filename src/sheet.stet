@@ -15,29 +15,28 @@ pub fn SheetStyle.writer(self) -> csv.Writer {
   }
 }
 
-pub type Sheet { name: Text, draft: io.File }
-
-fn draft_name(name: Str) -> Text { ".{name}.unfinished" }
+pub type Sheet { draft_name: Text, draft: io.File }
 
 pub fn Sheet.begin(out: io.Folder, name: Str, columns: [Text], style: SheetStyle) -> Sheet {
   var header = style.writer()
   header.write_row(columns)
-  draft = out.create_new(draft_name(name), replacing: none)
+  draft_name = ".{name}.unfinished"
+  draft = out.create_new(draft_name, replacing: none)
   draft.add("{style.prefix}{header.take_text()}")
-  Sheet { name, draft }
+  Sheet { draft_name, draft }
 }
 
 pub fn Sheet.add(self, rows: Str) {
   if not rows.is_empty() { @draft.add(rows) }
 }
 
-pub fn Sheet.save(self, out: io.Folder) {
+pub fn Sheet.save_as(self, out: io.Folder, name: Str) {
   // A power cut can't leave part of a sheet under its name.
   claim before io.Folder.rename { io.File.sync returned _ }
-  claim if succeeds { io.Folder.rename returned _ }
+  claim if succeeds { io.Folder.rename(to: name) returned _ }
 
   @draft.sync()
-  out.rename(draft_name(@name), @name)
+  out.rename(@draft_name, name)
 }
 
-pub fn Sheet.discard(self, out: io.Folder) { out.remove(draft_name(@name)) }
+pub fn Sheet.discard(self, out: io.Folder) { out.remove(@draft_name) }
