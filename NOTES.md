@@ -39,4 +39,8 @@
   Nothing is decoded, whether it's HTML or quoted-printable mail.
 - A notice needn't be UTF-8, but it's set aside if one of its values isn't.
 - review.csv has a row for each doubtful field. A link, a pipe or a file that can't be read gets a row
-  there too, but no copy. A subfolder that can't be listed stops the run.
+  there too, but no copy. A subfolder that can't be listed stops the run, and leaves the output folder
+  empty.
+- Each folder of the backlog is listed when its turn comes, so a notice that arrives during a run may
+  or may not be included.
+- A run that's cut short leaves its rows so far in .records.csv.unfinished and .review.csv.unfinished.

@@ -53,8 +53,17 @@ glean exits with 0 when it has finished, even if notices were set aside. It exit
 samples teach no recipe or a notice can't be read, and with 2 for any other problem. If there's no
 records.csv, the run didn't finish, so remove the folder and run it again.
 
-On four cores, 200,000 cached notices of about 2 KB each take 0.8 s and 27 MB. Most of that time goes
-on reading the files.
+## Speed
+
+These are on four cores, with folders of 3,000 notices, of which a tenth are set aside. Most of the
+time goes on opening, reading and copying files. slow/time_loads.py times builds on the cached ones.
+
+| Backlog | Fields | Cached | From the disk |
+|-|-|-|-|
+| 500,000 text notices of 1 to 4 KB | 9 | 1.4 s, 12 MB | 5.9 s, 15 MB |
+| 100,000 HTML notices of 10 to 30 KB | 12 | 0.55 s, 11 MB | 2.3 s, 17 MB |
+
+Memory grows with the largest folder and the largest notices, and not with the whole backlog.
 
 ## What's checked
 
@@ -62,7 +71,8 @@ on reading the files.
 - A record has a value for every field, and each is exactly the bytes that the search found in that
   notice. A notice is only set aside if the search has no UTF-8 value for some field.
 - `learn` only saves a recipe that the learner has accepted.
-- `extract` only saves records.csv after it has saved review.csv.
+- `extract` only saves records.csv after it has saved review.csv. Until it's saved, a sheet is a
+  hidden draft. What goes into each draft is only tested.
 
 **Checked on every run**
 - Before the learner accepts a recipe, it applies it to every sample, and requires each value to be
@@ -71,8 +81,9 @@ on reading the files.
 
 **Only tested**
 - That the vector search agrees with a plain one, and so notices a missing anchor or a competing
-  value. It's compared with a search that tries every span, and with regular expressions on 20,000
-  generated notices.
-- Reading the marks, choosing good anchors, saving and reading the recipe, and writing the CSV.
+  value. That includes finding all the labels in one pass. It's compared with a search that tries
+  every span, and with regular expressions on 20,000 generated notices.
+- Reading the marks, choosing good anchors, saving and reading the recipe, walking the backlog in
+  order, and writing the CSV.
 - That each notice ends up in exactly one place, that the inputs and earlier results are left alone,
   and that a crash, a failing disk or a second run never leaves records.csv beside a partial pile.
