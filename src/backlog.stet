@@ -52,6 +52,9 @@ fn join_path(folder: Str, name: Str) -> Text {
   if folder.is_empty() { name } else { "{folder}/{name}" }
 }
 
+// `lost_folder` comes right after the groups. It was found, but had gone when its turn came.
+pub data Batch { groups: List<Group>, lost_folder: Text? = none }
+
 type Pending = folder(Text) | files(Group)
 
 // The next thing to visit is the last of `pending`.
@@ -63,21 +66,27 @@ pub fn Walk.new(core_count: Int, group_size: Int = default_group_size) -> Walk {
   Walk { pending: [:folder("")], unlisted_folders: 1, core_count, group_size }
 }
 
-// Returns none after the last batch, and fails if a folder can't be listed.
-pub fn Walk.next_batch(edit self, backlog: io.Folder) -> List<Group>? {
-  var batch = List<Group>(), size = 0
-  while size < @group_size or @should_finish_folder(batch) {
+// Returns none after the last batch, and fails if a folder is there but can't be listed.
+pub fn Walk.next_batch(edit self, backlog: io.Folder) -> Batch? {
+  var groups = List<Group>(), size = 0
+  while size < @group_size or @should_finish_folder(groups) {
     next = @pending.pop() else break
     match take next {
-      :folder(path) => @enter(backlog, path)
+      :folder(path) => {
+        @unlisted_folders -= 1
+        contents = list_path(backlog, path, @group_size)
+          else return Batch { groups, lost_folder: path }
+
+        @add_pending(contents)
+      }
       :files(group) => {
         size += group.size
-        batch.push(group)
+        groups.push(group)
       }
     }
   }
 
-  if batch.is_empty() { none } else { batch }
+  if groups.is_empty() { none } else { Batch { groups } }
 }
 
 // Cores that work in the same folder wait for the system's locks on it. So each gets a folder to
@@ -89,23 +98,23 @@ fn Walk.should_finish_folder(self, batch: [Group]) -> Bool {
     and next.folder == batch[batch.size - 1].folder
 }
 
-fn Walk.enter(edit self, backlog: io.Folder, path: Str) {
-  @unlisted_folders -= 1
-  var contents = if path.is_empty() {
-    list_folder(backlog, path, @group_size)
-  } else {
-    folder = backlog.subfolder(path) catch e {
-      if e.reason is :missing { return }  // It has been removed since it was found.
-      fail io.Error { ..e, path }
-    }
-
-    list_folder(folder, path, @group_size)
-  }
-
+fn Walk.add_pending(edit self, take contents: List<Pending>) {
   while contents.pop() is some(item) {
     if item is :folder(_) { @unlisted_folders += 1 }
     @pending.push(item)
   }
+}
+
+// Returns none if the folder has been moved or removed since it was found.
+fn list_path(backlog: io.Folder, path: Str, group_size: Int) -> List<Pending>? {
+  if path.is_empty() { return list_folder(backlog, path, group_size) }
+
+  folder = backlog.subfolder(path) catch e {
+    if e.reason is :missing { return none }
+    fail io.Error { ..e, path }
+  }
+
+  list_folder(folder, path, group_size)
 }
 
 // Unlike io's listings, this doesn't look up each file, which would keep the other cores waiting.

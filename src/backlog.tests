@@ -11,7 +11,11 @@ fn backlog_of(paths: [Text]) -> io.Folder {
 fn batches_of(take walk: Walk, backlog: io.Folder) -> List<List<Text>> {
   var batches = List<List<Text>>()
   while walk.next_batch(backlog) is some(batch) {
-    batches.push(batch.flat_map(group => group.names().map(name => join_path(group.folder, name))))
+    var paths =
+      batch.groups.flat_map(group => { group.names().map(name => join_path(group.folder, name)) })
+
+    if batch.lost_folder is some(path) { paths.push("lost {path}") }
+    batches.push(paths)
   }
 
   batches
@@ -48,10 +52,10 @@ test "a core gets a whole folder, until the cores outnumber the folders that are
     == [["a/1", "a/2", "a/3"], ["b/1", "b/2"], ["b/3", "c/1"]]
 }
 
-test "a folder that's removed before its turn is passed over" {
+test "a folder that's removed before its turn is reported" {
   backlog = backlog_of(["a", "b/1", "c"])
   var walk = Walk(1, group_size: 1)
   _ = walk.next_batch(backlog)
   io.remove_tree("backlog/b")
-  expect batches_of(walk, backlog) == [["c"]]
+  expect batches_of(walk, backlog) == [["lost b"], ["c"]]
 }

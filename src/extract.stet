@@ -2,7 +2,7 @@
 import cores
 import io
 import tasks
-import ./backlog { Group, Walk }
+import ./backlog { Batch, Group, Walk }
 import ./extractor { Extractor }
 import ./pile { Shelf, with_early_syncs }
 import ./recipe { Recipe }
@@ -19,12 +19,13 @@ const reads_at_once = 4
 pub type OutputProblem = inside_backlog | not_empty
 
 // A notice that's unreadable is listed for review too, but isn't counted as set aside.
-pub data Counts { records: Int = 0, set_aside: Int = 0, unreadable: Int = 0 }
+pub data Counts { records: Int = 0, set_aside: Int = 0, unreadable: Int = 0, lost_folders: Int = 0 }
 
 fn Counts.add(edit self, more: Counts) {
   @records += more.records
   @set_aside += more.set_aside
   @unreadable += more.unreadable
+  @lost_folders += more.lost_folders
 }
 
 // A folder of the backlog couldn't be listed. The output is emptied, so that it can be used again.
@@ -65,7 +66,7 @@ pub fn run(recipe: Recipe, backlog_path: Path, out_path: Path, style: SheetStyle
       (edit walk) => walk.next_batch(backlog) catch error { fail Unlistable { error } },
       :in_order,
       Counts {},
-      groups => sort_batch(extractor, backlog, groups, pile, style),
+      batch => sort_batch(extractor, backlog, batch, pile, style),
       (edit total, take batch) => for rows in batch {
         records.add(rows.records)
         reasons.add(rows.reasons)
@@ -88,16 +89,26 @@ pub fn run(recipe: Recipe, backlog_path: Path, out_path: Path, style: SheetStyle
 fn sort_batch(
   take extractor: Extractor,
   backlog: io.Folder,
-  groups: [Group],
+  batch: Batch,
   pile: io.Folder,
   style: SheetStyle,
 ) -> List<Rows> {
-  if groups[0].peek(backlog) is some(typical) { extractor.tune(typical) }
-  tasks.map(
-    groups,
+  if batch.groups.first()?.peek(backlog) is some(typical) { extractor.tune(typical) }
+  var rows = tasks.map(
+    batch.groups,
     max_tasks: reads_at_once,
     group => sort_group(extractor, backlog, group, pile, style),
   )
+
+  if batch.lost_folder is some(path) { rows.push(report_lost_folder(path, style)) }
+  rows
+}
+
+// Its notices' names were never known, so one row stands for them all.
+fn report_lost_folder(path: Str, style: SheetStyle) -> Rows {
+  var reasons = style.writer()
+  reasons.write_row(["{path}/", "", "unreadable: the folder was moved or removed during the run"])
+  Rows { records: "", reasons: reasons.take_text(), counts: Counts { lost_folders: 1 } }
 }
 
 fn sort_group(

@@ -72,6 +72,13 @@ fn run_extract(recipe_file: Path, backlog: Path, out: Path, style: SheetStyle) -
 
   records = counts.records.with_noun("record", "records")
   Console.print("{records}, {counts.set_aside} set aside for review")
-  if counts.unreadable == 0 { return 0 }
-  report_error(1, "couldn't read {counts.unreadable.with_noun("file", "files")}: see review.csv")
+
+  var unread = List<Text>()
+  if counts.unreadable > 0 { unread.push(counts.unreadable.with_noun("file", "files")) }
+  if counts.lost_folders > 0 {
+    unread.push(counts.lost_folders.with_noun("folder", "folders"))
+  }
+
+  if unread.is_empty() { return 0 }
+  report_error(1, "couldn't read {unread.join(" and ")}: see review.csv")
 }
