@@ -1,8 +1,8 @@
 // Walks a backlog in order of name, and deals its notices out in batches. A folder is only listed
 // when its turn comes, so the walk never holds all the names.
-import file_trees
 import io
 import system
+import unix { FileInfo }
 
 // Enough notices that opening their folder, or handing them to a core, costs little.
 const default_group_size = 256
@@ -117,27 +117,37 @@ fn list_path(backlog: io.Folder, path: Str, group_size: Int) -> List<Pending>? {
   list_folder(folder, path, group_size)
 }
 
-// Unlike io's listings, this doesn't look up each file, which would keep the other cores waiting.
 fn list_folder(folder: io.Folder, path: Str, group_size: Int) -> List<Pending> {
   var contents = List<Pending>()
-  file_trees.walk_in(folder, entry => {
-    name = system.decode_file_name(entry.relative_path)
-    match entry.event {
-      :found(:folder) => contents.push(:folder(join_path(path, name)))
-      :found(_) => if edit contents.last() is some(:files(group)) and group.size < group_size {
-        group.joined_names.add("/{name}")
-        group.size += 1
-      } else {
-        contents.push(:files(Group { folder: path, joined_names: name, size: 1 }))
-      }
-      :leaving(..) => {}
-      :failed(reason) => {
-        fail io.Error { ..file_trees.error_at(entry, reason), path: join_path(path, name) }
-      }
+  for entry in read_entries(folder, path) {
+    name = entry.text()
+    if is_folder(folder, name, entry.kind) {
+      contents.push(:folder(join_path(path, name)))
+    } else if edit contents.last() is some(:files(group)) and group.size < group_size {
+      group.joined_names.add("/{name}")
+      group.size += 1
+    } else {
+      contents.push(:files(Group { folder: path, joined_names: name, size: 1 }))
     }
-
-    :skip
-  })
+  }
 
   contents
+}
+
+// io's listings look up each file, which would keep the other cores waiting, and file_trees
+// silently leaves out a subfolder that's renamed while it's at work.
+fn read_entries(folder: io.Folder, path: Str) -> List<unix.Entry> {
+  var entries = match take FileInfo.read_folder(folder.handle) {
+    :ok(found) => found
+    :failed(reason) => fail io.Error { path, reason }
+  }
+
+  entries.sort_by(entry => entry.name[..])
+  entries
+}
+
+// Some file systems don't give kinds in their listings. A name that has gone by now is treated as a
+// file, and so is reported when it can't be read.
+fn is_folder(parent: io.Folder, name: Str, kind: system.FileKind) -> Bool {
+  kind is :folder or kind is :unknown and parent.stat(name)?.kind == :folder
 }

@@ -1,3 +1,4 @@
+import file_trees
 import system { FakeDisk }
 
 with Fs, Disk, FileInfo, FileControl = FakeDisk.new()
@@ -58,4 +59,17 @@ test "a folder that's removed before its turn is reported" {
   _ = walk.next_batch(backlog)
   io.remove_tree("backlog/b")
   expect batches_of(walk, backlog) == [["lost b"], ["c"]]
+}
+
+test "a listing that gives no kinds loses nothing" {
+  backlog = backlog_of(["a", "b/1"])
+  entries = ["gone", "b", "a"].map(name => unix.Entry { name: name.bytes, kind: :unknown })
+  FileInfo.read_folder.answer_next(:ok(entries))
+  expect batches_of(Walk(1), backlog) == [["a", "b/1", "gone"]]
+}
+
+test "a listing that fails is never taken for an empty folder" {
+  backlog = backlog_of(["a"])
+  FileInfo.read_folder.answer_next(:failed(:other))
+  expect batches_of(Walk(1), backlog) fails io.Error { reason: :other, .. }
 }

@@ -170,6 +170,43 @@ test "a subfolder that can't be listed stops the run, which can then be repeated
   })
 }
 
+// Runs extract, and makes the change just before that file operation. Also returns whether the run
+// got that far.
+fn extract_during(operation: Int, change: concurrent fn() fails io.Error) -> (CommandResult, Bool) {
+  (outcome, changed) = sim.pause_at_file_operation(
+    operation,
+    1m,
+    () => run_command(extract_all),
+    _ => change() catch _ { panic("the test couldn't make its change") },
+  )
+
+  (outcome, changed is not none)
+}
+
+const lost_folder_row = "may/,,unreadable: the folder was moved or removed during the run"
+
+test "whenever a folder is renamed, its notices are sorted or reported" with scenarios {
+  with_backlog(() => {
+    operation = each(1..=120)
+    (outcome, is_renamed) = extract_during(operation, () => io.rename("backlog/may", "backlog/a"))
+    if operation == 120 { expect not is_renamed }  // So no operation was left out.
+
+    reasons = read_file("out/review.csv") else panic("the run finishes")
+    expect read_file("out/records.csv") == expected_records
+    if reasons.lines().has(lost_folder_row) {
+      expect outcome.exit_code == 1
+      expect outcome.stderr == "glean: couldn't read 1 folder: see review.csv\n"
+    } else if reasons.contains("\nmay/doubled,,unreadable") {
+      expect outcome.exit_code == 1
+      expect outcome.stderr == "glean: couldn't read 1 file: see review.csv\n"
+    } else {
+      expect outcome == CommandResult { stdout: "1 record, 2 set aside for review\n" }
+      expect (read_file("out/review/may/doubled") else read_file("out/review/a/doubled"))
+        == doubled_notice
+    }
+  })
+}
+
 test "two runs into one folder don't mix their results" with scenarios {
   with_backlog(() => check_concurrent(extract_all, "extract recipe samples -o out"))
 }
