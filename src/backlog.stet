@@ -55,7 +55,10 @@ fn join_path(folder: Str, name: Str) -> Text {
 // `lost_folder` comes right after the groups. It was found, but had gone when its turn came.
 pub data Batch { groups: List<Group>, lost_folder: Text? = none }
 
-type Pending = folder(Text) | files(Group)
+// `seen` is what its parent's listing found at that path. The backlog itself has none.
+data Unlisted { path: Text, seen: system.Stat? }
+
+type Pending = folder(Unlisted) | files(Group)
 
 // The next thing to visit is the last of `pending`.
 pub type Walk { pending: List<Pending>, unlisted_folders: Int, core_count: Int, group_size: Int }
@@ -63,7 +66,8 @@ pub type Walk { pending: List<Pending>, unlisted_folders: Int, core_count: Int, 
 pub fn Walk.new(core_count: Int, group_size: Int = default_group_size) -> Walk {
   require group_size > 0
 
-  Walk { pending: [:folder("")], unlisted_folders: 1, core_count, group_size }
+  top = Unlisted { path: "", seen: none }
+  Walk { pending: [:folder(top)], unlisted_folders: 1, core_count, group_size }
 }
 
 // Returns none after the last batch, and fails if a folder is there but can't be listed.
@@ -72,12 +76,11 @@ pub fn Walk.next_batch(edit self, backlog: io.Folder) -> Batch? {
   while size < @group_size or @should_finish_folder(groups) {
     next = @pending.pop() else break
     match take next {
-      :folder(path) => {
+      :folder(folder) => {
         @unlisted_folders -= 1
-        contents = list_path(backlog, path, @group_size)
-          else return Batch { groups, lost_folder: path }
-
+        Listing { contents, is_lost } = folder.list(backlog, @group_size)
         @add_pending(contents)
+        if is_lost { return Batch { groups, lost_folder: folder.path } }
       }
       :files(group) => {
         size += group.size
@@ -105,24 +108,53 @@ fn Walk.add_pending(edit self, take contents: List<Pending>) {
   }
 }
 
-// Returns none if the folder has been moved or removed since it was found.
-fn list_path(backlog: io.Folder, path: Str, group_size: Int) -> List<Pending>? {
-  if path.is_empty() { return list_folder(backlog, path, group_size) }
+// A lost folder may have contents, if another one has taken its name.
+data Listing { contents: List<Pending>, is_lost: Bool }
 
-  folder = backlog.subfolder(path) catch e {
-    if e.reason is :missing { return none }
-    fail io.Error { ..e, path }
+fn Unlisted.list(self, backlog: io.Folder, group_size: Int) -> Listing {
+  some(seen) = @seen
+    else return Listing { contents: list_folder(backlog, "", group_size), is_lost: false }
+
+  folder = backlog.subfolder(@path) catch e {
+    if e.reason is :missing | :not_folder | :link { return Listing { contents: [], is_lost: true } }
+    fail io.Error { ..e, path: @path }
   }
 
-  list_folder(folder, path, group_size)
+  is_same = folder.stat() is some(now) and now.is_same_file(seen)
+  Listing { contents: list_folder(folder, @path, group_size), is_lost: not is_same }
 }
 
+// What's renamed in the middle of a listing could be missed under both names. So if the folder
+// changes meanwhile, it's listed once more, and the names from both are kept.
 fn list_folder(folder: io.Folder, path: Str, group_size: Int) -> List<Pending> {
+  at_first = folder.stat()
+  entries = in_order(read_entries(folder))
+  contents = group_entries(folder, path, entries, group_size)
+  if folder.stat() == at_first { return contents }
+  group_entries(folder, path, in_order(entries + read_entries(folder)), group_size)
+}
+
+fn in_order(take entries: List<unix.Entry>) -> List<unix.Entry> {
+  entries.sort_by(entry => entry.name[..])
+  entries.dedup_by(entry => entry.name[..])
+  entries
+}
+
+fn group_entries(
+  folder: io.Folder,
+  path: Str,
+  entries: [unix.Entry],
+  group_size: Int,
+) -> List<Pending> {
   var contents = List<Pending>()
-  for entry in read_entries(folder, path) {
+  for entry in entries {
     name = entry.text()
-    if is_folder(folder, name, entry.kind) {
-      contents.push(:folder(join_path(path, name)))
+    seen = stat_if_folder(folder, name, entry.kind) catch e {
+      fail io.Error { ..e, path: join_path(path, name) }
+    }
+
+    if seen is not none {
+      contents.push(:folder(Unlisted { path: join_path(path, name), seen }))
     } else if edit contents.last() is some(:files(group)) and group.size < group_size {
       group.joined_names.add("/{name}")
       group.size += 1
@@ -136,18 +168,17 @@ fn list_folder(folder: io.Folder, path: Str, group_size: Int) -> List<Pending> {
 
 // io's listings look up each file, which would keep the other cores waiting, and file_trees
 // silently leaves out a subfolder that's renamed while it's at work.
-fn read_entries(folder: io.Folder, path: Str) -> List<unix.Entry> {
-  var entries = match take FileInfo.read_folder(folder.handle) {
+fn read_entries(folder: io.Folder) -> List<unix.Entry> {
+  match take FileInfo.read_folder(folder.handle) {
     :ok(found) => found
-    :failed(reason) => fail io.Error { path, reason }
+    :failed(reason) => fail folder.error("", reason)
   }
-
-  entries.sort_by(entry => entry.name[..])
-  entries
 }
 
 // Some file systems don't give kinds in their listings. A name that has gone by now is treated as a
 // file, and so is reported when it can't be read.
-fn is_folder(parent: io.Folder, name: Str, kind: system.FileKind) -> Bool {
-  kind is :folder or kind is :unknown and parent.stat(name)?.kind == :folder
+fn stat_if_folder(parent: io.Folder, name: Str, kind: system.FileKind) -> system.Stat? {
+  if kind is not (:folder | :unknown) { return none }
+  seen = try parent.stat(name)
+  if seen.kind is :folder { seen } else { none }
 }

@@ -1,3 +1,4 @@
+import file_details { make_symlink }
 import file_trees
 import system { FakeDisk }
 
@@ -58,6 +59,25 @@ test "a folder that's removed before its turn is reported" {
   var walk = Walk(1, group_size: 1)
   _ = walk.next_batch(backlog)
   io.remove_tree("backlog/b")
+  expect batches_of(walk, backlog) == [["lost b"], ["c"]]
+}
+
+test "a folder is reported even if a new one takes its name, and the new one is read" {
+  backlog = backlog_of(["a", "b/1", "c"])
+  var walk = Walk(1, group_size: 1)
+  _ = walk.next_batch(backlog)
+  io.rename("backlog/b", "backlog/b.old")
+  io.make_folders("backlog/b")
+  io.save("backlog/b/2", "")
+  expect batches_of(walk, backlog) == [["lost b"], ["b/2"], ["c"]]
+}
+
+test "a folder is reported if a file or a link takes its name" {
+  backlog = backlog_of(["a", "b/1", "c"])
+  var walk = Walk(1, group_size: 1)
+  _ = walk.next_batch(backlog)
+  io.rename("backlog/b", "backlog/b.old")
+  if each(false, true) { make_symlink("b.old", "backlog/b") } else { io.save("backlog/b", "") }
   expect batches_of(walk, backlog) == [["lost b"], ["c"]]
 }
 

@@ -188,7 +188,12 @@ const lost_folder_row = "may/,,unreadable: the folder was moved or removed durin
 test "whenever a folder is renamed, its notices are sorted or reported" with scenarios {
   with_backlog(() => {
     operation = each(1..=120)
-    (outcome, is_renamed) = extract_during(operation, () => io.rename("backlog/may", "backlog/a"))
+    is_replaced = each(false, true)
+    (outcome, is_renamed) = extract_during(operation, () => {
+      io.rename("backlog/may", "backlog/a")
+      if is_replaced { io.make_folders("backlog/may") }
+    })
+
     if operation == 120 { expect not is_renamed }  // So no operation was left out.
 
     reasons = read_file("out/review.csv") else panic("the run finishes")
@@ -196,7 +201,8 @@ test "whenever a folder is renamed, its notices are sorted or reported" with sce
     if reasons.lines().has(lost_folder_row) {
       expect outcome.exit_code == 1
       expect outcome.stderr == "glean: couldn't read 1 folder: see review.csv\n"
-    } else if reasons.contains("\nmay/doubled,,unreadable") {
+    } else if reasons.contains("\nmay,,unreadable")
+        or reasons.contains("\nmay/doubled,,unreadable") {
       expect outcome.exit_code == 1
       expect outcome.stderr == "glean: couldn't read 1 file: see review.csv\n"
     } else {
