@@ -9,12 +9,22 @@ pub type ByteSet { bitmap: [u8; 32] }
 const bit_values: [u8; 8] = [1, 2, 4, 8, 16, 32, 64, 128]
 
 pub fn ByteSet.new(is_member: fn(u8) -> Bool) -> ByteSet {
-  var bitmap = [u8(0); 32]
+  claim every byte: u8 { result.has(byte) == is_member(byte) }
+
+  var set = ByteSet { bitmap: [0; 32] }
   for byte in 0..256 {
-    if is_member(u8(byte)) { bitmap[byte >> 3] |= bit_values[byte & 7] }
+    invariant every other: u8 { set.has(other) == (other < byte and is_member(other)) }
+
+    if is_member(u8(byte)) { set.add(u8(byte)) }
   }
 
-  ByteSet { bitmap }
+  set
+}
+
+fn ByteSet.add(edit self, byte: u8) {
+  claim every other: u8 { @has(other) == (other == byte or (old self).has(other)) }
+
+  @bitmap[Int(byte >> 3)] |= bit_values[Int(byte & 7)]
 }
 
 pub inline fn ByteSet.has(self, byte: u8) -> Bool {
@@ -25,11 +35,13 @@ pub inline fn ByteSet.has(self, byte: u8) -> Bool {
 pub simd fn ByteSet.run_end(self, text: [u8], from: Size) -> Size {
   require from <= text.size
   claim from <= result <= text.size
-  tested claim every at in from..result { @has(text[at]) }
-  tested claim result == text.size or not @has(text[result])
+  claim every at in from..result { @has(text[at]) }
+  claim result == text.size or not @has(text[result])
 
   var at = from
   while at + block <= text.size {
+    invariant every i in from..at { @has(text[i]) }
+
     outsiders = masks.bitmask_x32(k => not @has(text[at + k]))
     if outsiders != 0 { return at + outsiders.trailing_zeros() }
     at += block
@@ -43,11 +55,13 @@ pub simd fn ByteSet.run_end(self, text: [u8], from: Size) -> Size {
 pub simd fn ByteSet.run_start(self, text: [u8], to: Size) -> Size {
   require to <= text.size
   claim result <= to
-  tested claim every at in result..to { @has(text[at]) }
-  tested claim result == 0 or not @has(text[result - 1])
+  claim every at in result..to { @has(text[at]) }
+  claim result == 0 or not @has(text[result - 1])
 
   var at = to
   while at >= block {
+    invariant every i in at..to { @has(text[i]) }
+
     outsiders = masks.bitmask_x32(k => not @has(text[at - block + k]))
     if outsiders != 0 { return at - outsiders.leading_zeros() }
     at -= block

@@ -12,6 +12,7 @@ pub type Needle { pub readonly phrase: List<u8>, first_probe: Size, second_probe
 
 pub fn Needle.new(phrase: [u8]) -> Needle {
   require phrase.size > 0
+  claim result.phrase == phrase
 
   by_rarity = List.filled_by(phrase.size, i => i).sorted_by(i => commonness(phrase[i]))
   rarest = by_rarity[0]
@@ -33,8 +34,8 @@ pub table commonness(byte: u8) -> Int {
 
 // Returns the first position, at or after `from`, where the phrase starts in `text`.
 pub simd fn Needle.find(self, text: [u8], from: Size) -> Size? {
-  tested claim if result is some(found) { from <= found and text[found..].starts_with(@phrase) }
-  tested claim every at in from..(result else text.size) { not text[at..].starts_with(@phrase) }
+  claim if result is some(found) { from <= found and appears_at(text, @phrase, found) }
+  claim every at in from..(result else text.size) { not appears_at(text, @phrase, at) }
 
   end = text.size - @phrase.size + 1  // The phrase can only start before this.
   if end - from < block {
@@ -52,10 +53,17 @@ pub simd fn Needle.find(self, text: [u8], from: Size) -> Size? {
 
   var at: Size = from
   loop {
+    invariant from <= at < end
+    invariant every i in from..at { not appears_at(text, @phrase, i) }
+
     // The last block overlaps the one before it, so that no tail is left to do a byte at a time.
     base = min(at, end - block)
     var hits = masks.bitmask_x64(k => (firsts[base + k] == first) & (seconds[base + k] == second))
     while hits != 0 {
+      invariant every i in base..base + block {
+        if appears_at(text, @phrase, i) { has_bit(hits, i - base) }
+      }
+
       hit = base + masks.first_set_bit(hits)
       if @is_at(text, hit) { return hit }
       hits = masks.clear_first_set_bit(hits)
@@ -68,6 +76,7 @@ pub simd fn Needle.find(self, text: [u8], from: Size) -> Size? {
 
 inline fn Needle.is_at(self, text: [u8], at: Size) -> Bool {
   require at + @phrase.size <= text.size
+  claim result == appears_at(text, @phrase, at)
 
   text[at + @first_probe] == @phrase[@first_probe] and text[at..at + @phrase.size] == @phrase
 }
