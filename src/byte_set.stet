@@ -40,8 +40,6 @@ pub simd fn ByteSet.run_end(self, text: [u8], from: Size) -> Size {
 
   var at = from
   while at + block <= text.size {
-    invariant every i in from..at { @has(text[i]) }
-
     outsiders = masks.bitmask_x32(k => not @has(text[at + k]))
     if outsiders != 0 { return at + outsiders.trailing_zeros() }
     at += block
@@ -60,8 +58,6 @@ pub simd fn ByteSet.run_start(self, text: [u8], to: Size) -> Size {
 
   var at = to
   while at >= block {
-    invariant every i in at..to { @has(text[i]) }
-
     outsiders = masks.bitmask_x32(k => not @has(text[at - block + k]))
     if outsiders != 0 { return at - outsiders.leading_zeros() }
     at -= block

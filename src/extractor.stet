@@ -16,7 +16,7 @@ pub type Outcome = record(List<Str>) | set_aside(List<Problem>)
 // `label_index` is none if the rule has no label, or one that's too short for the sieve.
 type Field { rule: Rule, matcher: Matcher, label_index: Int? }
 
-pub type Extractor { fields: List<Field>, labels: List<Phrase>, sieve: Sieve }
+pub type Extractor { fields: List<Field>, sieve: Sieve }
 
 pub fn Extractor.new(recipe: Recipe) -> Extractor {
   var fields = List<Field>(), labels = List<Phrase>()
@@ -30,11 +30,11 @@ pub fn Extractor.new(recipe: Recipe) -> Extractor {
     fields.push(Field { rule, matcher: Matcher(rule), label_index })
   }
 
-  Extractor { fields, labels, sieve: Sieve(labels, typical: []) }
+  Extractor { fields, sieve: Sieve(labels, typical: []) }
 }
 
 // Makes it faster on notices that resemble this one, and changes no answer.
-pub fn Extractor.tune(edit self, typical: [u8]) { @sieve = Sieve(@labels, typical) }
+pub fn Extractor.tune(edit self, typical: [u8]) { @sieve = Sieve(@sieve.phrases, typical) }
 
 inline fn Field.find(self, notice: [u8], label_places: [Places]) -> Finding {
   some(index) = @label_index else return @matcher.find(notice)

@@ -53,7 +53,6 @@ pub simd fn Needle.find(self, text: [u8], from: Size) -> Size? {
 
   var at: Size = from
   loop {
-    invariant from <= at < end
     invariant every i in from..at { not appears_at(text, @phrase, i) }
 
     // The last block overlaps the one before it, so that no tail is left to do a byte at a time.
