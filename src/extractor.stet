@@ -1,6 +1,7 @@
 // Applies a whole recipe to a notice, which gives either a record or the reasons for a review.
 import json
 import ./matcher { Doubt, Finding, Matcher, Span }
+import ./meaning { has_no_usable_value, is_text_of_value }
 import ./recipe { Recipe, Rule }
 import ./sample { line_number }
 import ./sieve { Phrase, Places, Sieve }
@@ -15,10 +16,24 @@ pub type Outcome = record(List<Str>) | set_aside(List<Problem>)
 
 // `label_index` is none if the rule has no label, or one that's too short for the sieve.
 type Field { rule: Rule, matcher: Matcher, label_index: Int? }
+  claim @matcher.rule == @rule
 
-pub type Extractor { fields: List<Field>, sieve: Sieve }
+spec fn Field.has_label_in(self, labels: [Phrase]) -> Bool {
+  some(index) = @label_index else return true
+  0 <= index < labels.size
+    and @rule.label is some(side)
+    and labels[index] == @rule.anchor(side).bytes
+}
+
+pub type Extractor { fields: List<Field>, sieve: Sieve, pub readonly rules: ProofOnly<List<Rule>> }
+  claim @fields.size == @rules.size
+  claim every i in 0..@fields.size {
+    @fields[i].rule == @rules[i] and @fields[i].has_label_in(@sieve.phrases)
+  }
 
 pub fn Extractor.new(recipe: Recipe) -> Extractor {
+  claim result.rules == recipe.fields
+
   var fields = List<Field>(), labels = List<Phrase>()
   for rule in recipe.fields {
     var label_index: Int? = none
@@ -30,37 +45,32 @@ pub fn Extractor.new(recipe: Recipe) -> Extractor {
     fields.push(Field { rule, matcher: Matcher(rule), label_index })
   }
 
-  Extractor { fields, sieve: Sieve(labels, typical: []) }
+  Extractor { fields, sieve: Sieve(labels, typical: []), rules: proof_only(recipe.fields) }
 }
 
 // Makes it faster on notices that resemble this one, and changes no answer.
-pub fn Extractor.tune(edit self, typical: [u8]) { @sieve = Sieve(@sieve.phrases, typical) }
+pub fn Extractor.tune(edit self, typical: [u8]) {
+  claim @rules == old @rules
+
+  @sieve = Sieve(@sieve.phrases, typical)
+}
 
 inline fn Field.find(self, notice: [u8], label_places: [Places]) -> Finding {
   some(index) = @label_index else return @matcher.find(notice)
   @matcher.find_by_label(notice, label_places[index])
 }
 
-// The bytes that the search finds for a field, or none if it's in doubt.
-spec fn Field.found(self, sieve: Sieve, notice: [u8]) -> [u8]? {
-  :value(span) = @find(notice, sieve.find(notice)) else return none
-  notice.slice(span.start, span.end)
-}
-
-spec fn Field.has_text(self, sieve: Sieve, notice: [u8]) -> Bool {
-  @found(sieve, notice) is some(value) and value.utf8() is not none
-}
-
 pub fn Extractor.read(self, notice: [u8]) -> Outcome {
-  // A record has every field, and each value is exactly what the search found.
+  // A record has every field, and each value is the exact span that a plain search finds.
   claim if result is :record(values) {
-    values.size == @fields.size
-      and every i in 0..values.size { @fields[i].found(@sieve, notice) == values[i].bytes }
+    values.size == @rules.size
+      and every i in 0..values.size { is_text_of_value(@rules[i], notice, values[i].bytes) }
   }
 
-  // A notice is only set aside if some field has no usable value, and then a reason is given.
+  // A notice is only set aside if a plain search has no usable value for some field, and then a
+  // reason is given.
   claim if result is :set_aside(problems) {
-    problems.size > 0 and any i in 0..@fields.size { not @fields[i].has_text(@sieve, notice) }
+    problems.size > 0 and any i in 0..@rules.size { has_no_usable_value(@rules[i], notice) }
   }
 
   label_places = @sieve.find(notice)
@@ -69,9 +79,9 @@ pub fn Extractor.read(self, notice: [u8]) -> Outcome {
   for at, field in @fields {
     invariant values.size + problems.size == at
     invariant if problems.is_empty() {
-      every i in 0..at { @fields[i].found(@sieve, notice) == values[i].bytes }
+      every i in 0..at { is_text_of_value(@rules[i], notice, values[i].bytes) }
     } else {
-      any i in 0..at { not @fields[i].has_text(@sieve, notice) }
+      any i in 0..at { has_no_usable_value(@rules[i], notice) }
     }
 
     match field.find(notice, label_places) {

@@ -3,6 +3,9 @@
 // A span *fits* a rule if it isn't empty, has the rule's anchors on its two sides, and holds only
 // allowed characters. A notice has a value if the label occurs once and exactly one span fits.
 import ./byte_set { ByteSet }
+import ./meaning {
+  fits, has_anchor, has_no_value, is_allowed, is_only_anchor, is_only_fit, is_value, touches,
+}
 import ./needle { Needle }
 import ./recipe { Rule, Side }
 import ./sieve { Places }
@@ -17,11 +20,47 @@ pub type Doubt =
   | competing(Span, Span)
   | nothing_fits(near: Size)
 
+spec fn Doubt.is_true(self, rule: Rule, notice: [u8]) -> Bool {
+  match self {
+    :missing_anchor(side) => every at: Size { not has_anchor(rule, side, notice, at) }
+    :repeated_label(side, first, second) => rule.label == side
+      and first < second
+      and has_anchor(rule, side, notice, first)
+      and has_anchor(rule, side, notice, second)
+    :competing(a, b) =>
+      a != b and fits(rule, notice, a.start, a.end) and fits(rule, notice, b.start, b.end)
+    :nothing_fits(_) => nothing_fits(rule, notice, 0, notice.size)
+  }
+}
+
+// Whether no span that starts in from..=to fits.
+spec fn nothing_fits(rule: Rule, notice: [u8], from: Int, to: Int) -> Bool {
+  every start: Size {
+    every end: Size {
+      if from <= start <= to { not fits(rule, notice, start, end) }
+    }
+  }
+}
+
 pub type Finding = value(Span) | doubt(Doubt)
+
+// Whether this is the plain search's value, or else a true reason why it has none.
+pub spec fn Finding.is_right(self, rule: Rule, notice: [u8]) -> Bool {
+  claim if result and self is :doubt(_) { has_no_value(rule, notice) }
+
+  match self {
+    :value(span) => is_value(rule, notice, span.start, span.end)
+    :doubt(doubt) => doubt.is_true(rule, notice)
+  }
+}
 
 // An anchor's *position* is where it touches the value: the end of the one before, and the start of
 // the one after. It has no needle if it stands for the notice's edge.
 type Anchor { side: Side, needle: Needle? }
+
+spec fn Anchor.phrase(self) -> [u8] {
+  if @needle is some(needle) { needle.phrase } else { [] }
+}
 
 fn Anchor.new(side: Side, phrase: [u8]) -> Anchor {
   Anchor { side, needle: if phrase.is_empty() { none } else { Needle(phrase) } }
@@ -30,6 +69,8 @@ fn Anchor.new(side: Side, phrase: [u8]) -> Anchor {
 // Returns the anchor's first position in from..=to.
 fn Anchor.next(self, notice: [u8], from: Size, to: Size) -> Size? {
   require to <= notice.size
+  claim if result is some(at) { from <= at <= to and touches(@phrase(), @side, notice, at) }
+  claim every at in from..(result else (to + 1)) { not touches(@phrase(), @side, notice, at) }
 
   some(needle) = @needle else {
     edge = if @side is :before { 0 } else { notice.size }
@@ -37,6 +78,11 @@ fn Anchor.next(self, notice: [u8], from: Size, to: Size) -> Size? {
   }
 
   size = needle.phrase.size
+  prove every at in from..=to {
+    appears_at(notice[..to], needle.phrase, at - size)
+      == appears_at(notice, needle.phrase, at - size)
+  }
+
   match @side {
     :before => (try needle.find(notice[..to], max(from - size, 0))) + size
     :after => needle.find(notice.first_items(to + size), from)
@@ -44,6 +90,8 @@ fn Anchor.next(self, notice: [u8], from: Size, to: Size) -> Size? {
 }
 
 inline fn Anchor.is_at(self, notice: [u8], at: Size) -> Bool {
+  claim result == touches(@phrase(), @side, notice, at)
+
   some(needle) = @needle else return at == (if @side is :before { 0 } else { notice.size })
   match @side {
     :before => notice[..at].ends_with(needle.phrase)
@@ -58,7 +106,13 @@ pub type Matcher {
   label: Side?,
   allowed: ByteSet,
   takes_whole_run: Bool,
+  pub readonly rule: ProofOnly<Rule>,
 }
+  claim @before.side is :before and @before.phrase() == @rule.before.bytes
+  claim @after.side is :after and @after.phrase() == @rule.after.bytes
+  claim @label == @rule.label
+  claim every byte: u8 { @allowed.has(byte) == is_allowed(@rule, byte) }
+  claim @takes_whole_run == takes_whole_run(@rule)
 
 // Whether a value has to be the whole run of allowed characters beside its label. It does if the
 // other anchor touches it with a character that isn't allowed, and so can't be inside the run.
@@ -69,16 +123,21 @@ fn takes_whole_run(rule: Rule) -> Bool {
 }
 
 pub fn Matcher.new(rule: Rule) -> Matcher {
+  claim result.rule == rule
+
   Matcher {
     before: Anchor(:before, rule.before),
     after: Anchor(:after, rule.after),
     label: rule.label,
     allowed: ByteSet(byte => rule.allows(byte)),
     takes_whole_run: takes_whole_run(rule),
+    rule: proof_only(rule),
   }
 }
 
 pub fn Matcher.find(self, notice: [u8]) -> Finding {
+  claim result.is_right(@rule, notice)
+
   some(side) = @label else return @only_fit(notice, 0, notice.size)
 
   // This is the only pass over the whole notice. The rest looks just beside the label.
@@ -93,6 +152,11 @@ pub fn Matcher.find(self, notice: [u8]) -> Finding {
 
 // Gives the same answer as `find`, for a caller that has already searched for the label.
 pub inline fn Matcher.find_by_label(self, notice: [u8], places: Places) -> Finding {
+  proved require @rule.label is some(side)
+    and not @rule.anchor(side).is_empty()
+    and places.are_right(notice, @rule.anchor(side).bytes, notice.size)
+  claim result.is_right(@rule, notice)
+
   side = @label else panic("only a rule that has a label has places for it")
   offset = if side is :before { @before.needle?.phrase.size else 0 } else { 0 }
   match places {
@@ -103,6 +167,9 @@ pub inline fn Matcher.find_by_label(self, notice: [u8], places: Places) -> Findi
 }
 
 inline fn Matcher.beside_label(self, notice: [u8], side: Side, at: Size) -> Finding {
+  proved require @label == side and is_only_anchor(@rule, side, notice, at)
+  claim result.is_right(@rule, notice)
+
   if @takes_whole_run {
     span = @whole_run(notice, side, at) else return :doubt(@why_nothing_fits(notice))
     return :value(span)
@@ -116,6 +183,13 @@ inline fn Matcher.beside_label(self, notice: [u8], side: Side, at: Size) -> Find
 
 // Returns the run of allowed characters beside the label, if it fits.
 inline fn Matcher.whole_run(self, notice: [u8], side: Side, at: Size) -> Span? {
+  proved require @takes_whole_run and @label == side and is_only_anchor(@rule, side, notice, at)
+  claim if result is some(span) {
+    is_only_fit(@rule, notice, span.start, span.end)
+  } else {
+    nothing_fits(@rule, notice, 0, notice.size)
+  }
+
   match side {
     :before => {
       end = @allowed.run_end(notice, at)
@@ -130,6 +204,13 @@ inline fn Matcher.whole_run(self, notice: [u8], side: Side, at: Size) -> Span? {
 
 // Every span that fits has to start in from..=to.
 fn Matcher.only_fit(self, notice: [u8], from: Size, to: Size) -> Finding {
+  proved require nothing_fits(@rule, notice, 0, from - 1)
+  proved require nothing_fits(@rule, notice, to + 1, notice.size)
+  claim match result {
+    :value(span) => is_only_fit(@rule, notice, span.start, span.end)
+    :doubt(doubt) => doubt.is_true(@rule, notice)
+  }
+
   (first, run_end) = @first_fit(notice, from, to) else return :doubt(@why_nothing_fits(notice))
   if @after.next(notice, first.end + 1, run_end) is some(end) {
     return :doubt(:competing(first, Span { start: first.start, end }))
@@ -145,8 +226,23 @@ fn Matcher.only_fit(self, notice: [u8], from: Size, to: Size) -> Finding {
 // Returns the first and shortest span that fits and starts in from..=to, and the end of the run of
 // allowed characters that it's in.
 fn Matcher.first_fit(self, notice: [u8], from: Size, to: Size) -> (Span, Size)? {
+  claim if result is some((span, run_end)) {
+    from <= span.start <= to
+      and fits(@rule, notice, span.start, span.end)
+      and nothing_fits(@rule, notice, from, span.start - 1)
+      and span.end <= run_end <= notice.size
+      and (every at in span.start..run_end { is_allowed(@rule, notice[at]) })
+      and every end: Size {
+        if fits(@rule, notice, span.start, end) { span.end <= end <= run_end }
+      }
+  } else {
+    nothing_fits(@rule, notice, from, to)
+  }
+
   var at = from
   while at <= to {
+    invariant from <= at and nothing_fits(@rule, notice, from, at - 1)
+
     start = try @before.next(notice, at, to)
     run_end = @allowed.run_end(notice, start)
     if @after.next(notice, start + 1, run_end) is some(end) {
@@ -161,6 +257,9 @@ fn Matcher.first_fit(self, notice: [u8], from: Size, to: Size) -> (Span, Size)? 
 }
 
 fn Matcher.why_nothing_fits(self, notice: [u8]) -> Doubt {
+  proved require nothing_fits(@rule, notice, 0, notice.size)
+  claim result.is_true(@rule, notice)
+
   start = @before.next(notice, 0, notice.size) else return :missing_anchor(:before)
   end = @after.next(notice, 0, notice.size) else return :missing_anchor(:after)
   :nothing_fits(if @label == :after { end } else { start })

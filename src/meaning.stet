@@ -1,0 +1,80 @@
+// What a rule means. This is the plain search that the real one is proved to agree with, so it
+// considers every span of a notice, and calls none of the program's code.
+import ./recipe { Rule, Side }
+
+pub spec fn is_allowed(rule: Rule, byte: u8) -> Bool {
+  rule.classes.has(:digits) and '0' <= byte <= '9'
+    or rule.classes.has(:uppercase) and 'A' <= byte <= 'Z'
+    or rule.classes.has(:lowercase) and 'a' <= byte <= 'z'
+    or rule.classes.has(:non_ascii) and byte > 127
+    or rule.symbols.bytes.has(byte)
+}
+
+// Whether the anchor on this side would touch a value that starts or ends at `at`.
+pub spec fn has_anchor(rule: Rule, side: Side, notice: [u8], at: Int) -> Bool {
+  touches(if side is :before { rule.before.bytes } else { rule.after.bytes }, side, notice, at)
+}
+
+pub spec fn touches(phrase: [u8], side: Side, notice: [u8], at: Int) -> Bool {
+  match side {
+    :before => if phrase.is_empty() {
+      at == 0
+    } else {
+      appears_at(notice, phrase, at - phrase.size)
+    }
+    :after => if phrase.is_empty() { at == notice.size } else { appears_at(notice, phrase, at) }
+  }
+}
+
+pub spec fn fits(rule: Rule, notice: [u8], start: Int, end: Int) -> Bool {
+  0 <= start < end <= notice.size
+    and has_anchor(rule, :before, notice, start)
+    and has_anchor(rule, :after, notice, end)
+    and every at in start..end { is_allowed(rule, notice[at]) }
+}
+
+pub spec fn is_only_fit(rule: Rule, notice: [u8], start: Int, end: Int) -> Bool {
+  fits(rule, notice, start, end) and every from: Size {
+    every to: Size {
+      if fits(rule, notice, from, to) { from == start and to == end }
+    }
+  }
+}
+
+pub spec fn is_only_anchor(rule: Rule, side: Side, notice: [u8], at: Int) -> Bool {
+  has_anchor(rule, side, notice, at) and every other: Size {
+    if has_anchor(rule, side, notice, other) { other == at }
+  }
+}
+
+// The value is the only span that fits, and its label occurs nowhere else.
+pub spec fn is_value(rule: Rule, notice: [u8], start: Int, end: Int) -> Bool {
+  is_only_fit(rule, notice, start, end) and match rule.label {
+    none => true
+    some(:before) => is_only_anchor(rule, :before, notice, start)
+    some(:after) => is_only_anchor(rule, :after, notice, end)
+  }
+}
+
+pub spec fn has_no_value(rule: Rule, notice: [u8]) -> Bool {
+  every start: Size {
+    every end: Size { not is_value(rule, notice, start, end) }
+  }
+}
+
+pub spec fn is_text_of_value(rule: Rule, notice: [u8], text: [u8]) -> Bool {
+  any start: Size {
+    any end: Size {
+      is_value(rule, notice, start, end) and notice[start..end] == text
+    }
+  }
+}
+
+// A value that isn't UTF-8 can't go in a sheet.
+pub spec fn has_no_usable_value(rule: Rule, notice: [u8]) -> Bool {
+  every start: Size {
+    every end: Size {
+      not (is_value(rule, notice, start, end) and is_utf8(notice[start..end]))
+    }
+  }
+}
