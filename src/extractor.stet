@@ -1,7 +1,9 @@
 // Applies a whole recipe to a notice, which gives either a record or the reasons for a review.
+part proofs/extractor
+
 import json
 import ./matcher { Doubt, Finding, Matcher, Span }
-import ./meaning { has_no_usable_value, is_text_of_value }
+import ./meaning { fits, has_no_usable_value, is_text_of_value, is_value }
 import ./recipe { Recipe, Rule }
 import ./sample { line_number }
 import ./sieve { Phrase, Places, Sieve }

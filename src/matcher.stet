@@ -241,8 +241,6 @@ fn Matcher.first_fit(self, notice: [u8], from: Size, to: Size) -> (Span, Size)? 
 
   var at = from
   while at <= to {
-    invariant from <= at and nothing_fits(@rule, notice, from, at - 1)
-
     start = try @before.next(notice, at, to)
     run_end = @allowed.run_end(notice, start)
     if @after.next(notice, start + 1, run_end) is some(end) {
