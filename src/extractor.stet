@@ -27,6 +27,11 @@ spec fn Field.has_label_in(self, labels: [Phrase]) -> Bool {
     and labels[index] == @rule.anchor(side).bytes
 }
 
+spec fn Field.has_places_in(self, label_places: [Places], notice: [u8]) -> Bool {
+  some(index) = @label_index else return true
+  label_places.get(index) is some(places) and @matcher.has_label_at(places, notice)
+}
+
 pub type Extractor { fields: List<Field>, sieve: Sieve, pub readonly rules: ProofOnly<List<Rule>> }
   claim @fields.size == @rules.size
   claim every i in 0..@fields.size {
@@ -50,11 +55,15 @@ pub fn Extractor.new(recipe: Recipe) -> Extractor {
   Extractor { fields, sieve: Sieve(labels, typical: []), rules: proof_only(recipe.fields) }
 }
 
-// Makes it faster on notices that resemble this one, and changes no answer.
+// Makes it faster on notices that resemble this one, and changes no record or reason.
 pub fn Extractor.tune(edit self, typical: [u8]) {
   claim @rules == old @rules
+  claim every notice: List<u8> {
+    if @read(notice) returns now and (old self).read(notice) returns was { now == was }
+  }
 
   @sieve = Sieve(@sieve.phrases, typical)
+  prove every notice: List<u8> { @sieve.find(notice) == (old @sieve).find(notice) }
 }
 
 inline fn Field.find(self, notice: [u8], label_places: [Places]) -> Finding {
@@ -75,15 +84,21 @@ pub fn Extractor.read(self, notice: [u8]) -> Outcome {
     problems.size > 0 and any i in 0..@rules.size { has_no_usable_value(@rules[i], notice) }
   }
 
-  label_places = @sieve.find(notice)
+  read_fields(@fields, notice, @sieve.find(notice))
+}
+
+// This can't see the sieve, so tuning could only change its answer by changing the places.
+inline fn read_fields(fields: [Field], notice: [u8], label_places: [Places]) -> Outcome {
+  proved require every i in 0..fields.size { fields[i].has_places_in(label_places, notice) }
+
   var values = List<Str>(), problems = List<Problem>()
-  values.reserve(@fields.size)
-  for at, field in @fields {
+  values.reserve(fields.size)
+  for at, field in fields {
     invariant values.size + problems.size == at
     invariant if problems.is_empty() {
-      every i in 0..at { is_text_of_value(@rules[i], notice, values[i].bytes) }
+      every i in 0..at { is_text_of_value(fields[i].rule, notice, values[i].bytes) }
     } else {
-      any i in 0..at { has_no_usable_value(@rules[i], notice) }
+      any i in 0..at { has_no_usable_value(fields[i].rule, notice) }
     }
 
     match field.find(notice, label_places) {

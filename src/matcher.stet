@@ -150,11 +150,15 @@ pub fn Matcher.find(self, notice: [u8]) -> Finding {
   @beside_label(notice, side, at)
 }
 
-// Gives the same answer as `find`, for a caller that has already searched for the label.
-pub inline fn Matcher.find_by_label(self, notice: [u8], places: Places) -> Finding {
-  proved require @rule.label is some(side)
+pub spec fn Matcher.has_label_at(self, places: Places, notice: [u8]) -> Bool {
+  @rule.label is some(side)
     and not @rule.anchor(side).is_empty()
     and places.are_right(notice, @rule.anchor(side).bytes, notice.size)
+}
+
+// Does the work of `find`, for a caller that has already searched for the label.
+pub inline fn Matcher.find_by_label(self, notice: [u8], places: Places) -> Finding {
+  proved require @has_label_at(places, notice)
   claim result.is_right(@rule, notice)
 
   side = @label else panic("only a rule that has a label has places for it")

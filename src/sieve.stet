@@ -87,6 +87,8 @@ fn Pass.new(probes: [Probe]) -> Pass {
 
 // Returns each phrase's places, in the phrases' order.
 pub fn Sieve.find(self, text: [u8]) -> List<Places> {
+  claim never panics
+  claim terminates
   claim result.size == @phrases.size
   claim every i in 0..@phrases.size { result[i].are_right(text, @phrases[i], text.size) }
 
@@ -169,12 +171,13 @@ inline fn Pass.compare_hits(self, text: [u8], base: Size, hits: u64, edit found:
 
 // Records each phrase that occurs with its window at this position.
 inline fn Pass.compare_at(self, text: [u8], at: Size, edit found: [Places]) {
-  proved require @has_scanned(text, found, at)
+  proved require @has_scanned(text, found, at) and at + window_size <= text.size
   claim @has_scanned(text, found, at + 1) and @keeps_rest(found, old found)
 
   buckets = u64(buckets_at(@tables, text, at))
   var candidates = (buckets | (buckets << bucket_count)) & ((u64(1) << @probes.size) - 1)
   while candidates != 0 {
+    invariant every j in @probes.size..64 { not has_bit(candidates, j) }
     invariant every j in 0..@probes.size {
       found[j].are_right(
         text,

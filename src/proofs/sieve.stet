@@ -21,9 +21,11 @@ spec fn Pass.has_match(self, text: [u8], at: Int) -> Bool {
   }
 }
 
-// Whether `hits` has a bit for each match in the block at `base`.
+// Whether `hits` has a bit for each match in the block at `base`, and none past the text's end.
 spec fn Pass.misses_none(self, text: [u8], base: Int, hits: u64) -> Bool {
-  every at in base..base + block { has_bit(hits, at - base) or not @has_match(text, at) }
+  0 <= base <= text.size and every at in base..base + block {
+    if has_bit(hits, at - base) { at + window_size <= text.size } else { not @has_match(text, at) }
+  }
 }
 
 // Whether `found` is right about every window that starts before `at`.
