@@ -1,6 +1,8 @@
 // Learns a recipe from marked samples.
 import ./anchors { Reach }
+import ./extractor { Extractor }
 import ./matcher { Matcher, Span }
+import ./meaning { has_no_usable_value, is_value }
 import ./recipe { CharClass, FieldName, Recipe, Rule, Side, class_of }
 import ./sample { Sample }
 
@@ -26,7 +28,7 @@ pub Refusal is Shown {
 // The recipe's fields are in the order of the first sample's marks.
 pub fn learn(samples: [Sample]) -> Recipe {
   claim if succeeds {
-    every sample in samples { reproduces(result, sample) }
+    every sample in samples { is_reproduced(sample, result.fields) }
   }
 
   var names = List<FieldName>()
@@ -46,11 +48,45 @@ pub fn learn(samples: [Sample]) -> Recipe {
   recipe
 }
 
-// Whether the recipe has just the sample's fields, and finds each one exactly where it's marked.
+// Whether each mark has a rule, and a plain search finds each rule's value just where it's marked.
+spec fn is_reproduced(sample: Sample, rules: [Rule]) -> Bool {
+  (every mark in sample.marks {
+    any rule in rules { rule.name == mark.name }
+  })
+    and every rule in rules {
+      any mark in sample.marks {
+        mark.name == rule.name and is_value(rule, sample.notice, mark.span.start, mark.span.end)
+      }
+    }
+}
+
 fn reproduces(recipe: Recipe, sample: Sample) -> Bool {
-  recipe.fields.size == sample.marks.size and sample.marks.all(mark => recipe.fields.any(rule => {
-    rule.name == mark.name and Matcher(rule).find(sample.notice) == :value(mark.span)
-  }))
+  claim if result { is_reproduced(sample, recipe.fields) }
+
+  for rule in recipe.fields {
+    mark = sample.marks.first_where(each => each.name == rule.name) else return false
+    if Matcher(rule).find(sample.notice) != :value(mark.span) { return false }
+  }
+
+  sample.marks.all(mark => recipe.fields.any(rule => rule.name == mark.name))
+}
+
+// With an accepted recipe, extract makes each sample's notice a record of just its marked values.
+pub proof fn extract_reproduces(sample: Sample, extractor: Extractor) {
+  require is_reproduced(sample, extractor.rules)
+
+  claim if extractor.read(sample.notice) returns outcome {
+    outcome is :record(values) and every i in 0..values.size {
+      any mark in sample.marks {
+        mark.name == extractor.rules[i].name
+          and sample.notice.bytes[mark.span.start..mark.span.end] == values[i].bytes
+      }
+    }
+  }
+
+  prove every i in 0..extractor.rules.size {
+    not has_no_usable_value(extractor.rules[i], sample.notice)
+  }
 }
 
 // One field of one sample. `before` and `after` reach to the next marks, since an anchor mustn't

@@ -95,6 +95,7 @@ test "the final check rejects a recipe that's wrong in any way" {
   expect not reproduces(Recipe { fields: [Rule { ..rule, before: "b=" }] }, sample)
   expect not reproduces(Recipe { fields: [Rule { ..rule, name: "m" }] }, sample)
   expect not reproduces(Recipe { fields: [rule, Rule { ..rule, name: "m" }] }, sample)
+  expect not reproduces(Recipe { fields: [rule] }, Sample.parse("s", `a={{n=1}}; b={{m=1}};`))
 }
 
 table Bit | text: Str {
@@ -126,6 +127,19 @@ test "by a plain search, an accepted recipe finds every marked value" (
   for sample in samples {
     span = sample.marks[0].span
     expect plain.search(recipe.fields[0], sample.notice) == (span.start, span.end)
+  }
+}
+
+test "extract gets every marked value back from the saved recipe" (
+  before: List<Bit>,
+  after: List<Bit>,
+  fillings: List<Filling>,
+) {
+  samples = fillings.first_items(3).map(filling => filling.sample(text_of(before), text_of(after)))
+  recipe = learn(samples) catch _ { return }
+  extractor = Extractor(Recipe.from_json(recipe.to_json()))
+  for i, sample in samples {
+    expect extractor.read(sample.notice) is :record([value]) and value == fillings[i].value()
   }
 }
 

@@ -10,6 +10,14 @@ pub type Sample {
   pub readonly notice: Text,
   pub readonly marks: List<Mark>,
 }
+  claim every mark in @marks { mark.is_text_in(@notice) }
+  claim every i in 0..@marks.size {
+    every j in 0..i { @marks[i].name != @marks[j].name }
+  }
+
+spec fn Mark.is_text_in(self, notice: [u8]) -> Bool {
+  @span.end <= notice.size and is_utf8(notice[@span.start..@span.end])
+}
 
 pub table MarkProblem | message: Str {
   unclosed            | "isn't closed by }}"
