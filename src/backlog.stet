@@ -13,6 +13,15 @@ const max_groups_of_folder = 16
 // Some neighboring files of one folder, whose path is empty if it's the backlog itself. Their names
 // are joined by slashes, which takes a third of the memory that a list would.
 pub type Group { pub readonly folder: Text, joined_names: Text, size: Int }
+  claim @size == @paths().size
+
+pub spec fn Group.paths(self) -> List<[u8]> {
+  @joined_names.bytes.parts('/').map(name => path_in(@folder, name))
+}
+
+spec fn path_in(folder: [u8], name: [u8]) -> [u8] {
+  if folder.is_empty() { name } else { folder + ['/'] + name }
+}
 
 fn Group.names(self) -> List<Str> { @joined_names.split('/').list() }
 
@@ -60,21 +69,65 @@ data Unlisted { path: Text, seen: system.Stat? }
 
 type Pending = folder(Unlisted) | files(Group)
 
+spec fn paths_of(items: [Pending]) -> List<[u8]> {
+  items.flat_map(item => match item {
+    :folder(folder) => [folder.path.bytes]
+    :files(group) => group.paths()
+  })
+}
+
+spec fn groups_of(items: [Pending]) -> List<Group> {
+  items.flat_map(item => if item is :files(group) { [group] } else { [] })
+}
+
 // The next thing to visit is the last of `pending`.
-pub type Walk { pending: List<Pending>, unlisted_folders: Int, core_count: Int, group_size: Int }
+pub type Walk {
+  pending: List<Pending>,
+  unlisted_folders: Int,
+  core_count: Int,
+  group_size: Int,
+  found: ProofOnly<List<Pending>>,
+  visited: ProofOnly<List<Pending>> = proof_only([]),
+}
+  claim @group_size > 0
+
+  // All that has been found is either waiting or has been visited, and only once.
+  claim is_permutation(@found, @visited + @pending)
 
 pub fn Walk.new(core_count: Int, group_size: Int = default_group_size) -> Walk {
   require group_size > 0
 
-  top = Unlisted { path: "", seen: none }
-  Walk { pending: [:folder(top)], unlisted_folders: 1, core_count, group_size }
+  pending: List<Pending> = [:folder(Unlisted { path: "", seen: none })]
+  Walk { found: proof_only(pending), pending, unlisted_folders: 1, core_count, group_size }
 }
 
 // Returns none after the last batch, and fails if a folder is there but can't be listed.
 pub fn Walk.next_batch(edit self, backlog: io.Folder) -> Batch? {
+  // A batch has just the groups that were visited for it, and the walk only ends once it has
+  // visited everything.
+  claim if succeeds {
+    match result {
+      some(batch) => groups_of(@visited) == groups_of(old @visited) + batch.groups
+      none => groups_of(@visited) == groups_of(old @visited) and is_permutation(@found, @visited)
+    }
+  }
+
+  // Nothing in a listing is dropped, and a lost folder is always reported.
+  claim if succeeds {
+    every Unlisted.list(folder, _, _) returned listing {
+      (every item in listing.contents { @found.has(item) })
+        and if listing.is_lost { result is some(batch) and batch.lost_folder == folder.path }
+    }
+  }
+
   var groups = List<Group>(), size = 0
   while size < @group_size or @should_finish_folder(groups) {
+    invariant every Unlisted.list returned listing {
+      not listing.is_lost and every item in listing.contents { @found.has(item) }
+    }
+
     next = @pending.pop() else break
+    @visited = proof_only(@visited + [next])
     match take next {
       :folder(folder) => {
         @unlisted_folders -= 1
@@ -102,7 +155,12 @@ fn Walk.should_finish_folder(self, batch: [Group]) -> Bool {
 }
 
 fn Walk.add_pending(edit self, take contents: List<Pending>) {
+  claim @found == old @found + old contents and @visited == old @visited
+
+  @found = proof_only(@found + contents)
   while contents.pop() is some(item) {
+    invariant is_permutation(@found, @visited + @pending + contents)
+
     if item is :folder(_) { @unlisted_folders += 1 }
     @pending.push(item)
   }
@@ -135,6 +193,12 @@ fn list_folder(folder: io.Folder, path: Str, group_size: Int) -> List<Pending> {
 }
 
 fn in_order(take entries: List<unix.Entry>) -> List<unix.Entry> {
+  claim every entry in old entries {
+    any kept in result { kept.name == entry.name }
+  }
+
+  claim every i in 1..result.size { result[i - 1].name < result[i].name }
+
   entries.sort_by(entry => entry.name[..])
   entries.dedup_by(entry => entry.name[..])
   entries
@@ -146,9 +210,19 @@ fn group_entries(
   entries: [unix.Entry],
   group_size: Int,
 ) -> List<Pending> {
+  // Each name is there once, and in order.
+  claim if succeeds {
+    paths_of(result) == entries.map(entry => path_in(path, system.escaped_name(entry.name)))
+  }
+
   var contents = List<Pending>()
-  for entry in entries {
+  for at, entry in entries {
+    invariant paths_of(contents)
+      == entries[..at].map(each => path_in(path, system.escaped_name(each.name)))
+    invariant if contents.last() is some(:files(group)) { group.folder == path }
+
     name = entry.text()
+    if name.has('/') { panic("a name in a listing has no slash") }
     seen = stat_if_folder(folder, name, entry.kind) catch e {
       fail io.Error { ..e, path: join_path(path, name) }
     }

@@ -83,10 +83,6 @@ pub proof fn extract_reproduces(sample: Sample, extractor: Extractor) {
       }
     }
   }
-
-  prove every i in 0..extractor.rules.size {
-    not has_no_usable_value(extractor.rules[i], sample.notice)
-  }
 }
 
 // One field of one sample. `before` and `after` reach to the next marks, since an anchor mustn't
