@@ -2,11 +2,12 @@
 import cores
 import io
 import tasks
-import ./backlog { Batch, Group, Walk }
+import ./backlog { Batch, Walk }
 import ./extractor { Extractor }
-import ./pile { Shelf, with_early_syncs }
+import ./pile { with_early_syncs }
 import ./recipe { Recipe }
 import ./sheet { Sheet, SheetStyle }
+import ./sorter { Counts, Rows, report_lost_folder, sort_group }
 
 const records_file = "records.csv"
 const reasons_file = "review.csv"
@@ -18,21 +19,8 @@ const reads_at_once = 4
 
 pub type OutputProblem = inside_backlog | not_empty
 
-// A notice that's unreadable is listed for review too, but isn't counted as set aside.
-pub data Counts { records: Int = 0, set_aside: Int = 0, unreadable: Int = 0, lost_folders: Int = 0 }
-
-fn Counts.add(edit self, more: Counts) {
-  @records += more.records
-  @set_aside += more.set_aside
-  @unreadable += more.unreadable
-  @lost_folders += more.lost_folders
-}
-
 // A folder of the backlog couldn't be listed. The output is emptied, so that it can be used again.
 data Unlistable { error: io.Error }
-
-// The rows that some notices add to the two sheets.
-data Rows { records: Text, reasons: Text, counts: Counts }
 
 pub fn run(recipe: Recipe, backlog_path: Path, out_path: Path, style: SheetStyle) -> Counts {
   // The records mark a finished run, so they're saved last.
@@ -102,43 +90,4 @@ fn sort_batch(
 
   if batch.lost_folder is some(path) { rows.push(report_lost_folder(path, style)) }
   rows
-}
-
-// Its notices' names were never known, so one row stands for them all.
-fn report_lost_folder(path: Str, style: SheetStyle) -> Rows {
-  var reasons = style.writer()
-  reasons.write_row(["{path}/", "", "unreadable: the folder was moved or removed during the run"])
-  Rows { records: "", reasons: reasons.take_text(), counts: Counts { lost_folders: 1 } }
-}
-
-fn sort_group(
-  extractor: Extractor,
-  backlog: io.Folder,
-  group: Group,
-  pile: io.Folder,
-  style: SheetStyle,
-) -> Rows {
-  var records = style.writer(), reasons = style.writer(), counts = Counts {}
-  var shelf = Shelf(pile, group.folder)
-  group.read_each(backlog, (path, name, contents) => match contents {
-    :unreadable(error) => {
-      reasons.write_row([path, "", "unreadable: {error.unquoted()}"])
-      counts.unreadable += 1
-    }
-    :notice(notice) => match extractor.read(notice) {
-      :record(values) => {
-        records.write_cell(path)
-        for value in values { records.write_cell(value) }
-        records.end_row()
-        counts.records += 1
-      }
-      :set_aside(problems) => {
-        shelf.add(name, notice)
-        for problem in problems { reasons.write_row([path, problem.field, problem.reason]) }
-        counts.set_aside += 1
-      }
-    }
-  })
-
-  Rows { records: records.take_text(), reasons: reasons.take_text(), counts }
 }

@@ -2,7 +2,7 @@
 import ./anchors { Reach }
 import ./extractor { Extractor }
 import ./matcher { Matcher, Span }
-import ./meaning { has_no_usable_value, is_value }
+import ./meaning { is_value }
 import ./recipe { CharClass, FieldName, Recipe, Rule, Side, class_of }
 import ./sample { Sample }
 

@@ -12,6 +12,10 @@ pub fn Shelf.new(pile: read io.Folder, path: Str) -> Shelf { Shelf { pile, path 
 
 // The copy isn't durable until the pile is synced.
 pub fn Shelf.add(edit self, name: Str, notice: [u8]) {
+  claim if succeeds {
+    io.Folder.create_new(path: name) returned _ and io.File.write_at(_, 0, notice) returned _
+  }
+
   if @subfolder is none and not @path.is_empty() {
     @pile.make_folders(@path, durable: false)
     @subfolder = @pile.subfolder(@path)

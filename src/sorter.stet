@@ -1,0 +1,123 @@
+// Turns each notice of a group into either a record, or a copy in the pile with its reasons.
+import csv
+import io
+import ./backlog { Contents, Group }
+import ./extractor { Extractor }
+import ./pile { Shelf }
+import ./sheet { SheetStyle }
+
+// A notice that's unreadable is listed for review too, but isn't counted as set aside.
+pub data Counts { records: Int = 0, set_aside: Int = 0, unreadable: Int = 0, lost_folders: Int = 0 }
+
+pub fn Counts.add(edit self, more: Counts) {
+  @records += more.records
+  @set_aside += more.set_aside
+  @unreadable += more.unreadable
+  @lost_folders += more.lost_folders
+}
+
+// The rows that some notices add to the two sheets.
+pub data Rows { records: Text, reasons: Text, counts: Counts }
+
+pub fn sort_group(
+  extractor: Extractor,
+  backlog: io.Folder,
+  group: Group,
+  pile: io.Folder,
+  style: SheetStyle,
+) -> Rows {
+  // Each of the group's files is sorted once, in order.
+  claim before Sorter.sort(_, _, path, _, _) {
+    group.paths().get(Sorter.sort.calls.size) == path.bytes
+  }
+
+  claim if succeeds {
+    Sorter.sort.calls.size == group.paths().size and Sorter.sort never failed
+  }
+
+  var sorter = Sorter {
+    records: style.writer(),
+    reasons: style.writer(),
+    shelf: Shelf(pile, group.folder),
+  }
+
+  group.read_each(backlog, (path, name, contents) => sorter.sort(extractor, path, name, contents))
+  Rows {
+    records: sorter.records.take_text(),
+    reasons: sorter.reasons.take_text(),
+    counts: sorter.counts,
+  }
+}
+
+// Its notices' names were never known, so one row stands for them all.
+pub fn report_lost_folder(path: Str, style: SheetStyle) -> Rows {
+  var reasons = style.writer()
+  write_reason(
+    edit reasons,
+    "{path}/",
+    "",
+    "unreadable: the folder was moved or removed during the run",
+  )
+  Rows { records: "", reasons: reasons.take_text(), counts: Counts { lost_folders: 1 } }
+}
+
+type Sorter { records: csv.Writer, reasons: csv.Writer, shelf: Shelf, counts: Counts = Counts {} }
+
+fn Sorter.sort(edit self, extractor: Extractor, path: Str, name: Str, contents: Contents) {
+  // A file gets either one record or some reasons, and never both.
+  claim write_record.calls.size <= 1
+  claim if succeeds { (write_record called) != (write_reason called) }
+  claim before write_reason(_, source, _, _) { source == path }
+
+  // If it was read and has reasons, the pile gets its exact bytes, and otherwise nothing.
+  claim if succeeds {
+    (Shelf.add returned _) == (contents is :notice(_) and write_reason called)
+  }
+
+  claim before Shelf.add(_, copy_name, bytes) {
+    copy_name == name and contents is :notice(notice) and bytes == notice
+  }
+
+  // It gets a record just when the extractor reads one in it, and with those values.
+  claim before write_record(_, source, values) {
+    source == path
+      and contents is :notice(notice)
+      and extractor.read(notice) is :record(found)
+      and values == found
+  }
+
+  claim before write_reason {
+    if contents is :notice(notice) { extractor.read(notice) is :set_aside(_) }
+  }
+
+  match contents {
+    :unreadable(error) => {
+      write_reason(edit @reasons, path, "", "unreadable: {error.unquoted()}")
+      @counts.unreadable += 1
+    }
+    :notice(notice) => match extractor.read(notice) {
+      :record(values) => {
+        write_record(edit @records, path, values)
+        @counts.records += 1
+      }
+      :set_aside(problems) => {
+        @shelf.add(name, notice)
+        for problem in problems {
+          write_reason(edit @reasons, path, problem.field, problem.reason)
+        }
+
+        @counts.set_aside += 1
+      }
+    }
+  }
+}
+
+fn write_record(edit records: csv.Writer, source: Str, values: [Str]) {
+  records.write_cell(source)
+  for value in values { records.write_cell(value) }
+  records.end_row()
+}
+
+fn write_reason(edit reasons: csv.Writer, source: Str, field: Str, reason: Str) {
+  reasons.write_row([source, field, reason])
+}
