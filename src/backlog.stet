@@ -5,7 +5,7 @@ import system
 import unix { FileInfo }
 
 // Enough notices that opening their folder, or handing them to a core, costs little.
-const default_group_size = 256
+pub const default_group_size = 256
 
 // A batch's rows wait in memory for their turn, so even a whole folder's batch has a limit.
 const max_groups_of_folder = 16

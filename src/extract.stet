@@ -2,7 +2,7 @@
 import cores
 import io
 import tasks
-import ./backlog { Batch, Walk }
+import ./backlog { Batch, Walk, default_group_size }
 import ./extractor { Extractor }
 import ./pile { with_early_syncs }
 import ./recipe { Recipe }
@@ -22,7 +22,13 @@ pub type OutputProblem = inside_backlog | not_empty
 // A folder of the backlog couldn't be listed. The output is emptied, so that it can be used again.
 data Unlistable { error: io.Error }
 
-pub fn run(recipe: Recipe, backlog_path: Path, out_path: Path, style: SheetStyle) -> Counts {
+pub fn run(
+  recipe: Recipe,
+  backlog_path: Path,
+  out_path: Path,
+  style: SheetStyle,
+  group_size: Int = default_group_size,
+) -> Counts {
   // The records mark a finished run, so they're saved last.
   claim before Sheet.save_as(_, _, name) {
     if name == records_file {
@@ -50,7 +56,7 @@ pub fn run(recipe: Recipe, backlog_path: Path, out_path: Path, style: SheetStyle
   (counts, _) = with_early_syncs(
     pile,
     () => cores.fold_stream(
-      Walk(cores.count()),
+      Walk(cores.count(), group_size),
       (edit walk) => walk.next_batch(backlog) catch error { fail Unlistable { error } },
       :in_order,
       Counts {},

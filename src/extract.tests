@@ -1,0 +1,91 @@
+// These tests run extract on a simulated machine, with groups so small that a few notices make
+// several batches, for several cores.
+import csv
+import server/scenarios { power_loss, read_file, run_command, write_file }
+import ./recipe { Rule }
+
+const number = Rule {
+  name: "n",
+  before: "No: ",
+  after: ";",
+  label: :before,
+  classes: [:digits],
+  symbols: "",
+}
+
+// In order of name. A value of x doesn't fit, so those notices are set aside.
+const notices: List<(Text, Text)> = [
+  ("a/1", "1"),
+  ("a/2", "x"),
+  ("a/3", "x"),
+  ("b", "2"),
+  ("c/1", "x"),
+  ("c/d/1", "x"),
+  ("c/e", "3"),
+  ("f/1", "4"),
+  ("g", "x"),
+]
+
+fn extract_in_pairs() -> u8 {
+  counts = run(Recipe { fields: [number] }, "backlog", "out", :exact, group_size: 2) catch _ {
+    return 2
+  }
+
+  if counts.unreadable + counts.lost_folders > 0 { 1 } else { 0 }
+}
+
+fn with_notices(scene: fn()) {
+  scenarios.run(extract_in_pairs, autostart: false, settings: ["STET_CORES=2"], () => {
+    for (path, value) in notices { write_file("backlog/{path}", text_of(path, value)) }
+    scene()
+  })
+}
+
+fn text_of(path: Str, value: Str) -> Text { "{path} No: {value};" }
+
+fn rows_of(sheet: Str) -> List<List<Text>> {
+  copy csv.rows(read_file("out/{sheet}") else panic("a sheet is missing"), ',')[1..]
+}
+
+// Whether this row of review.csv says that the file, or a folder above it, couldn't be read.
+fn excuses(row: [Text], path: Str) -> Bool {
+  row[2].starts_with("unreadable") and "{path}/".starts_with("{row[0].trim_suffix("/")}/")
+}
+
+// Returns how many notices were reported as unreadable.
+fn expect_each_notice_in_one_place() -> Int {
+  reasons = rows_of(reasons_file)
+  var records = List<List<Text>>(), unread = 0
+  for (path, value) in notices {
+    is_unread = reasons.any(row => excuses(row, path))
+    is_set_aside = value == "x" and not is_unread
+    expect reasons.count(row => row[0] == path and row[1] == "n") == Int(is_set_aside)
+    expect read_file("out/review/{path}") == if is_set_aside { text_of(path, value) } else { none }
+    if is_unread { unread += 1 } else if not is_set_aside { records.push([path, value]) }
+  }
+
+  expect rows_of(records_file) == records
+  unread
+}
+
+test "in any order of cores and tasks, each notice is in its one place" with scenarios {
+  with_notices(() => {
+    simulate(only: [], () => { expect run_command("").exit_code == 0 })
+    expect expect_each_notice_in_one_place() == 0
+  })
+}
+
+test "whatever fails in any batch, a run that looks finished has lost no notice" with scenarios {
+  with_notices(() => {
+    var exit_code = 0
+    simulate(() => { exit_code = run_command("").exit_code })
+    power_loss()
+    if exit_code is 0 | 1 {
+      expect (expect_each_notice_in_one_place() > 0) == (exit_code == 1)
+    } else if read_file("out/{records_file}") is not none {
+      _ = expect_each_notice_in_one_place()
+    }
+
+    for (path, value) in notices { expect read_file("backlog/{path}") == text_of(path, value) }
+  })
+}
