@@ -86,6 +86,7 @@ pub type Walk {
   unlisted_folders: Int,
   core_count: Int,
   group_size: Int,
+  pub readonly files_found: Int = 0,
   found: ProofOnly<List<Pending>>,
   visited: ProofOnly<List<Pending>> = proof_only([]),
 }
@@ -161,7 +162,11 @@ fn Walk.add_pending(edit self, take contents: List<Pending>) {
   while contents.pop() is some(item) {
     invariant is_permutation(@found, @visited + @pending + contents)
 
-    if item is :folder(_) { @unlisted_folders += 1 }
+    match item {
+      :folder(_) => @unlisted_folders += 1
+      :files(group) => @files_found += group.size
+    }
+
     @pending.push(item)
   }
 }

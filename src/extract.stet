@@ -53,7 +53,7 @@ pub fn run(
   reasons = Sheet.begin(out, reasons_file, [source_column, "field", "reason"], style)
 
   extractor = Extractor(recipe)
-  (counts, _) = with_early_syncs(
+  (counts, walked) = with_early_syncs(
     pile,
     () => cores.fold_stream(
       Walk(cores.count(), group_size),
@@ -72,6 +72,11 @@ pub fn run(
     reasons.discard(out)
     out.remove_tree(pile_folder)
     fail failure.error
+  }
+
+  // No proof follows a batch from the walk to the sheets, across the cores.
+  if counts.records + counts.set_aside + counts.unreadable != walked.files_found {
+    panic("each file that was found has been sorted once")
   }
 
   pile.sync_tree()
