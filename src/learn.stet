@@ -24,7 +24,15 @@ pub fn run(samples_folder: Path, recipe_file: Path) -> Text {
   summary(recipe, samples.size)
 }
 
-fn save(recipe: Recipe, file: Path) { io.save(file, recipe.to_json()) }
+fn save(recipe: Recipe, file: Path) {
+  // The file gives extract this very recipe.
+  claim before io.save(_, saved, _) { Recipe.from_json(saved) returns loaded and loaded == recipe }
+
+  text = recipe.to_json()
+  reads_back = (Recipe.from_json(text) == recipe) catch _ { false }
+  if not reads_back { panic("a recipe reads back as it was written") }
+  io.save(file, text)
+}
 
 fn summary(recipe: Recipe, sample_count: Int) -> Text {
   header: List<Text> = ["field", "before", "after", "characters"]
