@@ -22,16 +22,18 @@ pub proof fn record_is_no_guess(extractor: Extractor, notice: [u8], values: List
   }
 
   // It has no other text between those anchors that could be the value.
-  claim if not rule.before.is_empty() and not rule.after.is_empty() {
-    every other: List<u8> {
-      every at: Size {
-        if not other.is_empty()
-            and other.all(byte => rule.allows(byte))
-            and appears_at(notice, rule.before.bytes + other + rule.after.bytes, at) {
-          other == values[i].bytes
-        }
+  claim every other: List<u8> {
+    every at: Size {
+      if not rule.before.is_empty()
+          and not rule.after.is_empty()
+          and not other.is_empty()
+          and other.all(byte => rule.allows(byte))
+          and appears_at(notice, rule.before.bytes + other + rule.after.bytes, at) {
+        other == values[i].bytes
       }
     }
+  } by {
+    appears_in_parts(rule, notice, other, at)
   }
 
   prove every start: Size {
@@ -44,20 +46,6 @@ pub proof fn record_is_no_guess(extractor: Extractor, notice: [u8], values: List
     }
   } by {
     appears_in_parts(rule, notice, values[i].bytes, start - rule.before.size)
-  }
-
-  prove every other: List<u8> {
-    every at: Size {
-      if not rule.before.is_empty()
-          and not rule.after.is_empty()
-          and not other.is_empty()
-          and other.all(byte => rule.allows(byte))
-          and appears_at(notice, rule.before.bytes + other + rule.after.bytes, at) {
-        other == values[i].bytes
-      }
-    }
-  } by {
-    appears_in_parts(rule, notice, other, at)
   }
 }
 
