@@ -8,12 +8,17 @@
 - A spreadsheet may show an exact value such as 007 as 7, or run one that starts with =. The spec asks
   for exact values, so they're the default. `--spreadsheet` guards against formulas, but not against
   lost zeros, since numbers that are marked as text can't be added up.
+- May the backlog be rearranged during a run? Each folder is listed when its turn comes, so what's
+  moved out of one that's waiting, into one that has been listed, is never found and isn't reported.
+  What's moved the other way is read under both names. Reporting every folder that changes would catch
+  that, but would also flag each notice that just arrives, so for now it isn't done.
 
 ## Rules that must always hold
 1. A recipe is only accepted if it finds exactly what I marked, in every sample.
 2. A notice with a missing anchor or two competing values is set aside, and never guessed at.
 3. Each value in my records is an exact span of its notice, and the one that a plain search finds.
-4. No notice is lost. Each is either one record or in the review pile, and never both.
+4. No notice is lost. Each is either one record or in the review pile, and never both. A file or a
+   folder that was found and then can't be read is reported.
 5. My samples, my backlog and my earlier results are never changed.
 6. A run that was cut short never looks finished.
 
@@ -39,8 +44,10 @@
   Nothing is decoded, whether it's HTML or quoted-printable mail.
 - A notice needn't be UTF-8, but it's set aside if one of its values isn't.
 - review.csv has a row for each doubtful field. A link, a pipe or a file that can't be read gets a row
-  there too, but no copy. A subfolder that can't be listed stops the run, and leaves the output folder
-  empty.
+  there too, but no copy. A subfolder that's there but can't be listed stops the run, and leaves the
+  output folder empty.
+- A subfolder that was found, but is moved, removed or replaced before its turn, gets one row in
+  review.csv for all its notices, and the run goes on. A new folder that has its name is read.
 - Each folder of the backlog is listed when its turn comes, so a notice that arrives during a run may
   or may not be included.
 - A run that's cut short leaves its rows so far in .records.csv.unfinished and .review.csv.unfinished.

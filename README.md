@@ -50,8 +50,9 @@ Values are written exactly as they appear. If the sheets will be opened in a spr
 `--spreadsheet`, which marks them as UTF-8 and puts a `'` before anything that could run as a formula.
 
 glean exits with 0 when it has finished, even if notices were set aside. It exits with 1 if the
-samples teach no recipe or a notice can't be read, and with 2 for any other problem. If there's no
-records.csv, the run didn't finish, so remove the folder and run it again.
+samples teach no recipe, a notice can't be read or a folder has gone before its turn, and with 2 for
+any other problem. If there's no records.csv, the run didn't finish, so remove the folder and run it
+again. Don't move notices between the backlog's folders during a run, or they may be missed.
 
 ## Speed
 
@@ -67,23 +68,41 @@ Memory grows with the largest folder and the largest notices, and not with the w
 
 ## What's checked
 
-**Proved**
-- A record has a value for every field, and each is exactly the bytes that the search found in that
-  notice. A notice is only set aside if the search has no UTF-8 value for some field.
+The *plain search* is src/meaning.stet, which says what a rule means without using the program's
+code. The proofs about answers cover calls that return. Only the pass that finds the labels is also
+proved never to crash or hang.
+
+**Proved, for any recipe and notice**
+- A record has a value for every field, and each is the exact span that the plain search finds. This
+  covers all of the vector code.
+- A notice with a missing anchor, a second label or two competing values never becomes a record.
+- A notice is only set aside if the plain search has no UTF-8 value for some field, and it then has at
+  least one reason. The wording of the reasons is only tested.
+- Tuning the search to one notice changes no other notice's record or reasons.
+- With a recipe that the learner accepted, the search that `extract` uses turns each sample into a
+  record of just its marked values. That rests on the learner's check, below.
+
+**Proved, about files**
 - `learn` only saves a recipe that the learner has accepted.
-- `extract` only saves records.csv after it has saved review.csv. Until it's saved, a sheet is a
-  hidden draft. What goes into each draft is only tested.
+- Putting a folder's names in order and in groups loses none and repeats none. The walk deals out
+  each group once, visits each subfolder that it found, and passes on each one that it sees has gone.
+  Reading the names from the disk, and seeing that a folder has gone, are only tested.
+- Each file of a group is sorted once. It gets one record, or a copy of the bytes that were read and
+  some reasons, or just a reason if it couldn't be read. Carrying the groups to the cores and their
+  rows to the sheets is only tested and counted.
+- `extract` only saves records.csv after it has saved review.csv, and syncs each before it's named.
 
 **Checked on every run**
 - Before the learner accepts a recipe, it applies it to every sample, and requires each value to be
-  found exactly where it was marked. A recipe that you edit by hand doesn't get this check.
+  found exactly where it was marked. Before `learn` saves it, its text has to read back as the same
+  recipe. A recipe that you edit by hand doesn't get these checks.
+- Before the sheets are saved, the files that were sorted have to number the same as those found.
 - The program can only write to the path that `-o` names.
 
 **Only tested**
-- That the vector search agrees with a plain one, and so notices a missing anchor or a competing
-  value. That includes finding all the labels in one pass. It's compared with a search that tries
-  every span, and with regular expressions on 20,000 generated notices.
-- Reading the marks, choosing good anchors, saving and reading the recipe, walking the backlog in
-  order, and writing the CSV.
-- That each notice ends up in exactly one place, that the inputs and earlier results are left alone,
-  and that a crash, a failing disk or a second run never leaves records.csv beside a partial pile.
+- Reading the marks, choosing good anchors, the order of the rows, and writing the CSV.
+- That a whole run leaves each notice in exactly one place, and the inputs and earlier results alone.
+- That a crash, a failing disk or a second run never leaves records.csv beside a partial pile. Crashes
+  and failing disks are also tried on a backlog of several batches.
+- That a folder which is renamed at any point of a run is read or reported.
+- That the built program agrees with regular expressions, on 20,000 generated notices.
