@@ -10,7 +10,7 @@
   lost zeros, since numbers that are marked as text can't be added up.
 - May the backlog be rearranged during a run? Each folder is listed when its turn comes, so what's
   moved out of one that's waiting, into one that has been listed, is never found and isn't reported.
-  What's moved the other way is read under both names. Reporting every folder that changes would catch
+  What's moved the other way appears under both names. Reporting every folder that changes would catch
   that, but would also flag each notice that just arrives, so for now it isn't done.
 
 ## Rules that must always hold

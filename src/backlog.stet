@@ -123,6 +123,7 @@ pub fn Walk.next_batch(edit self, backlog: io.Folder) -> Batch? {
 
   var groups = List<Group>(), size = 0
   while size < @group_size or @should_finish_folder(groups) {
+    // A lost folder ends the batch, so none has been met yet.
     invariant every Unlisted.list returned listing {
       not listing.is_lost and every item in listing.contents { @found.has(item) }
     }
