@@ -67,6 +67,18 @@ test "bad samples leave the old recipe alone" with scenarios {
   })
 }
 
+test "a mark with a space in its name is refused, and not passed over" with scenarios {
+  with_samples(() => {
+    write_file("samples/1.txt", notice(`{{order id=A-1}}`, `{{name=Ann Lee}}`, `{{total=12.50}}`))
+    write_file("samples/2.txt", notice(`{{order id=B-22}}`, `{{name=Bob}}`, `{{total=3.00}}`))
+    expect run_command("learn samples -o recipe") == failure(
+      1,
+      "1.txt: line 2: the mark for order id needs a name of just ASCII letters, digits or _",
+    )
+    expect read_file("recipe") == none
+  })
+}
+
 test "learn never writes over a sample" with scenarios {
   with_samples(() => {
     expect run_command("learn samples -o samples/1.txt")
