@@ -36,6 +36,18 @@ test "marking any values gives back the notice and those values" (pieces: List<(
   expect sample.values() == values
 }
 
+test "whatever a mark is called, it's either read or refused" (words: Text, value: u8) {
+  name = words.split_in(ascii_set("\{}=\n")).list().join("")
+  if name.is_empty() { return }
+
+  marked = "Total: \{\{{name}={value}}}."
+  if FieldName.of(name) is none {
+    expect Sample.parse("a", marked) fails BadMark { .. }
+  } else {
+    expect Sample.parse("a", marked).values() == ["{name}={value}"]
+  }
+}
+
 type Token = open | close | name | equals | accent
 
 test "any mix of braces is read or refused" (tokens: List<Token>) {
