@@ -25,7 +25,9 @@
 ## Other rules
 - Samples are UTF-8. Hidden files among them are ignored, and a subfolder is an error.
 - A mark's name is ASCII letters, digits or _. Its value isn't empty, may have several lines, and ends
-  at the first }}. A sample marks each name once. Other braces are ordinary text.
+  at the first }}. A sample marks each name once.
+- In a sample, {{ begins a mark if some text and = follow on its line, before any other brace. So
+  {{order id=7}} is refused for its name. Other braces are ordinary text.
 - The recipe can't be saved among the samples, nor the results inside the backlog. A new recipe
   replaces an old one.
 - Columns are in the order of the first sample's marks, and rows in order of file name.

@@ -4,7 +4,7 @@ import json { Json }
 // Names have no spaces, so none can clash with the records' "source file" column.
 pub type FieldName = Text where is_field_name(it), "has to be ASCII letters, digits or _"
 
-pub const name_chars = ascii_set_where(c => c is 'a'..='z' | 'A'..='Z' | '0'..='9' | '_')
+const name_chars = ascii_set_where(c => c is 'a'..='z' | 'A'..='Z' | '0'..='9' | '_')
 
 fn is_field_name(name: Str) -> Bool {
   not name.is_empty() and name.bytes.all(byte => name_chars.has(byte))

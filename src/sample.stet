@@ -1,6 +1,6 @@
 // Reads a sample: a notice in which each wanted value is marked as {{name=value}}.
 import ./matcher { Span }
-import ./recipe { FieldName, name_chars }
+import ./recipe { FieldName }
 
 pub data Mark { name: FieldName, span: Span }
 
@@ -20,6 +20,7 @@ spec fn Mark.is_text_in(self, notice: [u8]) -> Bool {
 }
 
 pub table MarkProblem | message: Str {
+  misnamed            | "needs a name of just ASCII letters, digits or _"
   unclosed            | "isn't closed by }}"
   empty               | "has no value"
   repeated            | "appears a second time"
@@ -43,25 +44,18 @@ pub fn line_number(text: [u8], at: Size) -> Int {
 pub fn Sample.parse(file: Str, marked: Str) -> Sample {
   var notice = "", marks = List<Mark>(), done: Size = 0
   while next_opening(marked, done) is some(opening) {
+    name = FieldName.of(opening.name) else fail opening.refusal(file, marked, :misnamed)
     (value, rest) = marked[opening.value_start..].cut_text("}}")
-    problem: MarkProblem? = if rest is none or next_opening(value, 0) is not none {
-      :unclosed
-    } else if value.is_empty() {
-      :empty
-    } else if marks.any(mark => mark.name == opening.name) {
-      :repeated
-    } else {
-      none
+    if rest is none or next_opening(value, 0) is not none {
+      fail opening.refusal(file, marked, :unclosed)
     }
 
-    if problem is some(found) {
-      line = line_number(marked, opening.start)
-      fail BadMark { file, line, name: opening.name, problem: found }
-    }
+    if value.is_empty() { fail opening.refusal(file, marked, :empty) }
+    if marks.any(mark => mark.name == name) { fail opening.refusal(file, marked, :repeated) }
 
     notice.add(marked[done..opening.start])
     span = Span { start: notice.size, end: notice.size + value.size }
-    marks.push(Mark { name: opening.name, span })
+    marks.push(Mark { name, span })
     notice.add(value)
     done = opening.value_start + value.size + "}}".size
   }
@@ -71,15 +65,22 @@ pub fn Sample.parse(file: Str, marked: Str) -> Sample {
 }
 
 // The {{name= that begins a mark.
-data Opening { start: Size, name: FieldName, value_start: Size }
+data Opening { start: Size, name: Str, value_start: Size }
 
-// Braces that aren't followed by a name and = are ordinary text, as a notice may have its own.
+fn Opening.refusal(self, file: Str, marked: Str, problem: MarkProblem) -> BadMark {
+  BadMark { file, line: line_number(marked, @start), name: @name, problem }
+}
+
+const name_ends = ascii_set("=\{}\n")
+
+// Braces that aren't followed by a name and = are ordinary text, as a notice may have its own. Any
+// name counts here, so that a mark with a bad one is refused, and isn't taken for such text.
 fn next_opening(text: Str, from: Size) -> Opening? {
   var at = from
   loop {
     start = at + (try text.bytes[at..].find_bytes(`{{`))
-    name_end = text.bytes.skip(start + 2, name_chars)
-    if name_end > start + 2 and text.get(name_end) == '=' {
+    name_end = start + 2 + (try text.bytes[start + 2..].find_in(name_ends))
+    if name_end > start + 2 and text[name_end] == '=' {
       return Opening { start, name: text[start + 2..name_end], value_start: name_end + 1 }
     }
 

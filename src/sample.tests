@@ -12,6 +12,7 @@ test "other braces are ordinary text" {
   sample = Sample.parse("a", `{{ x }} {{=}} {{y}} {{{id=1}}} {{`)
   expect sample.notice == `{{ x }} {{=}} {{y}} {1} {{`
   expect sample.values() == ["id=1"]
+  expect Sample.parse("a", each(`<a href="{{url}}" id=1>`, `{{` + "\nx=1}}")).marks.is_empty()
 }
 
 test "a bad mark is refused, with its line" {
