@@ -161,6 +161,15 @@ test "extract changes neither the backlog nor earlier results" with scenarios {
   })
 }
 
+test "learn doesn't write over earlier records" with scenarios {
+  with_backlog(() => {
+    expect run_command(extract_all).exit_code == 0
+    expect run_command("learn samples -o out/records.csv")
+      == failure(2, "-o names something that isn't a recipe, so it's left as it is")
+    expect_full_results()
+  })
+}
+
 test "extract refuses a damaged recipe or a missing backlog" with scenarios {
   with_backlog(() => {
     expect run_command("extract recipe nowhere -o out")

@@ -54,6 +54,10 @@ expect_text odd-results/review.csv 'pipe,,"unreadable'
 ln -s odd shortcut
 expect_exit 2 "$PROGRAM" extract recipe.json odd -o shortcut/results
 expect_text err "can't be inside the backlog"
+cp -R "$example/samples" samples
+ln -s samples/new.json dangling
+expect_exit 2 "$PROGRAM" learn samples -o dangling
+test ! -e samples/new.json
 
 mkdir empty
 expect_exit 0 "$PROGRAM" extract recipe.json empty -o no-results
