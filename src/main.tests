@@ -1,5 +1,6 @@
 // These tests run the real main on a simulated machine.
 import csv
+import file_details
 import sim
 import server/scenarios {
   CommandResult, check_all_or_nothing, check_concurrent, main_host, power_loss, read_file,
@@ -167,6 +168,30 @@ test "learn doesn't write over earlier records" with scenarios {
     expect run_command("learn samples -o out/records.csv")
       == failure(2, "-o names something that isn't a recipe, so it's left as it is")
     expect_full_results()
+  })
+}
+
+// Everything of the user's, after a run. The last is only a name among the samples.
+const kept_files: List<Text> = [
+  "samples/1.txt",
+  "backlog/good",
+  "backlog/may/doubled",
+  "out/records.csv",
+  "out/review.csv",
+  "out/review/changed",
+  "samples/new",
+]
+
+test "wherever -o leads, no command changes a sample, a notice or a result" with scenarios {
+  with_backlog(() => {
+    expect run_command(extract_all).exit_code == 0
+    before = kept_files.map(path => read_file(path))
+
+    target = each(kept_files)
+    file_details.make_symlink(system.any_path(target), "link")
+    command = each("learn samples", "extract recipe backlog")
+    _ = run_command("{command} -o {each(target, "link")}")
+    expect kept_files.map(path => read_file(path)) == before
   })
 }
 
