@@ -29,7 +29,7 @@
 - In a sample, {{ begins a mark if some text and = follow on its line, before any other brace. So
   {{order id=7}} is refused for its name. Other braces are ordinary text.
 - The recipe can't be saved among the samples, nor the results inside the backlog. A new recipe
-  replaces an old one.
+  only replaces an old one or an empty file, so a damaged recipe has to be removed first.
 - Columns are in the order of the first sample's marks, and rows in order of file name.
 - An anchor is the shortest that works of those that reach a line break, a number or a third word, or
   else is all the text that the samples share there. It never includes another marked value, and

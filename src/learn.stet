@@ -6,7 +6,7 @@ import ./learner
 import ./recipe { Recipe, Rule, Side }
 import ./sample { Sample }
 
-pub data RecipeAmongSamples {}
+pub type OutputProblem = among_samples | not_a_recipe
 
 // Returns a summary for the person to check.
 pub fn run(samples_folder: Path, recipe_file: Path) -> Text {
@@ -14,14 +14,23 @@ pub fn run(samples_folder: Path, recipe_file: Path) -> Text {
   claim before save(saved, _) { learner.learn returned saved }
   claim never uses files except [files.read, save]
 
-  if io.is_within(recipe_file, samples_folder) { fail RecipeAmongSamples {} }
+  if io.is_within(recipe_file, samples_folder) { fail OutputProblem.among_samples }
 
   // Hidden files are left out, since editors and file browsers drop their own there.
   names = io.list_names(samples_folder).filter(name => not name.starts_with("."))
   samples = names.map(name => Sample.parse(name, io.read_text("{samples_folder}/{name}")))
   recipe = learner.learn(samples)
+  if not is_replaceable(recipe_file) { fail OutputProblem.not_a_recipe }
   save(recipe, recipe_file)
   summary(recipe, samples.size)
+}
+
+// Only an old recipe may be lost. A link to nothing could lead among the samples, so it's refused.
+fn is_replaceable(file: Path) -> Bool {
+  found = io.stat(file) else return not io.exists(file)
+  if found.kind is not :file or found.size == 0 { return true }
+  _ = Recipe.from_json(io.read(file)) catch json.Error(_) { return false }
+  true
 }
 
 fn save(recipe: Recipe, file: Path) {

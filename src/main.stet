@@ -51,7 +51,12 @@ fn run_learn(samples: Path, recipe: Path) -> u8 {
     return match e {
       BadMark(mark) => report_error(1, "{mark}")
       Refusal(refusal) => report_error(1, "{refusal}")
-      learn.RecipeAmongSamples(_) => report_error(2, "the recipe can't be saved among the samples")
+      learn.OutputProblem(:among_samples) => {
+        report_error(2, "the recipe can't be saved among the samples")
+      }
+      learn.OutputProblem(:not_a_recipe) => {
+        report_error(2, "-o names something that isn't a recipe, so it's left as it is")
+      }
       io.Error(error) => report_error(2, "{error}")
     }
   }

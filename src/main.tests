@@ -51,9 +51,20 @@ test "learn warns of a field that has no label" with scenarios {
   })
 }
 
+const old_recipe =
+  `{"fields":[{"name":"n","before":"#","after":";","classes":["digits"],"symbols":""}]}`
+
+test "a new recipe replaces an old one, or an empty file" with scenarios {
+  with_samples(() => {
+    write_file("recipe", each(old_recipe, ""))
+    expect run_command("learn samples -o recipe").exit_code == 0
+    expect (read_file("recipe") else "").contains(`"before": "\nTotal: "`)
+  })
+}
+
 test "bad samples leave the old recipe alone" with scenarios {
   with_samples(() => {
-    write_file("recipe", "old")
+    write_file("recipe", old_recipe)
     write_file("samples/3.txt", notice(`{{id=C-3}}`, `{{name=Cy}}`, "5.00"))
     expect run_command("learn samples -o recipe")
       == failure(1, "3.txt: total isn't marked here, though it is in another sample")
@@ -64,7 +75,7 @@ test "bad samples leave the old recipe alone" with scenarios {
 
     write_file("samples/3.txt", [0xff])
     expect run_command("learn samples -o recipe").exit_code == 2
-    expect read_file("recipe") == "old"
+    expect read_file("recipe") == old_recipe
   })
 }
 
@@ -90,7 +101,7 @@ test "learn never writes over a sample" with scenarios {
 
 test "whatever fails, the recipe is the old one or the new one" with scenarios {
   with_samples(() => {
-    write_file("recipe", "old")
+    write_file("recipe", old_recipe)
     check_all_or_nothing("learn samples -o recipe")
   })
 }
