@@ -58,6 +58,11 @@ test "a reason quotes only a little of a long line" {
   expect reason == "total: no value fits: \"Total: {"x".repeat(40)}\" on line 2"
 }
 
+test "a reason's quote doesn't end in part of a character" {
+  expect problems("For: Ann.\nTotal: {"円".repeat(20)}\n")
+    == ["total: no value fits: \"Total: {"円".repeat(13)}\" on line 2"]
+}
+
 test "a damaged notice gives a reason, or values that are in it" (position: u8, byte: u8?) {
   var notice = copy "For: José.\nTotal: 12\n".bytes
   at = Int(position) % notice.size
