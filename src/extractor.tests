@@ -63,6 +63,19 @@ test "a reason's quote doesn't end in part of a character" {
     == ["total: no value fits: \"Total: {"円".repeat(13)}\" on line 2"]
 }
 
+const letters_of_each_size: List<Text> = ["x", "é", "円", "𠮷"]
+
+test "whatever a reason quotes is in the notice" (runs: List<(u8, u8)>) {
+  words =
+    runs.map(((letter, count)) => letters_of_each_size[letter % 4].repeat(count % 30)).join("")
+  name = each("For: A{words}.{words}.", "{words}For: {words}For: {words}", "{words}For: 7{words}.")
+  notice = "{name}\nTotal: 5\n"
+  [reason] = problems(notice) else panic("only the name is in doubt")
+  for i, piece in reason.split('"').list() {
+    if i % 2 == 1 { expect notice.contains(piece) }
+  }
+}
+
 test "a damaged notice gives a reason, or values that are in it" (position: u8, byte: u8?) {
   var notice = copy "For: José.\nTotal: 12\n".bytes
   at = Int(position) % notice.size
