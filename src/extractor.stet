@@ -135,14 +135,19 @@ fn explain(doubt: Doubt, rule: Rule, notice: [u8]) -> Text {
 
 // Quotes the part of a line that's around a position.
 fn excerpt(notice: [u8], at: Size) -> Text {
-  left = notice[..at].last_items(excerpt_bytes)
-  right = notice[at..].first_items(excerpt_bytes)
+  left = notice[cut_point(notice, at - excerpt_bytes)..at]
+  right = notice[at..cut_point(notice, at + excerpt_bytes)]
   start = at - (left.cut_last('\n').1 else left).size
   quote(notice, start, at + right.find_or_end('\n'))
 }
 
 fn quote_span(notice: [u8], span: Span) -> Text {
-  quote(notice, span.start, min(span.end, span.start + 2 * excerpt_bytes))
+  quote(notice, span.start, min(span.end, cut_point(notice, span.start + 2 * excerpt_bytes)))
+}
+
+// Returns the position in the notice that's nearest to `at`, moved back if it's inside a character.
+fn cut_point(notice: [u8], at: Int) -> Size {
+  if at >= notice.size { notice.size } else { notice[..max(at, 0)].trim_partial_char().size }
 }
 
 fn quote(notice: [u8], start: Size, end: Size) -> Text {
