@@ -1,6 +1,19 @@
 # Notes
 
 ## Open questions
+- Should anchors be longer? They're short, as the spec asks, so a change just beyond one goes unseen,
+  and can give a wrong value. Keeping more of the text that the samples share would catch the first
+  two cases below, but would set more good notices aside. The last needs anchors that can skip spaces.
+  - If every sample has an item on one line, a notice that wraps it gives just its first line. In the
+    same way, samples with `3 items` after varying text turn `1 200 items` into 200.
+  - In HTML, a label may be only markup, such as ` font-weight: bold">`. A row that's renamed from
+    Total to Refund is then still read as the total.
+  - Amounts that are padded to line up have no fixed words right before them, so the text after them
+    is their label. If a Paid line is added below Total, its amount is read as the total.
+- Should `learn` also warn of a label that has no words? Punctuation says little about a value, and the
+  edge of the notice says nothing. For now it only warns if there's no label at all.
+- How alike must two lines be to compete? For now the whole label has to repeat, with its line break.
+  So a second `Total: 4` is passed over if it's indented, quoted with >, or the notice's first line.
 - Is the same value, written twice, two competing values? For now it is. The notice is set aside,
   since it may hold two orders or two items that happen to agree.
 - May a notice lack a field, or have a list of items? For now it may not. A record has exactly one
@@ -10,8 +23,14 @@
   lost zeros, since numbers that are marked as text can't be added up.
 - May the backlog be rearranged during a run? Each folder is listed when its turn comes, so what's
   moved out of one that's waiting, into one that has been listed, is never found and isn't reported.
-  What's moved the other way appears under both names. Reporting every folder that changes would catch
-  that, but would also flag each notice that just arrives, so for now it isn't done.
+  What's moved the other way appears under both names. Nor is it reported if a waiting folder is
+  emptied, or is removed and made again, since the disk may give the new one the old one's identity.
+  Reporting every folder that changes would catch all that, but would also flag each notice that just
+  arrives, so for now it isn't done.
+- Should one subfolder that can't be listed, such as lost+found, stop the whole run? For now it does.
+  It could get a row in review.csv, as a file that can't be read does.
+- Should the results be as private as the notices? For now the sheets and the pile get the usual
+  permissions of new files, so others may be able to read the copy of a notice that only I can read.
 
 ## Rules that must always hold
 1. A recipe is only accepted if it finds exactly what I marked, in every sample.
@@ -48,8 +67,9 @@
 - review.csv has a row for each doubtful field. A link, a pipe or a file that can't be read gets a row
   there too, but no copy. A subfolder that's there but can't be listed stops the run, and leaves the
   output folder empty.
-- A subfolder that was found, but is moved, removed or replaced before its turn, gets one row in
-  review.csv for all its notices, and the run goes on. A new folder that has its name is read.
+- A subfolder that was found, but is moved or removed before its turn, gets one row in review.csv for
+  all its notices, and the run goes on. A new folder that has its name is read. If the old one was
+  removed, the new one may be taken for it, and then there's no row.
 - Each folder of the backlog is listed when its turn comes, so a notice that arrives during a run may
   or may not be included.
 - A run that's cut short leaves its rows so far in .records.csv.unfinished and .review.csv.unfinished.
