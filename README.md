@@ -7,8 +7,8 @@ layout seems to have changed. Build it with `stet build -o tmp/glean`.
 ## Learn a recipe
 
 Copy a few notices of one layout to a folder, and mark each wanted value as `{{name=value}}`. Every
-sample has to mark the same names. Choose samples that differ, since whatever they share is taken to
-be fixed.
+sample has to mark the same names, which are made of ASCII letters, digits and _. Choose samples that
+differ, since whatever they share is taken to be fixed.
 
     Order number: {{order=FK-10442}}
     Total: £{{total=42.45}}
@@ -24,6 +24,10 @@ This learns from the samples in example/.
     total     "\nTotal: £" *        "\n"                 digits ",."
 
     Learned 5 fields from 3 samples. An anchor with a * is a label, which has to occur just once.
+
+Read that table, because glean only sees a change that touches an anchor or a value. A label that's
+only markup, or is the text of the next line, may one day stand beside some other value. A value that
+wraps is cut at its line's end, unless a sample shows one that wraps.
 
 ## Extract records
 
@@ -52,7 +56,7 @@ Values are written exactly as they appear. If the sheets will be opened in a spr
 glean exits with 0 when it has finished, even if notices were set aside. It exits with 1 if the
 samples teach no recipe, a notice can't be read or a folder has gone before its turn, and with 2 for
 any other problem. If there's no records.csv, the run didn't finish, so remove the folder and run it
-again. Don't move notices between the backlog's folders during a run, or they may be missed.
+again. Don't move or remove the backlog's notices during a run, or they may be missed in silence.
 
 ## Speed
 
@@ -70,7 +74,8 @@ Memory grows with the largest folder and the largest notices, and not with the w
 
 The *plain search* is src/meaning.stet, which says what a rule means without using the program's
 code. The proofs about answers cover calls that return. Only the pass that finds the labels is also
-proved never to crash or hang.
+proved never to crash or hang. Nothing proves that a recipe's anchors single out the value that you
+meant, in a notice that's unlike the samples.
 
 **Proved, for any recipe and notice**
 - A record has a value for every field, and each is the exact span that the plain search finds. This
@@ -84,12 +89,11 @@ proved never to crash or hang.
 
 **Proved, about files**
 - `learn` only saves a recipe that the learner has accepted.
-- Putting a folder's names in order and in groups loses none and repeats none. The walk deals out
-  each group once, visits each subfolder that it found, and passes on each one that it sees has gone.
-  Reading the names from the disk, and seeing that a folder has gone, are only tested.
-- Each file of a group is sorted once. It gets one record, or a copy of the bytes that were read and
-  some reasons, or just a reason if it couldn't be read. Carrying the groups to the cores and their
-  rows to the sheets is only tested and counted.
+- Once a folder's names have been read, none is dropped or repeated as they're put in order and handed
+  out, and each subfolder is visited. Listing a folder, and seeing that one has gone, are only tested.
+- Each file that a core is handed gets one record, or a copy and some reasons, or just a reason if it
+  couldn't be read. Reading the right file, putting its copy in the right folder, and passing the
+  work to the cores and back are only tested.
 - `extract` only saves records.csv after it has saved review.csv, and syncs each before it's named.
 
 **Checked on every run**
@@ -100,8 +104,10 @@ proved never to crash or hang.
 - The program can only write to the path that `-o` names.
 
 **Only tested**
-- Reading the marks, choosing good anchors, the order of the rows, and writing the CSV.
-- That a whole run leaves each notice in exactly one place, and the inputs and earlier results alone.
+- Reading the marks and refusing bad ones, choosing good anchors, the order of the rows, and writing
+  the CSV.
+- That a whole run leaves each notice in exactly one place.
+- That neither command changes a sample, a notice or an earlier result, wherever `-o` leads.
 - That a crash, a failing disk or a second run never leaves records.csv beside a partial pile. Crashes
   and failing disks are also tried on a backlog of several batches.
 - That a folder which is renamed at any point of a run is read or reported.
