@@ -290,3 +290,52 @@ test "whatever fails, records only appear beside a whole pile" with scenarios {
     }
   })
 }
+
+// Runs a test's commands on a machine that starts with these files.
+fn with_files(files: [(Text, Text)], scene: fn()) {
+  scenarios.run(main, autostart: false, () => {
+    for (path, text) in files { write_file(path, text) }
+    scene()
+  })
+}
+
+const learned_one_field =
+  "Learned 1 field from 2 samples. An anchor with a * is a label, which has to occur just once."
+
+fn expect_learned(lines: [Str]) {
+  expect run_command("learn samples -o recipe") == CommandResult { stdout: "{lines.join("\n")}\n" }
+}
+
+// `records` and `reasons` are the sheets' rows, without their headers.
+fn expect_extracted(summary: Str, records: [Str], reasons: [Str]) {
+  expect run_command(extract_all) == CommandResult { stdout: "{summary}\n" }
+  expect (read_file("out/records.csv") else "").lines()[1..] == records
+  expect (read_file("out/review.csv") else "").lines()[1..] == reasons
+}
+
+fn receipt(order: Int, rows: Str) -> Text { "Order {order}\n{rows}\n\nThank you for shopping\n" }
+
+test "a right-aligned total isn't taken from the line below it" with scenarios {
+  files: List<(Text, Text)> = [
+    ("samples/1", receipt(1, `Total     {{total=4.00}}`)),
+    ("samples/2", receipt(2, `Total   {{total=115.10}}`)),
+    ("backlog/a", receipt(3, "Total    14.00\nPaid     20.00")),
+    ("backlog/b", receipt(4, "Total  1114.00")),
+    ("backlog/c", receipt(5, "Total 11114.00")),
+    ("backlog/d", receipt(6, "Refund    9.00")),
+  ]
+
+  with_files(files, () => {
+    expect_learned([
+      `field  before               after  characters`,
+      `total  "\nTotal " padded *  "\n"   digits "."`,
+      "",
+      learned_one_field,
+    ])
+    expect_extracted(
+      "3 records, 1 set aside for review",
+      ["a,14.00", "b,1114.00", "c,11114.00"],
+      [`d,total,"missing anchor: ""\nTotal """`],
+    )
+  })
+}
