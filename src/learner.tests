@@ -152,3 +152,42 @@ test "a value between a clear label and a clear end is always learned" (
   rule = recipe.fields[0]
   expect (rule.before, rule.after, rule.label) == ("\nTotal=", ";\n", :before)
 }
+
+// Returns the first field's value, or none if the notice is set aside.
+fn extracted(recipe: Recipe, notice: Str) -> Text? {
+  if Extractor(recipe).read(notice) is :record(values) { values[0] } else { none }
+}
+
+table OtherRow | title: Str {
+  paid         | "Paid"
+  refund       | "Refund"
+  tax          | "Sales tax"
+}
+
+test "in any right-aligned column, the total comes from its own row" (
+  spare_width: u8,
+  above: List<(OtherRow, u16)>,
+  total: u32?,
+  below: List<(OtherRow, u16)>,
+) {
+  width = 20 + spare_width % 40
+  currency = each("", "€", "EUR ")
+  line_break = each("\n", "\r\n")
+  recipe = learn(["4", "115"].map(amount => {
+    value = "{currency}{amount}"
+    row = "{"Total".pad_end(width - value.char_count())}\{\{total={value}}}"
+    Sample.parse("s", ["Order {amount}", row, "", "Thank you"].join(line_break))
+  }))
+
+  var rows = above.map(((row, amount)) => (row.title, u32(amount)))
+  if total is some(amount) { rows.push(("Total", amount)) }
+  for (row, amount) in below { rows.push((row.title, amount)) }
+
+  var notice = "Order 7{line_break}"
+  for (title, amount) in rows {
+    notice.add("{title}{"{currency}{amount}".pad_start(width - title.size)}{line_break}")
+  }
+
+  notice.add("{line_break}Thank you")
+  expect extracted(recipe, notice) == total.map(amount => "{currency}{amount}")
+}
