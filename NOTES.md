@@ -2,14 +2,12 @@
 
 ## Open questions
 - Should anchors be longer? They're short, as the spec asks, so a change just beyond one goes unseen,
-  and can give a wrong value. Keeping more of the text that the samples share would catch the first
-  two cases below, but would set more good notices aside. The last needs anchors that can skip spaces.
+  and can give a wrong value. Keeping more of the text that the samples share would catch the
+  cases below, but would set more good notices aside.
   - If every sample has an item on one line, a notice that wraps it gives just its first line. In the
     same way, samples with `3 items` after varying text turn `1 200 items` into 200.
   - In HTML, a label may be only markup, such as ` font-weight: bold">`. A row that's renamed from
     Total to Refund is then still read as the total.
-  - Amounts that are padded to line up have no fixed words right before them, so the text after them
-    is their label. If a Paid line is added below Total, its amount is read as the total.
 - Should `learn` also warn of a label that has no words? Punctuation says little about a value, and the
   edge of the notice says nothing. For now it only warns if there's no label at all.
 - How alike must two lines be to compete? For now the whole label has to repeat, with its line break.
@@ -53,6 +51,11 @@
 - An anchor is the shortest that works of those that reach a line break, a number or a third word, or
   else is all the text that the samples share there. It never includes another marked value, and
   includes part of a word only if nothing else works.
+- When every sample has spaces right before a value, but not equally many, and they share text before
+  those, that's padding, provided that it reproduces the samples. The anchor is taken from that text
+  and the first space. Further spaces are skipped, and are never part of the value.
+- A recipe with no `padded` member has no padding. One whose padded anchor doesn't end with a space is
+  refused.
 - A value that starts or ends every sample is anchored to that edge of the notice.
 - A label with words is preferred, and then one that comes before the value. If neither anchor is
   unique but the pair is, the field has no label, and `learn` warns of it.

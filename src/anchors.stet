@@ -57,6 +57,13 @@ fn anchor_sizes(fixed: [Char], is_word_cut: Bool, reach: Reach) -> List<Int> {
   sizes
 }
 
+// Whether the contexts all end with spaces, but not equally many, and share text before those.
+pub fn end_in_padding(contexts: [Str]) -> Bool {
+  widths = Set.of(contexts.map(context => context.size - context.trim_end_chars(" ").size))
+  texts = contexts.map(context => context.trim_end_chars(" "))
+  widths.size > 1 and not widths.has(0) and not propose(texts, :before, :part_words).is_empty()
+}
+
 // Chinese and Japanese have no spaces, so each of their wide letters counts as a word by itself.
 fn is_spelling(c: Char) -> Bool { unicode.is_letter(c) and unicode.char_width(c) < 2 }
 

@@ -66,8 +66,10 @@ fn summary(recipe: Recipe, sample_count: Int) -> Text {
 fn anchor_cell(rule: Rule, side: Side) -> Text {
   anchor = rule.anchor(side)
   edge = if side is :before { "the start" } else { "the end" }
-  shown: Text = if anchor.is_empty() { edge } else { json.quote(anchor) }
-  if rule.label == side { "{shown} *" } else { shown }
+  var cell: Text = if anchor.is_empty() { edge } else { json.quote(anchor) }
+  if side is :before and rule.padded { cell.add(" padded") }
+  if rule.label == side { cell.add(" *") }
+  cell
 }
 
 fn characters_cell(rule: Rule) -> Text {

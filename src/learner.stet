@@ -89,6 +89,11 @@ pub proof fn extract_reproduces(sample: Sample, extractor: Extractor) {
 // depend on another value.
 data Example { file: Str, notice: Str, span: Span, before: Str, after: Str }
 
+// Keeps just the first of the spaces that `before` ends with.
+fn Example.without_padding(self) -> Example {
+  Example { ..self, before: @before[..@before.trim_end_chars(" ").size + 1] }
+}
+
 fn example_of(sample: Sample, name: Str) -> Example {
   marks = sample.marks
   at = marks.find_where(mark => mark.name == name) else fail Refusal.unmarked(name, sample.file)
@@ -114,10 +119,22 @@ table LabelKind | side: Side | needs_word: Bool {
 }
 
 fn learn_rule(name: FieldName, examples: [Example]) -> Rule {
-  learn_within(:whole_words, name, examples) catch _ { learn_within(:part_words, name, examples) }
+  if anchors.end_in_padding(examples.map(example => example.before)) {
+    trimmed = examples.map(example => example.without_padding())
+    padded: Rule? = learn_anchors(name, trimmed, padded: true) catch _ { none }
+    if padded is some(rule) { return rule }
+  }
+
+  learn_anchors(name, examples, padded: false)
 }
 
-fn learn_within(reach: Reach, name: FieldName, examples: [Example]) -> Rule {
+fn learn_anchors(name: FieldName, examples: [Example], padded: Bool) -> Rule {
+  learn_within(:whole_words, name, examples, padded) catch _ {
+    learn_within(:part_words, name, examples, padded)
+  }
+}
+
+fn learn_within(reach: Reach, name: FieldName, examples: [Example], padded: Bool) -> Rule {
   befores = possible_anchors(name, examples, :before, reach)
   afters = possible_anchors(name, examples, :after, reach)
   (classes, symbols) = characters_of(examples)
@@ -130,6 +147,7 @@ fn learn_within(reach: Reach, name: FieldName, examples: [Example]) -> Rule {
     label: none,
     classes,
     symbols,
+    padded,
   }
 
   if first_miss(longest, examples) is some(at) { fail Refusal.ambiguous(name, examples[at].file) }

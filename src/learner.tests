@@ -79,6 +79,24 @@ test "an anchor never includes another marked value" {
   expect recipe.fields[1].before == " "
 }
 
+// Returns the first field's anchor before its value, and whether that's padded.
+fn padding_from(texts: [Str]) -> (Text, Bool) {
+  rule = learn_from(texts).fields[0]
+  (rule.before, rule.padded)
+}
+
+test "spaces are padding if every sample has some, after shared text, and not equally many" {
+  expect padding_from([`Sum   {{n=1}};`, `Sum {{n=123}};`]) == ("Sum ", true)
+  expect padding_from([`Sum  {{n=1}};`, `Sum  {{n=123}};`]) == ("Sum  ", false)
+  expect padding_from([`Ann   {{n=1}};`, `Bob  {{n=12}};`]) == ("  ", false)
+  expect padding_from([`   {{n=1}};`, `  {{n=12}};`]) == ("  ", false)
+  expect learn_from([`Sum: {{n=1}};`, `Sum:{{n=12}};`]) fails :no_fixed_text("n", :before)
+}
+
+test "spaces aren't padding if that wouldn't reproduce the samples" {
+  expect padding_from([`Sum  {{n=1}};Sum 5;`, `Sum   {{n=2}};`]) == ("  ", false)
+}
+
 test "samples that teach no recipe are refused" {
   expect learn_from([]) fails :no_marks
   expect learn_from(["plain"]) fails :no_marks
@@ -123,6 +141,21 @@ test "by a plain search, an accepted recipe finds every marked value" (
   fillings: List<Filling>,
 ) {
   samples = fillings.first_items(3).map(filling => filling.sample(text_of(before), text_of(after)))
+  recipe = learn(samples) catch _ { return }
+  for sample in samples {
+    span = sample.marks[0].span
+    expect plain.search(recipe.fields[0], sample.notice) == (span.start, span.end)
+  }
+}
+
+test "with any spaces before or in the values, an accepted recipe finds them" (
+  before: List<Bit>,
+  fillings: List<(Filling, u8)>,
+) {
+  samples = fillings.first_items(3).map(((filling, width)) => {
+    filling.sample("{text_of(before)}{" ".repeat(1 + width % 3)}", ";")
+  })
+
   recipe = learn(samples) catch _ { return }
   for sample in samples {
     span = sample.marks[0].span

@@ -1,10 +1,12 @@
 // Applies one rule to a notice, in time that's linear in the notice's size.
 //
 // A span *fits* a rule if it isn't empty, has the rule's anchors on its two sides, and holds only
-// allowed characters. A notice has a value if the label occurs once and exactly one span fits.
+// allowed characters. If the rule is padded, the span starts past any spaces that follow the first
+// anchor. A notice has a value if the label occurs once and exactly one span fits.
 import ./byte_set { ByteSet }
 import ./meaning {
-  fits, has_anchor, has_no_value, is_allowed, is_only_anchor, is_only_fit, is_value, touches,
+  fits, has_anchor, has_no_value, is_allowed, is_only_anchor, is_only_fit, is_start, is_value,
+  touches,
 }
 import ./needle { Needle }
 import ./recipe { Rule, Side }
@@ -99,24 +101,29 @@ inline fn Anchor.is_at(self, notice: [u8], at: Size) -> Bool {
   }
 }
 
+const spaces = ByteSet(byte => byte == ' ')
+
 // A rule that's prepared for searching.
 pub type Matcher {
   before: Anchor,
   after: Anchor,
   label: Side?,
   allowed: ByteSet,
+  padded: Bool,
   takes_whole_run: Bool,
   pub readonly rule: ProofOnly<Rule>,
 }
   claim @before.side is :before and @before.phrase() == @rule.before.bytes
   claim @after.side is :after and @after.phrase() == @rule.after.bytes
-  claim @label == @rule.label
+  claim @label == @rule.label and @padded == @rule.padded
   claim every byte: u8 { @allowed.has(byte) == is_allowed(@rule, byte) }
   claim @takes_whole_run == takes_whole_run(@rule)
 
-// Whether a value has to be the whole run of allowed characters beside its label. It does if the
-// other anchor touches it with a character that isn't allowed, and so can't be inside the run.
+// Whether a value has to be the whole run of allowed characters beside its label. With no padding,
+// it does if the other anchor touches it with a character that isn't allowed, and so can't be
+// inside the run.
 fn takes_whole_run(rule: Rule) -> Bool {
+  if rule.padded { return false }
   side = rule.label else return false
   touching = if side is :before { rule.after.bytes.first() } else { rule.before.bytes.last() }
   not (touching is some(byte) and rule.allows(byte))
@@ -130,6 +137,7 @@ pub fn Matcher.new(rule: Rule) -> Matcher {
     after: Anchor(:after, rule.after),
     label: rule.label,
     allowed: ByteSet(byte => rule.allows(byte)),
+    padded: rule.padded,
     takes_whole_run: takes_whole_run(rule),
     rule: proof_only(rule),
   }
@@ -180,7 +188,10 @@ inline fn Matcher.beside_label(self, notice: [u8], side: Side, at: Size) -> Find
   }
 
   match side {
-    :before => @only_fit(notice, at, at)
+    :before => {
+      start = if @padded { spaces.run_end(notice, at) } else { at }
+      @only_fit(notice, start, start)
+    }
     :after => @only_fit(notice, @allowed.run_start(notice, at), at)
   }
 }
@@ -245,7 +256,7 @@ fn Matcher.first_fit(self, notice: [u8], from: Size, to: Size) -> (Span, Size)? 
 
   var at = from
   while at <= to {
-    start = try @before.next(notice, at, to)
+    start = try @next_start(notice, at, to)
     run_end = @allowed.run_end(notice, start)
     if @after.next(notice, start + 1, run_end) is some(end) {
       return (Span { start, end }, run_end)
@@ -256,6 +267,20 @@ fn Matcher.first_fit(self, notice: [u8], from: Size, to: Size) -> (Span, Size)? 
   }
 
   none
+}
+
+// Returns the first place in from..=to where a value could start.
+fn Matcher.next_start(self, notice: [u8], from: Size, to: Size) -> Size? {
+  require from <= to <= notice.size
+  claim if result is some(start) { from <= start <= to and is_start(@rule, notice, start) }
+  claim every at in from..(result else (to + 1)) { not is_start(@rule, notice, at) }
+
+  if not @padded { return @before.next(notice, from, to) }
+
+  // `from` may be inside the padding of an earlier anchor.
+  anchor_end = try @before.next(notice, spaces.run_start(notice, from), to)
+  start = spaces.run_end(notice, anchor_end)
+  if start <= to { start } else { none }
 }
 
 fn Matcher.why_nothing_fits(self, notice: [u8]) -> Doubt {

@@ -49,6 +49,14 @@ test "two places to stop or to start compete" {
     == :doubt(:competing(span(1, 2), span(5, 6)))
 }
 
+test "padding is never part of a value, even one that may have spaces" {
+  total = Matcher(Rule { ..number_rule("Sum ", ";", each(labels), symbols: " "), padded: true })
+  expect total.find("Sum 1 200;") == :value(span(4, 9))
+  expect total.find("Sum    20;") == :value(span(7, 9))
+  expect total.find("Sum      ;") is :doubt(:nothing_fits(_))
+  expect total.find("Sum \t20;") is :doubt(:nothing_fits(_))
+}
+
 // Checks the value, or else that the reason for having none is true.
 fn expect_plain_answer(rule: Rule, notice: [u8]) {
   finding = Matcher(rule).find(notice)
@@ -80,13 +88,23 @@ fn expect_plain_answer(rule: Rule, notice: [u8]) {
 const anchors: List<Text> = ["", "x", ".", "..", "x1"]
 const labels: List<Side?> = [none, :before, :after]
 
-test "every short notice gets the plain search's answer" {
-  rule = number_rule(anchors[each(0..5)], anchors[each(0..5)], labels[each(0..3)])
+// Tries every notice that's made of up to five of these pieces.
+fn expect_plain_answers(rule: Rule, pieces: [Str]) {
   var notices: List<Text> = [""]
   for _ in 0..5 {
-    notices = notices.flat_map(notice => ["1", ".", "x"].map(next => "{notice}{next}"))
+    notices = notices.flat_map(notice => pieces.map(next => "{notice}{next}"))
     for notice in notices { expect_plain_answer(rule, notice) }
   }
+}
+
+test "every short notice gets the plain search's answer" {
+  rule = number_rule(anchors[each(0..5)], anchors[each(0..5)], labels[each(0..3)])
+  expect_plain_answers(rule, ["1", ".", "x"])
+}
+
+test "every short notice with padding gets the plain search's answer" {
+  rule = number_rule(each(" ", "x ", "1 "), each("", " ", "x"), each(labels), each("", " "))
+  expect_plain_answers(Rule { ..rule, padded: true }, ["1", " ", "x"])
 }
 
 type Piece = before | after | digits(u8) | dot | accent | filler(u8)

@@ -10,7 +10,7 @@ pub spec fn is_allowed(rule: Rule, byte: u8) -> Bool {
     or rule.symbols.bytes.has(byte)
 }
 
-// Whether the anchor on this side would touch a value that starts or ends at `at`.
+// Whether the anchor on this side would touch a value, or its padding, that starts or ends at `at`.
 pub spec fn has_anchor(rule: Rule, side: Side, notice: [u8], at: Int) -> Bool {
   touches(if side is :before { rule.before.bytes } else { rule.after.bytes }, side, notice, at)
 }
@@ -26,9 +26,23 @@ pub spec fn touches(phrase: [u8], side: Side, notice: [u8], at: Int) -> Bool {
   }
 }
 
+// Whether a value could start here: right after its anchor, or else after all of its padding.
+pub spec fn is_start(rule: Rule, notice: [u8], start: Int) -> Bool {
+  if not rule.padded { return has_anchor(rule, :before, notice, start) }
+  any at: Size {
+    has_anchor(rule, :before, notice, at) and is_padding(notice, at, start)
+  }
+}
+
+pub spec fn is_padding(notice: [u8], from: Int, to: Int) -> Bool {
+  0 <= from <= to <= notice.size
+    and (to == notice.size or notice[to] != ' ')
+    and every at in from..to { notice[at] == ' ' }
+}
+
 pub spec fn fits(rule: Rule, notice: [u8], start: Int, end: Int) -> Bool {
   0 <= start < end <= notice.size
-    and has_anchor(rule, :before, notice, start)
+    and is_start(rule, notice, start)
     and has_anchor(rule, :after, notice, end)
     and every at in start..end { is_allowed(rule, notice[at]) }
 }
@@ -51,8 +65,7 @@ pub spec fn is_only_anchor(rule: Rule, side: Side, notice: [u8], at: Int) -> Boo
 pub spec fn is_value(rule: Rule, notice: [u8], start: Int, end: Int) -> Bool {
   is_only_fit(rule, notice, start, end) and match rule.label {
     none => true
-    some(:before) => is_only_anchor(rule, :before, notice, start)
-    some(:after) => is_only_anchor(rule, :after, notice, end)
+    some(side) => any at: Size { is_only_anchor(rule, side, notice, at) }
   }
 }
 

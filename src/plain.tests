@@ -10,7 +10,7 @@ fn is_allowed(rule: Rule, byte: u8) -> Bool {
     or rule.symbols.bytes.has(byte)
 }
 
-// Returns each place where a value could start.
+// Returns each place where a value, or its padding, could start.
 pub fn starts(rule: Rule, notice: [u8]) -> List<Int> {
   if rule.before == "" { return [0] }
   List.filled_by(notice.size + 1, at => at).filter(at => notice[..at].ends_with(rule.before))
@@ -26,10 +26,12 @@ pub fn ends(rule: Rule, notice: [u8]) -> List<Int> {
 pub fn fits(rule: Rule, notice: [u8]) -> List<(Int, Int)> {
   all_ends = ends(rule, notice)
   var found = List<(Int, Int)>()
-  for start in starts(rule, notice) {
+  for anchor_end in starts(rule, notice) {
+    var start = anchor_end
+    while rule.padded and notice.get(start) == ' ' { start += 1 }
     for end in all_ends {
       if start < end and notice[start..end].all(byte => is_allowed(rule, byte)) {
-        found.push((start, end))
+        found.push_unique((start, end))
       }
     }
   }

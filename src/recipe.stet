@@ -39,7 +39,9 @@ pub data Rule {
   label: Side?,
   classes: List<CharClass>,
   symbols: Symbols,
-}
+  // Whether any spaces that follow the anchor before the value are skipped.
+  padded: Bool = false,
+} where not padded or before.ends_with(" "), "a padded anchor has to end with a space"
 
 pub fn Rule.anchor(self, side: Side) -> Str {
   match side {

@@ -19,4 +19,5 @@ test "a damaged recipe is refused" {
   expect read_fields(total.replace("label", "lable")) fails json.Error { .. }
   expect read_fields(total.replace("total", "source file")) fails json.Error { .. }
   expect read_fields(total.replace(`"."`, `"a"`)) fails json.Error { .. }
+  expect read_fields(total.replace(`"Total: "`, `"Total:","padded":true`)) fails json.Error { .. }
 }

@@ -7,10 +7,11 @@ pub proof fn record_is_no_guess(extractor: Extractor, notice: [u8], values: List
 
   spec rule = extractor.rules[i]
 
-  // The notice has the value with both of its anchors, in one piece.
-  claim any at: Size {
-    appears_at(notice, rule.before.bytes + values[i].bytes + rule.after.bytes, at)
-  }
+  // The notice has the value with both of its anchors, in one piece but for any padding.
+  claim has_piece(rule, notice, values[i].bytes)
+
+  // None of the padding is in the value.
+  claim if rule.padded { values[i].bytes.first() != ' ' }
 
   // It doesn't have the label twice.
   claim if rule.label is some(side) and not rule.anchor(side).is_empty() {
@@ -23,35 +24,28 @@ pub proof fn record_is_no_guess(extractor: Extractor, notice: [u8], values: List
 
   // It has no other text between those anchors that could be the value.
   claim every other: List<u8> {
-    every at: Size {
-      if not rule.before.is_empty()
-          and not rule.after.is_empty()
-          and not other.is_empty()
-          and other.all(byte => rule.allows(byte))
-          and appears_at(notice, rule.before.bytes + other + rule.after.bytes, at) {
-        other == values[i].bytes
-      }
+    if not rule.before.is_empty()
+        and not rule.after.is_empty()
+        and not other.is_empty()
+        and not (rule.padded and other[0] == ' ')
+        and other.all(byte => rule.allows(byte))
+        and has_piece(rule, notice, other) {
+      other == values[i].bytes
     }
-  } by {
-    appears_in_parts(rule, notice, other, at)
-  }
-
-  prove every start: Size {
-    every end: Size {
-      if is_value(rule, notice, start, end) and notice[start..end] == values[i].bytes {
-        any at: Size {
-          appears_at(notice, rule.before.bytes + values[i].bytes + rule.after.bytes, at)
-        }
-      }
-    }
-  } by {
-    appears_in_parts(rule, notice, values[i].bytes, start - rule.before.size)
   }
 }
 
-proof fn appears_in_parts(rule: Rule, notice: [u8], value: [u8], at: Int) {
-  claim appears_at(notice, rule.before.bytes + value + rule.after.bytes, at)
-    == (appears_at(notice, rule.before.bytes, at)
-      and appears_at(notice, value, at + rule.before.size)
-      and appears_at(notice, rule.after.bytes, at + rule.before.size + value.size))
+spec fn has_piece(rule: Rule, notice: [u8], value: [u8]) -> Bool {
+  any at: Size {
+    any start: Size {
+      anchor_end = at + rule.before.size
+      appears_at(notice, rule.before.bytes, at)
+        and appears_at(notice, value, start)
+        and appears_at(notice, rule.after.bytes, start + value.size)
+        and (start == anchor_end
+          or rule.padded
+            and start > anchor_end
+            and every k in anchor_end..start { notice[k] == ' ' })
+    }
+  }
 }
