@@ -339,3 +339,33 @@ test "a right-aligned total isn't taken from the line below it" with scenarios {
     )
   })
 }
+
+fn html_order(order: Int, title: Str, amount: Str) -> Text {
+  cell = `<td style="text-align: right; font-weight: bold">`
+  "<tr><td>Order</td><td>{order}</td></tr>\n<tr><td>{title}</td>{cell}{amount}</td></tr>\n"
+}
+
+test "an HTML row that's renamed isn't read as the total" with scenarios {
+  files: List<(Text, Text)> = [
+    ("samples/1", html_order(1, "Total", `{{total=4.00}}`)),
+    ("samples/2", html_order(2, "Total", `{{total=14.50}}`)),
+    ("backlog/a", html_order(3, "Total", "9.00")),
+    ("backlog/b", html_order(4, "Refund", "9.00")),
+  ]
+
+  with_files(files, () => {
+    expect_learned([
+      `field  before                                                              after           characters`,
+      `total  ">Total</td><td style=\"text-align: right; font-weight: bold\">" *  "</td></tr>\n"  digits "."`,
+      "",
+      learned_one_field,
+    ])
+    expect_extracted(
+      "1 record, 1 set aside for review",
+      ["a,9.00"],
+      [
+        `b,total,"missing anchor: "">Total</td><td style=\""text-align: right; font-weight: bold\"">"""`,
+      ],
+    )
+  })
+}
