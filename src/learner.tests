@@ -224,3 +224,30 @@ test "in any right-aligned column, the total comes from its own row" (
   notice.add("{line_break}Thank you")
   expect extracted(recipe, notice) == total.map(amount => "{currency}{amount}")
 }
+
+const markup_pieces: List<Text> = [
+  "</td>",
+  `<td style="text-align: right; font-weight: bold">`,
+  "<span\n    class=\"a b c d\" width=\"80\">",
+  "<!-- the amount is here -->",
+  "&nbsp;",
+  "&#xA3;",
+  "\n  ",
+]
+
+fn markup_of(picks: [u8]) -> Text {
+  picks.map(pick => markup_pieces[pick % markup_pieces.size]).join("")
+}
+
+test "whatever markup is around a value, its label reaches a word" (
+  before: List<u8>,
+  after: List<u8>,
+) {
+  cell = "{markup_of(before)}<b>VALUE</b>{markup_of(after)}"
+  layout = each("<p>Total{cell}</p>", "<p>{cell}Total</p>")
+  recipe =
+    learn([`{{n=4}}`, `{{n=15}}`].map(mark => Sample.parse("s", layout.replace("VALUE", mark))))
+  notice = layout.replace("VALUE", "9")
+  expect extracted(recipe, notice) == "9"
+  expect extracted(recipe, notice.replace("Total", "Refund")) == none
+}
