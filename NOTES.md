@@ -6,10 +6,6 @@
   cases below, but would set more good notices aside.
   - If every sample has an item on one line, a notice that wraps it gives just its first line. In the
     same way, samples with `3 items` after varying text turn `1 200 items` into 200.
-  - In HTML, a label may be only markup, such as ` font-weight: bold">`. A row that's renamed from
-    Total to Refund is then still read as the total.
-- Should `learn` also warn of a label that has no words? Punctuation says little about a value, and the
-  edge of the notice says nothing. For now it only warns if there's no label at all.
 - How alike must two lines be to compete? For now the whole label has to repeat, with its line break.
   So a second `Total: 4` is passed over if it's indented, quoted with >, or the notice's first line.
 - Is the same value, written twice, two competing values? For now it is. The notice is set aside,
@@ -58,7 +54,11 @@
   refused.
 - A value that starts or ends every sample is anchored to that edge of the notice.
 - A label with words is preferred, and then one that comes before the value. If neither anchor is
-  unique but the pair is, the field has no label, and `learn` warns of it.
+  unique but the pair is, the field has no label. `learn` warns of that, and of a label that has no
+  word or is the notice's edge. A label that has a word keeps one when it's shortened.
+- Only letters outside tags and entities give a label a word, and they have to be so in every sample.
+  A tag runs from a < to the next >, with no other < between. It only spans lines if it begins with an
+  ASCII letter, /, ! or ?. An entity is &, then ASCII letters, digits or #, and a semicolon.
 - A value with no fixed text that sets it apart, such as the middle line of an address, can't be
   learned. Mark the whole address.
 - A digit in a marked value allows every digit, a capital every ASCII capital, and a non-ASCII

@@ -68,5 +68,3 @@ pub fn end_in_padding(contexts: [Str]) -> Bool {
 fn is_spelling(c: Char) -> Bool { unicode.is_letter(c) and unicode.char_width(c) < 2 }
 
 fn is_in_word(c: Char) -> Bool { is_spelling(c) or unicode.is_digit(c) }
-
-pub fn has_word(anchor: Str) -> Bool { anchor.chars.any(c => unicode.is_letter(c)) }

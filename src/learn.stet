@@ -22,7 +22,7 @@ pub fn run(samples_folder: Path, recipe_file: Path) -> Text {
   recipe = learner.learn(samples)
   if not is_replaceable(recipe_file) { fail OutputProblem.not_a_recipe }
   save(recipe, recipe_file)
-  summary(recipe, samples.size)
+  summary(recipe, samples)
 }
 
 // Only an old recipe may be lost. A link to nothing could lead among the samples, so it's refused.
@@ -43,7 +43,7 @@ fn save(recipe: Recipe, file: Path) {
   io.save(file, text)
 }
 
-fn summary(recipe: Recipe, sample_count: Int) -> Text {
+fn summary(recipe: Recipe, samples: [Sample]) -> Text {
   header: List<Text> = ["field", "before", "after", "characters"]
   rows = [header] + recipe.fields.map(rule => {
     row: List<Text> = [rule.name, anchor_cell(rule, :before), anchor_cell(rule, :after)]
@@ -52,12 +52,12 @@ fn summary(recipe: Recipe, sample_count: Int) -> Text {
 
   var text = unicode.format_table(rows, [])
   text.add("\nLearned {recipe.fields.size.with_noun("field", "fields")} ")
-  text.add("from {sample_count.with_noun("sample", "samples")}. ")
+  text.add("from {samples.size.with_noun("sample", "samples")}. ")
   text.add("An anchor with a * is a label, which has to occur just once.")
   for rule in recipe.fields {
-    if rule.label is none {
-      text.add("\nCheck {rule.name}: it has no label, so a change of layout may go unnoticed.")
-    }
+    if learner.label_has_word(rule, samples) { continue }
+    weakness = if rule.label is none { "it has no label" } else { "its label has no word" }
+    text.add("\nCheck {rule.name}: {weakness}, so a change of layout may go unnoticed.")
   }
 
   text

@@ -1,6 +1,7 @@
 // Learns a recipe from marked samples.
 import ./anchors { Reach }
 import ./extractor { Extractor }
+import ./markup
 import ./matcher { Matcher, Span }
 import ./meaning { is_value }
 import ./recipe { CharClass, FieldName, Recipe, Rule, Side, class_of }
@@ -109,8 +110,26 @@ fn example_of(sample: Sample, name: Str) -> Example {
   }
 }
 
-// The kinds of label, best first. Words say more about a value than punctuation does, and usually
-// come before it.
+// Whether the anchor has a word where it stands, in every example.
+fn has_word(anchor: Str, side: Side, examples: [Example]) -> Bool {
+  examples.all(example => match side {
+    :before => {
+      // The spaces are left out, since padding may have more than the anchor does.
+      end = example.notice[..example.span.start].trim_end_chars(" ").size
+      markup.has_word(example.notice, end - anchor.trim_end_chars(" ").size, end)
+    }
+    :after => markup.has_word(example.notice, example.span.end, example.span.end + anchor.size)
+  })
+}
+
+// The rule has to have been learned from these samples.
+pub fn label_has_word(rule: Rule, samples: [Sample]) -> Bool {
+  side = rule.label else return false
+  has_word(rule.anchor(side), side, samples.map(sample => example_of(sample, rule.name)))
+}
+
+// The kinds of label, best first. Words say more about a value than punctuation or markup does, and
+// usually come before it.
 table LabelKind | side: Side | needs_word: Bool {
   words_before  | :before    | true
   words_after   | :after     | true
@@ -154,7 +173,7 @@ fn learn_within(reach: Reach, name: FieldName, examples: [Example], padded: Bool
 
   var rule = longest
   for kind in LabelKind.all {
-    if kind.needs_word and not anchors.has_word(longest.anchor(kind.side)) { continue }
+    if kind.needs_word and not has_word(longest.anchor(kind.side), kind.side, examples) { continue }
     labeled = Rule { ..longest, label: kind.side }
     if first_miss(labeled, examples) is none {
       rule = labeled
@@ -184,9 +203,9 @@ fn possible_anchors(name: Str, examples: [Example], side: Side, reach: Reach) ->
 // Gives a rule that works the shortest of `options` with which it still does. A label that has a
 // word keeps one. A longer anchor never does worse, which allows a binary search.
 fn shorten(edit rule: Rule, side: Side, options: [Str], examples: [Example]) {
-  needs_word = rule.label == side and anchors.has_word(rule.anchor(side))
+  needs_word = rule.label == side and has_word(rule.anchor(side), side, examples)
   best = options.partition_point(anchor => {
-    needs_word and not anchors.has_word(anchor)
+    needs_word and not has_word(anchor, side, examples)
       or first_miss(with_anchor(copy rule, side, anchor), examples) is not none
   })
 

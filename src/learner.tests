@@ -56,6 +56,11 @@ test "words after a value are its label if there are none before it" {
     == ("\n", " items\n", :after)
 }
 
+test "words after a value are preferred to markup before it" {
+  expect anchors_from([`Ann<b>{{n=2}}</b> items`, `Bob<b>{{n=13}}</b> items`])
+    == ("<b>", "</b> items", :after)
+}
+
 test "part of a word is a last resort" {
   expect anchors_from([lines(`Ann|{{n=2}} items|`), lines(`Jan|{{n=13}} items|`)])
     == ("\n", " items\n", :after)

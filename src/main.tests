@@ -51,6 +51,16 @@ test "learn warns of a field that has no label" with scenarios {
   })
 }
 
+test "learn warns of a label that has no word, or is the notice's edge" with scenarios {
+  with_samples(() => {
+    layout = each("NAME @ MARK;", "NAME<td class=\"total\">MARK&nbsp;", "MARK NAME", "NAME;;MARK")
+    write_file("samples/1.txt", layout.replace("NAME", "Ann").replace("MARK", `{{n=1}}`))
+    write_file("samples/2.txt", layout.replace("NAME", "Bob").replace("MARK", `{{n=2}}`))
+    expect run_command("learn samples -o recipe").stdout.lines().last()
+      == "Check n: its label has no word, so a change of layout may go unnoticed."
+  })
+}
+
 const old_recipe =
   `{"fields":[{"name":"n","before":"#","after":";","classes":["digits"],"symbols":""}]}`
 
