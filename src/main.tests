@@ -379,3 +379,32 @@ test "an HTML row that's renamed isn't read as the total" with scenarios {
     )
   })
 }
+
+test "a second total competes, even if it's first, indented or quoted" with scenarios {
+  files: List<(Text, Text)> = [
+    (
+      "recipe",
+      `{"fields": [{"name": "total", "before": "\nTotal: ", "after": "\n", `
+        + `"label": "before", "classes": ["digits"], "symbols": "."}]}`,
+    ),
+    ("backlog/a", "Total: 3.00\nOrder: 14\nTotal: 1.00\n"),
+    ("backlog/b", "Order: 14\nTotal: 1.00\n \tTotal: 3.00\n"),
+    ("backlog/c", "Order: 14\nTotal: 1.00\n> > Total: 3.00\n"),
+    ("backlog/d", "Order: 14\nSub Total: 3.00\nTotal: 1.00\n"),
+    ("backlog/e", "Order: 14\n> Total: 3.00\n"),
+  ]
+
+  with_files(
+    files,
+    () => expect_extracted(
+      "1 record, 4 set aside for review",
+      ["d,1.00"],
+      [
+        `a,total,"repeated label: ""Total: 3.00"" on line 1 and ""Total: 1.00"" on line 3"`,
+        `b,total,"repeated label: ""Total: 1.00"" on line 2 and "" \tTotal: 3.00"" on line 3"`,
+        `c,total,"repeated label: ""Total: 1.00"" on line 2 and ""> > Total: 3.00"" on line 3"`,
+        `e,total,"missing anchor: ""\nTotal: """`,
+      ],
+    ),
+  )
+}
