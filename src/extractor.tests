@@ -129,3 +129,31 @@ test "a whole recipe gets the plain search's answer" (
     })
   }
 }
+
+// What may come before "Total: " on a line, and whether that line is then a second total.
+const line_starts: List<(Text, Bool)> = [
+  ("", true),
+  ("  ", true),
+  ("\t", true),
+  ("> >", true),
+  ("Sub ", false),
+  ("> Net ", false),
+  ("-> ", false),
+]
+
+test "among any other lines, a total is read just if no other opens a line" (
+  above: List<u8>,
+  below: List<u8>,
+) {
+  picked = (above + below).map(pick => line_starts[pick % line_starts.size])
+  var lines = picked.map(((start, _)) => "{start}Total: 3")
+  lines.insert(above.size, "For: Ann.\nTotal: 5")
+  notice = "{lines.join("\n")}\n"
+  reader = extractor()
+  outcome = reader.read(notice)
+  if picked.any(((_, is_second)) => is_second) {
+    expect outcome is :set_aside([problem]) and problem.reason.starts_with("repeated label")
+  } else {
+    expect outcome == :record(["Ann", "5"])
+  }
+}

@@ -107,6 +107,12 @@ test "every short notice with padding gets the plain search's answer" {
   expect_plain_answers(Rule { ..rule, padded: true }, ["1", " ", "x"])
 }
 
+test "every short notice with several lines gets the plain search's answer" {
+  label = each("\n", "\nx", "\r\nx", "\n x", "\n ", "\n\n", "x\n")
+  rule = each(number_rule(label, "", :before), number_rule("x", label, :after))
+  expect_plain_answers(rule, ["1", "x", label, each(" ", "\n>\t")])
+}
+
 type Piece = before | after | digits(u8) | dot | accent | filler(u8)
 
 test "a long notice gets the plain search's answer" (

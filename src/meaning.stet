@@ -61,9 +61,45 @@ pub spec fn is_only_anchor(rule: Rule, side: Side, notice: [u8], at: Int) -> Boo
   }
 }
 
+// What follows the line break that a label begins with. It's empty if the label has no such break.
+pub spec fn line_text(label: [u8]) -> [u8] {
+  label.strip_prefix("\n") else label.strip_prefix("\r\n") else []
+}
+
+// Whether only spaces, tabs and > come before `at` on its line.
+pub spec fn is_after_margin(notice: [u8], at: Int) -> Bool {
+  any line: Size {
+    line <= at <= notice.size
+      and (line == 0 or notice[line - 1] == '\n')
+      and every i in line..at { notice[i] is ' ' | '\t' | '>' }
+  }
+}
+
+pub spec fn opens_line(text: [u8], notice: [u8], at: Int) -> Bool {
+  not text.is_empty() and appears_at(notice, text, at) and is_after_margin(notice, at)
+}
+
+pub spec fn label_of(rule: Rule) -> [u8] {
+  match rule.label {
+    none => []
+    some(:before) => rule.before.bytes
+    some(:after) => rule.after.bytes
+  }
+}
+
+// The label's own text opens a line, so any second place is a repeat.
+pub spec fn repeats_line(rule: Rule, notice: [u8]) -> Bool {
+  text = line_text(label_of(rule))
+  any first: Size {
+    any second: Size {
+      first < second and opens_line(text, notice, first) and opens_line(text, notice, second)
+    }
+  }
+}
+
 // The value is the only span that fits, and its label occurs nowhere else.
 pub spec fn is_value(rule: Rule, notice: [u8], start: Int, end: Int) -> Bool {
-  is_only_fit(rule, notice, start, end) and match rule.label {
+  is_only_fit(rule, notice, start, end) and not repeats_line(rule, notice) and match rule.label {
     none => true
     some(side) => any at: Size { is_only_anchor(rule, side, notice, at) }
   }

@@ -39,10 +39,22 @@ pub fn fits(rule: Rule, notice: [u8]) -> List<(Int, Int)> {
   found
 }
 
+// If the label is a line break and more text, returns each place where that text opens a line.
+pub fn label_lines(rule: Rule, notice: [u8]) -> List<Int> {
+  side = rule.label else return []
+  (head, some(text)) = (if side is :before { rule.before } else { rule.after }).cut('\n') else return []
+  if head is not ("" | "\r") or text == "" { return [] }
+  List.filled_by(notice.size, at => at).filter(at => {
+    earlier = notice[..at].trim_end_chars(ascii_set(" \t>"))
+    notice[at..].starts_with(text) and (earlier.is_empty() or earlier.ends_with("\n"))
+  })
+}
+
 // Returns the start and end of the value, or none if the notice has to be set aside.
 pub fn search(rule: Rule, notice: [u8]) -> (Int, Int)? {
   if rule.label == :before and starts(rule, notice).size != 1 { return none }
   if rule.label == :after and ends(rule, notice).size != 1 { return none }
+  if label_lines(rule, notice).size > 1 { return none }
   [only] = fits(rule, notice) else return none
   only
 }
