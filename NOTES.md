@@ -6,8 +6,6 @@
   cases below, but would set more good notices aside.
   - If every sample has an item on one line, a notice that wraps it gives just its first line. In the
     same way, samples with `3 items` after varying text turn `1 200 items` into 200.
-- How alike must two lines be to compete? For now the whole label has to repeat, with its line break.
-  So a second `Total: 4` is passed over if it's indented, quoted with >, or the notice's first line.
 - Is the same value, written twice, two competing values? For now it is. The notice is set aside,
   since it may hold two orders or two items that happen to agree.
 - May a notice lack a field, or have a list of items? For now it may not. A record has exactly one
@@ -59,6 +57,9 @@
 - Only letters outside tags and entities give a label a word, and they have to be so in every sample.
   A tag runs from a < to the next >, with no other < between. It only spans lines if it begins with an
   ASCII letter, /, ! or ?. An entity is &, then ASCII letters, digits or #, and a semicolon.
+- A label made of a line break (LF or CR LF) and more text is also repeated where that text starts the
+  notice, or follows only spaces, tabs and > on its line. That goes for a label on either side. Such a
+  line never supplies a value, so without the label itself, the anchor is missing.
 - A value with no fixed text that sets it apart, such as the middle line of an address, can't be
   learned. Mark the whole address.
 - A digit in a marked value allows every digit, a capital every ASCII capital, and a non-ASCII

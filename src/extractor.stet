@@ -3,7 +3,9 @@ part proofs/extractor
 
 import json
 import ./matcher { Doubt, Finding, Matcher, Span }
-import ./meaning { fits, has_no_usable_value, is_text_of_value, is_value }
+import ./meaning {
+  has_anchor, has_no_usable_value, is_text_of_value, is_value, label_of, line_text, opens_line,
+}
 import ./recipe { Recipe, Rule }
 import ./sample { line_number }
 import ./sieve { Phrase, Places, Sieve }
@@ -16,15 +18,13 @@ pub data Problem { field: Text, reason: Text }
 // A record has a value for each of the recipe's fields, in order, borrowed from the notice.
 pub type Outcome = record(List<Str>) | set_aside(List<Problem>)
 
-// `label_index` is none if the rule has no label, or one that's too short for the sieve.
+// `label_index` is none if the rule has no label, or one whose text is too short for the sieve.
 type Field { rule: Rule, matcher: Matcher, label_index: Int? }
   claim @matcher.rule == @rule
 
 spec fn Field.has_label_in(self, labels: [Phrase]) -> Bool {
   some(index) = @label_index else return true
-  0 <= index < labels.size
-    and @rule.label is some(side)
-    and labels[index] == @rule.anchor(side).bytes
+  0 <= index < labels.size and labels[index] == @rule.label_text()
 }
 
 spec fn Field.has_places_in(self, label_places: [Places], notice: [u8]) -> Bool {
@@ -44,7 +44,7 @@ pub fn Extractor.new(recipe: Recipe) -> Extractor {
   var fields = List<Field>(), labels = List<Phrase>()
   for rule in recipe.fields {
     var label_index: Int? = none
-    if rule.label is some(side) and Phrase.of(rule.anchor(side).bytes) is some(label) {
+    if Phrase.of(rule.label_text()) is some(label) {
       label_index = labels.size
       labels.push(label)
     }
@@ -123,7 +123,7 @@ inline fn read_fields(fields: [Field], notice: [u8], label_places: [Places]) -> 
 fn explain(doubt: Doubt, rule: Rule, notice: [u8]) -> Text {
   match doubt {
     :missing_anchor(side) => "missing anchor: {json.quote(rule.anchor(side))}"
-    :repeated_label(_, first, second) => {
+    :repeated_label(_, first, second) | :repeated_line(first, second) => {
       "repeated label: {excerpt(notice, first)} and {excerpt(notice, second)}"
     }
     :competing(first, second) => {

@@ -89,7 +89,10 @@ test "a damaged notice gives a reason, or values that are in it" (position: u8, 
 }
 
 // Some are too short for the sieve, some overlap, and some could be part of a value.
-const anchors: List<Text> = ["", ";", ".", "No: ", "Lot No: ", "....", "1.1.1", " kg;", "</td><td>"]
+const anchors: List<Text> = [
+  "", ";", ".", "No: ", "Lot No: ", "....", "1.1.1", " kg;", "</td><td>", "\nNo: ", "\r\nNo: ",
+  "\n> No: ",
+]
 
 data AnyField { before: u8, after: u8, label: Side?, digits: u8, gap: u8 }
 

@@ -46,6 +46,11 @@ test "a label grows until it's unique in every sample" {
   ]) == ("\nShip to\nName: ", "\n", :before)
 }
 
+test "a label grows if its text opens another line of a sample" {
+  expect anchors_from([lines(`Name: Cy|Ship to|Name: {{to=Bob}}|`)])
+    == ("\nShip to\nName: ", "\n", :before)
+}
+
 test "the other anchor grows until the value has one end" {
   expect anchors_from([lines(`To:|{{address=1 High St|Leeds}}|Phone|Fax|`)])
     == ("To:\n", "\nPhone\n", :before)

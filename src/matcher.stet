@@ -4,9 +4,10 @@
 // allowed characters. If the rule is padded, the span starts past any spaces that follow the first
 // anchor. A notice has a value if the label occurs once and exactly one span fits.
 import ./byte_set { ByteSet }
+import ./margin
 import ./meaning {
   fits, has_anchor, has_no_value, is_allowed, is_only_anchor, is_only_fit, is_start, is_value,
-  touches,
+  touches, label_of, line_text, opens_line, repeats_line,
 }
 import ./needle { Needle }
 import ./recipe { Rule, Side }
@@ -19,6 +20,7 @@ pub data Span { start: Size, end: Size } where start < end
 pub type Doubt =
   | missing_anchor(Side)
   | repeated_label(side: Side, first: Size, second: Size)
+  | repeated_line(first: Size, second: Size)  // where the label's text starts on each
   | competing(Span, Span)
   | nothing_fits(near: Size)
 
@@ -29,6 +31,9 @@ spec fn Doubt.is_true(self, rule: Rule, notice: [u8]) -> Bool {
       and first < second
       and has_anchor(rule, side, notice, first)
       and has_anchor(rule, side, notice, second)
+    :repeated_line(first, second) => first < second
+      and opens_line(line_text(label_of(rule)), notice, first)
+      and opens_line(line_text(label_of(rule)), notice, second)
     :competing(a, b) =>
       a != b and fits(rule, notice, a.start, a.end) and fits(rule, notice, b.start, b.end)
     :nothing_fits(_) => nothing_fits(rule, notice, 0, notice.size)
@@ -108,6 +113,8 @@ pub type Matcher {
   before: Anchor,
   after: Anchor,
   label: Side?,
+  break_size: Size,
+  line: Needle?,  // the label's text, if a line break comes before that
   allowed: ByteSet,
   padded: Bool,
   takes_whole_run: Bool,
@@ -116,6 +123,8 @@ pub type Matcher {
   claim @before.side is :before and @before.phrase() == @rule.before.bytes
   claim @after.side is :after and @after.phrase() == @rule.after.bytes
   claim @label == @rule.label and @padded == @rule.padded
+  claim @break_size == @rule.break_size() and (@line is none) == (@break_size == 0)
+  claim if @line is some(needle) { needle.phrase == @rule.label_text() }
   claim every byte: u8 { @allowed.has(byte) == is_allowed(@rule, byte) }
   claim @takes_whole_run == takes_whole_run(@rule)
 
@@ -136,6 +145,8 @@ pub fn Matcher.new(rule: Rule) -> Matcher {
     before: Anchor(:before, rule.before),
     after: Anchor(:after, rule.after),
     label: rule.label,
+    break_size: rule.break_size(),
+    line: if rule.break_size() > 0 { Needle(rule.label_text()) } else { none },
     allowed: ByteSet(byte => rule.allows(byte)),
     padded: rule.padded,
     takes_whole_run: takes_whole_run(rule),
@@ -148,38 +159,56 @@ pub fn Matcher.find(self, notice: [u8]) -> Finding {
 
   some(side) = @label else return @only_fit(notice, 0, notice.size)
 
-  // This is the only pass over the whole notice. The rest looks just beside the label.
+  // These are the only passes over the whole notice. The rest looks just beside the label.
   label = if side is :before { @before } else { @after }
   at = label.next(notice, 0, notice.size) else return :doubt(:missing_anchor(side))
   if label.next(notice, at + 1, notice.size) is some(again) {
     return :doubt(:repeated_label(side, at, again))
   }
 
+  if @line is some(text)
+      and margin.next_opening(text, notice, 0) is some(first)
+      and margin.next_opening(text, notice, first + 1) is some(second) {
+    return :doubt(:repeated_line(first, second))
+  }
+
   @beside_label(notice, side, at)
 }
 
 pub spec fn Matcher.has_label_at(self, places: Places, notice: [u8]) -> Bool {
-  @rule.label is some(side)
-    and not @rule.anchor(side).is_empty()
-    and places.are_right(notice, @rule.anchor(side).bytes, notice.size)
+  not @rule.label_text().is_empty() and places.are_right(notice, @rule.label_text(), notice.size)
 }
 
-// Does the work of `find`, for a caller that has already searched for the label.
+// Does the work of `find`, for a caller that has already searched for the label's text.
 pub inline fn Matcher.find_by_label(self, notice: [u8], places: Places) -> Finding {
   proved require @has_label_at(places, notice)
   claim result.is_right(@rule, notice)
 
   side = @label else panic("only a rule that has a label has places for it")
-  offset = if side is :before { @before.needle?.phrase.size else 0 } else { 0 }
+
+  // Wherever the label is, so is its text.
+  spec offset = if side is :before { -@rule.label_text().size } else { @break_size }
+  prove every at: Size {
+    if has_anchor(@rule, side, notice, at) { appears_at(notice, @rule.label_text(), at + offset) }
+  }
+
   match places {
     :nowhere => :doubt(:missing_anchor(side))
-    :once(at) => @beside_label(notice, side, at + offset)
-    :repeated(at, again) => :doubt(:repeated_label(side, at + offset, again + offset))
+    :once(text_start) => {
+      label = if side is :before { @before } else { @after }
+      start = text_start - @break_size
+      at = if side is :before { start + (label.needle?.phrase.size else 0) } else { start }
+      lacks_break = @break_size > 0 and (start < 0 or not label.is_at(notice, at))
+      if lacks_break { :doubt(:missing_anchor(side)) } else { @beside_label(notice, side, at) }
+    }
+    // Text in the middle of a line may be no repeat, so two places can't settle it.
+    :repeated(..) => @find(notice)
   }
 }
 
 inline fn Matcher.beside_label(self, notice: [u8], side: Side, at: Size) -> Finding {
   proved require @label == side and is_only_anchor(@rule, side, notice, at)
+  proved require not repeats_line(@rule, notice)
   claim result.is_right(@rule, notice)
 
   if @takes_whole_run {

@@ -73,6 +73,10 @@ fn expect_plain_answer(rule: Rule, notice: [u8]) {
       expect rule.label == side
       expect positions[Int(side)].first_items(2) == [first, second]
     }
+    :repeated_line(first, second) => {
+      expect rule.label is some(side) and positions[Int(side)].size == 1
+      expect plain.label_lines(rule, notice).first_items(2) == [first, second]
+    }
     :competing(a, b) => {
       expect plain.fits(rule, notice).first_items(2) == [(a.start, a.end), (b.start, b.end)]
     }

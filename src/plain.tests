@@ -42,7 +42,8 @@ pub fn fits(rule: Rule, notice: [u8]) -> List<(Int, Int)> {
 // If the label is a line break and more text, returns each place where that text opens a line.
 pub fn label_lines(rule: Rule, notice: [u8]) -> List<Int> {
   side = rule.label else return []
-  (head, some(text)) = (if side is :before { rule.before } else { rule.after }).cut('\n') else return []
+  (head, some(text)) =
+    (if side is :before { rule.before } else { rule.after }).cut('\n') else return []
   if head is not ("" | "\r") or text == "" { return [] }
   List.filled_by(notice.size, at => at).filter(at => {
     earlier = notice[..at].trim_end_chars(ascii_set(" \t>"))

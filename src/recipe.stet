@@ -50,6 +50,23 @@ pub fn Rule.anchor(self, side: Side) -> Str {
   }
 }
 
+// Empty if there's no label, or it's the notice's edge.
+fn Rule.label_bytes(self) -> [u8] {
+  if @label is some(side) { @anchor(side).bytes } else { [] }
+}
+
+// If the label is a line break and more text, returns the size of that break, and otherwise 0.
+pub fn Rule.break_size(self) -> Size {
+  match @label_bytes() {
+    ['\n', _, ..] => 1
+    ['\r', '\n', _, ..] => 2
+    else => 0
+  }
+}
+
+// The label without that line break.
+pub fn Rule.label_text(self) -> [u8] { @label_bytes()[@break_size()..] }
+
 pub fn Rule.allows(self, byte: u8) -> Bool {
   if class_of(byte) is some(class) { @classes.has(class) } else { @symbols.bytes.has(byte) }
 }

@@ -49,3 +49,19 @@ spec fn has_piece(rule: Rule, notice: [u8], value: [u8]) -> Bool {
     }
   }
 }
+
+// If a value's label begins a line, its notice neither starts with the rest of it nor quotes that.
+pub proof fn value_has_no_twin(rule: Rule, notice: [u8], span: Span, rest: [u8], at: Size) {
+  require is_value(rule, notice, span.start, span.end)
+  require rule.label == :before, rule.before.bytes == ['\n'] + rest, not rest.is_empty()
+  require appears_at(notice, rest, at)
+  claim at > 0 and not appears_at(notice, "\n> ", at - 3)
+
+  prove line_text(label_of(rule)) == rest
+  prove if at == 0 or appears_at(notice, "\n> ", at - 3) { opens_line(rest, notice, at) }
+  prove every end: Size {
+    if has_anchor(rule, :before, notice, end) {
+      notice[end - rest.size - 1] == '\n' and opens_line(rest, notice, end - rest.size)
+    }
+  }
+}
