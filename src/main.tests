@@ -408,3 +408,30 @@ test "a second total competes, even if it's first, indented or quoted" with scen
     ),
   )
 }
+
+test "part of a number isn't taken for a value" with scenarios {
+  files: List<(Text, Text)> = [
+    (
+      "recipe",
+      `{"fields": [{"name": "items", "before": " ", "after": " items\n", `
+        + `"label": "after", "classes": ["digits"], "symbols": ""}, `
+        + `{"name": "paid", "before": "Paid ", "after": ".", `
+        + `"label": "before", "classes": ["digits"], "symbols": ""}]}`,
+    ),
+    ("backlog/a", "Cy 200 items\nPaid 12.\n"),
+    ("backlog/b", "Cy 1 200 items\nPaid 12.\n"),
+    ("backlog/c", "Cy 200 items\nPaid 12.50.\n"),
+  ]
+
+  with_files(
+    files,
+    () => expect_extracted(
+      "1 record, 2 set aside for review",
+      ["a,200,12"],
+      [
+        `b,items,"part of a number: ""Cy 1 200 items"" on line 1"`,
+        `c,paid,"part of a number: ""Paid 12.50."" on line 2"`,
+      ],
+    ),
+  )
+}
