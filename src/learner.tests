@@ -261,3 +261,18 @@ test "whatever markup is around a value, its label reaches a word" (
   expect extracted(recipe, notice) == "9"
   expect extracted(recipe, notice.replace("Total", "Refund")) == none
 }
+
+test "a number with any separators is read whole, or not at all" (
+  first: u16,
+  groups: List<(u8, u16)>,
+) {
+  layout = each("NAME VALUE items", "NAME,VALUE items", "Paid VALUE.NAME", "Paid VALUE NAME")
+  recipe = learn([("Ann", `{{n=3}}`), ("Bob", `{{n=12}}`)].map(((name, mark)) => {
+    Sample.parse("s", layout.replace("NAME", name).replace("VALUE", mark))
+  }))
+
+  var number = "{first}"
+  for (separator, digits) in groups { number.add("{[" ", ",", "."][separator % 3]}{digits}") }
+  notice = layout.replace("NAME", "Cy").replace("VALUE", number)
+  expect extracted(recipe, notice) == if groups.is_empty() { number } else { none }
+}

@@ -117,6 +117,15 @@ test "every short notice with several lines gets the plain search's answer" {
   expect_plain_answers(rule, ["1", "x", label, each(" ", "\n>\t")])
 }
 
+test "every short notice with a separator gets the plain search's answer" {
+  separator = each(" ", ",", ".", "-")
+  var rule = number_rule(each(separator, "x{separator}"), separator, each(labels), symbols: "")
+  rule.classes.push(:lowercase)
+  rule.padded = separator == " " and each(false, true)
+  if each(labels) is some(side) { rule.may_split_number.push(side) }
+  expect_plain_answers(rule, ["1", separator, "x"])
+}
+
 type Piece = before | after | digits(u8) | dot | accent | filler(u8)
 
 test "a long notice gets the plain search's answer" (

@@ -97,12 +97,30 @@ pub spec fn repeats_line(rule: Rule, notice: [u8]) -> Bool {
   }
 }
 
-// The value is the only span that fits, and its label occurs nowhere else.
+// Whether the anchor is just the byte at `at`, and that's a separator between two digits.
+pub spec fn is_inside_number(anchor: [u8], notice: [u8], at: Int) -> Bool {
+  1 <= at < notice.size - 1
+    and anchor == [notice[at]]
+    and notice[at] is ' ' | ',' | '.'
+    and '0' <= notice[at - 1] <= '9'
+    and '0' <= notice[at + 1] <= '9'
+}
+
+pub spec fn is_part_of_number(rule: Rule, notice: [u8], start: Int, end: Int) -> Bool {
+  not rule.may_split_number.has(:before) and is_inside_number(rule.before.bytes, notice, start - 1)
+    or not rule.may_split_number.has(:after) and is_inside_number(rule.after.bytes, notice, end)
+}
+
+// The value is the only span that fits, it cuts no number in two, and its label occurs nowhere
+// else.
 pub spec fn is_value(rule: Rule, notice: [u8], start: Int, end: Int) -> Bool {
-  is_only_fit(rule, notice, start, end) and not repeats_line(rule, notice) and match rule.label {
-    none => true
-    some(side) => any at: Size { is_only_anchor(rule, side, notice, at) }
-  }
+  is_only_fit(rule, notice, start, end)
+    and not is_part_of_number(rule, notice, start, end)
+    and not repeats_line(rule, notice)
+    and match rule.label {
+      none => true
+      some(side) => any at: Size { is_only_anchor(rule, side, notice, at) }
+    }
 }
 
 pub spec fn has_no_value(rule: Rule, notice: [u8]) -> Bool {

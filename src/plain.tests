@@ -1,6 +1,6 @@
 // The plain search that the real one is tested against. It tries every span of a notice, and calls
 // none of the program's code.
-import ./recipe { Rule }
+import ./recipe { Rule, Side }
 
 fn is_allowed(rule: Rule, byte: u8) -> Bool {
   rule.classes.has(:digits) and byte.is_digit()
@@ -51,11 +51,27 @@ pub fn label_lines(rule: Rule, notice: [u8]) -> List<Int> {
   })
 }
 
+// Returns the sides of the span on which it cuts a number in two, and the rule doesn't allow that.
+pub fn cut_sides(rule: Rule, notice: [u8], start: Int, end: Int) -> List<Side> {
+  Side.all.filter(side => {
+    (anchor, around) = match side {
+      :before => (rule.before, notice.slice(start - 2, start + 1))
+      :after => (rule.after, notice.slice(end - 1, end + 2))
+    }
+
+    anchor is " " | "," | "."
+      and around is some([left, _, right])
+      and left.is_digit()
+      and right.is_digit()
+      and not rule.may_split_number.has(side)
+  })
+}
+
 // Returns the start and end of the value, or none if the notice has to be set aside.
 pub fn search(rule: Rule, notice: [u8]) -> (Int, Int)? {
   if rule.label == :before and starts(rule, notice).size != 1 { return none }
   if rule.label == :after and ends(rule, notice).size != 1 { return none }
   if label_lines(rule, notice).size > 1 { return none }
   [only] = fits(rule, notice) else return none
-  only
+  if cut_sides(rule, notice, only.0, only.1).is_empty() { only } else { none }
 }

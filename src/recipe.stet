@@ -41,6 +41,8 @@ pub data Rule {
   symbols: Symbols,
   // Whether any spaces that follow the anchor before the value are skipped.
   padded: Bool = false,
+  // The sides whose anchor may stand between two digits, though it's only a space, comma or point.
+  may_split_number: List<Side> = [],
 } where not padded or before.ends_with(" "), "a padded anchor has to end with a space"
 
 pub fn Rule.anchor(self, side: Side) -> Str {
