@@ -1,11 +1,6 @@
 # Notes
 
 ## Open questions
-- Should anchors be longer? They're short, as the spec asks, so a change just beyond one goes unseen,
-  and can give a wrong value. Keeping more of the text that the samples share would catch the
-  cases below, but would set more good notices aside.
-  - If every sample has an item on one line, a notice that wraps it gives just its first line. In the
-    same way, samples with `3 items` after varying text turn `1 200 items` into 200.
 - Is the same value, written twice, two competing values? For now it is. The notice is set aside,
   since it may hold two orders or two items that happen to agree.
 - May a notice lack a field, or have a list of items? For now it may not. A record has exactly one
@@ -60,6 +55,10 @@
 - A label made of a line break (LF or CR LF) and more text is also repeated where that text starts the
   notice, or follows only spaces, tabs and > on its line. That goes for a label on either side. Such a
   line never supplies a value, so without the label itself, the anchor is missing.
+- If the value found has an anchor that's a single space, comma or full stop, with an ASCII digit on
+  each side of it, the notice is set aside as `part of a number`. That side of the field is exempt if a
+  sample has this shape there. The recipe lists such sides as `may_split_number`, and one with no such
+  member has no exemption.
 - A value with no fixed text that sets it apart, such as the middle line of an address, can't be
   learned. Mark the whole address.
 - A digit in a marked value allows every digit, a capital every ASCII capital, and a non-ASCII

@@ -130,6 +130,7 @@ fn explain(doubt: Doubt, rule: Rule, notice: [u8]) -> Text {
       "competing values: {quote_span(notice, first)} and {quote_span(notice, second)}"
     }
     :nothing_fits(near) => "no value fits: {excerpt(notice, near)}"
+    :part_of_number(_, separator_at) => "part of a number: {excerpt(notice, separator_at)}"
   }
 }
 

@@ -167,6 +167,7 @@ fn learn_within(reach: Reach, name: FieldName, examples: [Example], padded: Bool
     classes,
     symbols,
     padded,
+    may_split_number: Side.all,  // This is narrowed once the anchors are chosen.
   }
 
   if first_miss(longest, examples) is some(at) { fail Refusal.ambiguous(name, examples[at].file) }
@@ -183,7 +184,14 @@ fn learn_within(reach: Reach, name: FieldName, examples: [Example], padded: Bool
 
   shorten(edit rule, :before, befores, examples)
   shorten(edit rule, :after, afters, examples)
+  for side in Side.all { forbid_split_numbers(edit rule, side, examples) }
   rule
+}
+
+// Only a side on which some example splits a number stays exempt.
+fn forbid_split_numbers(edit rule: Rule, side: Side, examples: [Example]) {
+  strict = Rule { ..rule, may_split_number: rule.may_split_number.filter(each => each != side) }
+  if first_miss(strict, examples) is none { rule = strict }
 }
 
 // Returns at least one anchor, shortest first.

@@ -107,6 +107,15 @@ test "spaces aren't padding if that wouldn't reproduce the samples" {
   expect padding_from([`Sum  {{n=1}};Sum 5;`, `Sum   {{n=2}};`]) == ("  ", false)
 }
 
+test "a side may only split a number if a sample does so there" {
+  expect learn_from([`Ann {{n=3}}.a`, `Bob {{n=4}}.b`]).fields[0].may_split_number == []
+  expect learn_from([`Ann {{n=3}}.a`, `B2 {{n=4}}.b`]).fields[0].may_split_number == [:before]
+
+  recipe = learn_from([`Ann {{n=3}}.a`, `Bob {{n=4}}.50`])
+  expect extracted(recipe, "Cy 200.50") == "200"
+  expect extracted(recipe, "Cy 1 200.50") == none
+}
+
 test "samples that teach no recipe are refused" {
   expect learn_from([]) fails :no_marks
   expect learn_from(["plain"]) fails :no_marks

@@ -2,12 +2,13 @@
 //
 // A span *fits* a rule if it isn't empty, has the rule's anchors on its two sides, and holds only
 // allowed characters. If the rule is padded, the span starts past any spaces that follow the first
-// anchor. A notice has a value if the label occurs once and exactly one span fits.
+// anchor. A notice has a value if the label occurs once, exactly one span fits, and that span isn't
+// part of a number.
 import ./byte_set { ByteSet }
 import ./margin
 import ./meaning {
-  fits, has_anchor, has_no_value, is_allowed, is_only_anchor, is_only_fit, is_start, is_value,
-  touches, label_of, line_text, opens_line, repeats_line,
+  fits, has_anchor, has_no_value, is_allowed, is_part_of_number, is_only_anchor, is_only_fit,
+  is_start, is_value, touches, label_of, line_text, opens_line, repeats_line,
 }
 import ./needle { Needle }
 import ./recipe { Rule, Side }
@@ -23,6 +24,7 @@ pub type Doubt =
   | repeated_line(first: Size, second: Size)  // where the label's text starts on each
   | competing(Span, Span)
   | nothing_fits(near: Size)
+  | part_of_number(span: Span, separator_at: Size)
 
 spec fn Doubt.is_true(self, rule: Rule, notice: [u8]) -> Bool {
   match self {
@@ -37,6 +39,8 @@ spec fn Doubt.is_true(self, rule: Rule, notice: [u8]) -> Bool {
     :competing(a, b) =>
       a != b and fits(rule, notice, a.start, a.end) and fits(rule, notice, b.start, b.end)
     :nothing_fits(_) => nothing_fits(rule, notice, 0, notice.size)
+    :part_of_number(span, _) => is_only_fit(rule, notice, span.start, span.end)
+      and is_part_of_number(rule, notice, span.start, span.end)
   }
 }
 
@@ -63,14 +67,25 @@ pub spec fn Finding.is_right(self, rule: Rule, notice: [u8]) -> Bool {
 
 // An anchor's *position* is where it touches the value: the end of the one before, and the start of
 // the one after. It has no needle if it stands for the notice's edge.
-type Anchor { side: Side, needle: Needle? }
+type Anchor {
+  side: Side,
+  needle: Needle?,
+  separator: u8?,  // its only byte, if that mustn't stand between two digits
+}
 
 spec fn Anchor.phrase(self) -> [u8] {
   if @needle is some(needle) { needle.phrase } else { [] }
 }
 
-fn Anchor.new(side: Side, phrase: [u8]) -> Anchor {
-  Anchor { side, needle: if phrase.is_empty() { none } else { Needle(phrase) } }
+fn separator_of(rule: Rule, side: Side) -> u8? {
+  [byte] = rule.anchor(side).bytes else return none
+  if byte is ' ' | ',' | '.' and not rule.may_split_number.has(side) { byte } else { none }
+}
+
+fn Anchor.new(rule: Rule, side: Side) -> Anchor {
+  phrase = rule.anchor(side)
+  needle = if phrase.is_empty() { none } else { Needle(phrase) }
+  Anchor { side, needle, separator: separator_of(rule, side) }
 }
 
 // Returns the anchor's first position in from..=to.
@@ -106,6 +121,15 @@ inline fn Anchor.is_at(self, notice: [u8], at: Size) -> Bool {
   }
 }
 
+// Whether the byte at `at` is the anchor's separator, and has a digit on each side.
+inline fn Anchor.splits_number(self, notice: [u8], at: Int) -> Bool {
+  @separator is some(separator)
+    and notice.slice(at - 1, at + 2) is some([left, middle, right])
+    and left.is_digit()
+    and middle == separator
+    and right.is_digit()
+}
+
 const spaces = ByteSet(byte => byte == ' ')
 
 // A rule that's prepared for searching.
@@ -122,6 +146,8 @@ pub type Matcher {
 }
   claim @before.side is :before and @before.phrase() == @rule.before.bytes
   claim @after.side is :after and @after.phrase() == @rule.after.bytes
+  claim @before.separator == separator_of(@rule, :before)
+  claim @after.separator == separator_of(@rule, :after)
   claim @label == @rule.label and @padded == @rule.padded
   claim @break_size == @rule.break_size() and (@line is none) == (@break_size == 0)
   claim if @line is some(needle) { needle.phrase == @rule.label_text() }
@@ -142,8 +168,8 @@ pub fn Matcher.new(rule: Rule) -> Matcher {
   claim result.rule == rule
 
   Matcher {
-    before: Anchor(:before, rule.before),
-    after: Anchor(:after, rule.after),
+    before: Anchor(rule, :before),
+    after: Anchor(rule, :after),
     label: rule.label,
     break_size: rule.break_size(),
     line: if rule.break_size() > 0 { Needle(rule.label_text()) } else { none },
@@ -213,7 +239,7 @@ inline fn Matcher.beside_label(self, notice: [u8], side: Side, at: Size) -> Find
 
   if @takes_whole_run {
     span = @whole_run(notice, side, at) else return :doubt(@why_nothing_fits(notice))
-    return :value(span)
+    return @unless_part_of_number(notice, span)
   }
 
   match side {
@@ -252,6 +278,7 @@ fn Matcher.only_fit(self, notice: [u8], from: Size, to: Size) -> Finding {
   proved require nothing_fits(@rule, notice, to + 1, notice.size)
   claim match result {
     :value(span) => is_only_fit(@rule, notice, span.start, span.end)
+      and not is_part_of_number(@rule, notice, span.start, span.end)
     :doubt(doubt) => doubt.is_true(@rule, notice)
   }
 
@@ -264,7 +291,18 @@ fn Matcher.only_fit(self, notice: [u8], from: Size, to: Size) -> Finding {
     return :doubt(:competing(first, second))
   }
 
-  :value(first)
+  @unless_part_of_number(notice, first)
+}
+
+// `span` is the only one that fits.
+inline fn Matcher.unless_part_of_number(self, notice: [u8], span: Span) -> Finding {
+  if @before.splits_number(notice, span.start - 1) {
+    :doubt(:part_of_number(span, span.start - 1))
+  } else if @after.splits_number(notice, span.end) {
+    :doubt(:part_of_number(span, span.end))
+  } else {
+    :value(span)
+  }
 }
 
 // Returns the first and shortest span that fits and starts in from..=to, and the end of the run of

@@ -80,6 +80,11 @@ fn expect_plain_answer(rule: Rule, notice: [u8]) {
     :competing(a, b) => {
       expect plain.fits(rule, notice).first_items(2) == [(a.start, a.end), (b.start, b.end)]
     }
+    :part_of_number(part, separator_at) => {
+      expect plain.fits(rule, notice) == [(part.start, part.end)]
+      side = plain.cut_sides(rule, notice, part.start, part.end)[0]
+      expect separator_at == if side is :before { part.start - 1 } else { part.end }
+    }
     :nothing_fits(near) => {
       expect near == positions[Int(rule.label else :before)][0]
       expect plain.fits(rule, notice).is_empty()
