@@ -435,3 +435,25 @@ test "part of a number isn't taken for a value" with scenarios {
     ),
   )
 }
+
+const bom = "\u{feff}"
+
+test "a byte-order mark doesn't become an anchor" with scenarios {
+  files: List<(Text, Text)> = [
+    ("samples/1", bom + `{{count=3}} 12.00` + "\n"),
+    ("samples/2", bom + `{{count=12}} 7.50` + "\n"),
+    ("backlog/a", "5 1.00\n"),
+    ("backlog/b", bom + "6 2.00\n"),
+  ]
+
+  with_files(files, () => {
+    expect_learned([
+      `field  before       after  characters`,
+      `count  the start *  " "    digits`,
+      "",
+      learned_one_field,
+      "Check count: its label has no word, so a change of layout may go unnoticed.",
+    ])
+    expect_extracted("2 records, 0 set aside for review", ["a,5", "b,6"], [])
+  })
+}
