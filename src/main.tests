@@ -457,3 +457,24 @@ test "a byte-order mark doesn't become an anchor" with scenarios {
     expect_extracted("2 records, 0 set aside for review", ["a,5", "b,6"], [])
   })
 }
+
+test "whichever files start with a byte-order mark, only the pile shows it" with scenarios {
+  title = each("", "For: ")
+  doubled = "{each("", bom)}Total: 3\nTotal: 4\n"
+  files: List<(Text, Text)> = [
+    ("samples/1", "{each("", bom)}{title}\{\{name=Zoë}}\nTotal: \{\{total=1}}\n"),
+    ("samples/2", "{each("", bom)}{title}\{\{name=Bob}}\nTotal: \{\{total=2}}\n"),
+    ("backlog/a", "{each("", bom)}{title}Cy\nTotal: 5\n"),
+    ("backlog/b", "{bom}{title}{bom}Di\nTotal: 6\n"),  // The second is part of the text.
+    ("backlog/c", doubled),
+  ]
+
+  with_files(files, () => {
+    expect run_command("learn samples -o recipe").exit_code == 0
+    expect run_command(extract_all).exit_code == 0
+    expect read_file("out/records.csv") == "source file,name,total\na,Cy,5\nb,\"{bom}Di\",6\n"
+    expect (read_file("out/review.csv") else "").lines().last()
+      == `c,total,"repeated label: ""Total: 3"" on line 1 and ""Total: 4"" on line 2"`
+    expect read_file("out/review/c") == doubled
+  })
+}

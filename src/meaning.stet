@@ -2,6 +2,11 @@
 // considers every span of a notice, and calls none of the program's code.
 import ./recipe { Rule, Side }
 
+// A byte-order mark at the start of a file isn't part of its notice.
+pub spec fn notice_in(file: [u8]) -> [u8] {
+  if file is [0xef, 0xbb, 0xbf, ..] { file[3..] } else { file }
+}
+
 pub spec fn is_allowed(rule: Rule, byte: u8) -> Bool {
   rule.classes.has(:digits) and '0' <= byte <= '9'
     or rule.classes.has(:uppercase) and 'A' <= byte <= 'Z'

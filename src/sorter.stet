@@ -3,6 +3,7 @@ import csv
 import io
 import ./backlog { Contents, Group }
 import ./extractor { Extractor }
+import ./meaning { notice_in }
 import ./pile { Shelf }
 import ./sheet { SheetStyle }
 
@@ -75,19 +76,19 @@ fn Sorter.sort(edit self, extractor: Extractor, path: Str, name: Str, contents: 
   }
 
   claim before Shelf.add(_, copy_name, bytes) {
-    copy_name == name and contents is :notice(notice) and bytes == notice
+    copy_name == name and contents is :notice(file) and bytes == file
   }
 
   // It gets a record just when the extractor reads one in it, and with those values.
   claim before write_record(_, source, values) {
     source == path
-      and contents is :notice(notice)
-      and extractor.read(notice) is :record(found)
+      and contents is :notice(file)
+      and extractor.read(notice_in(file)) is :record(found)
       and values == found
   }
 
   claim before write_reason {
-    if contents is :notice(notice) { extractor.read(notice) is :set_aside(_) }
+    if contents is :notice(file) { extractor.read(notice_in(file)) is :set_aside(_) }
   }
 
   match contents {
