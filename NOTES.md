@@ -66,6 +66,8 @@
   punctuation are only allowed if a sample's value has them.
 - Notices are compared byte for byte, so case, spacing and CR LF line endings all count as layout.
   Nothing is decoded, whether it's HTML or quoted-printable mail.
+- One byte-order mark at the start of a sample or a notice isn't part of its text. A copy in the pile
+  keeps it.
 - A notice needn't be UTF-8, but it's set aside if one of its values isn't.
 - review.csv has a row for each doubtful field. A link, a pipe or a file that can't be read gets a row
   there too, but no copy. A subfolder that's there but can't be listed stops the run, and leaves the

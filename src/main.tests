@@ -226,10 +226,25 @@ test "extract refuses a damaged recipe or a missing backlog" with scenarios {
   })
 }
 
-test "a subfolder that can't be listed stops the run, which can then be repeated" with scenarios {
+test "a subfolder that can't be listed gets one row, and the run goes on" with scenarios {
   with_backlog(() => {
+    write_file("backlog/next", good_notice)
     main_host().edit_disk(disk => { disk.denied = ["backlog/may"] })
-    expect run_command(extract_all) == failure(2, `"may": access is denied`)
+    expect run_command(extract_all) == CommandResult {
+      ..failure(1, "couldn't read 1 folder: see review.csv"),
+      stdout: "2 records, 1 set aside for review\n",
+    }
+
+    expect read_file("out/records.csv") == expected_records + "next,C-7,Zoë Hart,\"1,050.00\"\n"
+    expect (read_file("out/review.csv") else "").lines()[2..]
+      == ["may/,,unreadable: may: access is denied"]
+  })
+}
+
+test "a backlog that can't be listed stops the run, which can then be repeated" with scenarios {
+  with_backlog(() => {
+    main_host().edit_disk(disk => { disk.denied = ["backlog"] })
+    expect run_command(extract_all) == failure(2, `"backlog": access is denied`)
 
     main_host().edit_disk(disk => { disk.denied = [] })
     expect run_command(extract_all).exit_code == 0

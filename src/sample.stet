@@ -2,6 +2,9 @@
 import ./matcher { Span }
 import ./recipe { FieldName }
 
+// Some editors put this at the start of a file, where it isn't part of the text.
+pub const byte_order_mark = "\u{feff}"
+
 pub data Mark { name: FieldName, span: Span }
 
 // `notice` is the text without its marks, and `marks` says where in it the values are, in order.
@@ -41,7 +44,8 @@ pub fn line_number(text: [u8], at: Size) -> Int {
   1 + text[..at].count(byte => byte == '\n')
 }
 
-pub fn Sample.parse(file: Str, marked: Str) -> Sample {
+pub fn Sample.parse(file: Str, contents: Str) -> Sample {
+  marked = contents.trim_prefix(byte_order_mark)
   var notice = "", marks = List<Mark>(), done: Size = 0
   while next_opening(marked, done) is some(opening) {
     name = FieldName.of(opening.name) else fail opening.refusal(file, marked, :misnamed)

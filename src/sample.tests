@@ -33,7 +33,7 @@ test "marking any values gives back the notice and those values" (pieces: List<(
   }
 
   sample = Sample.parse("a", marked)
-  expect sample.notice == notice
+  expect sample.notice == notice.trim_prefix("\u{feff}")
   expect sample.values() == values
 }
 

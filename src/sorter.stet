@@ -5,6 +5,7 @@ import ./backlog { Contents, Group }
 import ./extractor { Extractor }
 import ./meaning { notice_in }
 import ./pile { Shelf }
+import ./sample { byte_order_mark }
 import ./sheet { SheetStyle }
 
 // A notice that's unreadable is listed for review too, but isn't counted as set aside.
@@ -96,13 +97,13 @@ fn Sorter.sort(edit self, extractor: Extractor, path: Str, name: Str, contents: 
       write_reason(edit @reasons, path, "", "unreadable: {error.unquoted()}")
       @counts.unreadable += 1
     }
-    :notice(notice) => match extractor.read(notice) {
+    :notice(file) => match extractor.read(file.strip_prefix(byte_order_mark) else file) {
       :record(values) => {
         write_record(edit @records, path, values)
         @counts.records += 1
       }
       :set_aside(problems) => {
-        @shelf.add(name, notice)
+        @shelf.add(name, file)
         for problem in problems {
           write_reason(edit @reasons, path, problem.field, problem.reason)
         }
