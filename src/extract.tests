@@ -1,7 +1,9 @@
 // These tests run extract on a simulated machine, with groups so small that a few notices make
 // several batches, for several cores.
 import csv
-import server/scenarios { power_loss, read_file, run_command, write_file }
+import file_details
+import system
+import server/scenarios { main_host, power_loss, read_file, run_command, write_file }
 import ./recipe { Rule }
 
 const number = Rule {
@@ -72,6 +74,27 @@ test "in any order of cores and tasks, each notice is in its one place" with sce
   with_notices(() => {
     simulate(only: [], () => { expect run_command("").exit_code == 0 })
     expect expect_each_notice_in_one_place() == 0
+  })
+}
+
+test "however any subfolder is closed, just its own notices go unread" with scenarios {
+  with_notices(() => {
+    folder = each("a", "c", "c/d", "f")
+    modes: List<Int?> = [none, 0, 0o300, 0o600]
+    mode = each(modes)
+    if mode is some(bits) {
+      file_details.chmod(system.any_path("backlog/{folder}"), bits)
+    } else {
+      main_host().edit_disk(disk => { disk.denied = ["backlog/{folder}"] })
+    }
+
+    expect run_command("").exit_code == 1
+    expect expect_each_notice_in_one_place()
+      == notices.count(((path, _)) => path.starts_with("{folder}/"))
+
+    // The last mode lets its names be listed, and each of those may get a row.
+    rows = rows_of(reasons_file).filter(row => row[0].starts_with(folder))
+    if mode != 0o600 { expect rows is [row] and row[0] == "{folder}/" }
   })
 }
 
