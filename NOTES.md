@@ -14,8 +14,6 @@
   emptied, or is removed and made again, since the disk may give the new one the old one's identity.
   Reporting every folder that changes would catch all that, but would also flag each notice that just
   arrives, so for now it isn't done.
-- Should one subfolder that can't be listed, such as lost+found, stop the whole run? For now it does.
-  It could get a row in review.csv, as a file that can't be read does.
 - Should the results be as private as the notices? For now the sheets and the pile get the usual
   permissions of new files, so others may be able to read the copy of a notice that only I can read.
 
@@ -70,8 +68,9 @@
   keeps it.
 - A notice needn't be UTF-8, but it's set aside if one of its values isn't.
 - review.csv has a row for each doubtful field. A link, a pipe or a file that can't be read gets a row
-  there too, but no copy. A subfolder that's there but can't be listed stops the run, and leaves the
-  output folder empty.
+  there too, but no copy. A subfolder that can't be listed gets one row for all its notices. The run
+  goes on, and exits with 1. If the backlog itself can't be listed, the run stops with 2, and leaves no
+  results.
 - A subfolder that was found, but is moved or removed before its turn, gets one row in review.csv for
   all its notices, and the run goes on. A new folder that has its name is read. If the old one was
   removed, the new one may be taken for it, and then there's no row.

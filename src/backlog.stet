@@ -61,11 +61,18 @@ fn join_path(folder: Str, name: Str) -> Text {
   if folder.is_empty() { name } else { "{folder}/{name}" }
 }
 
-// `lost_folder` comes right after the groups. It was found, but had gone when its turn came.
-pub data Batch { groups: List<Group>, lost_folder: Text? = none }
+// Why a subfolder that was found wasn't read when its turn came.
+pub type Loss = gone | unlistable(io.Error)
 
-// `seen` is what its parent's listing found at that path. The backlog itself has none.
-data Unlisted { path: Text, seen: system.Stat? }
+pub data LostFolder { path: Text, loss: Loss }
+
+// `lost_folder` comes right after the groups.
+pub data Batch { groups: List<Group>, lost_folder: LostFolder? = none }
+
+// What a folder's parent found at its name. The backlog itself has no parent.
+type Sighting = no_parent | stat(system.Stat) | failed(io.Error)
+
+data Unlisted { path: Text, seen: Sighting }
 
 type Pending = folder(Unlisted) | files(Group)
 
@@ -98,11 +105,11 @@ pub type Walk {
 pub fn Walk.new(core_count: Int, group_size: Int = default_group_size) -> Walk {
   require group_size > 0
 
-  pending: List<Pending> = [:folder(Unlisted { path: "", seen: none })]
+  pending: List<Pending> = [:folder(Unlisted { path: "", seen: :no_parent })]
   Walk { found: proof_only(pending), pending, unlisted_folders: 1, core_count, group_size }
 }
 
-// Returns none after the last batch, and fails if a folder is there but can't be listed.
+// Returns none after the last batch, and fails if the backlog itself can't be listed.
 pub fn Walk.next_batch(edit self, backlog: io.Folder) -> Batch? {
   // A batch has just the groups that were visited for it, and the walk only ends once it has
   // visited everything.
@@ -117,7 +124,9 @@ pub fn Walk.next_batch(edit self, backlog: io.Folder) -> Batch? {
   claim if succeeds {
     every Unlisted.list(folder, _, _) returned listing {
       (every item in listing.contents { @found.has(item) })
-        and if listing.is_lost { result is some(batch) and batch.lost_folder == folder.path }
+        and if listing.loss is some(loss) {
+          result is some(batch) and batch.lost_folder == LostFolder { path: folder.path, loss }
+        }
     }
   }
 
@@ -125,7 +134,7 @@ pub fn Walk.next_batch(edit self, backlog: io.Folder) -> Batch? {
   while size < @group_size or @should_finish_folder(groups) {
     // A lost folder ends the batch, so none has been met yet.
     invariant every Unlisted.list returned listing {
-      not listing.is_lost and every item in listing.contents { @found.has(item) }
+      listing.loss is none and every item in listing.contents { @found.has(item) }
     }
 
     next = @pending.pop() else break
@@ -133,9 +142,11 @@ pub fn Walk.next_batch(edit self, backlog: io.Folder) -> Batch? {
     match take next {
       :folder(folder) => {
         @unlisted_folders -= 1
-        Listing { contents, is_lost } = folder.list(backlog, @group_size)
+        Listing { contents, loss } = folder.list(backlog, @group_size)
         @add_pending(contents)
-        if is_lost { return Batch { groups, lost_folder: folder.path } }
+        if loss is some(why) {
+          return Batch { groups, lost_folder: LostFolder { path: folder.path, loss: why } }
+        }
       }
       :files(group) => {
         size += group.size
@@ -173,19 +184,38 @@ fn Walk.add_pending(edit self, take contents: List<Pending>) {
 }
 
 // A lost folder may have contents, if another one has taken its name.
-data Listing { contents: List<Pending>, is_lost: Bool }
+data Listing { contents: List<Pending> = [], loss: Loss? = none }
 
 fn Unlisted.list(self, backlog: io.Folder, group_size: Int) -> Listing {
-  some(seen) = @seen
-    else return Listing { contents: list_folder(backlog, "", group_size), is_lost: false }
+  // Only the backlog itself stops the walk, and any other folder is either listed or lost.
+  claim if fails { @seen is :no_parent }
+  claim if succeeds and result.loss is none { list_folder returned _ }
 
+  match @seen {
+    :no_parent => Listing { contents: list_folder(backlog, "", group_size) }
+    :stat(seen) => @list_subfolder(backlog, seen, group_size) catch e { @unlistable(e) }
+    :failed(error) => @unlistable(error)
+  }
+}
+
+fn Unlisted.unlistable(self, error: io.Error) -> Listing {
+  Listing { loss: Loss.unlistable(io.Error { ..error, path: @path }) }
+}
+
+fn Unlisted.list_subfolder(
+  self,
+  backlog: io.Folder,
+  seen: system.Stat,
+  group_size: Int,
+) -> Listing {
   folder = backlog.subfolder(@path) catch e {
-    if e.reason is :missing | :not_folder | :link { return Listing { contents: [], is_lost: true } }
-    fail io.Error { ..e, path: @path }
+    if e.reason is :missing | :not_folder | :link { return Listing { loss: :gone } }
+    fail e
   }
 
   is_same = folder.stat() is some(now) and now.is_same_file(seen)
-  Listing { contents: list_folder(folder, @path, group_size), is_lost: not is_same }
+  contents = list_folder(folder, @path, group_size)
+  Listing { contents, loss: if is_same { none } else { :gone } }
 }
 
 // What's renamed in the middle of a listing could be missed under both names. So if the folder
@@ -217,9 +247,7 @@ fn group_entries(
   group_size: Int,
 ) -> List<Pending> {
   // Each name is there once, and in order.
-  claim if succeeds {
-    paths_of(result) == entries.map(entry => path_in(path, system.escaped_name(entry.name)))
-  }
+  claim paths_of(result) == entries.map(entry => path_in(path, system.escaped_name(entry.name)))
 
   var contents = List<Pending>()
   for at, entry in entries {
@@ -229,11 +257,7 @@ fn group_entries(
 
     name = entry.text()
     if name.has('/') { panic("a name in a listing has no slash") }
-    seen = stat_if_folder(folder, name, entry.kind) catch e {
-      fail io.Error { ..e, path: join_path(path, name) }
-    }
-
-    if seen is not none {
+    if look_at_folder(folder, name, entry.kind) is some(seen) {
       contents.push(:folder(Unlisted { path: join_path(path, name), seen }))
     } else if edit contents.last() is some(:files(group)) and group.size < group_size {
       group.joined_names.add("/{name}")
@@ -255,10 +279,13 @@ fn read_entries(folder: io.Folder) -> List<unix.Entry> {
   }
 }
 
-// Some file systems don't give kinds in their listings. A name that has gone by now is treated as a
-// file, and so is reported when it can't be read.
-fn stat_if_folder(parent: io.Folder, name: Str, kind: system.FileKind) -> system.Stat? {
+// Some file systems don't give kinds in their listings. A name that has gone by now, or whose kind
+// can't be found out, is treated as a file, and so is reported when it can't be read.
+fn look_at_folder(parent: io.Folder, name: Str, kind: system.FileKind) -> Sighting? {
   if kind is not (:folder | :unknown) { return none }
-  seen = try parent.stat(name)
-  if seen.kind is :folder { seen } else { none }
+  found = parent.stat(name) catch e {
+    return if kind is :folder { :failed(e) } else { none }
+  }
+
+  if found is some(seen) and seen.kind is :folder { :stat(seen) } else { none }
 }

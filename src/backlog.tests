@@ -16,7 +16,10 @@ fn batches_of(take walk: Walk, backlog: io.Folder) -> List<List<Text>> {
     var paths =
       batch.groups.flat_map(group => { group.names().map(name => join_path(group.folder, name)) })
 
-    if batch.lost_folder is some(path) { paths.push("lost {path}") }
+    if batch.lost_folder is some(folder) {
+      paths.push("{if folder.loss is :gone { "lost" } else { "unlistable" }} {folder.path}")
+    }
+
     batches.push(paths)
   }
 
@@ -92,4 +95,12 @@ test "a listing that fails is never taken for an empty folder" {
   backlog = backlog_of(["a"])
   FileInfo.read_folder.answer_next(:failed(:other))
   expect batches_of(Walk(1), backlog) fails io.Error { reason: :other, .. }
+}
+
+test "a subfolder whose listing fails is reported, and the walk goes on" {
+  backlog = backlog_of(["a", "b/1", "c"])
+  var walk = Walk(1, group_size: 1)
+  _ = walk.next_batch(backlog)
+  FileInfo.read_folder.answer_next(:failed(:other))
+  expect batches_of(walk, backlog) == [["unlistable b"], ["c"]]
 }

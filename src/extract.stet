@@ -19,7 +19,7 @@ const reads_at_once = 4
 
 pub type OutputProblem = inside_backlog | not_empty
 
-// A folder of the backlog couldn't be listed. The output is emptied, so that it can be used again.
+// The backlog itself couldn't be listed. The output is emptied, so that it can be used again.
 data Unlistable { error: io.Error }
 
 pub fn run(
@@ -99,6 +99,6 @@ fn sort_batch(
     group => sort_group(extractor, backlog, group, pile, style),
   )
 
-  if batch.lost_folder is some(path) { rows.push(report_lost_folder(path, style)) }
+  if batch.lost_folder is some(folder) { rows.push(report_lost_folder(folder, style)) }
   rows
 }

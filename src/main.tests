@@ -308,7 +308,10 @@ test "whatever fails, records only appear beside a whole pile" with scenarios {
     if read_file("out/records.csv") is some(records) {
       reasons = read_file("out/review.csv") else panic("the reasons are saved first")
       for (name, text) in [("changed", changed_notice), ("may/doubled", doubled_notice)] {
-        expect read_file("out/review/{name}") == text or reasons.contains("\n{name},,")
+        is_unlisted = name.starts_with("may/") and reasons.contains("\nmay/,,unreadable")
+        expect read_file("out/review/{name}") == text
+          or reasons.contains("\n{name},,")
+          or is_unlisted
       }
 
       expect (records == expected_records) != reasons.contains("\ngood,,")
@@ -491,5 +494,29 @@ test "whichever files start with a byte-order mark, only the pile shows it" with
     expect (read_file("out/review.csv") else "").lines().last()
       == `c,total,"repeated label: ""Total: 3"" on line 1 and ""Total: 4"" on line 2"`
     expect read_file("out/review/c") == doubled
+  })
+}
+
+fn permissions_of(path: Path) -> Int? {
+  (try file_details.metadata(path, follow: true)).mode & 0o777
+}
+
+test "an output folder that extract creates is open to its owner alone" with scenarios {
+  with_backlog(() => {
+    out = each("out", "out/", "new/out")
+    expect run_command("extract recipe backlog -o {out}")
+      == CommandResult { stdout: "1 record, 2 set aside for review\n" }
+    expect permissions_of(system.any_path(out)) == 0o700
+  })
+}
+
+test "an output folder that's already there keeps its permissions" with scenarios {
+  with_backlog(() => {
+    mode = each(0o750, 0o777)
+    io.make_folders("out")
+    file_details.chmod("out", mode)
+    expect run_command(extract_all)
+      == CommandResult { stdout: "1 record, 2 set aside for review\n" }
+    expect permissions_of("out") == mode
   })
 }

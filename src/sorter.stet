@@ -1,7 +1,7 @@
 // Turns each notice of a group into either a record, or a copy in the pile with its reasons.
 import csv
 import io
-import ./backlog { Contents, Group }
+import ./backlog { Contents, Group, LostFolder }
 import ./extractor { Extractor }
 import ./meaning { notice_in }
 import ./pile { Shelf }
@@ -52,14 +52,14 @@ pub fn sort_group(
 }
 
 // Its notices' names were never known, so one row stands for them all.
-pub fn report_lost_folder(path: Str, style: SheetStyle) -> Rows {
+pub fn report_lost_folder(folder: LostFolder, style: SheetStyle) -> Rows {
+  why: Text = match folder.loss {
+    :gone => "the folder was moved or removed during the run"
+    :unlistable(error) => error.unquoted()
+  }
+
   var reasons = style.writer()
-  write_reason(
-    edit reasons,
-    "{path}/",
-    "",
-    "unreadable: the folder was moved or removed during the run",
-  )
+  write_reason(edit reasons, "{folder.path}/", "", "unreadable: {why}")
   Rows { records: "", reasons: reasons.take_text(), counts: Counts { lost_folders: 1 } }
 }
 
