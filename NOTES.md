@@ -14,8 +14,6 @@
   emptied, or is removed and made again, since the disk may give the new one the old one's identity.
   Reporting every folder that changes would catch all that, but would also flag each notice that just
   arrives, so for now it isn't done.
-- Should the results be as private as the notices? For now the sheets and the pile get the usual
-  permissions of new files, so others may be able to read the copy of a notice that only I can read.
 
 ## Rules that must always hold
 1. A recipe is only accepted if it finds exactly what I marked, in every sample.
@@ -34,6 +32,8 @@
   {{order id=7}} is refused for its name. Other braces are ordinary text.
 - The recipe can't be saved among the samples, nor the results inside the backlog. A new recipe
   only replaces an old one or an empty file, so a damaged recipe has to be removed first.
+- An output folder that `extract` creates is open to its owner alone, and so is any that it has to
+  create above that. One that I made keeps its permissions.
 - Columns are in the order of the first sample's marks, and rows in order of file name.
 - An anchor is the shortest that works of those that reach a line break, a number or a third word, or
   else is all the text that the samples share there. It never includes another marked value, and

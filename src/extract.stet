@@ -41,6 +41,9 @@ pub fn run(
   backlog = io.Folder.open_to_read(backlog_path)
   if io.is_within(out_path, backlog_path) { fail OutputProblem.inside_backlog }
 
+  // The results quote the notices, which may be private. Who can read an old folder is up to its
+  // owner, and make_private_folders would warn of it, or refuse it.
+  if not io.exists(out_path) { io.make_private_folders(out_path) }
   out = io.Folder.open_or_create(out_path)
   _lock = out.lock()
   if not out.list_names().is_empty() { fail OutputProblem.not_empty }

@@ -35,6 +35,9 @@ b.txt,Priya Rao,FK-11211,2027-01-04,25,"2,310.00"
 END
 for name in c.txt d.txt e.txt; do cmp "$example/backlog/$name" "results/review/$name"; done
 
+ls -ld results > listing
+expect_text listing drwx------
+
 # The pile is a backlog too.
 expect_exit 0 "$PROGRAM" extract recipe.json results/review -o again
 expect_text out '0 records, 3 set aside for review'
