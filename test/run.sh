@@ -62,6 +62,17 @@ ln -s samples/new.json dangling
 expect_exit 2 "$PROGRAM" learn samples -o dangling
 test ! -e samples/new.json
 
+mkdir many
+cat > n.json <<'END'
+{"fields": [{"name": "n", "before": "", "after": "\n", "classes": ["digits"], "symbols": ""}]}
+END
+for i in $(seq 1001); do
+  echo "$i" > "many/good$i"
+  echo none > "many/bad$i"
+done
+expect_exit 0 "$PROGRAM" extract n.json many -o many-results
+expect_text out '1,001 records, 1,001 set aside for review'
+
 mkdir empty
 expect_exit 0 "$PROGRAM" extract recipe.json empty -o no-results
 expect_text out '0 records, 0 set aside for review'
