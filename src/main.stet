@@ -76,7 +76,7 @@ fn run_extract(recipe_file: Path, backlog: Path, out: Path, style: SheetStyle) -
   }
 
   records = counts.records.with_noun("record", "records")
-  Console.print("{records}, {counts.set_aside} set aside for review")
+  Console.print("{records}, {counts.set_aside.with_commas()} set aside for review")
 
   var unread = List<Text>()
   if counts.unreadable > 0 { unread.push(counts.unreadable.with_noun("file", "files")) }
