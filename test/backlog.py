@@ -77,9 +77,9 @@ def read_rows(path):
         return list(csv.reader(file))
 
 
-def run(*arguments):
+def run(*arguments, stdout=None):
     start = time.monotonic()
-    subprocess.run([os.environ["PROGRAM"], *arguments], check=True, timeout=120)
+    subprocess.run([os.environ["PROGRAM"], *arguments], stdout=stdout, check=True, timeout=120)
     print(f"{arguments[0]} took {time.monotonic() - start:.2f} s")
 
 
@@ -148,6 +148,18 @@ def check_hostile_label():
     assert read_rows("hostile/label/review.csv")[1][2].startswith("repeated label")
 
 
+# Every space here could end a padded anchor, or be a label's text, so looking back from each would
+# never finish.
+def check_hostile_spaces():
+    rule = {"after": ";", "classes": ["digits"], "symbols": " "}
+    padded = {**rule, "name": "a", "before": "  ", "padded": True}
+    indented = {**rule, "name": "b", "before": "\n ", "label": "before"}
+    write("spaces/recipe.json", json.dumps({"fields": [padded, indented]}))
+    write("spaces/backlog/n", "x" + " " * 25_000_000 + "x  " * 8_000_000 + "7;\n 8;")
+    run("extract", "spaces/recipe.json", "spaces/backlog", "-o", "spaces/out")
+    assert read_rows("spaces/out/records.csv")[1:] == [["n", "7", "8"]]
+
+
 # Files lie between subfolders of all sizes, so several cores make the same folders of the pile.
 def check_ragged_tree():
     rule = {"name": "n", "before": "No: ", "after": "", "label": "before", "classes": ["digits"]}
@@ -174,10 +186,21 @@ def check_large_samples():
     assert json.loads(read("large.json"))["fields"][0]["before"] == "\nTotal: "
 
 
+# The label's word lies beyond a megabyte of tags, and as many brackets that are never closed.
+def check_large_markup():
+    label = "Total" + "<&" * 500_000 + "<b c>" * 200_000
+    for i in range(2):
+        write(f"markup/{i}", label + "{{total=%d}}\n" % i)
+    run("learn", "markup", "-o", "markup.json", stdout=subprocess.DEVNULL)
+    assert json.loads(read("markup.json"))["fields"][0]["before"] == label
+
+
 check_backlog()
 check_client("text", 20_000)
 check_client("html", 4_000)
 check_hostile_notice()
 check_hostile_label()
+check_hostile_spaces()
 check_ragged_tree()
 check_large_samples()
+check_large_markup()
