@@ -1,26 +1,16 @@
 # Notes
 
 ## Open questions
-- Is the same value, written twice, two competing values? For now it is. The notice is set aside,
-  since it may hold two orders or two items that happen to agree.
-- May a notice lack a field, or have a list of items? For now it may not. A record has exactly one
-  value for each field.
-- A spreadsheet may show an exact value such as 007 as 7, or run one that starts with =. The spec asks
-  for exact values, so they're the default. `--spreadsheet` guards against formulas, but not against
-  lost zeros, since numbers that are marked as text can't be added up.
-- May the backlog be rearranged during a run? Each folder is listed when its turn comes, so what's
-  moved out of one that's waiting, into one that has been listed, is never found and isn't reported.
-  What's moved the other way appears under both names. Nor is it reported if a waiting folder is
-  emptied, or is removed and made again, since the disk may give the new one the old one's identity.
-  Reporting every folder that changes would catch all that, but would also flag each notice that just
-  arrives, so for now it isn't done.
+- Should `learn` warn when every sample has the same run of several spaces before a value? That may be
+  a right-aligned column whose samples happen to be equally wide. It isn't padding, so a notice with
+  another width is set aside. For now there's no warning.
 
 ## Rules that must always hold
 1. A recipe is only accepted if it finds exactly what I marked, in every sample.
 2. A notice with a missing anchor or two competing values is set aside, and never guessed at.
 3. Each value in my records is an exact span of its notice, and the one that a plain search finds.
-4. No notice is lost. Each is either one record or in the review pile, and never both. A file or a
-   folder that was found and then can't be read is reported.
+4. No notice is lost. Each is either one record or in the review pile, and never both. A file that
+   can't be read, or a folder that can't be listed, is reported.
 5. My samples, my backlog and my earlier results are never changed.
 6. A run that was cut short never looks finished.
 
@@ -34,6 +24,8 @@
   only replaces an old one or an empty file, so a damaged recipe has to be removed first.
 - An output folder that `extract` creates is open to its owner alone, and so is any that it has to
   create above that. One that I made keeps its permissions.
+- Every field has exactly one value, so there are no lists. The same value, written twice, competes.
+- Leading zeros are written as they are, even with `--spreadsheet`.
 - Columns are in the order of the first sample's marks, and rows in order of file name.
 - An anchor is the shortest that works of those that reach a line break, a number or a third word, or
   else is all the text that the samples share there. It never includes another marked value, and
@@ -75,5 +67,6 @@
   all its notices, and the run goes on. A new folder that has its name is read. If the old one was
   removed, the new one may be taken for it, and then there's no row.
 - Each folder of the backlog is listed when its turn comes, so a notice that arrives during a run may
-  or may not be included.
+  or may not be included. The backlog mustn't be rearranged during a run. What's moved into a folder
+  that has been listed is missed in silence, and what's moved the other way appears under both names.
 - A run that's cut short leaves its rows so far in .records.csv.unfinished and .review.csv.unfinished.

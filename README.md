@@ -26,12 +26,21 @@ This learns from the samples in example/.
     Learned 5 fields from 3 samples. An anchor with a * is a label, which has to occur just once.
 
 Read that table, because glean only sees a change that touches an anchor or a value. A label that's
-only markup, or is the text of the next line, may one day stand beside some other value. A value that
-wraps is cut at its line's end, unless a sample shows one that wraps.
+the text of another line may one day stand beside some other value. So may one with no word, which
+`learn` warns of. The letters of tags (`<…>`) and entities (`&…;`) aren't words.
+
+If the samples have different numbers of spaces between the same text and a value, as in a
+right-aligned column, the table shows an anchor such as `"\nTotal " padded *`. Any further spaces
+after it are skipped.
+
+Recipes from earlier versions still open, but have no padding, and may have labels that are only
+markup. Learn one again to mend that, or if it sets good notices aside for `part of a number`, or
+for an anchor that has a byte-order mark.
 
 ## Extract records
 
 Every file in the backlog and its subfolders is one notice. The output folder has to be new or empty.
+A new one is open only to you.
 
     $ tmp/glean extract tmp/recipe.json example/backlog -o tmp/results
     2 records, 3 set aside for review
@@ -45,18 +54,42 @@ Every file in the backlog and its subfolders is one notice. The output folder ha
     d.txt,order,"repeated label: ""Order number: FK-11219"" on line 6 and ""Order number: FK-11102"" on line 14"
     e.txt,total,"no value fits: ""Total: £-15.00"" on line 11"
 
-A value lies right between its two anchors, and has only its field's characters. A notice becomes a
-record if each label occurs once and each field has exactly one such value. Any other notice is
-copied to review/. To deal with that pile, mark one of its notices as another sample, or as the first
-of a new layout, learn again, and use the pile as the backlog.
+A value lies right between its two anchors, apart from any padding, and has only its field's
+characters. A notice becomes a record if all of these hold:
+- Each field has exactly one such value.
+- Each label occurs once. One such as `"\nTotal: "` is also repeated if `Total: ` starts the notice, or
+  follows only spaces, tabs and `>` on another line. Such a line never supplies the value.
+- No value is part of a number, like the 200 of `1 200 items`. It is if one of its anchors is a single
+  space, comma or full stop between two digits, unless a sample has that shape on that side.
+
+Any other notice is copied to review/. To deal with that pile, mark one of its notices as another
+sample, or as the first of a new layout, learn again, and use the pile as the backlog.
 
 Values are written exactly as they appear. If the sheets will be opened in a spreadsheet, add
 `--spreadsheet`, which marks them as UTF-8 and puts a `'` before anything that could run as a formula.
 
 glean exits with 0 when it has finished, even if notices were set aside. It exits with 1 if the
-samples teach no recipe, a notice can't be read or a folder has gone before its turn, and with 2 for
-any other problem. If there's no records.csv, the run didn't finish, so remove the folder and run it
-again. Don't move or remove the backlog's notices during a run, or they may be missed in silence.
+samples teach no recipe, a notice can't be read, or a subfolder can't be listed or has gone before its
+turn. It exits with 2 for any other problem. If there's no records.csv, the run didn't finish, so
+remove the folder and run it again.
+
+## Limits
+
+Most of these can give a wrong or missing value with no warning.
+- **Wrapped values.** A value that wraps is cut at its line's end, unless a sample shows one that wraps.
+- **A changing backlog.** Don't move or remove its notices during a run, or they may be missed.
+- **Padding** is only spaces, and only before a value. It isn't learned if the samples all have equally
+  many, if one has none, or if they share no text before the spaces, so mark amounts of different
+  widths. Where the words before an amount vary, a later line may still be its label.
+- **Markup** is only known by its brackets, so the text inside `<style>` counts as words, and an address
+  in `<…>` doesn't. A label may stop at its nearest word. If that's a currency, as in
+  `Total</td><td>EUR 4.00`, a renamed row is still read.
+- **A second label** has to match byte for byte, so `TOTAL: `, `Sub Total: ` and `| Total: ` don't
+  compete with `"\nTotal: "`. Nor does a line that lacks an indent that the label has, or a quoted copy
+  of a label that has several lines.
+- **Part of a number** is only seen at an anchor of just one space, comma or full stop, between ASCII
+  digits. It isn't seen at an apostrophe, a no-break space or a longer anchor, nor on a side where any
+  sample has that shape.
 
 ## Speed
 
@@ -80,7 +113,9 @@ meant, in a notice that's unlike the samples.
 **Proved, for any recipe and notice**
 - A record has a value for every field, and each is the exact span that the plain search finds. This
   covers all of the vector code.
-- A notice with a missing anchor, a second label or two competing values never becomes a record.
+- A notice with a missing anchor, a second label or two competing values never becomes a record. That
+  includes a label's text that starts the notice, or is indented or quoted.
+- No value includes its padding, or is part of a number on a side that the recipe doesn't exempt.
 - A notice is only set aside if the plain search has no UTF-8 value for some field, and it then has at
   least one reason. The wording of the reasons is only tested.
 - Tuning the search to one notice changes no other notice's record or reasons.
@@ -90,10 +125,12 @@ meant, in a notice that's unlike the samples.
 **Proved, about files**
 - `learn` only saves a recipe that the learner has accepted.
 - Once a folder's names have been read, none is dropped or repeated as they're put in order and handed
-  out, and each subfolder is visited. Listing a folder, and seeing that one has gone, are only tested.
+  out. Each subfolder is visited, and is either listed or handed on to be reported. Listing a folder,
+  seeing that one has gone, and writing its row are only tested.
 - Each file that a core is handed gets one record, or a copy and some reasons, or just a reason if it
-  couldn't be read. Reading the right file, putting its copy in the right folder, and passing the
-  work to the cores and back are only tested.
+  couldn't be read. It's searched without its byte-order mark, and copied with it. Reading the right
+  file, putting its copy in the right folder, and passing the work to the cores and back are only
+  tested.
 - `extract` only saves records.csv after it has saved review.csv, and syncs each before it's named.
 
 **Checked on every run**
@@ -104,8 +141,11 @@ meant, in a notice that's unlike the samples.
 - The program can only write to the path that `-o` names.
 
 **Only tested**
-- Reading the marks and refusing bad ones, choosing good anchors, the order of the rows, and writing
-  the CSV.
+- Reading the marks and refusing bad ones, leaving out a sample's byte-order mark, the order of the
+  rows, and writing the CSV.
+- Choosing good anchors, padding and exemptions, telling words from markup, and the warnings.
+- That a new output folder is private, and an old one keeps its permissions.
+- That a run goes on past a subfolder that can't be listed, on a simulated disk.
 - That a whole run leaves each notice in exactly one place.
 - That neither command changes a sample, a notice or an earlier result, wherever `-o` leads.
 - That a crash, a failing disk or a second run never leaves records.csv beside a partial pile. Crashes
