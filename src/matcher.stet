@@ -7,8 +7,8 @@
 import ./byte_set { ByteSet }
 import ./margin
 import ./meaning {
-  fits, has_anchor, has_no_value, is_allowed, is_part_of_number, is_only_anchor, is_only_fit,
-  is_start, is_value, touches, label_of, line_text, opens_line, repeats_line,
+  fits, has_anchor, has_no_value, is_allowed, is_only_anchor, is_only_fit, is_part_of_number,
+  is_start, is_value, label_of, line_text, opens_line, repeats_line, touches,
 }
 import ./needle { Needle }
 import ./recipe { Rule, Side }
