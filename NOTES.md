@@ -1,30 +1,33 @@
 # Notes
 
 ## Open questions
-- Should `learn` warn when every sample has the same run of several spaces before a value? That may be
-  a right-aligned column whose samples happen to be equally wide. It isn't padding, so a notice with
-  another width is set aside. For now there's no warning.
+- Should a run of spaces between items also match none? Quantities that are right-aligned at the very
+  start of a line have a space before ` 2` and none before `10`. For now those texts differ, so such a
+  sample is refused, and such a notice is set aside.
 
 ## Rules that must always hold
-1. A recipe is only accepted if it finds exactly what I marked, in every sample.
+1. A recipe is only accepted if it finds exactly the values and items that I marked, in every sample.
 2. A notice with a missing anchor or two competing values is set aside, and never guessed at.
-3. Each value in my records is an exact span of its notice, and the one that a plain search finds.
+3. Each value of a record or an item is an exact span of its notice, and the one that a plain search
+   finds.
 4. No notice is lost. Each is either one record or in the review pile, and never both. A file that
    can't be read, or a folder that can't be listed, is reported.
 5. My samples, my backlog and my earlier results are never changed.
 6. A run that was cut short never looks finished.
+7. An order is whole or set aside. Every record has each item between its list's anchors, once and in
+   order, and no other notice has any.
 
 ## Other rules
 - Samples are UTF-8. Hidden files among them are ignored, and a subfolder is an error.
 - A mark's name is ASCII letters, digits or _. Its value isn't empty, may have several lines, and ends
-  at the first }}. A sample marks each name once.
+  at the first }}. A sample marks each name once, apart from the columns of its list.
 - In a sample, {{ begins a mark if some text and = follow on its line, before any other brace. So
   {{order id=7}} is refused for its name. Other braces are ordinary text.
 - The recipe can't be saved among the samples, nor the results inside the backlog. A new recipe
   only replaces an old one or an empty file, so a damaged recipe has to be removed first.
 - An output folder that `extract` creates is open to its owner alone, and so is any that it has to
   create above that. One that I made keeps its permissions.
-- Every field has exactly one value, so there are no lists. The same value, written twice, competes.
+- Every ordinary field has exactly one value. The same value, written twice, competes.
 - Leading zeros are written as they are, even with `--spreadsheet`.
 - Columns are in the order of the first sample's marks, and rows in order of file name.
 - An anchor is the shortest that works of those that reach a line break, a number or a third word, or
@@ -32,7 +35,8 @@
   includes part of a word only if nothing else works.
 - When every sample has spaces right before a value, but not equally many, and they share text before
   those, that's padding, provided that it reproduces the samples. The anchor is taken from that text
-  and the first space. Further spaces are skipped, and are never part of the value.
+  and the first space. Further spaces are skipped, and are never part of the value. Equally wide
+  samples teach no padding, and get no warning.
 - A recipe with no `padded` member has no padding. One whose padded anchor doesn't end with a space is
   refused.
 - A value that starts or ends every sample is anchored to that edge of the notice.
@@ -69,4 +73,27 @@
 - Each folder of the backlog is listed when its turn comes, so a notice that arrives during a run may
   or may not be included. The backlog mustn't be rearranged during a run. What's moved into a folder
   that has been listed is missed in silence, and what's moved the other way appears under both names.
-- A run that's cut short leaves its rows so far in .records.csv.unfinished and .review.csv.unfinished.
+- A run that's cut short leaves its rows so far in .records.csv.unfinished and .review.csv.unfinished,
+  and any items in .items.csv.unfinished. Only records.csv shows that a run finished.
+
+## Other rules, for the list
+- A mark named `item.` and then a name is a value of that column. The first item of the first sample
+  sets the columns, and ends where a name comes again. A column may have an ordinary field's name.
+- An item's value has no LF or CR, no space at either end, and no two spaces in a row.
+- The text between two columns, or from one item to the next, isn't empty, and is the same throughout.
+  In it, a run of spaces matches any run of one or more.
+- `learn` also refuses items whose columns differ, an ordinary mark inside the list, a sample with no
+  item, and samples of which none has two items. Where two samples disagree, it names both.
+- The list, from its first value to its last, has anchors, a label and padding as one value does. It
+  fits where all the text between its anchors reads as whole items. Two readings compete, even of the
+  same text, and even if one of them has part of a number. Identical items are separate items.
+- Two values with just a space, comma or full stop between digits are `part of a number`. The text
+  after a column is exempt if a sample has that shape there. Each of the list's anchors has its own
+  exemption.
+- Each of the list's anchors keeps a word of its own, if the samples share one there. That's a whole
+  word outside markup, which isn't a whole run of letters in the text from one item to the next. Case
+  counts. If either has none, as at the notice's edge, that's the list's only warning.
+- A doubt about the list has the field `item list`, and its row follows those of the ordinary fields.
+  `competing values` quotes a value of each reading, where they first differ. `no value fits` quotes
+  where the reading that covers the most text stopped, even partway through the text after a value.
+- With a list, items.csv is written even if there are no records. With none, it isn't written.
