@@ -184,8 +184,16 @@ pub fn Matcher.find(self, notice: [u8]) -> Finding {
   claim result.is_right(@rule, notice)
 
   some(side) = @label else return @only_fit(notice, 0, notice.size)
+  match @find_label(notice, side) {
+    :once(at) => @beside_label(notice, side, at)
+    :doubt(doubt) => :doubt(doubt)
+  }
+}
 
-  // These are the only passes over the whole notice. The rest looks just beside the label.
+type LabelFinding = once(Size) | doubt(Doubt)
+
+// These are the only passes over the whole notice. The rest of `find` looks just beside the label.
+fn Matcher.find_label(self, notice: [u8], side: Side) -> LabelFinding {
   label = if side is :before { @before } else { @after }
   at = label.next(notice, 0, notice.size) else return :doubt(:missing_anchor(side))
   if label.next(notice, at + 1, notice.size) is some(again) {
@@ -198,8 +206,18 @@ pub fn Matcher.find(self, notice: [u8]) -> Finding {
     return :doubt(:repeated_line(first, second))
   }
 
-  @beside_label(notice, side, at)
+  :once(at)
 }
+
+// Returns a doubt that stands whatever lies between the anchors.
+pub fn Matcher.anchor_doubt(self, notice: [u8]) -> Doubt? {
+  if @label is some(side) and @find_label(notice, side) is :doubt(doubt) { return doubt }
+  if @before.next(notice, 0, notice.size) is none { return :missing_anchor(:before) }
+  if @after.next(notice, 0, notice.size) is none { return :missing_anchor(:after) }
+  none
+}
+
+pub inline fn Matcher.is_end(self, notice: [u8], at: Size) -> Bool { @after.is_at(notice, at) }
 
 pub spec fn Matcher.has_label_at(self, places: Places, notice: [u8]) -> Bool {
   not @rule.label_text().is_empty() and places.are_right(notice, @rule.label_text(), notice.size)
@@ -295,7 +313,7 @@ fn Matcher.only_fit(self, notice: [u8], from: Size, to: Size) -> Finding {
 }
 
 // `span` is the only one that fits.
-inline fn Matcher.unless_part_of_number(self, notice: [u8], span: Span) -> Finding {
+pub inline fn Matcher.unless_part_of_number(self, notice: [u8], span: Span) -> Finding {
   if @before.splits_number(notice, span.start - 1) {
     :doubt(:part_of_number(span, span.start - 1))
   } else if @after.splits_number(notice, span.end) {
@@ -337,7 +355,7 @@ fn Matcher.first_fit(self, notice: [u8], from: Size, to: Size) -> (Span, Size)? 
 }
 
 // Returns the first place in from..=to where a value could start.
-fn Matcher.next_start(self, notice: [u8], from: Size, to: Size) -> Size? {
+pub fn Matcher.next_start(self, notice: [u8], from: Size, to: Size) -> Size? {
   require from <= to <= notice.size
   claim if result is some(start) { from <= start <= to and is_start(@rule, notice, start) }
   claim every at in from..(result else (to + 1)) { not is_start(@rule, notice, at) }

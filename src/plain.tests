@@ -1,6 +1,6 @@
 // The plain search that the real one is tested against. It tries every span of a notice, and calls
 // none of the program's code.
-import ./recipe { Rule, Side }
+import ./recipe { Column, ListRule, Rule, Side }
 
 fn is_allowed(rule: Rule, byte: u8) -> Bool {
   rule.classes.has(:digits) and byte.is_digit()
@@ -74,4 +74,48 @@ pub fn search(rule: Rule, notice: [u8]) -> (Int, Int)? {
   if label_lines(rule, notice).size > 1 { return none }
   [only] = fits(rule, notice) else return none
   if cut_sides(rule, notice, only.0, only.1).is_empty() { only } else { none }
+}
+
+// A rule with the list's anchors, and the column's characters.
+fn rule_of(list: ListRule, column: Column) -> Rule {
+  Rule {
+    name: column.name,
+    before: list.before,
+    after: list.after,
+    label: list.label,
+    classes: column.classes,
+    symbols: column.symbols,
+    padded: list.padded,
+    may_split_number: list.may_split_number,
+  }
+}
+
+fn with_single_spaces(text: [u8]) -> List<u8> {
+  if text.contains("  ") { with_single_spaces(text.replace("  ", " ")) } else { text }
+}
+
+// Returns each way to read the rest of a list, from a value of this column that starts here.
+pub fn readings_from(
+  list: ListRule,
+  notice: [u8],
+  column: Int,
+  start: Int,
+) -> List<List<(Int, Int)>> {
+  rule = rule_of(list, list.columns[column])
+  next_column = (column + 1) % list.columns.size
+  var found = List<List<(Int, Int)>>()
+  for end in start + 1..=notice.size {
+    value = notice[start..end]
+    if not value.all(byte => is_allowed(rule, byte)) { break }
+    if value.starts_with(" ") or value.ends_with(" ") or value.contains("  ") { continue }
+    if next_column == 0 and ends(rule, notice).has(end) { found.push([(start, end)]) }
+    for next in end + 1..notice.size {
+      if with_single_spaces(notice[end..next]) != list.columns[column].gap.bytes { continue }
+      for rest in readings_from(list, notice, next_column, next) {
+        found.push([(start, end)] + rest)
+      }
+    }
+  }
+
+  found
 }

@@ -69,8 +69,61 @@ pub fn Rule.break_size(self) -> Size {
 // The label without that line break.
 pub fn Rule.label_text(self) -> [u8] { @label_bytes()[@break_size()..] }
 
-pub fn Rule.allows(self, byte: u8) -> Bool {
-  if class_of(byte) is some(class) { @classes.has(class) } else { @symbols.bytes.has(byte) }
+pub fn Rule.allows(self, byte: u8) -> Bool { is_among(@classes, @symbols, byte) }
+
+fn is_among(classes: [CharClass], symbols: Symbols, byte: u8) -> Bool {
+  if class_of(byte) is some(class) { classes.has(class) } else { symbols.bytes.has(byte) }
+}
+
+// The text between two values of a list. A space in it stands for a run of one or more.
+pub type Gap = Text
+  where not it.is_empty() and not it.contains("  "), "can't be empty, or have two spaces in a row"
+
+// One value of each item. It has no space at either end, and no two in a row.
+pub data Column {
+  name: FieldName,
+  classes: List<CharClass>,
+  symbols: Symbols,
+  // What leads to the next column, or from the last column to the next item.
+  gap: Gap,
+  // Whether the gap may stand between two digits, where it's only a space, comma or point.
+  may_split_number: Bool = false,
+} where not symbols.has('\n') and not symbols.has('\r'), "a column can't allow a line break"
+
+pub fn Column.allows(self, byte: u8) -> Bool { is_among(@classes, @symbols, byte) }
+
+pub type Columns = List<Column>
+  where not it.is_empty(), "a list needs at least one column",
+    has_distinct_columns(it), "two columns have the same name"
+
+fn has_distinct_columns(columns: [Column]) -> Bool {
+  every i in 0..columns.size {
+    every j in 0..i { columns[i].name != columns[j].name }
+  }
+}
+
+// How to find an order's items. Its other members are those of a Rule, for the whole list.
+pub data ListRule {
+  before: Text,
+  after: Text,
+  label: Side?,
+  padded: Bool = false,
+  may_split_number: List<Side> = [],
+  columns: Columns,
+} where not padded or before.ends_with(" "), "a padded anchor has to end with a space"
+
+// The list is anchored just as a value with this rule would be.
+pub fn ListRule.frame(self) -> Rule {
+  Rule {
+    name: "list",
+    before: @before,
+    after: @after,
+    label: @label,
+    classes: [],
+    symbols: "",
+    padded: @padded,
+    may_split_number: @may_split_number,
+  }
 }
 
 pub data Recipe { fields: List<Rule> }

@@ -1,0 +1,86 @@
+// Works out which partial readings of a list can be completed.
+//
+// A *place* is a column, and how far a value of it has been read. It's *live* if a reading can go
+// on from there to the list's end. That doesn't depend on what came before, so the scout
+// backtracks, but settles each place just once. Its time is linear in the notice's size, however
+// many readings there are.
+import bitset { BitSet }
+import ./column { ColumnMatcher }
+import ./matcher { Matcher }
+
+// A value of a list: the bytes start..end of a notice, and the position of their column.
+pub data Cell { column: Size, start: Size, end: Size } where start < end
+
+// One column's places, by how far its value has been read.
+type Marks { settled: BitSet = BitSet(), live: BitSet = BitSet() }
+
+pub type Scout { frame: read Matcher, columns: [ColumnMatcher], notice: [u8], marks: List<Marks> }
+
+pub fn Scout.new(frame: read Matcher, columns: [ColumnMatcher], notice: [u8]) -> Scout {
+  Scout { frame, columns, notice, marks: List.filled(columns.size, Marks {}) }
+}
+
+// Whether the list can end with a value of this column that ends here.
+pub inline fn Scout.can_finish(self, column: Size, end: Size) -> Bool {
+  column == @columns.size - 1 and @notice[end - 1] != ' ' and @frame.is_end(@notice, end)
+}
+
+// Returns the first byte of the value that would follow one that ends here.
+pub inline fn Scout.next_cell(self, column: Size, end: Size) -> Cell? {
+  if @notice[end - 1] == ' ' { return none }
+  gap = @columns[column].match_gap(@notice, end)
+  next = if column + 1 < @columns.size { column + 1 } else { 0 }
+  if not gap.is_whole or not @columns[next].can_start(@notice, gap.end) { return none }
+  Cell { column: next, start: gap.end, end: gap.end + 1 }
+}
+
+// Whether a reading that has got as far as the cell's end can be completed.
+pub inline fn Scout.is_live(edit self, cell: Cell) -> Bool {
+  if not @is_settled(cell.column, cell.end) { _ = @explore(cell) }
+  @marks[cell.column].live.has(cell.end)
+}
+
+inline fn Scout.is_settled(self, column: Size, end: Size) -> Bool {
+  @marks[column].settled.has(end)
+}
+
+// Settles the place at the cell's end, and all that it leads to. Returns the furthest position at
+// which a reading failed, leaving out what earlier calls explored.
+pub fn Scout.explore(edit self, first: Cell) -> Size {
+  var cell = first, earlier = List<Cell>(), furthest = first.end
+  while not @is_settled(first.column, first.end) {
+    can_grow = @columns[cell.column].can_grow(@notice, cell.end)
+    if can_grow and not @is_settled(cell.column, cell.end + 1) {
+      cell.end += 1
+      continue
+    }
+
+    following = @next_cell(cell.column, cell.end)
+    if following is some(next) and not @is_settled(next.column, next.end) {
+      earlier.push(cell)
+      cell = next
+      continue
+    }
+
+    leads_on = @can_finish(cell.column, cell.end)
+      or can_grow and @marks[cell.column].live.has(cell.end + 1)
+      or following is some(next) and @marks[next.column].live.has(next.end)
+    if leads_on { @marks[cell.column].live.add(cell.end) }
+    @marks[cell.column].settled.add(cell.end)
+    if not leads_on { furthest = max(furthest, @stop_after(cell)) }
+
+    if cell.end > cell.start + 1 {
+      cell.end -= 1
+    } else if earlier.pop() is some(previous) {
+      cell = previous
+    }
+  }
+
+  furthest
+}
+
+// Returns how far the text after the cell agrees with its column's gap.
+fn Scout.stop_after(self, cell: Cell) -> Size {
+  if @notice[cell.end - 1] == ' ' { return cell.end }
+  @columns[cell.column].match_gap(@notice, cell.end).end
+}
