@@ -67,11 +67,15 @@ pub fn cut_sides(rule: Rule, notice: [u8], start: Int, end: Int) -> List<Side> {
   })
 }
 
+fn is_label_in_doubt(rule: Rule, notice: [u8]) -> Bool {
+  rule.label == :before and starts(rule, notice).size != 1
+    or rule.label == :after and ends(rule, notice).size != 1
+    or label_lines(rule, notice).size > 1
+}
+
 // Returns the start and end of the value, or none if the notice has to be set aside.
 pub fn search(rule: Rule, notice: [u8]) -> (Int, Int)? {
-  if rule.label == :before and starts(rule, notice).size != 1 { return none }
-  if rule.label == :after and ends(rule, notice).size != 1 { return none }
-  if label_lines(rule, notice).size > 1 { return none }
+  if is_label_in_doubt(rule, notice) { return none }
   [only] = fits(rule, notice) else return none
   if cut_sides(rule, notice, only.0, only.1).is_empty() { only } else { none }
 }
@@ -118,4 +122,37 @@ pub fn readings_from(
   }
 
   found
+}
+
+// Returns every reading of a list, as the start and end of each value.
+pub fn readings(list: ListRule, notice: [u8]) -> List<List<(Int, Int)>> {
+  var firsts = List<Int>()
+  for anchor_end in starts(rule_of(list, list.columns[0]), notice) {
+    firsts.push_unique(if list.padded { notice.skip(anchor_end, " ") } else { anchor_end })
+  }
+
+  firsts.flat_map(start => readings_from(list, notice, 0, start))
+}
+
+// Returns the start and end of each value of the list, or none if the notice has to be set aside.
+pub fn search_list(list: ListRule, notice: [u8]) -> List<(Int, Int)>? {
+  rule = rule_of(list, list.columns[0])
+  if is_label_in_doubt(rule, notice) { return none }
+  [only] = readings(list, notice) else return none
+  if not cut_sides(rule, notice, only[0].0, only[only.size - 1].1).is_empty() { return none }
+  for i in 0..only.size - 1 {
+    (start, end) = only[i]
+    between = Rule {
+      ..rule,
+      before: "",
+      after: notice[end..only[i + 1].0].utf8_lossy(),
+      padded: false,
+      may_split_number: [],
+    }
+
+    is_exempt = list.columns[i % list.columns.size].may_split_number
+    if not is_exempt and not cut_sides(between, notice, start, end).is_empty() { return none }
+  }
+
+  only
 }

@@ -26,7 +26,7 @@ pub inline fn Scout.can_finish(self, column: Size, end: Size) -> Bool {
 }
 
 // Returns the first byte of the value that would follow one that ends here.
-pub inline fn Scout.next_cell(self, column: Size, end: Size) -> Cell? {
+inline fn Scout.next_cell(self, column: Size, end: Size) -> Cell? {
   if @notice[end - 1] == ' ' { return none }
   gap = @columns[column].match_gap(@notice, end)
   next = if column + 1 < @columns.size { column + 1 } else { 0 }
@@ -38,6 +38,18 @@ pub inline fn Scout.next_cell(self, column: Size, end: Size) -> Cell? {
 pub inline fn Scout.is_live(edit self, cell: Cell) -> Bool {
   if not @is_settled(cell.column, cell.end) { _ = @explore(cell) }
   @marks[cell.column].live.has(cell.end)
+}
+
+// Returns the cell with one more byte, if a reading can go on that way.
+pub fn Scout.live_longer(edit self, cell: Cell) -> Cell? {
+  longer = Cell { ..cell, end: cell.end + 1 }
+  if @columns[cell.column].can_grow(@notice, cell.end) and @is_live(longer) { longer } else { none }
+}
+
+// Returns the first byte of the next value, if a reading can go on that way.
+pub inline fn Scout.live_next(edit self, cell: Cell) -> Cell? {
+  next = try @next_cell(cell.column, cell.end)
+  if @is_live(next) { next } else { none }
 }
 
 inline fn Scout.is_settled(self, column: Size, end: Size) -> Bool {

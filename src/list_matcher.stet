@@ -1,0 +1,110 @@
+// Finds a list's items in a notice, in time that's linear in the notice's size.
+//
+// A *reading* divides all the text between the list's anchors into one or more whole items. A
+// notice has a list if the label occurs once, there's exactly one reading, and that cuts no number
+// in two.
+import ./column { ColumnMatcher }
+import ./matcher { Doubt, Matcher, Span }
+import ./recipe { ListRule }
+import ./scout { Cell, Scout }
+
+// The cells are the first item's values, then the second's, and so on.
+pub type ListFinding = cells(List<Cell>) | doubt(Doubt)
+
+// A list's rule that's prepared for searching.
+pub type ListMatcher { pub readonly rule: ListRule, frame: Matcher, columns: List<ColumnMatcher> }
+
+pub fn ListMatcher.new(rule: ListRule) -> ListMatcher {
+  columns = rule.columns.map(column => ColumnMatcher(column))
+  ListMatcher { rule, frame: Matcher(rule.frame()), columns }
+}
+
+pub fn ListMatcher.find(self, notice: [u8]) -> ListFinding {
+  if @frame.anchor_doubt(notice) is some(doubt) { return :doubt(doubt) }
+  finding = @only_reading(notice)
+  if finding is :cells(cells) and @split_number(notice, cells) is some(doubt) {
+    return :doubt(doubt)
+  }
+
+  finding
+}
+
+fn ListMatcher.only_reading(self, notice: [u8]) -> ListFinding {
+  var scout = Scout(@frame, @columns, notice)
+  var first: Cell? = none, longest = -1, stopped_at: Size = 0, from: Size = 0
+  while from <= notice.size and @frame.next_start(notice, from, notice.size) is some(start) {
+    var stop = start
+    if @columns[0].can_start(notice, start) {
+      cell = Cell { column: 0, start, end: start + 1 }
+      stop = scout.explore(cell)
+      if scout.is_live(cell) {
+        if first is some(rival) { return :doubt(competing(edit scout, rival, cell)) }
+        first = cell
+      }
+    }
+
+    if stop - start > longest {
+      longest = stop - start
+      stopped_at = stop
+    }
+
+    from = start + 1
+  }
+
+  follow(edit scout, first else return :doubt(:nothing_fits(stopped_at)))
+}
+
+// Every reading begins with this live cell. Follows them to the end, unless they part on the way.
+fn follow(edit scout: Scout, first: Cell) -> ListFinding {
+  var cells = List<Cell>(), begun = first
+  loop {
+    cell = shortest_value(edit scout, begun)
+    if scout.live_longer(cell) is some(longer) {
+      return :doubt(competing(edit scout, cell, longer))
+    }
+
+    cells.push(cell)
+    begun = scout.live_next(cell) else return :cells(cells)
+    if scout.can_finish(cell.column, cell.end) { return :doubt(competing(edit scout, cell, begun)) }
+  }
+}
+
+// Extends a live cell to the first end that it has in some reading.
+fn shortest_value(edit scout: Scout, begun: Cell) -> Cell {
+  var cell = begun
+  while not scout.can_finish(cell.column, cell.end) and scout.live_next(cell) is none {
+    cell.end += 1
+  }
+
+  cell
+}
+
+// Shows two readings by a value of each. Both cells are live.
+fn competing(edit scout: Scout, a: Cell, b: Cell) -> Doubt {
+  :competing(span_of(shortest_value(edit scout, a)), span_of(shortest_value(edit scout, b)))
+}
+
+fn span_of(cell: Cell) -> Span { Span { start: cell.start, end: cell.end } }
+
+// Returns the doubt if the reading cuts a number in two, at an anchor or between two values.
+fn ListMatcher.split_number(self, notice: [u8], cells: [Cell]) -> Doubt? {
+  whole = Span { start: cells[0].start, end: cells[cells.size - 1].end }
+  if @frame.unless_part_of_number(notice, whole) is :doubt(doubt) { return doubt }
+
+  for i in 1..cells.size {
+    cell = cells[i - 1]
+    if not @rule.columns[cell.column].may_split_number
+        and is_in_number(notice, cell.end, cells[i].start) {
+      return :part_of_number(span_of(cell), cell.end)
+    }
+  }
+
+  none
+}
+
+// Whether the text between two values is just a space, comma or point, with a digit on each side.
+pub fn is_in_number(notice: [u8], from: Size, to: Size) -> Bool {
+  notice.slice(from - 1, to + 1) is some([left, ' ' | ',' | '.', right])
+    and left.is_digit()
+    and right.is_digit()
+}
