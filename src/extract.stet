@@ -5,11 +5,12 @@ import tasks
 import ./backlog { Batch, Walk, default_group_size }
 import ./extractor { Extractor }
 import ./pile { with_early_syncs }
-import ./recipe { Recipe }
+import ./recipe { ListRule, Recipe }
 import ./sheet { Sheet, SheetStyle }
 import ./sorter { Counts, Rows, report_lost_folder, sort_group }
 
 const records_file = "records.csv"
+const items_file = "items.csv"
 const reasons_file = "review.csv"
 const pile_folder = "review"
 const source_column = "source file"
@@ -54,6 +55,10 @@ pub fn run(
   for rule in recipe.fields { columns.push(rule.name) }
   records = Sheet.begin(out, records_file, columns, style)
   reasons = Sheet.begin(out, reasons_file, [source_column, "field", "reason"], style)
+  var items: Sheet? = none
+  if recipe.list is some(list) {
+    items = Sheet.begin(out, items_file, items_header(list), style)
+  }
 
   extractor = Extractor(recipe)
   (counts, walked) = with_early_syncs(
@@ -66,12 +71,14 @@ pub fn run(
       batch => sort_batch(extractor, backlog, batch, pile, style),
       (edit total, take batch) => for rows in batch {
         records.add(rows.records)
+        if items is some(sheet) { sheet.add(rows.items) }
         reasons.add(rows.reasons)
         total.add(rows.counts)
       },
     ),
   ) catch Unlistable(failure) {
     records.discard(out)
+    if items is some(sheet) { sheet.discard(out) }
     reasons.discard(out)
     out.remove_tree(pile_folder)
     fail failure.error
@@ -84,8 +91,15 @@ pub fn run(
 
   pile.sync_tree()
   reasons.save_as(out, reasons_file)
+  if items is some(sheet) { sheet.save_as(out, items_file) }
   records.save_as(out, records_file)
   counts
+}
+
+fn items_header(list: ListRule) -> List<Text> {
+  var header: List<Text> = [source_column, "item number"]
+  for column in list.columns { header.push(column.name) }
+  header
 }
 
 fn sort_batch(

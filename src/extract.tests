@@ -2,9 +2,10 @@
 // several batches, for several cores.
 import csv
 import file_details
+import sim
 import system
 import server/scenarios { main_host, power_loss, read_file, run_command, write_file }
-import ./recipe { Rule }
+import ./recipe { Column, Rule }
 
 const number = Rule {
   name: "n",
@@ -13,6 +14,14 @@ const number = Rule {
   label: :before,
   classes: [:digits],
   symbols: "",
+}
+
+// Each notice begins with its own path, whose names stand in for items.
+const path_names = ListRule {
+  before: "",
+  after: " No: ",
+  label: :after,
+  columns: [Column { name: "name", classes: [:digits, :lowercase], symbols: "", gap: "/" }],
 }
 
 // In order of name. A value of x doesn't fit, so those notices are set aside.
@@ -28,8 +37,10 @@ const notices: List<(Text, Text)> = [
   ("g", "x"),
 ]
 
+// With any argument, the recipe has a list.
 fn extract_in_pairs() -> u8 {
-  counts = run(Recipe { fields: [number] }, "backlog", "out", :exact, group_size: 2) catch _ {
+  list: ListRule? = if Env.args().is_empty() { none } else { path_names }
+  counts = run(Recipe { fields: [number], list }, "backlog", "out", :exact, group_size: 2) catch _ {
     return 2
   }
 
@@ -110,5 +121,48 @@ test "whatever fails in any batch, a run that looks finished has lost no notice"
     }
 
     for (path, value) in notices { expect read_file("backlog/{path}") == text_of(path, value) }
+  })
+}
+
+fn expect_just_the_records_items() {
+  var items = List<List<Text>>()
+  for record in rows_of(records_file) {
+    for i, name in record[0].split('/').list() { items.push([record[0], "{i + 1}", name]) }
+  }
+
+  expect rows_of(items_file) == items
+}
+
+test "in any order of cores and tasks, the items follow their records" with scenarios {
+  with_notices(() => {
+    simulate(only: [], () => { expect run_command("list").exit_code == 0 })
+    expect expect_each_notice_in_one_place() == 0
+    expect_just_the_records_items()
+  })
+}
+
+test "whatever fails in any batch, a run that looks finished has lost no item" with scenarios {
+  with_notices(() => {
+    var exit_code = 0
+    simulate(() => { exit_code = run_command("list").exit_code })
+    power_loss()
+    if exit_code is 0 | 1 or read_file("out/{records_file}") is not none {
+      _ = expect_each_notice_in_one_place()
+      expect_just_the_records_items()
+    }
+  })
+}
+
+test "whenever the backlog is closed, a run that stops leaves no draft of the items"
+    with scenarios {
+  with_notices(() => {
+    (outcome, _) = sim.pause_at_file_operation(
+      each(1..=40),
+      1m,
+      () => run_command("list"),
+      _ => main_host().edit_disk(disk => { disk.denied = ["backlog"] }),
+    )
+
+    if outcome.exit_code == 2 and io.exists("out") { expect io.list_names("out").is_empty() }
   })
 }

@@ -2,11 +2,12 @@
 part proofs/extractor
 
 import json
+import ./list_matcher { ListMatcher }
 import ./matcher { Doubt, Finding, Matcher, Span }
 import ./meaning {
   has_anchor, has_no_usable_value, is_text_of_value, is_value, label_of, line_text, opens_line,
 }
-import ./recipe { Recipe, Rule }
+import ./recipe { Recipe, Rule, list_title }
 import ./sample { line_number }
 import ./sieve { Phrase, Places, Sieve }
 
@@ -15,8 +16,9 @@ const excerpt_bytes = 40
 
 pub data Problem { field: Text, reason: Text }
 
-// A record has a value for each of the recipe's fields, in order, borrowed from the notice.
-pub type Outcome = record(List<Str>) | set_aside(List<Problem>)
+// A record has a value for each of the recipe's fields, in order, and the values of one item after
+// another. They're all borrowed from the notice.
+pub type Outcome = record(values: List<Str>, item_values: List<Str>) | set_aside(List<Problem>)
 
 // `label_index` is none if the rule has no label, or one whose text is too short for the sieve.
 type Field { rule: Rule, matcher: Matcher, label_index: Int? }
@@ -32,7 +34,12 @@ spec fn Field.has_places_in(self, label_places: [Places], notice: [u8]) -> Bool 
   label_places.get(index) is some(places) and @matcher.has_label_at(places, notice)
 }
 
-pub type Extractor { fields: List<Field>, sieve: Sieve, pub readonly rules: ProofOnly<List<Rule>> }
+pub type Extractor {
+  fields: List<Field>,
+  sieve: Sieve,
+  pub readonly list: ListMatcher?,
+  pub readonly rules: ProofOnly<List<Rule>>,
+}
   claim @fields.size == @rules.size
   claim every i in 0..@fields.size {
     @fields[i].rule == @rules[i] and @fields[i].has_label_in(@sieve.phrases)
@@ -52,7 +59,8 @@ pub fn Extractor.new(recipe: Recipe) -> Extractor {
     fields.push(Field { rule, matcher: Matcher(rule), label_index })
   }
 
-  Extractor { fields, sieve: Sieve(labels, typical: []), rules: proof_only(recipe.fields) }
+  list = recipe.list.map(rule => ListMatcher(rule))
+  Extractor { fields, sieve: Sieve(labels, typical: []), list, rules: proof_only(recipe.fields) }
 }
 
 // Makes it faster on notices that resemble this one, and changes no record or reason.
@@ -73,7 +81,7 @@ inline fn Field.find(self, notice: [u8], label_places: [Places]) -> Finding {
 
 pub fn Extractor.read(self, notice: [u8]) -> Outcome {
   // A record has every field, and each value is the exact span that a plain search finds.
-  claim if result is :record(values) {
+  claim if result is :record(values, _) {
     values.size == @rules.size
       and every i in 0..values.size { is_text_of_value(@rules[i], notice, values[i].bytes) }
   }
@@ -84,11 +92,16 @@ pub fn Extractor.read(self, notice: [u8]) -> Outcome {
     problems.size > 0 and any i in 0..@rules.size { has_no_usable_value(@rules[i], notice) }
   }
 
-  read_fields(@fields, notice, @sieve.find(notice))
+  read_fields(@fields, @list, notice, @sieve.find(notice))
 }
 
 // This can't see the sieve, so tuning could only change its answer by changing the places.
-inline fn read_fields(fields: [Field], notice: [u8], label_places: [Places]) -> Outcome {
+inline fn read_fields(
+  fields: [Field],
+  list: ListMatcher?,
+  notice: [u8],
+  label_places: [Places],
+) -> Outcome {
   proved require every i in 0..fields.size { fields[i].has_places_in(label_places, notice) }
 
   var values = List<Str>(), problems = List<Problem>()
@@ -105,8 +118,7 @@ inline fn read_fields(fields: [Field], notice: [u8], label_places: [Places]) -> 
       :value(span) => if notice[span.start..span.end].utf8() is some(value) {
         values.push(value)
       } else {
-        reason = "the value on line {line_number(notice, span.start)} isn't UTF-8"
-        problems.push(Problem { field: field.rule.name, reason })
+        problems.push(Problem { field: field.rule.name, reason: not_utf8(notice, span.start) })
       }
       :doubt(doubt) => {
         problems.push(Problem {
@@ -117,7 +129,36 @@ inline fn read_fields(fields: [Field], notice: [u8], label_places: [Places]) -> 
     }
   }
 
-  if problems.is_empty() { :record(values) } else { :set_aside(problems) }
+  var item_values = List<Str>()
+  if list is some(matcher) {
+    match read_list(matcher, notice) {
+      :values(found) => item_values = found
+      :doubtful(reason) => problems.push(Problem { field: list_title, reason })
+    }
+  }
+
+  if problems.is_empty() { :record(values, item_values) } else { :set_aside(problems) }
+}
+
+type ListOutcome = values(List<Str>) | doubtful(reason: Text)
+
+fn read_list(list: ListMatcher, notice: [u8]) -> ListOutcome {
+  match list.find(notice) {
+    :doubt(doubt) => :doubtful(explain(doubt, list.rule.frame(), notice))
+    :cells(cells) => {
+      var values = List<Str>()
+      for cell in cells {
+        value = notice[cell.start..cell.end].utf8()
+        values.push(value else return :doubtful(not_utf8(notice, cell.start)))
+      }
+
+      :values(values)
+    }
+  }
+}
+
+fn not_utf8(notice: [u8], start: Size) -> Text {
+  "the value on line {line_number(notice, start)} isn't UTF-8"
 }
 
 fn explain(doubt: Doubt, rule: Rule, notice: [u8]) -> Text {

@@ -1,5 +1,5 @@
 import ./plain
-import ./recipe { Side }
+import ./recipe { Column, ListRule, Side }
 
 fn extractor() -> Extractor {
   name = Rule {
@@ -25,13 +25,13 @@ fn extractor() -> Extractor {
 
 fn problems(notice: [u8]) -> List<Text> {
   match extractor().read(notice) {
-    :record(_) => []
+    :record(..) => []
     :set_aside(found) => found.map(problem => "{problem.field}: {problem.reason}")
   }
 }
 
 test "a record has its values in the recipe's order" {
-  expect extractor().read("\nTotal: 007\nFor: José Ruiz.") == :record(["José Ruiz", "007"])
+  expect extractor().read("\nTotal: 007\nFor: José Ruiz.") == :record(["José Ruiz", "007"], [])
 }
 
 test "one doubtful field sets the whole notice aside" {
@@ -81,7 +81,7 @@ test "a damaged notice gives a reason, or values that are in it" (position: u8, 
   at = Int(position) % notice.size
   if byte is some(other) { notice[at] = other } else { notice.truncate(at) }
   match extractor().read(notice) {
-    :record(values) => {
+    :record(values, _) => {
       expect notice.contains("For: {values[0]}.") and notice.contains("\nTotal: {values[1]}\n")
     }
     :set_aside(found) => expect not found.is_empty()
@@ -121,7 +121,7 @@ test "a whole recipe gets the plain search's answer" (
   if is_tuned { reader.tune(notice) }
   doubtful = rules.filter(rule => plain.search(rule, notice) is none)
   match reader.read(notice) {
-    :record(values) => {
+    :record(values, _) => {
       expect doubtful.is_empty()
       spans = rules.filter_map(rule => plain.search(rule, notice))
       expect values == spans.map(((start, end)) => notice[start..end])
@@ -157,6 +157,32 @@ test "among any other lines, a total is read just if no other opens a line" (
   if picked.any(((_, is_second)) => is_second) {
     expect outcome is :set_aside([problem]) and problem.reason.starts_with("repeated label")
   } else {
-    expect outcome == :record(["Ann", "5"])
+    expect outcome == :record(["Ann", "5"], [])
   }
+}
+
+test "a doubt about the list or a field sets the whole notice aside" {
+  goods = Column { name: "goods", classes: [:lowercase, :non_ascii], symbols: "", gap: "\n" }
+  list = ListRule { before: "Items:\n", after: "\nEnd", label: :before, columns: [goods] }
+  id = Rule {
+    name: "id",
+    before: "#",
+    after: "\n",
+    label: :before,
+    classes: [:digits],
+    symbols: "",
+  }
+
+  reader = Extractor(Recipe { fields: [id], list })
+  expect reader.read("#7\nItems:\nmug\ncafé\nEnd") == :record(["7"], ["mug", "café"])
+
+  no_id = Problem { field: "id", reason: `missing anchor: "#"` }
+  expect reader.read("Items:\nmug\nEnd") == :set_aside([no_id])
+  expect reader.read("Items:\nmug\n")
+    == :set_aside([no_id, Problem { field: "item list", reason: `missing anchor: "\nEnd"` }])
+
+  latin_e: List<u8> = [0xe9]
+  notice = concat(["#7\nItems:\nmug\ncaf", latin_e, "\nEnd"])
+  expect reader.read(notice)
+    == :set_aside([Problem { field: "item list", reason: "the value on line 4 isn't UTF-8" }])
 }

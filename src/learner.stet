@@ -77,7 +77,7 @@ pub proof fn extract_reproduces(sample: Sample, extractor: Extractor) {
   require is_reproduced(sample, extractor.rules)
 
   claim if extractor.read(sample.notice) returns outcome {
-    outcome is :record(values) and every i in 0..values.size {
+    outcome is :record(values, _) and every i in 0..values.size {
       any mark in sample.marks {
         mark.name == extractor.rules[i].name
           and sample.notice.bytes[mark.span.start..mark.span.end] == values[i].bytes

@@ -191,7 +191,7 @@ test "extract gets every marked value back from the saved recipe" (
   recipe = learn(samples) catch _ { return }
   extractor = Extractor(Recipe.from_json(recipe.to_json()))
   for i, sample in samples {
-    expect extractor.read(sample.notice) is :record([value]) and value == fillings[i].value()
+    expect extractor.read(sample.notice) is :record([value], []) and value == fillings[i].value()
   }
 }
 
@@ -207,7 +207,7 @@ test "a value between a clear label and a clear end is always learned" (
 
 // Returns the first field's value, or none if the notice is set aside.
 fn extracted(recipe: Recipe, notice: Str) -> Text? {
-  if Extractor(recipe).read(notice) is :record(values) { values[0] } else { none }
+  if Extractor(recipe).read(notice) is :record(values, _) { values[0] } else { none }
 }
 
 table OtherRow | title: Str {

@@ -22,7 +22,7 @@ data LearnOptions {
 }
 
 data ExtractOptions {
-  out: cli.File,      // a new or empty folder, for records.csv, review.csv and review/
+  out: cli.File,  // a new or empty folder, for records.csv, any items.csv, review.csv and review/
   spreadsheet: Bool,  // mark the sheets as UTF-8, and put a ' before what could run as a formula
 }
 
@@ -66,7 +66,10 @@ fn run_learn(samples: Path, recipe: Path) -> u8 {
 }
 
 fn run_extract(recipe_file: Path, backlog: Path, out: Path, style: SheetStyle) -> u8 {
-  counts = extract.run(Recipe.from_json(io.read(recipe_file)), backlog, out, style) catch e {
+  (counts, has_list) = {
+    recipe = Recipe.from_json(io.read(recipe_file))
+    (extract.run(recipe, backlog, out, style), recipe.list is not none)
+  } catch e {
     return report_error(2, match e {
       json.Error(error) => "the recipe is invalid: {error}"
       extract.OutputProblem(:inside_backlog) => "the output folder can't be inside the backlog"
@@ -75,7 +78,11 @@ fn run_extract(recipe_file: Path, backlog: Path, out: Path, style: SheetStyle) -
     })
   }
 
-  records = counts.records.with_noun("record", "records")
+  var records = counts.records.with_noun("record", "records")
+  if has_list {
+    records.add(" with {counts.items.with_noun("item", "items")}")
+  }
+
   Console.print("{records}, {counts.set_aside.with_commas()} set aside for review")
 
   var unread = List<Text>()

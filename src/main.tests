@@ -144,6 +144,7 @@ fn expect_full_results() {
   expect read_file("out/review/changed") == changed_notice
   expect read_file("out/review/may/doubled") == doubled_notice
   expect read_file("out/review/good") == none
+  expect read_file("out/items.csv") == none
 }
 
 test "extract makes records and a pile" with scenarios {

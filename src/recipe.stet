@@ -102,6 +102,9 @@ fn has_distinct_columns(columns: [Column]) -> Bool {
   }
 }
 
+// What messages call the list, in place of a field's name.
+pub const list_title = "item list"
+
 // How to find an order's items. Its other members are those of a Rule, for the whole list.
 pub data ListRule {
   before: Text,
@@ -126,8 +129,8 @@ pub fn ListRule.frame(self) -> Rule {
   }
 }
 
-pub data Recipe { fields: List<Rule> }
-  where not fields.is_empty(), "a recipe needs at least one field",
+pub data Recipe { fields: List<Rule>, list: ListRule? = none }
+  where not fields.is_empty() or list is not none, "a recipe needs at least one field",
     has_distinct_names(fields), "two fields have the same name"
 
 fn has_distinct_names(rules: [Rule]) -> Bool {

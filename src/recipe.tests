@@ -21,3 +21,22 @@ test "a damaged recipe is refused" {
   expect read_fields(total.replace(`"."`, `"a"`)) fails json.Error { .. }
   expect read_fields(total.replace(`"Total: "`, `"Total:","padded":true`)) fails json.Error { .. }
 }
+
+const quantity = `{"name":"qty","classes":["digits"],"symbols":"","gap":"; "}`
+
+fn read_columns(columns: Str) -> Recipe {
+  Recipe.from_json(`{"fields":[],"list":{"before":"(","after":")","columns":[` + columns + "]}}")
+}
+
+test "a list needs no ordinary field, and a damaged one is refused" {
+  recipe = read_columns(quantity)
+  expect Recipe.from_json(recipe.to_json()) == recipe
+  expect read_columns("") fails json.Error { .. }
+  expect read_columns("{quantity},{quantity}") fails json.Error { .. }
+  expect read_columns(quantity.replace("; ", each("", ";  "))) fails json.Error { .. }
+  expect read_columns(quantity.replace(`""`, each(`"\n"`, `"\r"`))) fails json.Error { .. }
+}
+
+test "a recipe with no list is saved with no mention of one" {
+  expect not read_fields(total).to_json().contains("list")
+}

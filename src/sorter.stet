@@ -1,4 +1,5 @@
-// Turns each notice of a group into either a record, or a copy in the pile with its reasons.
+// Turns each notice of a group into either a record and its items, or a copy in the pile with its
+// reasons.
 import csv
 import io
 import ./backlog { Contents, Group, LostFolder }
@@ -9,17 +10,24 @@ import ./sample { byte_order_mark }
 import ./sheet { SheetStyle }
 
 // A notice that's unreadable is listed for review too, but isn't counted as set aside.
-pub data Counts { records: Int = 0, set_aside: Int = 0, unreadable: Int = 0, lost_folders: Int = 0 }
+pub data Counts {
+  records: Int = 0,
+  items: Int = 0,
+  set_aside: Int = 0,
+  unreadable: Int = 0,
+  lost_folders: Int = 0,
+}
 
 pub fn Counts.add(edit self, more: Counts) {
   @records += more.records
+  @items += more.items
   @set_aside += more.set_aside
   @unreadable += more.unreadable
   @lost_folders += more.lost_folders
 }
 
-// The rows that some notices add to the two sheets.
-pub data Rows { records: Text, reasons: Text, counts: Counts }
+// The rows that some notices add to the sheets.
+pub data Rows { records: Text, items: Text, reasons: Text, counts: Counts }
 
 pub fn sort_group(
   extractor: Extractor,
@@ -39,6 +47,7 @@ pub fn sort_group(
 
   var sorter = Sorter {
     records: style.writer(),
+    items: style.writer(),
     reasons: style.writer(),
     shelf: Shelf(pile, group.folder),
   }
@@ -46,6 +55,7 @@ pub fn sort_group(
   group.read_each(backlog, (path, name, contents) => sorter.sort(extractor, path, name, contents))
   Rows {
     records: sorter.records.take_text(),
+    items: sorter.items.take_text(),
     reasons: sorter.reasons.take_text(),
     counts: sorter.counts,
   }
@@ -60,10 +70,16 @@ pub fn report_lost_folder(folder: LostFolder, style: SheetStyle) -> Rows {
 
   var reasons = style.writer()
   write_reason(edit reasons, "{folder.path}/", "", "unreadable: {why}")
-  Rows { records: "", reasons: reasons.take_text(), counts: Counts { lost_folders: 1 } }
+  Rows { records: "", items: "", reasons: reasons.take_text(), counts: Counts { lost_folders: 1 } }
 }
 
-type Sorter { records: csv.Writer, reasons: csv.Writer, shelf: Shelf, counts: Counts = Counts {} }
+type Sorter {
+  records: csv.Writer,
+  items: csv.Writer,
+  reasons: csv.Writer,
+  shelf: Shelf,
+  counts: Counts = Counts {},
+}
 
 fn Sorter.sort(edit self, extractor: Extractor, path: Str, name: Str, contents: Contents) {
   // A file gets either one record or some reasons, and never both.
@@ -84,7 +100,7 @@ fn Sorter.sort(edit self, extractor: Extractor, path: Str, name: Str, contents: 
   claim before write_record(_, source, values) {
     source == path
       and contents is :notice(file)
-      and extractor.read(notice_in(file)) is :record(found)
+      and extractor.read(notice_in(file)) is :record(found, _)
       and values == found
   }
 
@@ -98,9 +114,12 @@ fn Sorter.sort(edit self, extractor: Extractor, path: Str, name: Str, contents: 
       @counts.unreadable += 1
     }
     :notice(file) => match extractor.read(file.strip_prefix(byte_order_mark) else file) {
-      :record(values) => {
+      :record(values, item_values) => {
         write_record(edit @records, path, values)
         @counts.records += 1
+        if extractor.list is some(list) {
+          @counts.items += write_items(edit @items, path, item_values, list.rule.columns.size)
+        }
       }
       :set_aside(problems) => {
         @shelf.add(name, file)
@@ -118,6 +137,20 @@ fn write_record(edit records: csv.Writer, source: Str, values: [Str]) {
   records.write_cell(source)
   for value in values { records.write_cell(value) }
   records.end_row()
+}
+
+// Returns how many items there were.
+fn write_items(edit items: csv.Writer, source: Str, values: [Str], columns: Size) -> Int {
+  var number = 0
+  for item in values.chunks(columns) {
+    number += 1
+    items.write_cell(source)
+    items.write_cell("{number}")
+    for value in item { items.write_cell(value) }
+    items.end_row()
+  }
+
+  number
 }
 
 fn write_reason(edit reasons: csv.Writer, source: Str, field: Str, reason: Str) {

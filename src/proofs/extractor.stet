@@ -3,7 +3,7 @@ part of extractor
 
 // What a reader of the records relies on, said without the plain search's terms.
 pub proof fn record_is_no_guess(extractor: Extractor, notice: [u8], values: List<Str>, i: Size) {
-  require extractor.read(notice) == :record(values), i < extractor.rules.size
+  require extractor.read(notice) is :record(found, _) and found == values, i < extractor.rules.size
 
   spec rule = extractor.rules[i]
 
