@@ -1,10 +1,11 @@
 // Learns a recipe from marked samples.
 import ./anchors { Reach }
+import ./characters { characters_of }
 import ./extractor { Extractor }
 import ./markup
 import ./matcher { Matcher, Span }
 import ./meaning { is_value }
-import ./recipe { CharClass, FieldName, Recipe, Rule, Side, class_of }
+import ./recipe { FieldName, Recipe, Rule, Side }
 import ./sample { Sample }
 
 pub type Refusal =
@@ -90,6 +91,8 @@ pub proof fn extract_reproduces(sample: Sample, extractor: Extractor) {
 // depend on another value.
 data Example { file: Str, notice: Str, span: Span, before: Str, after: Str }
 
+fn Example.value(self) -> Str { @notice[@span.start..@span.end] }
+
 // Keeps just the first of the spaces that `before` ends with.
 fn Example.without_padding(self) -> Example {
   Example { ..self, before: @before[..@before.trim_end_chars(" ").size + 1] }
@@ -156,7 +159,7 @@ fn learn_anchors(name: FieldName, examples: [Example], padded: Bool) -> Rule {
 fn learn_within(reach: Reach, name: FieldName, examples: [Example], padded: Bool) -> Rule {
   befores = possible_anchors(name, examples, :before, reach)
   afters = possible_anchors(name, examples, :after, reach)
-  (classes, symbols) = characters_of(examples)
+  (classes, symbols) = characters_of(examples.map(example => example.value()))
 
   // If the longest anchors leave a value in doubt, so do all the others.
   longest = Rule {
@@ -231,25 +234,4 @@ fn with_anchor(take rule: Rule, side: Side, anchor: Str) -> Rule {
 fn first_miss(rule: Rule, examples: [Example]) -> Int? {
   matcher = Matcher(rule)
   examples.find_where(example => matcher.find(example.notice) != :value(example.span))
-}
-
-// Returns the classes and the symbols that the examples' values are made of.
-fn characters_of(examples: [Example]) -> (List<CharClass>, Text) {
-  var seen = [false; 256]
-  for example in examples {
-    for byte in example.notice.bytes[example.span.start..example.span.end] { seen[byte] = true }
-  }
-
-  var classes = List<CharClass>(), symbols = ""
-  for byte in 0..256 {
-    if not seen[byte] { continue }
-    match class_of(u8(byte)) {
-      // Lowercase means words, and a few samples can't be expected to show every kind of letter.
-      some(:lowercase) => classes.extend([:uppercase, :lowercase, :non_ascii])
-      some(class) => classes.push(class)
-      none => symbols.push_char(Char(u8(byte)))
-    }
-  }
-
-  (CharClass.all.filter(class => classes.has(class)), symbols)
 }

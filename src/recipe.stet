@@ -102,6 +102,9 @@ fn has_distinct_columns(columns: [Column]) -> Bool {
   }
 }
 
+// A mark whose name begins with this is a value of one of the list's columns.
+pub const column_prefix = "item."
+
 // What messages call the list, in place of a field's name.
 pub const list_title = "item list"
 

@@ -1,17 +1,19 @@
 // Reads a sample: a notice in which each wanted value is marked as {{name=value}}.
 import ./matcher { Span }
-import ./recipe { FieldName }
+import ./recipe { FieldName, column_prefix }
 
 // Some editors put this at the start of a file, where it isn't part of the text.
 pub const byte_order_mark = "\u{feff}"
 
 pub data Mark { name: FieldName, span: Span }
 
-// `notice` is the text without its marks, and `marks` says where in it the values are, in order.
+// `notice` is the text without its marks, and `marks` says where in it the ordinary values are, in
+// order. `item_marks` does so for the list, and has the names of its columns.
 pub type Sample {
   pub readonly file: Text,
   pub readonly notice: Text,
   pub readonly marks: List<Mark>,
+  pub readonly item_marks: List<Mark>,
 }
   claim every mark in @marks { mark.is_text_in(@notice) }
   claim every i in 0..@marks.size {
@@ -27,6 +29,9 @@ pub table MarkProblem | message: Str {
   unclosed            | "isn't closed by }}"
   empty               | "has no value"
   repeated            | "appears a second time"
+  wrapped             | "has to be on one line"
+  spaced              | "can't begin or end with a space, or have two in a row"
+  inside_list         | "is inside the list of items"
 }
 
 pub data BadMark { file: Text, line: Int, name: Text, problem: MarkProblem }
@@ -46,26 +51,53 @@ pub fn line_number(text: [u8], at: Size) -> Int {
 
 pub fn Sample.parse(file: Str, contents: Str) -> Sample {
   marked = contents.trim_prefix(byte_order_mark)
-  var notice = "", marks = List<Mark>(), done: Size = 0
+  var notice = "", marks = List<Mark>(), item_marks = List<Mark>(), done: Size = 0
   while next_opening(marked, done) is some(opening) {
-    name = FieldName.of(opening.name) else fail opening.refusal(file, marked, :misnamed)
+    name = FieldName.of(opening.name.trim_prefix(column_prefix))
+      else fail opening.refusal(file, marked, :misnamed)
     (value, rest) = marked[opening.value_start..].cut_text("}}")
     if rest is none or next_opening(value, 0) is not none {
       fail opening.refusal(file, marked, :unclosed)
     }
 
     if value.is_empty() { fail opening.refusal(file, marked, :empty) }
-    if marks.any(mark => mark.name == name) { fail opening.refusal(file, marked, :repeated) }
+    is_item = opening.name.starts_with(column_prefix)
+    if is_item {
+      if item_problem(value) is some(problem) { fail opening.refusal(file, marked, problem) }
+    } else if marks.any(mark => mark.name == name) {
+      fail opening.refusal(file, marked, :repeated)
+    }
 
     notice.add(marked[done..opening.start])
     span = Span { start: notice.size, end: notice.size + value.size }
-    marks.push(Mark { name, span })
+    if is_item { item_marks.push(Mark { name, span }) } else { marks.push(Mark { name, span }) }
     notice.add(value)
     done = opening.value_start + value.size + "}}".size
   }
 
   notice.add(marked[done..])
-  Sample { file, notice, marks }
+  sample = Sample { file, notice, marks, item_marks }
+  if sample.list_span() is some(list)
+      and sample.marks.first_where(mark => list.start < mark.span.start < list.end) is some(stray) {
+    line = line_number(sample.notice, stray.span.start)
+    fail BadMark { file, line, name: stray.name, problem: :inside_list }
+  }
+
+  sample
+}
+
+fn item_problem(value: Str) -> MarkProblem? {
+  if value.has('\n') or value.has('\r') { return :wrapped }
+  if value.starts_with(" ") or value.ends_with(" ") or value.contains("  ") {
+    :spaced
+  } else {
+    none
+  }
+}
+
+// From the list's first value to its last, or none if no item is marked.
+pub fn Sample.list_span(self) -> Span? {
+  Span { start: (try @item_marks.first()).span.start, end: (try @item_marks.last()).span.end }
 }
 
 // The {{name= that begins a mark.

@@ -42,8 +42,10 @@ test "whatever a mark is called, it's either read or refused" (words: Text, valu
   if name.is_empty() { return }
 
   marked = "Total: \{\{{name}={value}}}."
-  if FieldName.of(name) is none {
+  if FieldName.of(name.trim_prefix("item.")) is none {
     expect Sample.parse("a", marked) fails BadMark { .. }
+  } else if name.starts_with("item.") {
+    expect Sample.parse("a", marked).item_marks is [mark] and "item.{mark.name}" == name
   } else {
     expect Sample.parse("a", marked).values() == ["{name}={value}"]
   }
@@ -55,4 +57,34 @@ test "any mix of braces is read or refused" (tokens: List<Token>) {
   marked = tokens.map(token => [`{`, "}", "n", "=", "é"][Int(token)]).join("")
   sample = Sample.parse("a", marked) catch _ { return }
   expect sample.notice.size == marked.size - sample.marks.sum(mark => mark.name.size + 5)
+}
+
+test "a column is marked many times, apart from any field of the same name" {
+  sample = Sample.parse("a", `{{n=2}}: {{item.n=Oak tray}}, {{item.n=Jug}}. {{item=x}}`)
+  expect sample.notice == "2: Oak tray, Jug. x"
+  expect sample.values() == ["n=2", "item=x"]
+  expect sample.item_marks.map(mark => "{mark.name}") == ["n", "n"]
+  expect sample.list_span() == Span { start: 3, end: 16 }
+}
+
+test "a bad mark in a list is refused" {
+  expect Sample.parse(
+    "a",
+    each(`{{item.=1}}`, `{{item.a.b=1}}`, `{{item.item.a=1}}`),
+  ) fails BadMark { problem: :misnamed, .. }
+  expect Sample.parse(
+    "a",
+    each(`{{item.a= 1}}`, `{{item.a=1 }}`, `{{item.a=1  2}}`),
+  ) fails BadMark { name: "item.a", problem: :spaced, .. }
+  expect Sample.parse("a", `{{item.a=1` + each("\n2}}", "\r}}\n")) fails BadMark {
+    problem: :wrapped,
+    ..,
+  }
+
+  expect Sample.parse("a", `{{item.a=1}}` + "\n" + `{{id=2}} {{item.a=3}}`) fails BadMark {
+    line: 2,
+    name: "id",
+    problem: :inside_list,
+    ..,
+  }
 }
