@@ -3,7 +3,7 @@ import io
 import json
 import unicode
 import ./learner
-import ./recipe { Recipe, Rule, Side }
+import ./recipe { CharClass, ListRule, Recipe, Rule, Side, column_prefix, list_title }
 import ./sample { Sample }
 
 pub type OutputProblem = among_samples | not_a_recipe
@@ -44,23 +44,47 @@ fn save(recipe: Recipe, file: Path) {
 }
 
 fn summary(recipe: Recipe, samples: [Sample]) -> Text {
-  header: List<Text> = ["field", "before", "after", "characters"]
-  rows = [header] + recipe.fields.map(rule => {
-    row: List<Text> = [rule.name, anchor_cell(rule, :before), anchor_cell(rule, :after)]
-    row + [characters_cell(rule)]
-  })
+  var rows: List<List<Text>> = [["field", "before", "after", "characters"]]
+  for rule in recipe.fields {
+    rows.push(anchored_row(rule.name, rule, characters_cell(rule.classes, rule.symbols)))
+  }
 
+  if recipe.list is some(list) { rows.append(list_rows(list)) }
+
+  field_count = recipe.fields.size + (recipe.list?.columns.size else 0)
   var text = unicode.format_table(rows, [])
-  text.add("\nLearned {recipe.fields.size.with_noun("field", "fields")} ")
+  text.add("\nLearned {field_count.with_noun("field", "fields")} ")
   text.add("from {samples.size.with_noun("sample", "samples")}. ")
   text.add("An anchor with a * is a label, which has to occur just once.")
   for rule in recipe.fields {
-    if learner.label_has_word(rule, samples) { continue }
-    weakness = if rule.label is none { "it has no label" } else { "its label has no word" }
-    text.add("\nCheck {rule.name}: {weakness}, so a change of layout may go unnoticed.")
+    if not learner.label_has_word(rule, samples) { text.add(label_warning(rule.name, rule.label)) }
   }
 
+  if recipe.list is some(list) and list.label is none { text.add(label_warning(list_title, none)) }
+
   text
+}
+
+fn label_warning(title: Str, label: Side?) -> Text {
+  weakness = if label is none { "it has no label" } else { "its label has no word" }
+  "\nCheck {title}: {weakness}, so a change of layout may go unnoticed."
+}
+
+fn anchored_row(title: Str, rule: Rule, characters: Str) -> List<Text> {
+  [title, anchor_cell(rule, :before), anchor_cell(rule, :after), characters]
+}
+
+fn list_rows(list: ListRule) -> List<List<Text>> {
+  var rows: List<List<Text>> = [anchored_row(list_title, list.frame(), "items")]
+  var before = json.quote(list.columns[list.columns.size - 1].gap)
+  for column in list.columns {
+    after = json.quote(column.gap)
+    characters = characters_cell(column.classes, column.symbols)
+    rows.push(["{column_prefix}{column.name}", before, after, characters])
+    before = after
+  }
+
+  rows
 }
 
 fn anchor_cell(rule: Rule, side: Side) -> Text {
@@ -72,8 +96,8 @@ fn anchor_cell(rule: Rule, side: Side) -> Text {
   cell
 }
 
-fn characters_cell(rule: Rule) -> Text {
-  var parts = rule.classes.map(class => "{class.name}")
-  if not rule.symbols.is_empty() { parts.push(json.quote(rule.symbols)) }
+fn characters_cell(classes: [CharClass], symbols: Str) -> Text {
+  var parts = classes.map(class => "{class.name}")
+  if not symbols.is_empty() { parts.push(json.quote(symbols)) }
   parts.join(" ")
 }

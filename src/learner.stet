@@ -2,10 +2,12 @@
 import ./anchors { Reach }
 import ./characters { characters_of }
 import ./extractor { Extractor }
+import ./items { learn_columns }
+import ./list_matcher { ListMatcher }
 import ./markup
 import ./matcher { Matcher, Span }
 import ./meaning { is_value }
-import ./recipe { FieldName, Recipe, Rule, Side }
+import ./recipe { Columns, FieldName, ListRule, Recipe, Rule, Side, list_title }
 import ./sample { Sample }
 
 pub type Refusal =
@@ -13,6 +15,7 @@ pub type Refusal =
   | unmarked(field: Text, file: Text)
   | no_fixed_text(field: Text, side: Side)
   | ambiguous(field: Text, file: Text)
+  | ambiguous_list(file: Text)
 
 pub Refusal is Shown {
   fn text(self) -> Text {
@@ -23,6 +26,8 @@ pub Refusal is Shown {
         + "Mark more of the value, or learn each layout by itself"
       :ambiguous(field, file) => "{file}: the text around {field} also fits another value. "
         + "Mark a larger value that's next to some fixed words"
+      :ambiguous_list(file) => "{file}: the {list_title} has a second reading, in which it starts "
+        + "or ends elsewhere, or its values are divided another way"
     }
   }
 }
@@ -38,13 +43,22 @@ pub fn learn(samples: [Sample]) -> Recipe {
     for mark in sample.marks { names.push_unique(mark.name) }
   }
 
-  if names.is_empty() { fail Refusal.no_marks }
+  var list: ListRule? = none
+  if learn_columns(samples) is some(columns) {
+    list = ListRule(learn_rule(:list(columns), list_examples(samples)), columns)
+  }
+
+  if names.is_empty() and list is none { fail Refusal.no_marks }
   recipe = Recipe {
-    fields: names.map(name => learn_rule(name, samples.map(sample => example_of(sample, name)))),
+    fields: names.map(name => {
+      learn_rule(:field(name), samples.map(sample => example_of(sample, name)))
+    }),
+    list,
   }
 
   for sample in samples {
     if not reproduces(recipe, sample) { panic("each rule was tried on every sample") }
+    if not reproduces_items(recipe.list, sample) { panic("the list was tried on every sample") }
   }
 
   recipe
@@ -73,6 +87,15 @@ fn reproduces(recipe: Recipe, sample: Sample) -> Bool {
   sample.marks.all(mark => recipe.fields.any(rule => rule.name == mark.name))
 }
 
+fn reproduces_items(list: ListRule?, sample: Sample) -> Bool {
+  marks = sample.item_marks
+  rule = list else return marks.is_empty()
+  :cells(cells) = ListMatcher(rule).find(sample.notice) else return false
+  cells.size == marks.size and every i in 0..cells.size {
+    marks[i].name == rule.columns[cells[i].column].name and marks[i].span == cells[i].span()
+  }
+}
+
 // With an accepted recipe, extract makes each sample's notice a record of just its marked values.
 pub proof fn extract_reproduces(sample: Sample, extractor: Extractor) {
   require is_reproduced(sample, extractor.rules)
@@ -87,8 +110,15 @@ pub proof fn extract_reproduces(sample: Sample, extractor: Extractor) {
   }
 }
 
-// One field of one sample. `before` and `after` reach to the next marks, since an anchor mustn't
-// depend on another value.
+// What a pair of anchors is being learned for.
+type Target = field(FieldName) | list(Columns)
+
+fn Target.title(self) -> Str {
+  if self is :field(name) { name } else { list_title }
+}
+
+// One field of one sample, or its whole list. `before` and `after` reach to the next marks, since
+// an anchor mustn't depend on another value.
 data Example { file: Str, notice: Str, span: Span, before: Str, after: Str }
 
 fn Example.value(self) -> Str { @notice[@span.start..@span.end] }
@@ -99,11 +129,26 @@ fn Example.without_padding(self) -> Example {
 }
 
 fn example_of(sample: Sample, name: Str) -> Example {
-  marks = sample.marks
-  at = marks.find_where(mark => mark.name == name) else fail Refusal.unmarked(name, sample.file)
-  span = marks[at].span
-  from = if at > 0 { marks[at - 1].span.end } else { 0 }
-  to = if at + 1 < marks.size { marks[at + 1].span.start } else { sample.notice.size }
+  mark = sample.marks.first_where(each => each.name == name)
+  example_at(sample, mark?.span else fail Refusal.unmarked(name, sample.file))
+}
+
+fn list_examples(samples: [Sample]) -> List<Example> {
+  samples.map(
+    sample => example_at(sample, sample.list_span() else panic("each sample has an item"))
+  )
+}
+
+fn example_at(sample: Sample, span: Span) -> Example {
+  var marked = sample.marks.map(mark => mark.span)
+  if sample.list_span() is some(list) { marked.push(list) }
+
+  var from: Size = 0, to: Size = sample.notice.size
+  for other in marked {
+    if other.end <= span.start { from = max(from, other.end) }
+    if other.start >= span.end { to = min(to, other.start) }
+  }
+
   Example {
     file: sample.file,
     notice: sample.notice,
@@ -140,30 +185,31 @@ table LabelKind | side: Side | needs_word: Bool {
   other_after   | :after     | false
 }
 
-fn learn_rule(name: FieldName, examples: [Example]) -> Rule {
+// A list only uses the rule's anchors, label, padding and exemptions.
+fn learn_rule(target: Target, examples: [Example]) -> Rule {
   if anchors.end_in_padding(examples.map(example => example.before)) {
     trimmed = examples.map(example => example.without_padding())
-    padded: Rule? = learn_anchors(name, trimmed, padded: true) catch _ { none }
+    padded: Rule? = learn_anchors(target, trimmed, padded: true) catch _ { none }
     if padded is some(rule) { return rule }
   }
 
-  learn_anchors(name, examples, padded: false)
+  learn_anchors(target, examples, padded: false)
 }
 
-fn learn_anchors(name: FieldName, examples: [Example], padded: Bool) -> Rule {
-  learn_within(:whole_words, name, examples, padded) catch _ {
-    learn_within(:part_words, name, examples, padded)
+fn learn_anchors(target: Target, examples: [Example], padded: Bool) -> Rule {
+  learn_within(:whole_words, target, examples, padded) catch _ {
+    learn_within(:part_words, target, examples, padded)
   }
 }
 
-fn learn_within(reach: Reach, name: FieldName, examples: [Example], padded: Bool) -> Rule {
-  befores = possible_anchors(name, examples, :before, reach)
-  afters = possible_anchors(name, examples, :after, reach)
+fn learn_within(reach: Reach, target: Target, examples: [Example], padded: Bool) -> Rule {
+  befores = possible_anchors(target, examples, :before, reach)
+  afters = possible_anchors(target, examples, :after, reach)
   (classes, symbols) = characters_of(examples.map(example => example.value()))
 
   // If the longest anchors leave a value in doubt, so do all the others.
   longest = Rule {
-    name,
+    name: if target is :field(name) { name } else { "list" },
     before: befores[befores.size - 1],
     after: afters[afters.size - 1],
     label: none,
@@ -173,32 +219,39 @@ fn learn_within(reach: Reach, name: FieldName, examples: [Example], padded: Bool
     may_split_number: Side.all,  // This is narrowed once the anchors are chosen.
   }
 
-  if first_miss(longest, examples) is some(at) { fail Refusal.ambiguous(name, examples[at].file) }
+  if first_miss(target, longest, examples) is some(at) {
+    file = examples[at].file
+    fail if target is :field(name) {
+      Refusal.ambiguous(name, file)
+    } else {
+      Refusal.ambiguous_list(file)
+    }
+  }
 
   var rule = longest
   for kind in LabelKind.all {
     if kind.needs_word and not has_word(longest.anchor(kind.side), kind.side, examples) { continue }
     labeled = Rule { ..longest, label: kind.side }
-    if first_miss(labeled, examples) is none {
+    if first_miss(target, labeled, examples) is none {
       rule = labeled
       break
     }
   }
 
-  shorten(edit rule, :before, befores, examples)
-  shorten(edit rule, :after, afters, examples)
-  for side in Side.all { forbid_split_numbers(edit rule, side, examples) }
+  shorten(target, edit rule, :before, befores, examples)
+  shorten(target, edit rule, :after, afters, examples)
+  for side in Side.all { forbid_split_numbers(target, edit rule, side, examples) }
   rule
 }
 
 // Only a side on which some example splits a number stays exempt.
-fn forbid_split_numbers(edit rule: Rule, side: Side, examples: [Example]) {
+fn forbid_split_numbers(target: Target, edit rule: Rule, side: Side, examples: [Example]) {
   strict = Rule { ..rule, may_split_number: rule.may_split_number.filter(each => each != side) }
-  if first_miss(strict, examples) is none { rule = strict }
+  if first_miss(target, strict, examples) is none { rule = strict }
 }
 
 // Returns at least one anchor, shortest first.
-fn possible_anchors(name: Str, examples: [Example], side: Side, reach: Reach) -> List<Str> {
+fn possible_anchors(target: Target, examples: [Example], side: Side, reach: Reach) -> List<Str> {
   is_at_edge = examples.all(example => {
     if side is :before { example.span.start == 0 } else { example.span.end == example.notice.size }
   })
@@ -207,17 +260,17 @@ fn possible_anchors(name: Str, examples: [Example], side: Side, reach: Reach) ->
 
   contexts = examples.map(example => if side is :before { example.before } else { example.after })
   proposed = anchors.propose(contexts, side, reach)
-  if proposed.is_empty() { fail Refusal.no_fixed_text(name, side) }
+  if proposed.is_empty() { fail Refusal.no_fixed_text(target.title(), side) }
   proposed
 }
 
 // Gives a rule that works the shortest of `options` with which it still does. A label that has a
 // word keeps one. A longer anchor never does worse, which allows a binary search.
-fn shorten(edit rule: Rule, side: Side, options: [Str], examples: [Example]) {
+fn shorten(target: Target, edit rule: Rule, side: Side, options: [Str], examples: [Example]) {
   needs_word = rule.label == side and has_word(rule.anchor(side), side, examples)
   best = options.partition_point(anchor => {
     needs_word and not has_word(anchor, side, examples)
-      or first_miss(with_anchor(copy rule, side, anchor), examples) is not none
+      or first_miss(target, with_anchor(copy rule, side, anchor), examples) is not none
   })
 
   rule = with_anchor(rule, side, options[best])
@@ -231,7 +284,16 @@ fn with_anchor(take rule: Rule, side: Side, anchor: Str) -> Rule {
 }
 
 // Returns the position of the first example whose marked value the rule doesn't find.
-fn first_miss(rule: Rule, examples: [Example]) -> Int? {
-  matcher = Matcher(rule)
-  examples.find_where(example => matcher.find(example.notice) != :value(example.span))
+fn first_miss(target: Target, rule: Rule, examples: [Example]) -> Int? {
+  match target {
+    :field(_) => {
+      matcher = Matcher(rule)
+      examples.find_where(example => matcher.find(example.notice) != :value(example.span))
+    }
+    // The marked items are one reading, so any other makes a doubt.
+    :list(columns) => {
+      matcher = ListMatcher(ListRule(rule, columns))
+      examples.find_where(example => matcher.find(example.notice) is :doubt(_))
+    }
+  }
 }

@@ -285,3 +285,69 @@ test "a number with any separators is read whole, or not at all" (
   notice = layout.replace("NAME", "Cy").replace("VALUE", number)
   expect extracted(recipe, notice) == if groups.is_empty() { number } else { none }
 }
+
+// A sample with | for each line break, and [a=1] for an item's mark.
+fn with_items(text: Str) -> Text { lines(text).replace("[", `{{item.`).replace("]", "}}") }
+
+fn list_from(texts: [Str]) -> ListRule {
+  samples = List.filled_by(texts.size, i => Sample.parse("s{i + 1}", with_items(texts[i])))
+  learn(samples).list else panic("the recipe has no list")
+}
+
+test "the anchors of a list and of a field never include each other's values" {
+  recipe = learn_from([with_items(`No {{id=7}}: [a=1],[a=2]; {{sum=3}} in all`)])
+  expect recipe.fields[0].after == ": " and recipe.fields[1].before == "; "
+  expect recipe.list is some(list) and list.before == ": " and list.after == "; "
+}
+
+test "a list has padding and exemptions as a value does" {
+  padded = list_from(["Items:|   [n=2]|  [n=10]|End", "Items:|  [n=12]|End"])
+  expect padded.before == "Items:\n " and padded.padded
+  expect list_from(["Ann [n=1];[n=2].a", "Bob [n=4].5"]).may_split_number == [:after]
+}
+
+test "a list that has a second reading, or no fixed text, is refused" {
+  expect list_from(["Items:|[a=Blue mug] [b=Dark red]|[a=Jug] [b=Red]|End"]) fails :ambiguous_list(
+    "s1"
+  )
+  expect list_from(["Items:|[n=1]|", "Items:|[n=1]|[n=2]|"]) fails :ambiguous_list("s2")
+  expect list_from(["a[n=1],[n=2].", "b[n=1]."]) fails :no_fixed_text("item list", :before)
+}
+
+test "the final check rejects a list that's wrong in any way" {
+  text = "a=[n=1],[n=2]; b=1,2;"
+  sample = Sample.parse("s", with_items(text))
+  list = ListRule { ..list_from([text]), after: ";" }
+  expect reproduces_items(list, sample)
+  expect not reproduces_items(none, sample)
+  expect not reproduces_items(ListRule { ..list, before: "b=" }, sample)
+  expect not reproduces_items(ListRule { ..list, after: "," }, sample)
+  expect not reproduces_items(list, Sample.parse("s", with_items(text.replace("n", "m"))))
+}
+
+data MarkedList { head: List<Bit>, values: List<(Bit, Bit)>, tail: List<Bit> }
+
+test "extract and a plain search get every marked item back from the saved recipe" (
+  before: List<Bit>,
+  gaps: (Bit, Bit, Bit),
+  after: List<Bit>,
+  lists: List<MarkedList>,
+) {
+  between_columns = "{gaps.0.text}{each("", ";")}"
+  between_items = "{gaps.1.text}{gaps.2.text}"
+  samples = lists.first_items(3).map(list => {
+    pairs = [(Bit.digit, Bit.digit)] + list.values.first_items(3)
+    marked = pairs.map(((a, b)) => "[a={a.text.trim()}7]{between_columns}[b=7{b.text.trim()}]")
+    text = "{text_of(before)}={marked.join(between_items)}.{text_of(after)}"
+    Sample.parse("s", with_items("{text_of(list.head)}{text}{text_of(list.tail)}"))
+  })
+
+  learned = learn(samples) catch _ { return }
+  recipe = Recipe.from_json(learned.to_json())
+  for sample in samples {
+    spans = sample.item_marks.map(mark => (Int(mark.span.start), Int(mark.span.end)))
+    expect recipe.list is some(list) and plain.search_list(list, sample.notice) == spans
+    expect Extractor(recipe).read(sample.notice)
+      == :record([], spans.map(((start, end)) => sample.notice[start..end]))
+  }
+}

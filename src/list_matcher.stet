@@ -81,10 +81,8 @@ fn shortest_value(edit scout: Scout, begun: Cell) -> Cell {
 
 // Shows two readings by a value of each. Both cells are live.
 fn competing(edit scout: Scout, a: Cell, b: Cell) -> Doubt {
-  :competing(span_of(shortest_value(edit scout, a)), span_of(shortest_value(edit scout, b)))
+  :competing(shortest_value(edit scout, a).span(), shortest_value(edit scout, b).span())
 }
-
-fn span_of(cell: Cell) -> Span { Span { start: cell.start, end: cell.end } }
 
 // Returns the doubt if the reading cuts a number in two, at an anchor or between two values.
 fn ListMatcher.split_number(self, notice: [u8], cells: [Cell]) -> Doubt? {
@@ -95,7 +93,7 @@ fn ListMatcher.split_number(self, notice: [u8], cells: [Cell]) -> Doubt? {
     cell = cells[i - 1]
     if not @rule.columns[cell.column].may_split_number
         and is_in_number(notice, cell.end, cells[i].start) {
-      return :part_of_number(span_of(cell), cell.end)
+      return :part_of_number(cell.span(), cell.end)
     }
   }
 

@@ -4,6 +4,7 @@ import io
 import json
 import system
 import ./extract
+import ./items { BadItems }
 import ./learn
 import ./learner { Refusal }
 import ./recipe { Recipe }
@@ -50,6 +51,7 @@ fn run_learn(samples: Path, recipe: Path) -> u8 {
   summary = learn.run(samples, recipe) catch e {
     return match e {
       BadMark(mark) => report_error(1, "{mark}")
+      BadItems(problem) => report_error(1, "{problem}")
       Refusal(refusal) => report_error(1, "{refusal}")
       learn.OutputProblem(:among_samples) => {
         report_error(2, "the recipe can't be saved among the samples")

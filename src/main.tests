@@ -521,3 +521,52 @@ test "an output folder that's already there keeps its permissions" with scenario
     expect permissions_of("out") == mode
   })
 }
+
+// In a sample's text, [a=1] is short for a mark.
+fn marked(text: Str) -> Text { text.replace("[", `{{`).replace("]", "}}") }
+
+fn item_lines() -> List<Text> {
+  (read_file("out/items.csv") else panic("there's no items.csv")).lines().map(line => "{line}")
+}
+
+test "an item's value is exact, unless it's guarded for a spreadsheet" with scenarios {
+  files: List<(Text, Text)> = [
+    ("samples/1", marked("Codes: [item.code==A], [item.code=B]. End")),
+    ("backlog/a", "Codes: =C. End"),
+  ]
+
+  with_files(files, () => {
+    expect run_command("learn samples -o recipe").exit_code == 0
+    expect_extracted("1 record with 1 item, 0 set aside for review", ["a"], [])
+    expect item_lines() == ["source file,item number,code", "a,1,=C"]
+
+    expect run_command("extract recipe backlog -o sheets --spreadsheet").exit_code == 0
+    sheet = read_file("sheets/items.csv") else ""
+    expect sheet.starts_with(bom)
+    expect csv.rows(sheet, ',')[1] == ["a", "1", "'=C"]
+  })
+}
+
+test "a sample with an unmarked item is refused" with scenarios {
+  skipped = "Items:\n[item.qty=2] x [item.name=Mug]\n[item.qty=1] x [item.name=Tray]\n4 x Spoon\n"
+    + "[item.qty=3] x [item.name=Jug]\nEnd\n"
+  with_files([("samples/skipped.txt", marked(skipped))], () => {
+    expect run_command("learn samples -o recipe") == failure(
+      1,
+      `skipped.txt: line 3: the text after item.name differs from "\n" (skipped.txt: line 2). `
+        + "Mark every item, and all of each value",
+    )
+  })
+}
+
+test "samples that have one item each are refused" with scenarios {
+  files: List<(Text, Text)> = [
+    ("samples/1", marked("Items:\n[item.qty=2] x [item.name=Mug]\nEnd\n")),
+    ("samples/2", marked("Items:\n[item.qty=1] x [item.name=Tray]\nEnd\n")),
+  ]
+
+  with_files(files, () => {
+    expect run_command("learn samples -o recipe")
+      == failure(1, "no sample has two items, so none shows the text from one to the next")
+  })
+}

@@ -118,6 +118,17 @@ pub data ListRule {
   columns: Columns,
 } where not padded or before.ends_with(" "), "a padded anchor has to end with a space"
 
+pub fn ListRule.new(frame: Rule, columns: Columns) -> ListRule {
+  ListRule {
+    before: frame.before,
+    after: frame.after,
+    label: frame.label,
+    padded: frame.padded,
+    may_split_number: frame.may_split_number,
+    columns,
+  }
+}
+
 // The list is anchored just as a value with this rule would be.
 pub fn ListRule.frame(self) -> Rule {
   Rule {

@@ -6,10 +6,12 @@
 // many readings there are.
 import bitset { BitSet }
 import ./column { ColumnMatcher }
-import ./matcher { Matcher }
+import ./matcher { Matcher, Span }
 
 // A value of a list: the bytes start..end of a notice, and the position of their column.
 pub data Cell { column: Size, start: Size, end: Size } where start < end
+
+pub fn Cell.span(self) -> Span { Span { start: @start, end: @end } }
 
 // One column's places, by how far its value has been read.
 type Marks { settled: BitSet = BitSet(), live: BitSet = BitSet() }
