@@ -39,7 +39,7 @@ fn anchor_sizes(fixed: [Char], is_word_cut: Bool, reach: Reach) -> List<Int> {
   var sizes = List<Int>(), size = 0, outside_word = 0, words = 0, previous = Char(' ')
   for c in fixed {
     if unicode.is_digit(c) and not unicode.is_digit(previous) { sizes.push(size) }
-    if unicode.is_letter(c) and not (is_spelling(c) and is_spelling(previous)) { words += 1 }
+    if begins_word(c, previous) { words += 1 }
     size += c.utf8_size()
     if not is_in_word(c) {
       outside_word = size
@@ -62,6 +62,22 @@ pub fn end_in_padding(contexts: [Str]) -> Bool {
   widths = Set.of(contexts.map(context => context.size - context.trim_end_chars(" ").size))
   texts = contexts.map(context => context.trim_end_chars(" "))
   widths.size > 1 and not widths.has(0) and not propose(texts, :before, :part_words).is_empty()
+}
+
+// Returns each run of letters.
+pub fn words_of(text: Str) -> List<Text> {
+  var words = List<Text>(), previous = Char(' ')
+  for c in text.chars {
+    if begins_word(c, previous) { words.push("") }
+    if unicode.is_letter(c) { words[words.size - 1].push_char(c) }
+    previous = c
+  }
+
+  words
+}
+
+fn begins_word(c: Char, previous: Char) -> Bool {
+  unicode.is_letter(c) and not (is_spelling(c) and is_spelling(previous))
 }
 
 // Chinese and Japanese have no spaces, so each of their wide letters counts as a word by itself.

@@ -43,3 +43,7 @@ test "each anchor is in every sample, and extends the last" (shared: Text, a: Te
     expect (anchors.last() else "").size >= shared.size
   }
 }
+
+test "a word is a run of letters, or one wide letter" {
+  expect words_of("2x Café-au 合計b") == ["x", "Café", "au", "合", "計", "b"]
+}

@@ -60,7 +60,13 @@ fn summary(recipe: Recipe, samples: [Sample]) -> Text {
     if not learner.label_has_word(rule, samples) { text.add(label_warning(rule.name, rule.label)) }
   }
 
-  if recipe.list is some(list) and list.label is none { text.add(label_warning(list_title, none)) }
+  if recipe.list is some(list) {
+    if not learner.anchors_have_own_words(list, samples) {
+      text.add("\nCheck {list_title}: an anchor has no word of its own, so items may be missed.")
+    } else if list.label is none {
+      text.add(label_warning(list_title, none))
+    }
+  }
 
   text
 }

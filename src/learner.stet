@@ -45,7 +45,8 @@ pub fn learn(samples: [Sample]) -> Recipe {
 
   var list: ListRule? = none
   if learn_columns(samples) is some(columns) {
-    list = ListRule(learn_rule(:list(columns), list_examples(samples)), columns)
+    target = Target.list(columns, words_between_items(samples, columns))
+    list = ListRule(learn_rule(target, list_examples(samples)), columns)
   }
 
   if names.is_empty() and list is none { fail Refusal.no_marks }
@@ -111,7 +112,7 @@ pub proof fn extract_reproduces(sample: Sample, extractor: Extractor) {
 }
 
 // What a pair of anchors is being learned for.
-type Target = field(FieldName) | list(Columns)
+type Target = field(FieldName) | list(columns: Columns, between_items: Set<Text>)
 
 fn Target.title(self) -> Str {
   if self is :field(name) { name } else { list_title }
@@ -122,6 +123,10 @@ fn Target.title(self) -> Str {
 data Example { file: Str, notice: Str, span: Span, before: Str, after: Str }
 
 fn Example.value(self) -> Str { @notice[@span.start..@span.end] }
+
+fn Example.context(self, side: Side) -> Str {
+  if side is :before { @before } else { @after }
+}
 
 // Keeps just the first of the spaces that `before` ends with.
 fn Example.without_padding(self) -> Example {
@@ -158,15 +163,23 @@ fn example_at(sample: Sample, span: Span) -> Example {
   }
 }
 
-// Whether the anchor has a word where it stands, in every example.
-fn has_word(anchor: Str, side: Side, examples: [Example]) -> Bool {
-  examples.all(example => match side {
+// Returns where the anchor starts and ends in the notice.
+fn Example.range_of(self, anchor: Str, side: Side) -> (Size, Size) {
+  match side {
     :before => {
       // The spaces are left out, since padding may have more than the anchor does.
-      end = example.notice[..example.span.start].trim_end_chars(" ").size
-      markup.has_word(example.notice, end - anchor.trim_end_chars(" ").size, end)
+      end = @notice[..@span.start].trim_end_chars(" ").size
+      (end - anchor.trim_end_chars(" ").size, end)
     }
-    :after => markup.has_word(example.notice, example.span.end, example.span.end + anchor.size)
+    :after => (@span.end, @span.end + anchor.size)
+  }
+}
+
+// Whether the anchor has a word where it stands, in every example.
+fn has_word(anchor: Str, side: Side, examples: [Example]) -> Bool {
+  examples.all(example => {
+    (from, to) = example.range_of(anchor, side)
+    markup.has_word(example.notice, from, to)
   })
 }
 
@@ -174,6 +187,37 @@ fn has_word(anchor: Str, side: Side, examples: [Example]) -> Bool {
 pub fn label_has_word(rule: Rule, samples: [Sample]) -> Bool {
   side = rule.label else return false
   has_word(rule.anchor(side), side, samples.map(sample => example_of(sample, rule.name)))
+}
+
+fn words_in(notice: Str, from: Size, to: Size) -> List<Text> {
+  markup.texts_outside(notice, from, to).flat_map(text => anchors.words_of(text))
+}
+
+fn words_between_items(samples: [Sample], columns: Columns) -> Set<Text> {
+  sample = samples.first_where(each => each.item_marks.size > columns.size)
+    else panic("some sample has two items")
+  marks = sample.item_marks
+  Set.of(words_in(sample.notice, marks[columns.size - 1].span.end, marks[columns.size].span.start))
+}
+
+// Returns the size of a list's shortest anchor that has a word of its own. Without one, an anchor
+// may also match inside the list, as at a blank line.
+fn size_with_own_word(side: Side, examples: [Example], between_items: Set<Text>) -> Size? {
+  options = anchors.propose(examples.map(example => example.context(side)), side, :whole_words)
+  shortest = options.partition_point(anchor => examples.any(example => {
+    (from, to) = example.range_of(anchor, side)
+    words_in(example.notice, from, to).all(word => between_items.has(word))
+  }))
+
+  options.get(shortest)?.size
+}
+
+// The list has to have been learned from these samples.
+pub fn anchors_have_own_words(list: ListRule, samples: [Sample]) -> Bool {
+  examples =
+    list_examples(samples).map(each => if list.padded { each.without_padding() } else { each })
+  between_items = words_between_items(samples, list.columns)
+  Side.all.all(side => size_with_own_word(side, examples, between_items) is not none)
 }
 
 // The kinds of label, best first. Words say more about a value than punctuation or markup does, and
@@ -258,9 +302,13 @@ fn possible_anchors(target: Target, examples: [Example], side: Side, reach: Reac
 
   if is_at_edge { return [""] }
 
-  contexts = examples.map(example => if side is :before { example.before } else { example.after })
-  proposed = anchors.propose(contexts, side, reach)
+  var proposed = anchors.propose(examples.map(example => example.context(side)), side, reach)
   if proposed.is_empty() { fail Refusal.no_fixed_text(target.title(), side) }
+  if target is :list(_, between_items)
+      and size_with_own_word(side, examples, between_items) is some(least) {
+    proposed.retain(anchor => anchor.size >= least)
+  }
+
   proposed
 }
 
@@ -291,7 +339,7 @@ fn first_miss(target: Target, rule: Rule, examples: [Example]) -> Int? {
       examples.find_where(example => matcher.find(example.notice) != :value(example.span))
     }
     // The marked items are one reading, so any other makes a doubt.
-    :list(columns) => {
+    :list(columns, _) => {
       matcher = ListMatcher(ListRule(rule, columns))
       examples.find_where(example => matcher.find(example.notice) is :doubt(_))
     }

@@ -351,3 +351,38 @@ test "extract and a plain search get every marked item back from the saved recip
       == :record([], spans.map(((start, end)) => sample.notice[start..end]))
   }
 }
+
+test "each of a list's anchors reaches past the words that are between its items" {
+  list = list_from(["Hi|Items|-|Item [n=1] each|Item [n=2] each||Total|Bye"])
+  expect list.before == "\nItems\n-\nItem " and list.after == " each\n\nTotal\n"
+}
+
+test "letters in the markup between items don't take a word from an anchor" {
+  expect list_from(["Items:[n=1]<br Total>[n=2]||Total|Bye"]).after == "\n\nTotal\n"
+}
+
+test "part of a word isn't an anchor's own word" {
+  texts = ["Items:|[n=1]|[n=2]|Total", "Items:|[n=3]|Thanks"]
+  samples = texts.map(text => Sample.parse("s", with_items(text)))
+  expect learn(samples).list is some(list)
+    and list.after == "\nT"
+    and not anchors_have_own_words(list, samples)
+}
+
+test "wherever a blank line is put, an order is whole or set aside" {
+  (opening, closing) = each(("", ""), ("Item ", " each"), ("<p>", "</p>"))
+  above = each("", "|Goods||{opening}?")  // The second makes the list's end its label.
+  recipe = learn(["a", "b"].map(name => {
+    marked = "{opening}[n=1]{closing}|{opening}[n=2]{closing}"
+    Sample.parse("s", with_items("{above}{name}|Goods||{marked}||Total|"))
+  }))
+
+  var rows = ["4", "5", "6"].map(n => "{opening}{n}{closing}")
+  blank_at = each(0..=4)
+  if blank_at <= rows.size { rows.insert(blank_at, "") }
+  notice = lines("c|Goods||{rows.join("|")}||Total|")
+  match Extractor(recipe).read(notice) {
+    :record(_, found) => expect found == ["4", "5", "6"]
+    :set_aside(_) => expect rows.has("")
+  }
+}

@@ -5,20 +5,22 @@ const openers = ascii_set("<&")
 const brackets = ascii_set("<>")
 const entity_chars = ascii_set_where(c => c is 'a'..='z' | 'A'..='Z' | '0'..='9' | '#')
 
-// Whether from..to has a letter outside all markup. That takes the whole notice, since the range
-// may begin or end inside a tag.
+// Whether from..to has a letter outside all markup.
 pub fn has_word(notice: Str, from: Size, to: Size) -> Bool {
-  var at: Size = 0
+  texts_outside(notice, from, to).any(text => text.chars.any(c => unicode.is_letter(c)))
+}
+
+// Returns the parts of from..to that are outside all markup. That takes the whole notice, since the
+// range may begin or end inside a tag.
+pub fn texts_outside(notice: Str, from: Size, to: Size) -> List<Str> {
+  var texts = List<Str>(), at: Size = 0
   while at < to {
     (start, end) = next_markup(notice, at) else (to, to)
-    if from < start and notice[max(at, from)..min(start, to)].chars.any(c => unicode.is_letter(c)) {
-      return true
-    }
-
+    if from < start { texts.push(notice[max(at, from)..min(start, to)]) }
     at = end
   }
 
-  false
+  texts
 }
 
 // Returns the start and end of the first tag or entity that's at or after `from`.
