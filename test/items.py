@@ -1,0 +1,105 @@
+#!/usr/bin/env python3
+# Runs the built program on orders that have lists: many small ones, and some of 100,000 items.
+import csv
+import os
+import random
+import subprocess
+import time
+
+from loads import GOODS, money, write
+
+LARGE = 100_000
+rng = random.Random(1)
+
+
+def read_rows(path):
+    with open(path, newline="", encoding="utf-8") as file:
+        return list(csv.reader(file))[1:]
+
+
+def run(*arguments):
+    start = time.monotonic()
+    command = [os.environ["PROGRAM"], *arguments]
+    done = subprocess.run(command, stdout=subprocess.PIPE, check=True, timeout=30, text=True)
+    print(f"{arguments[0]} {arguments[1]} took {time.monotonic() - start:.2f} s")
+    return done.stdout
+
+
+# Returns the summary, the rows of items.csv, and the kind of each reason in review.csv.
+def learn_and_extract(client, samples, notices):
+    for i, sample in enumerate(samples):
+        write(f"{client}/samples/{i}", sample)
+    for name, notice in notices.items():
+        write(f"{client}/backlog/{name}", notice)
+    run("learn", f"{client}/samples", "-o", f"{client}/recipe.json")
+    summary = run("extract", f"{client}/recipe.json", f"{client}/backlog", "-o", f"{client}/out")
+    reasons = {row[0]: row[2].split(":")[0] for row in read_rows(f"{client}/out/review.csv")}
+    return summary, read_rows(f"{client}/out/items.csv"), reasons
+
+
+def any_items(count):
+    return [[str(rng.randint(1, 30)), rng.choice(GOODS), money()] for _ in range(count)]
+
+
+def marked(items):
+    columns = ["qty", "name", "price"]
+    return [["{{item.%s=%s}}" % pair for pair in zip(columns, item)] for item in items]
+
+
+def text_order(items):
+    rows = "".join(f"{qty:>4} x {name:20} £{price}\r\n" for qty, name, price in items)
+    return f"Your order\r\nItems:\r\n{rows}\r\nThank you\r\n"
+
+
+def text_sample(items):
+    return text_order([[" " * rng.randint(1, 9) + qty, *rest] for qty, *rest in marked(items)])
+
+
+def html_order(items):
+    cell = '  <td style="padding:8px 12px;font-family:Arial,sans-serif">%s</td>\n'
+    rows = "".join(f"<tr>\n{cell * 3 % tuple(item)}</tr>\n" for item in items)
+    return f"<h2>Goods</h2>\n<table>\n{rows}</table>\n<p>Thank you</p>\n"
+
+
+def check_orders(client, fill, samples):
+    notices, rows, pile = {}, [], {}
+    for i, count in enumerate([LARGE, LARGE] + [rng.randint(1, 12) for _ in range(3000)]):
+        name, items = f"{i:04}", any_items(count)
+        if i % 10 == 0:
+            rng.choice(items)[1] = "Salt & pepper"
+            pile[name] = "no value fits"
+        else:
+            rows += [[name, str(number), *item] for number, item in enumerate(items, 1)]
+        notices[name] = fill(items)
+
+    summary = f"2,701 records with {len(rows):,} items, 301 set aside for review\n"
+    assert learn_and_extract(client, samples, notices) == (summary, rows, pile)
+
+
+# Each line can be divided in many ways, so a search that tried every reading would never finish.
+def check_many_readings():
+    sample = "Items:\n" + "{{item.a=a b}}  {{item.b=c d}}  {{item.c=e f}}\n" * 2 + "End\n"
+    lines = "a b c d e f g h i j\n" * LARGE
+    notices = {
+        "many": f"Items:\n{lines}End\n",
+        "none": f"Items:\n{lines}?\nEnd\n",
+        "wide": "Items:\n" + "a " * 10 * LARGE + "?\nEnd\n",
+    }
+    _, rows, reasons = learn_and_extract("readings", [sample], notices)
+    assert rows == []
+    assert reasons == {"many": "competing values", "none": "no value fits", "wide": "no value fits"}
+
+
+# Every item could begin the list, so a search that read on from each would never finish.
+def check_many_starts():
+    samples = [name + ": {{item.a=a:b c}}, {{item.a=c}}; End" for name in ["Ann", "Bob"]]
+    notices = {"late": "a: b, " * LARGE + "?: z; End", "all": "Cy: " + "a b, " * LARGE + "z; End"}
+    _, rows, reasons = learn_and_extract("starts", samples, notices)
+    assert reasons == {}
+    assert rows[LARGE:] == [["all", str(LARGE + 1), "z"], ["late", "1", "z"]]
+
+
+check_orders("text", text_order, [text_sample(any_items(count)) for count in [LARGE, 1, 2, 3]])
+check_orders("html", html_order, [html_order(marked(any_items(20)))])
+check_many_readings()
+check_many_starts()
