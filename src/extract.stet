@@ -37,6 +37,12 @@ pub fn run(
     }
   }
 
+  claim before Sheet.save_as(_, _, name) {
+    if name == records_file and recipe.list is not none {
+      Sheet.save_as(name: items_file) returned _
+    }
+  }
+
   claim if succeeds { Sheet.save_as(name: records_file) returned _ }
 
   backlog = io.Folder.open_to_read(backlog_path)

@@ -5,7 +5,8 @@ import json
 import ./list_matcher { ListMatcher }
 import ./matcher { Doubt, Finding, Matcher, Span }
 import ./meaning {
-  has_anchor, has_no_usable_value, is_text_of_value, is_value, label_of, line_text, opens_line,
+  are_texts_of, are_texts_of_list, has_anchor, has_no_usable_list, has_no_usable_value,
+  is_text_of_value, is_value, label_of, line_text, opens_line,
 }
 import ./recipe { Recipe, Rule, list_title }
 import ./sample { line_number }
@@ -46,7 +47,7 @@ pub type Extractor {
   }
 
 pub fn Extractor.new(recipe: Recipe) -> Extractor {
-  claim result.rules == recipe.fields
+  claim result.rules == recipe.fields and result.list?.rule == recipe.list
 
   var fields = List<Field>(), labels = List<Phrase>()
   for rule in recipe.fields {
@@ -65,7 +66,7 @@ pub fn Extractor.new(recipe: Recipe) -> Extractor {
 
 // Makes it faster on notices that resemble this one, and changes no record or reason.
 pub fn Extractor.tune(edit self, typical: [u8]) {
-  claim @rules == old @rules
+  claim @rules == old @rules and @list?.rule == (old @list)?.rule
   claim every notice: List<u8> {
     if @read(notice) returns now and (old self).read(notice) returns was { now == was }
   }
@@ -86,10 +87,21 @@ pub fn Extractor.read(self, notice: [u8]) -> Outcome {
       and every i in 0..values.size { is_text_of_value(@rules[i], notice, values[i].bytes) }
   }
 
-  // A notice is only set aside if a plain search has no usable value for some field, and then a
-  // reason is given.
+  // It has the items of the plain search's list, all of them and in order.
+  claim if result is :record(_, item_values) {
+    if @list is some(list) {
+      are_texts_of_list(list.rule, notice, item_values)
+    } else {
+      item_values.is_empty()
+    }
+  }
+
+  // A notice is only set aside if a plain search has no usable list, or value for some field, and
+  // then a reason is given.
   claim if result is :set_aside(problems) {
-    problems.size > 0 and any i in 0..@rules.size { has_no_usable_value(@rules[i], notice) }
+    problems.size > 0
+      and (@list is some(list) and has_no_usable_list(list.rule, notice)
+        or any i in 0..@rules.size { has_no_usable_value(@rules[i], notice) })
   }
 
   read_fields(@fields, @list, notice, @sieve.find(notice))
@@ -143,11 +155,18 @@ inline fn read_fields(
 type ListOutcome = values(List<Str>) | doubtful(reason: Text)
 
 fn read_list(list: ListMatcher, notice: [u8]) -> ListOutcome {
+  claim match result {
+    :values(values) => are_texts_of_list(list.rule, notice, values)
+    :doubtful(_) => has_no_usable_list(list.rule, notice)
+  }
+
   match list.find(notice) {
     :doubt(doubt) => :doubtful(explain(doubt, list.rule.frame(), notice))
     :cells(cells) => {
       var values = List<Str>()
-      for cell in cells {
+      for at, cell in cells {
+        invariant are_texts_of(cells[..at], notice, values)
+
         value = notice[cell.start..cell.end].utf8()
         values.push(value else return :doubtful(not_utf8(notice, cell.start)))
       }

@@ -6,9 +6,10 @@ import ./items { learn_columns }
 import ./list_matcher { ListMatcher }
 import ./markup
 import ./matcher { Matcher, Span }
-import ./meaning { is_value }
+import ./meaning { is_list, is_value }
 import ./recipe { Columns, FieldName, ListRule, Recipe, Rule, Side, list_title }
 import ./sample { Sample }
+import ./scout { Cell }
 
 pub type Refusal =
   | no_marks
@@ -35,7 +36,9 @@ pub Refusal is Shown {
 // The recipe's fields are in the order of the first sample's marks.
 pub fn learn(samples: [Sample]) -> Recipe {
   claim if succeeds {
-    every sample in samples { is_reproduced(sample, result.fields) }
+    every sample in samples {
+      is_reproduced(sample, result.fields) and are_items_reproduced(sample, result.list)
+    }
   }
 
   var names = List<FieldName>()
@@ -88,7 +91,22 @@ fn reproduces(recipe: Recipe, sample: Sample) -> Bool {
   sample.marks.all(mark => recipe.fields.any(rule => rule.name == mark.name))
 }
 
+// Whether a plain search finds just the items that are marked, with each value in its own column.
+spec fn are_items_reproduced(sample: Sample, list: ListRule?) -> Bool {
+  marks = sample.item_marks
+  rule = list else return marks.is_empty()
+  any cells: List<Cell> {
+    is_list(rule, sample.notice, cells) and cells.size == marks.size and every i in 0..cells.size {
+      marks[i].name == rule.columns[cells[i].column].name
+        and marks[i].span.start == cells[i].start
+        and marks[i].span.end == cells[i].end
+    }
+  }
+}
+
 fn reproduces_items(list: ListRule?, sample: Sample) -> Bool {
+  claim if result { are_items_reproduced(sample, list) }
+
   marks = sample.item_marks
   rule = list else return marks.is_empty()
   :cells(cells) = ListMatcher(rule).find(sample.notice) else return false
@@ -97,9 +115,19 @@ fn reproduces_items(list: ListRule?, sample: Sample) -> Bool {
   }
 }
 
-// With an accepted recipe, extract makes each sample's notice a record of just its marked values.
+// With an accepted recipe, extract makes each sample's notice a record of just its marked items and
+// values.
 pub proof fn extract_reproduces(sample: Sample, extractor: Extractor) {
-  require is_reproduced(sample, extractor.rules)
+  require is_reproduced(sample, extractor.rules), are_items_reproduced(sample, extractor.list?.rule)
+
+  claim if extractor.read(sample.notice) returns outcome {
+    outcome is :record(_, values)
+      and values.size == sample.item_marks.size
+      and every i in 0..values.size {
+        span = sample.item_marks[i].span
+        sample.notice.bytes[span.start..span.end] == values[i].bytes
+      }
+  }
 
   claim if extractor.read(sample.notice) returns outcome {
     outcome is :record(values, _) and every i in 0..values.size {

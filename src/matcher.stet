@@ -7,8 +7,8 @@
 import ./byte_set { ByteSet }
 import ./margin
 import ./meaning {
-  fits, has_anchor, has_no_value, is_allowed, is_only_anchor, is_only_fit, is_part_of_number,
-  is_start, is_value, label_of, line_text, opens_line, repeats_line, touches,
+  fits, has_anchor, has_no_value, has_one_label, is_allowed, is_only_anchor, is_only_fit,
+  is_part_of_number, is_start, is_value, label_of, line_text, opens_line, repeats_line, touches,
 }
 import ./needle { Needle }
 import ./recipe { Rule, Side }
@@ -26,7 +26,7 @@ pub type Doubt =
   | nothing_fits(near: Size)
   | part_of_number(span: Span, separator_at: Size)
 
-spec fn Doubt.is_true(self, rule: Rule, notice: [u8]) -> Bool {
+pub spec fn Doubt.is_true(self, rule: Rule, notice: [u8]) -> Bool {
   match self {
     :missing_anchor(side) => every at: Size { not has_anchor(rule, side, notice, at) }
     :repeated_label(side, first, second) => rule.label == side
@@ -194,6 +194,12 @@ type LabelFinding = once(Size) | doubt(Doubt)
 
 // These are the only passes over the whole notice. The rest of `find` looks just beside the label.
 fn Matcher.find_label(self, notice: [u8], side: Side) -> LabelFinding {
+  proved require @label == side
+  claim match result {
+    :once(at) => is_only_anchor(@rule, side, notice, at) and not repeats_line(@rule, notice)
+    :doubt(doubt) => doubt.is_true(@rule, notice) and not has_one_label(@rule, notice)
+  }
+
   label = if side is :before { @before } else { @after }
   at = label.next(notice, 0, notice.size) else return :doubt(:missing_anchor(side))
   if label.next(notice, at + 1, notice.size) is some(again) {
@@ -211,13 +217,24 @@ fn Matcher.find_label(self, notice: [u8], side: Side) -> LabelFinding {
 
 // Returns a doubt that stands whatever lies between the anchors.
 pub fn Matcher.anchor_doubt(self, notice: [u8]) -> Doubt? {
+  claim if result is some(doubt) {
+    doubt.is_true(@rule, notice)
+      and (doubt is :missing_anchor(_) or not has_one_label(@rule, notice))
+  } else {
+    has_one_label(@rule, notice)
+  }
+
   if @label is some(side) and @find_label(notice, side) is :doubt(doubt) { return doubt }
   if @before.next(notice, 0, notice.size) is none { return :missing_anchor(:before) }
   if @after.next(notice, 0, notice.size) is none { return :missing_anchor(:after) }
   none
 }
 
-pub inline fn Matcher.is_end(self, notice: [u8], at: Size) -> Bool { @after.is_at(notice, at) }
+pub inline fn Matcher.is_end(self, notice: [u8], at: Size) -> Bool {
+  claim result == has_anchor(@rule, :after, notice, at)
+
+  @after.is_at(notice, at)
+}
 
 pub spec fn Matcher.has_label_at(self, places: Places, notice: [u8]) -> Bool {
   not @rule.label_text().is_empty() and places.are_right(notice, @rule.label_text(), notice.size)
@@ -314,6 +331,8 @@ fn Matcher.only_fit(self, notice: [u8], from: Size, to: Size) -> Finding {
 
 // `span` is the only one that fits.
 pub inline fn Matcher.unless_part_of_number(self, notice: [u8], span: Span) -> Finding {
+  claim (result is :doubt(_)) == is_part_of_number(@rule, notice, span.start, span.end)
+
   if @before.splits_number(notice, span.start - 1) {
     :doubt(:part_of_number(span, span.start - 1))
   } else if @after.splits_number(notice, span.end) {

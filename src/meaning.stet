@@ -1,6 +1,7 @@
 // What a rule means. This is the plain search that the real one is proved to agree with, so it
 // considers every span of a notice, and calls none of the program's code.
-import ./recipe { Rule, Side }
+import ./recipe { CharClass, Column, ListRule, Rule, Side }
+import ./scout { Cell }
 
 // A byte-order mark at the start of a file isn't part of its notice.
 pub spec fn notice_in(file: [u8]) -> [u8] {
@@ -8,11 +9,15 @@ pub spec fn notice_in(file: [u8]) -> [u8] {
 }
 
 pub spec fn is_allowed(rule: Rule, byte: u8) -> Bool {
-  rule.classes.has(:digits) and '0' <= byte <= '9'
-    or rule.classes.has(:uppercase) and 'A' <= byte <= 'Z'
-    or rule.classes.has(:lowercase) and 'a' <= byte <= 'z'
-    or rule.classes.has(:non_ascii) and byte > 127
-    or rule.symbols.bytes.has(byte)
+  is_among(rule.classes, rule.symbols.bytes, byte)
+}
+
+spec fn is_among(classes: [CharClass], symbols: [u8], byte: u8) -> Bool {
+  classes.has(:digits) and '0' <= byte <= '9'
+    or classes.has(:uppercase) and 'A' <= byte <= 'Z'
+    or classes.has(:lowercase) and 'a' <= byte <= 'z'
+    or classes.has(:non_ascii) and byte > 127
+    or symbols.has(byte)
 }
 
 // Whether the anchor on this side would touch a value, or its padding, that starts or ends at `at`.
@@ -116,16 +121,19 @@ pub spec fn is_part_of_number(rule: Rule, notice: [u8], start: Int, end: Int) ->
     or not rule.may_split_number.has(:after) and is_inside_number(rule.after.bytes, notice, end)
 }
 
+pub spec fn has_one_label(rule: Rule, notice: [u8]) -> Bool {
+  not repeats_line(rule, notice) and match rule.label {
+    none => true
+    some(side) => any at: Size { is_only_anchor(rule, side, notice, at) }
+  }
+}
+
 // The value is the only span that fits, it cuts no number in two, and its label occurs nowhere
 // else.
 pub spec fn is_value(rule: Rule, notice: [u8], start: Int, end: Int) -> Bool {
   is_only_fit(rule, notice, start, end)
     and not is_part_of_number(rule, notice, start, end)
-    and not repeats_line(rule, notice)
-    and match rule.label {
-      none => true
-      some(side) => any at: Size { is_only_anchor(rule, side, notice, at) }
-    }
+    and has_one_label(rule, notice)
 }
 
 pub spec fn has_no_value(rule: Rule, notice: [u8]) -> Bool {
@@ -147,6 +155,124 @@ pub spec fn has_no_usable_value(rule: Rule, notice: [u8]) -> Bool {
   every start: Size {
     every end: Size {
       not (is_value(rule, notice, start, end) and is_utf8(notice[start..end]))
+    }
+  }
+}
+
+// A list's anchors, label and padding mean what they do in this rule.
+pub spec fn frame_of(list: ListRule) -> Rule {
+  Rule {
+    name: "list",
+    before: list.before,
+    after: list.after,
+    label: list.label,
+    classes: [],
+    symbols: "",
+    padded: list.padded,
+    may_split_number: list.may_split_number,
+  }
+}
+
+pub spec fn is_in_column(column: Column, byte: u8) -> Bool {
+  is_among(column.classes, column.symbols.bytes, byte)
+}
+
+// Whether an item's value could begin with these bytes.
+pub spec fn begins_value(column: Column, notice: [u8], start: Int, end: Int) -> Bool {
+  0 <= start < end <= notice.size
+    and notice[start] != ' '
+    and (every at in start..end { is_in_column(column, notice[at]) })
+    and every at in start + 1..end { notice[at - 1] != ' ' or notice[at] != ' ' }
+}
+
+pub spec fn is_cell(list: ListRule, notice: [u8], cell: Cell) -> Bool {
+  cell.column < list.columns.size
+    and begins_value(list.columns[cell.column], notice, cell.start, cell.end)
+    and notice[cell.end - 1] != ' '
+}
+
+// Where the gap ends, if the notice has it at `at`. Each of its spaces takes a whole run of them.
+pub spec fn gap_end(gap: [u8], notice: [u8], at: Int) -> Int? {
+  decreases notice.size - at
+  claim if result is some(end) { end >= at + gap.size }
+
+  if gap.is_empty() { return at }
+  if notice.get(at) != gap[0] { return none }
+  is_in_run = gap[0] == ' ' and notice.get(at + 1) == ' '
+  gap_end(if is_in_run { gap } else { gap[1..] }, notice, at + 1)
+}
+
+pub spec fn column_after(list: ListRule, column: Int) -> Int {
+  if column == list.columns.size - 1 { 0 } else { column + 1 }
+}
+
+// Whether `next` is in the next column, with just the gap between the two.
+pub spec fn leads_to(list: ListRule, notice: [u8], cell: Cell, next: Cell) -> Bool {
+  cell.column < list.columns.size
+    and next.column == column_after(list, cell.column)
+    and gap_end(list.columns[cell.column].gap.bytes, notice, cell.end) == next.start
+}
+
+// Whether the cells, and the gaps between them, are all the text from the list's start to theirs.
+pub spec fn begins_reading(list: ListRule, notice: [u8], cells: [Cell]) -> Bool {
+  cells.size > 0
+    and cells[0].column == 0
+    and is_start(frame_of(list), notice, cells[0].start)
+    and (every i in 0..cells.size { is_cell(list, notice, cells[i]) })
+    and every i in 1..cells.size { leads_to(list, notice, cells[i - 1], cells[i]) }
+}
+
+// Whether the cells are one or more whole items, which reach from one anchor to the other.
+pub spec fn is_reading(list: ListRule, notice: [u8], cells: [Cell]) -> Bool {
+  begins_reading(list, notice, cells)
+    and cells[cells.size - 1].column == list.columns.size - 1
+    and has_anchor(frame_of(list), :after, notice, cells[cells.size - 1].end)
+}
+
+pub spec fn is_only_reading(list: ListRule, notice: [u8], cells: [Cell]) -> Bool {
+  is_reading(list, notice, cells) and every other: List<Cell> {
+    if is_reading(list, notice, other) { other == cells }
+  }
+}
+
+// Whether two neighboring values are the parts of one number, and their gap isn't exempt.
+pub spec fn share_number(list: ListRule, notice: [u8], cell: Cell, next: Cell) -> Bool {
+  cell.column < list.columns.size
+    and not list.columns[cell.column].may_split_number
+    and next.start == cell.end + 1
+    and cell.end < notice.size
+    and is_inside_number([notice[cell.end]], notice, cell.end)
+}
+
+pub spec fn cuts_number(list: ListRule, notice: [u8], cells: [Cell]) -> Bool {
+  cells.size > 0
+      and is_part_of_number(frame_of(list), notice, cells[0].start, cells[cells.size - 1].end)
+    or any i in 1..cells.size { share_number(list, notice, cells[i - 1], cells[i]) }
+}
+
+// The list is the only reading, it cuts no number in two, and its label occurs nowhere else.
+pub spec fn is_list(list: ListRule, notice: [u8], cells: [Cell]) -> Bool {
+  is_only_reading(list, notice, cells)
+    and not cuts_number(list, notice, cells)
+    and has_one_label(frame_of(list), notice)
+}
+
+pub spec fn are_texts_of(cells: [Cell], notice: [u8], texts: [Str]) -> Bool {
+  texts.size == cells.size and every i in 0..cells.size {
+    cells[i].end <= notice.size and notice[cells[i].start..cells[i].end] == texts[i].bytes
+  }
+}
+
+pub spec fn are_texts_of_list(list: ListRule, notice: [u8], texts: [Str]) -> Bool {
+  any cells: List<Cell> {
+    is_list(list, notice, cells) and are_texts_of(cells, notice, texts)
+  }
+}
+
+pub spec fn has_no_usable_list(list: ListRule, notice: [u8]) -> Bool {
+  every cells: List<Cell> {
+    if is_list(list, notice, cells) {
+      any i in 0..cells.size { not is_utf8(notice[cells[i].start..cells[i].end]) }
     }
   }
 }

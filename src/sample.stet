@@ -16,6 +16,7 @@ pub type Sample {
   pub readonly item_marks: List<Mark>,
 }
   claim every mark in @marks { mark.is_text_in(@notice) }
+  claim every mark in @item_marks { mark.is_text_in(@notice) }
   claim every i in 0..@marks.size {
     every j in 0..i { @marks[i].name != @marks[j].name }
   }

@@ -14,7 +14,7 @@ test "a reading stops where the notice differs from a value or a gap" {
   frame = Matcher(list.frame())
   columns = list.columns.map(column => ColumnMatcher(column))
   notice = each("12?", "1 2 ?", "1   x?", "1 x  2;\nN?", "1 x 2;\nNo ?", "1 x 2;\nNo 3?")
-  var scout = Scout(frame, columns, notice)
+  var scout = Scout(list, frame, columns, notice)
   expect scout.explore(Cell { column: 0, start: 0, end: 1 }) == notice.size - 1
 }
 
@@ -26,7 +26,7 @@ test "asked in any order, a value's start is live just if a plain search can rea
   frame = Matcher(list.frame())
   columns = list.columns.map(column => ColumnMatcher(column))
   notice = "1{pieces.first_items(12).map(piece => ["1", " ", ";", " 1"][piece % 4]).join("")}"
-  var scout = Scout(frame, columns, notice)
+  var scout = Scout(list, frame, columns, notice)
   for (column, position) in questions {
     start = position % notice.size
     if notice[start] != '1' { continue }

@@ -104,6 +104,20 @@ fn Sorter.sort(edit self, extractor: Extractor, path: Str, name: Str, contents: 
       and values == found
   }
 
+  // With a list, a record's items are written once, and no other file's are.
+  claim write_items.calls.size <= 1
+  claim if succeeds {
+    (write_items called) == (extractor.list is not none and write_record called)
+  }
+
+  claim before write_items(_, source, values, columns) {
+    source == path
+      and extractor.list?.rule.columns.size == columns
+      and contents is :notice(file)
+      and extractor.read(notice_in(file)) is :record(_, found)
+      and values == found
+  }
+
   claim before write_reason {
     if contents is :notice(file) { extractor.read(notice_in(file)) is :set_aside(_) }
   }
