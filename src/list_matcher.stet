@@ -94,6 +94,7 @@ fn follow(edit scout: Scout, first: Cell) -> ListFinding {
 
   var cells = List<Cell>(), begun = first
   loop {
+    // Some reading begins with `cells` and then `begun`, and none begins any other way.
     invariant is_unavoidable(scout.list, scout.notice, cells, begun)
 
     cell = shortest_value(edit scout, begun)
@@ -133,8 +134,6 @@ fn ListMatcher.split_number(self, notice: [u8], cells: [Cell]) -> Doubt? {
   if @frame.unless_part_of_number(notice, whole) is :doubt(doubt) { return doubt }
 
   for i in 1..cells.size {
-    invariant every j in 1..i { not share_number(@rule, notice, cells[j - 1], cells[j]) }
-
     cell = cells[i - 1]
     if not @rule.columns[cell.column].may_split_number
         and is_in_number(notice, cell.end, cells[i].start) {

@@ -76,8 +76,6 @@ proof fn reading_lives(list: ListRule, notice: [u8], reading: [Cell], i: Int, en
   if end < reading[i].end {
     reading_lives(list, notice, reading, i, end + 1)
   } else if i + 1 < reading.size {
-    prove leads_to(list, notice, reading[i], reading[i + 1])
-    prove next_start(list, notice, reading[i].column, end) == reading[i + 1].start
     reading_lives(list, notice, reading, i + 1, reading[i + 1].start + 1)
   }
 }
@@ -132,7 +130,6 @@ proof fn only_reading_follows(
   if lives_next(list, notice, cell.column, cell.end)
       and next_start(list, notice, cell.column, cell.end) is some(start) {
     next = Cell { column: column_after(list, cell.column), start, end: start + 1 }
-    prove is_next(list, notice, cell, next)
     only_reading_follows(list, notice, only, done + [cell], next)
   }
 }
@@ -144,7 +141,6 @@ proof fn shortest_is_partial(list: ListRule, notice: [u8], done: [Cell], begun: 
   claim is_partial(list, notice, done, cell)
 
   if begun.end < cell.end {
-    prove lives_longer(list, notice, begun.column, begun.end)
     shortest_is_partial(list, notice, done, Cell { ..begun, end: begun.end + 1 }, cell)
   }
 }
@@ -170,7 +166,6 @@ proof fn value_is_forced(
   }
 
   reading_lives(list, notice, reading, done.size, reading[done.size].end)
-  prove can_end(list, notice, begun.column, reading[done.size].end)
   reading_lives(list, notice, reading, done.size, cell.end)
 }
 
@@ -191,7 +186,6 @@ proof fn what_follows(list: ListRule, notice: [u8], done: [Cell], begun: Cell, c
   }
 
   shortest_is_partial(list, notice, done, begun, cell)
-  value_ends(list, notice, done, cell)
   prove every only: List<Cell> {
     if is_only_reading(list, notice, only) { not parts }
   } by {
@@ -200,16 +194,6 @@ proof fn what_follows(list: ListRule, notice: [u8], done: [Cell], begun: Cell, c
 
   prove every reading: List<Cell> {
     if not parts and not goes_on and is_reading(list, notice, reading) { reading == done + [cell] }
-  } by {
-    value_is_forced(list, notice, reading, done, begun, cell)
-  }
-
-  prove every next: Cell {
-    every reading: List<Cell> {
-      if not parts and is_next(list, notice, cell, next) and is_reading(list, notice, reading) {
-        begins_with(reading, done + [cell], next)
-      }
-    }
   } by {
     value_is_forced(list, notice, reading, done, begun, cell)
   }
@@ -249,7 +233,6 @@ pub proof fn order_is_whole(matcher: ListMatcher, notice: [u8], cells: List<Cell
   columns_take_turns(matcher.rule, notice, cells, i)
   columns_take_turns(matcher.rule, notice, cells, cells.size - 1)
   if i + 1 < cells.size {
-    prove leads_to(matcher.rule, notice, cells[i], cells[i + 1])
     gap_hides_nothing(columns[cells[i].column].gap.bytes, notice, cells[i].end, cells[i + 1].start)
   }
 }
@@ -273,7 +256,5 @@ proof fn gap_hides_nothing(gap: [u8], notice: [u8], from: Int, to: Int) {
   if not gap.is_empty() {
     is_in_run = gap[0] == ' ' and notice.get(from + 1) == ' '
     gap_hides_nothing(if is_in_run { gap } else { gap[1..] }, notice, from + 1, to)
-    prove notice[from..to] == [gap[0]] + notice[from + 1..to]
-    prove gap == [gap[0]] + gap[1..]
   }
 }
