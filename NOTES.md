@@ -79,20 +79,17 @@
 ## Other rules, for the list
 - A mark named `item.` and then a name is a value of that column. The first item of the first sample
   sets the columns, and ends where a name comes again. A column may have an ordinary field's name.
-- An item's value has no LF or CR, no space at either end, and no two spaces in a row.
-- The text between two columns, or from one item to the next, isn't empty, and is the same throughout.
-  In it, a run of spaces matches any run of one or more.
-- `learn` also refuses items whose columns differ, an ordinary mark inside the list, a sample with no
-  item, and samples of which none has two items. Where two samples disagree, it names both.
-- The list, from its first value to its last, has anchors, a label and padding as one value does. It
-  fits where all the text between its anchors reads as whole items. Two readings compete, even of the
-  same text, and even if one of them has part of a number. Identical items are separate items.
-- Two values with just a space, comma or full stop between digits are `part of a number`. The text
-  after a column is exempt if a sample has that shape there. Each of the list's anchors has its own
-  exemption.
-- Each of the list's anchors keeps a word of its own, if the samples share one there. That's a whole
-  word outside markup, which isn't a whole run of letters in the text from one item to the next. Case
-  counts. If either has none, as at the notice's edge, that's the list's only warning.
+- An item's value has neither an LF nor a CR, and a recipe whose column allows one is refused. So is
+  one whose `gap`, the text after a column, is empty or has two spaces in a row.
+- Where two samples' columns or gaps disagree, `learn` names both. It also refuses a sample whose own
+  list has two readings.
+- Two readings compete, even of the same text, and even if one of them has part of a number. Identical
+  items are separate items.
+- Each column's gap has its own exemption from `part of a number`, and so has each of the list's anchors.
+- Each of the list's anchors keeps a word of its own, if the samples share a whole one there. A word is
+  a run of letters outside markup, and is the anchor's own unless the text from one item to the next
+  has that very word. Case counts. If either has none, as at the notice's edge, that's the list's only
+  warning.
 - A doubt about the list has the field `item list`, and its row follows those of the ordinary fields.
   `competing values` quotes a value of each reading, where they first differ. `no value fits` quotes
   where the reading that covers the most text stopped, even partway through the text after a value.

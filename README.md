@@ -73,6 +73,50 @@ samples teach no recipe, a notice can't be read, or a subfolder can't be listed 
 turn. It exits with 2 for any other problem. If there's no records.csv, the run didn't finish, so
 remove the folder and run it again.
 
+## Extract each order's items
+
+Mark every item of each sample, with names that begin `item.`. Those are the columns of the recipe's
+one list, and it needs no ordinary fields.
+
+    Items:
+    {{item.qty=2}} x {{item.name=Blue mug}}   £{{item.price=4.00}}
+    {{item.qty=1}} x {{item.name=Tray}}      £{{item.price=12.50}}
+
+    Total: £{{total=20.50}}
+
+`learn` refuses the samples unless all of these hold:
+- Each has an item, and one has at least two. No ordinary mark is inside the list.
+- All the items have the same columns, in the same order. An item may span lines.
+- Each value is on one line, with no space at either end, and no two in a row.
+- There's text between any two columns, and from one item to the next, and it's the same each time.
+  In that text, a run of spaces matches any run of one or more.
+
+The table shows the list's anchors, and then the text on each side of each column.
+
+    $ tmp/glean learn example/orders/samples -o tmp/orders.json
+    field       before          after           characters
+    total       "\nTotal: £" *  "\n"            digits "."
+    item list   "\nItems:\n" *  "\n\nTotal: £"  items
+    item.qty    "\n"            " x "           digits
+    item.name   " x "           " £"            digits uppercase lowercase non_ascii " "
+    item.price  " £"            "\n"            digits "."
+
+    Learned 4 fields from 2 samples. An anchor with a * is a label, which has to occur just once.
+    $ tmp/glean extract tmp/orders.json example/orders/backlog -o tmp/orders
+    1 record with 2 items, 1 set aside for review
+    $ cat tmp/orders/items.csv
+    source file,item number,qty,name,price
+    a.txt,1,1,Tea towel,5.00
+    a.txt,2,12,Spoon,0.50
+    $ cat tmp/orders/review.csv
+    source file,field,reason
+    b.txt,item list,"no value fits: ""1 x Salt & pepper £9.00"" on line 4"
+
+The whole list is found as one value is, with anchors, a label and any padding. All the text between
+its anchors has to read as whole items, in just one way, or else the whole notice is set aside. Two
+values with just a space, comma or full stop between digits are `part of a number`, unless a sample
+has that shape there. items.csv is in the order of records.csv, and `--spreadsheet` covers it too.
+
 ## Limits
 
 Most of these can give a wrong or missing value with no warning.
@@ -91,6 +135,22 @@ Most of these can give a wrong or missing value with no warning.
   digits. It isn't seen at an apostrophe, a no-break space or a longer anchor, nor on a side where any
   sample has that shape.
 
+A list has these limits too. The first three can give wrong or missing items, and the rest only get a
+sample refused or a notice set aside.
+- **An anchor with no word of its own** may match inside the list, at a blank line or beside an item
+  that doesn't fit, and the items beyond it are then missed. `learn` warns of this. It happens if the
+  samples share no word there, apart from those between one item and the next.
+- **Only the items between the anchors** are read. If the list goes on under another heading, or after
+  a subtotal that matches its anchor, the rest is missed.
+- **Any line that fits is an item,** even a delivery charge. If only spaces divide two columns of
+  words, `Tea towel` with no colour is read as `Tea` and `towel`.
+- **Columns of words** that only spaces divide need two spaces there if either has several words, or
+  else two readings compete.
+- **One shape.** There's one list, and it can't be empty. No value can be left out or wrap, and no
+  extra line can come between items.
+- **A run of spaces never matches none,** nor a tab. So a right-aligned column needs a space even
+  before its widest value. In the list's anchors, spaces match exactly, apart from padding.
+
 ## Speed
 
 These are on four cores, with folders of 3,000 notices, of which a tenth are set aside. Most of the
@@ -102,6 +162,9 @@ time goes on opening, reading and copying files. slow/time_loads.py times builds
 | 100,000 HTML notices of 10 to 30 KB | 12 | 0.55 s, 11 MB | 2.3 s, 17 MB |
 
 Memory grows with the largest folder and the largest notices, and not with the whole backlog.
+
+A list's time grows with its length and its columns, and not with its number of readings. A notice of
+100,000 items takes 0.1 to 0.2 s, and 55 MB if it's 23 MB of HTML.
 
 ## What's checked
 
@@ -116,11 +179,15 @@ meant, in a notice that's unlike the samples.
 - A notice with a missing anchor, a second label or two competing values never becomes a record. That
   includes a label's text that starts the notice, or is indented or quoted.
 - No value includes its padding, or is part of a number on a side that the recipe doesn't exempt.
-- A notice is only set aside if the plain search has no UTF-8 value for some field, and it then has at
-  least one reason. The wording of the reasons is only tested.
+- With a list, a record has just the items that the plain search finds, in order, and each value is an
+  exact span on one line. They're the only reading of any text between the list's anchors. Each has
+  every column, and nothing lies between their values but the recipe's text and spaces.
+- A notice is only set aside if the plain search has no UTF-8 value for some field, or no such list,
+  and it then has at least one reason. The wording of the reasons, and which one a list gets, are only
+  tested.
 - Tuning the search to one notice changes no other notice's record or reasons.
 - With a recipe that the learner accepted, the search that `extract` uses turns each sample into a
-  record of just its marked values. That rests on the learner's check, below.
+  record of just its marked values and items. That rests on the learner's check, below.
 
 **Proved, about files**
 - `learn` only saves a recipe that the learner has accepted.
@@ -131,7 +198,10 @@ meant, in a notice that's unlike the samples.
   couldn't be read. It's searched without its byte-order mark, and copied with it. Reading the right
   file, putting its copy in the right folder, and passing the work to the cores and back are only
   tested.
-- `extract` only saves records.csv after it has saved review.csv, and syncs each before it's named.
+- A record's items are handed to the writer of items.csv once, and no other notice's are. Dividing
+  them into rows, numbering and counting them are only tested.
+- `extract` only saves records.csv after it has saved review.csv and any items.csv, and syncs each
+  before it's named.
 
 **Checked on every run**
 - Before the learner accepts a recipe, it applies it to every sample, and requires each value to be
@@ -144,11 +214,12 @@ meant, in a notice that's unlike the samples.
 - Reading the marks and refusing bad ones, leaving out a sample's byte-order mark, the order of the
   rows, and writing the CSV.
 - Choosing good anchors, padding and exemptions, telling words from markup, and the warnings.
+- That a list's anchors keep a word of their own, and that 100,000 items are read quickly.
 - That a new output folder is private, and an old one keeps its permissions.
 - That a run goes on past a subfolder that can't be listed, on a simulated disk.
 - That a whole run leaves each notice in exactly one place.
 - That neither command changes a sample, a notice or an earlier result, wherever `-o` leads.
 - That a crash, a failing disk or a second run never leaves records.csv beside a partial pile. Crashes
-  and failing disks are also tried on a backlog of several batches.
+  and failing disks are also tried on a backlog of several batches, with and without items.
 - That a folder which is renamed at any point of a run is read or reported.
 - That the built program agrees with regular expressions, on 20,000 generated notices.

@@ -38,6 +38,15 @@ for name in c.txt d.txt e.txt; do cmp "$example/backlog/$name" "results/review/$
 ls -ld results > listing
 expect_text listing drwx------
 
+expect_exit 0 "$PROGRAM" learn "$example/orders/samples" -o orders.json
+expect_exit 0 "$PROGRAM" extract orders.json "$example/orders/backlog" -o orders
+expect_text out '1 record with 2 items, 1 set aside for review'
+diff - orders/items.csv <<'END'
+source file,item number,qty,name,price
+a.txt,1,1,Tea towel,5.00
+a.txt,2,12,Spoon,0.50
+END
+
 # The pile is a backlog too.
 expect_exit 0 "$PROGRAM" extract recipe.json results/review -o again
 expect_text out '0 records, 3 set aside for review'
