@@ -1,9 +1,10 @@
 # Notes
 
 ## Open questions
-- Should a run of spaces between items also match none? Quantities that are right-aligned at the very
-  start of a line have a space before ` 2` and none before `10`. For now those texts differ, so such a
-  sample is refused, and such a notice is set aside.
+- What should `learn` do if `--allow` gives a sample a second value or reading, as `name=,` does in
+  `Hello {{name=Ann}}, thanks, Cy` if the anchor after it is `, `? The anchors mustn't change, and rule 1
+  forbids that recipe. For now it saves nothing, names the sample and what was allowed, and exits with
+  1, as for other samples that teach no recipe.
 
 ## Rules that must always hold
 1. A recipe is only accepted if it finds exactly the values and items that I marked, in every sample.
@@ -16,6 +17,9 @@
 6. A run that was cut short never looks finished.
 7. An order is whole or set aside. Every record has each item between its list's anchors, once and in
    order, and no other notice has any.
+8. What I allow for one field or column is added to no other. Only its characters grow, and without
+   `--allow`, the recipe and the output are just what the samples teach.
+9. A bad `--allow` saves nothing, and leaves my earlier recipe as it was.
 
 ## Other rules
 - Samples are UTF-8. Hidden files among them are ignored, and a subfolder is an error.
@@ -57,7 +61,10 @@
   learned. Mark the whole address.
 - A digit in a marked value allows every digit, a capital every ASCII capital, and a non-ASCII
   character every other. A lowercase letter allows all letters and non-ASCII characters. Spaces and
-  punctuation are only allowed if a sample's value has them.
+  punctuation are only allowed if a sample's value or an `--allow` has them.
+- In `--allow`, DEL is a control character, and a byte that isn't UTF-8 counts as a non-ASCII
+  character. It changes no exemption from `part of a number`. Its names are checked once the marks have
+  been read, before anything is learned.
 - Notices are compared byte for byte, so case, spacing and CR LF line endings all count as layout.
   Nothing is decoded, whether it's HTML or quoted-printable mail.
 - One byte-order mark at the start of a sample or a notice isn't part of its text. A copy in the pile
@@ -81,6 +88,8 @@
   sets the columns, and ends where a name comes again. A column may have an ordinary field's name.
 - An item's value has neither an LF nor a CR, and a recipe whose column allows one is refused. So is
   one whose `gap`, the text after a column, is empty or has two spaces in a row.
+- A run of spaces never matches none, so the text before ` 2` differs from that before `10` at the very
+  start of a line. Such a sample is refused, and such a notice is set aside.
 - Where two samples' columns or gaps disagree, `learn` names both. It also refuses a sample whose own
   list has two readings.
 - Two readings compete, even of the same text, and even if one of them has part of a number. Identical
