@@ -21,3 +21,14 @@ pub fn characters_of(values: [Str]) -> (List<CharClass>, Text) {
 
   (CharClass.all.filter(class => classes.has(class)), symbols)
 }
+
+// Returns what these classes and symbols grow to, with one more value.
+pub fn with_characters_of(
+  value: Str,
+  classes: [CharClass],
+  symbols: Str,
+) -> (List<CharClass>, Text) {
+  if value.is_empty() { return (classes, symbols) }
+  (added, all_symbols) = characters_of([value, symbols])
+  (CharClass.all.filter(class => classes.has(class) or added.has(class)), all_symbols)
+}
