@@ -1,4 +1,5 @@
 // Learns a recipe from marked samples.
+import ./allowance { Allowance, BadAllowance, widen }
 import ./anchors { Reach }
 import ./characters { characters_of }
 import ./extractor { Extractor }
@@ -7,7 +8,7 @@ import ./list_matcher { ListMatcher }
 import ./markup
 import ./matcher { Matcher, Span }
 import ./meaning { is_list, is_value }
-import ./recipe { Columns, FieldName, ListRule, Recipe, Rule, Side, list_title }
+import ./recipe { Columns, FieldName, ListRule, Recipe, Rule, Side, column_prefix, list_title }
 import ./sample { Sample }
 import ./scout { Cell }
 
@@ -17,6 +18,7 @@ pub type Refusal =
   | no_fixed_text(field: Text, side: Side)
   | ambiguous(field: Text, file: Text)
   | ambiguous_list(file: Text)
+  | allows_too_much(names: List<Text>, file: Text)
 
 pub Refusal is Shown {
   fn text(self) -> Text {
@@ -29,18 +31,53 @@ pub Refusal is Shown {
         + "Mark a larger value that's next to some fixed words"
       :ambiguous_list(file) => "{file}: the {list_title} has a second reading, in which it starts "
         + "or ends elsewhere, or its values are divided another way"
+      :allows_too_much(names, file) => "{file}: with --allow for {names.join(", ")}, this sample "
+        + "can be read in a second way. Allow fewer characters, or mark a sample that has them"
     }
   }
 }
 
-// The recipe's fields are in the order of the first sample's marks.
-pub fn learn(samples: [Sample]) -> Recipe {
+// The recipe's fields are in the order of the first sample's marks. The allowances are added last,
+// so that they can't affect its anchors.
+pub fn learn(samples: [Sample], allowances: [Allowance] = []) -> Recipe {
   claim if succeeds {
     every sample in samples {
       is_reproduced(sample, result.fields) and are_items_reproduced(sample, result.list)
     }
   }
 
+  for allowance in allowances {
+    if not samples.any(sample => sample.has_mark(allowance.name)) {
+      fail BadAllowance { name: allowance.name, problem: :unmarked }
+    }
+  }
+
+  recipe = widen(learn_from_marks(samples), allowances)
+  for sample in samples {
+    blamed = names_in_doubt(recipe, sample, allowances)
+    if not blamed.is_empty() { fail Refusal.allows_too_much(blamed, sample.file) }
+    if not reproduces(recipe, sample) { panic("each rule was tried on every sample") }
+    if not reproduces_items(recipe.list, sample) { panic("the list was tried on every sample") }
+  }
+
+  recipe
+}
+
+// More characters may give a sample a second value or reading. Returns the first widened field that
+// has one, or else all the widened columns if the list has one.
+fn names_in_doubt(recipe: Recipe, sample: Sample, allowances: [Allowance]) -> List<Text> {
+  names = Set.of(allowances.map(allowance => allowance.name))
+  for rule in recipe.fields {
+    if names.has(rule.name) and Matcher(rule).find(sample.notice) is :doubt(_) {
+      return [rule.name]
+    }
+  }
+
+  columns = names.keys().filter(name => name.starts_with(column_prefix))
+  if columns.is_empty() or reproduces_items(recipe.list, sample) { [] } else { columns }
+}
+
+fn learn_from_marks(samples: [Sample]) -> Recipe {
   var names = List<FieldName>()
   for sample in samples {
     for mark in sample.marks { names.push_unique(mark.name) }
@@ -53,19 +90,12 @@ pub fn learn(samples: [Sample]) -> Recipe {
   }
 
   if names.is_empty() and list is none { fail Refusal.no_marks }
-  recipe = Recipe {
+  Recipe {
     fields: names.map(name => {
       learn_rule(:field(name), samples.map(sample => example_of(sample, name)))
     }),
     list,
   }
-
-  for sample in samples {
-    if not reproduces(recipe, sample) { panic("each rule was tried on every sample") }
-    if not reproduces_items(recipe.list, sample) { panic("the list was tried on every sample") }
-  }
-
-  recipe
 }
 
 // Whether each mark has a rule, and a plain search finds each rule's value just where it's marked.

@@ -386,3 +386,51 @@ test "wherever a blank line is put, an order is whole or set aside" {
     :set_aside(_) => expect rows.has("")
   }
 }
+
+fn learn_allowing(arguments: [Str], texts: [Str]) -> Recipe {
+  samples = List.filled_by(texts.size, i => Sample.parse("s{i + 1}", with_items(texts[i])))
+  learn(samples, arguments.map(argument => Allowance.parse(argument)))
+}
+
+test "an allowance has to have the very name of some mark" {
+  name = each("", "ID", "id ", "a", "item.id", "item.", "item.item.a", "list", "item list")
+  expect learn_allowing(
+    ["id=-", "{name}=-", "item.a=-"],
+    [`No {{id=7}}: [a=1],[a=2]; End`],
+  ) fails BadAllowance { problem: :unmarked, .. }
+}
+
+test "an allowance for a name that only some samples mark isn't the problem" {
+  expect learn_allowing(["n=-"], ["a 1.", `a {{n=1}}.`]) fails Refusal.unmarked("n", "s1")
+}
+
+test "an allowance that gives a sample a second value is refused, and no anchor grows to suit it" {
+  greetings = [`Hello {{name=Ann}}, 1 item`, `Hello {{name=Bob}}, 1 item, Cy`]
+  expect learn_allowing(["name=, "], greetings).fields[0].after == ", "
+  expect learn_allowing(["name=, ", "name=1"], greetings) fails :allows_too_much(["name"], "s2")
+}
+
+test "an allowance that gives a sample's list a second reading is refused" {
+  texts = [`No {{id=7}}|Items:|[a=Blue mug] [b=Red]|[a=Jug] [b=Oak]|End`]
+  expect learn_allowing(["item.b=-"], texts).list?.columns[1].symbols == "-"
+  expect learn_allowing(["id=-", "item.b=-", "item.b= "], texts) fails :allows_too_much(
+    ["item.b"],
+    "s1",
+  )
+}
+
+test "by a plain search, an allowance is refused just if it would lose a marked value" (
+  before: List<Bit>,
+  after: List<Bit>,
+  fillings: List<Filling>,
+) {
+  samples = fillings.first_items(3).map(filling => filling.sample(text_of(before), text_of(after)))
+  narrow = learn(samples) catch _ { return }
+  allowances = [Allowance { name: "v", characters: each(": ", "7 ", "a:", "a7: ") }]
+  wide = widen(narrow, allowances)
+  if samples.all(sample => plain.search(wide.fields[0], sample.notice) is not none) {
+    expect learn(samples, allowances) == wide
+  } else {
+    expect learn(samples, allowances) fails :allows_too_much(["v"], "s")
+  }
+}

@@ -3,6 +3,7 @@ import cli
 import io
 import json
 import system
+import ./allowance { BadAllowance }
 import ./extract
 import ./items { BadItems }
 import ./learn
@@ -53,6 +54,7 @@ fn run_learn(samples: Path, recipe: Path) -> u8 {
       BadMark(mark) => report_error(1, "{mark}")
       BadItems(problem) => report_error(1, "{problem}")
       Refusal(refusal) => report_error(1, "{refusal}")
+      BadAllowance(problem) => report_error(2, "{problem}")
       learn.OutputProblem(:among_samples) => {
         report_error(2, "the recipe can't be saved among the samples")
       }

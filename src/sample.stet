@@ -96,6 +96,14 @@ fn item_problem(value: Str) -> MarkProblem? {
   }
 }
 
+// The name is as it's written in a mark, so a column's has its prefix.
+pub fn Sample.has_mark(self, name: Str) -> Bool {
+  match name.strip_prefix(column_prefix) {
+    some(column) => @item_marks.any(mark => mark.name == column)
+    none => @marks.any(mark => mark.name == name)
+  }
+}
+
 // From the list's first value to its last, or none if no item is marked.
 pub fn Sample.list_span(self) -> Span? {
   Span { start: (try @item_marks.first()).span.start, end: (try @item_marks.last()).span.end }
