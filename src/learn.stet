@@ -2,6 +2,7 @@
 import io
 import json
 import unicode
+import ./allowance { Allowance }
 import ./learner
 import ./recipe { CharClass, ListRule, Recipe, Rule, Side, column_prefix, list_title }
 import ./sample { Sample }
@@ -9,7 +10,7 @@ import ./sample { Sample }
 pub type OutputProblem = among_samples | not_a_recipe
 
 // Returns a summary for the person to check.
-pub fn run(samples_folder: Path, recipe_file: Path) -> Text {
+pub fn run(samples_folder: Path, recipe_file: Path, allowances: [Allowance]) -> Text {
   // Only a recipe that the learner has just accepted is saved, and nothing else is written.
   claim before save(saved, _) { learner.learn returned saved }
   claim never uses files except [files.read, save]
@@ -19,7 +20,7 @@ pub fn run(samples_folder: Path, recipe_file: Path) -> Text {
   // Hidden files are left out, since editors and file browsers drop their own there.
   names = io.list_names(samples_folder).filter(name => not name.starts_with("."))
   samples = names.map(name => Sample.parse(name, io.read_text("{samples_folder}/{name}")))
-  recipe = learner.learn(samples)
+  recipe = learner.learn(samples, allowances)
   if not is_replaceable(recipe_file) { fail OutputProblem.not_a_recipe }
   save(recipe, recipe_file)
   summary(recipe, samples)

@@ -3,7 +3,7 @@ import cli
 import io
 import json
 import system
-import ./allowance { BadAllowance }
+import ./allowance { Allowance, BadAllowance }
 import ./extract
 import ./items { BadItems }
 import ./learn
@@ -20,7 +20,8 @@ type Command =
   | extract(recipe: cli.File, backlog: cli.File, ExtractOptions)
 
 data LearnOptions {
-  out: cli.File,  // where to save the recipe
+  out: cli.File,      // where to save the recipe
+  allow: List<Text>,  // allow these characters too, in the field NAME or a column such as item.name
 }
 
 data ExtractOptions {
@@ -29,7 +30,7 @@ data ExtractOptions {
 }
 
 Command is cli.Cli
-LearnOptions is cli.Cli { out as "-o --out RECIPE" }
+LearnOptions is cli.Cli { out as "-o --out RECIPE", allow as "--allow NAME=CHARACTERS" }
 ExtractOptions is cli.Cli { out as "-o --out FOLDER" }
 
 // Prints the message on standard error, with any control characters escaped, and returns the code.
@@ -40,7 +41,7 @@ fn report_error(exit_code: u8, message: Str) -> u8 {
 fn main() -> u8 {
   command = cli.read<Command>("glean") catch e { return cli.report(e) }
   match command {
-    :learn(samples, options) => run_learn(samples.path(), options.out.path())
+    :learn(samples, options) => run_learn(samples.path(), options.out.path(), options.allow)
     :extract(recipe, backlog, options) => {
       style: SheetStyle = if options.spreadsheet { :spreadsheet } else { :exact }
       run_extract(recipe.path(), backlog.path(), options.out.path(), style)
@@ -48,8 +49,8 @@ fn main() -> u8 {
   }
 }
 
-fn run_learn(samples: Path, recipe: Path) -> u8 {
-  summary = learn.run(samples, recipe) catch e {
+fn run_learn(samples: Path, recipe: Path, allow: [Text]) -> u8 {
+  summary = learn.run(samples, recipe, allow.map(argument => Allowance.parse(argument))) catch e {
     return match e {
       BadMark(mark) => report_error(1, "{mark}")
       BadItems(problem) => report_error(1, "{problem}")
