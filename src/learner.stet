@@ -1,5 +1,5 @@
 // Learns a recipe from marked samples.
-import ./allowance { Allowance, BadAllowance, widen }
+import ./allowance { Allowance, BadAllowance, is_widened, widen }
 import ./anchors { Reach }
 import ./characters { characters_of }
 import ./extractor { Extractor }
@@ -44,6 +44,11 @@ pub fn learn(samples: [Sample], allowances: [Allowance] = []) -> Recipe {
     every sample in samples {
       is_reproduced(sample, result.fields) and are_items_reproduced(sample, result.list)
     }
+  }
+
+  // It's the recipe that the marks alone teach, apart from the characters that were allowed.
+  claim if succeeds {
+    last learn_from_marks(samples) returned taught and is_widened(result, taught, allowances)
   }
 
   for allowance in allowances {

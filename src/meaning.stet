@@ -12,12 +12,27 @@ pub spec fn is_allowed(rule: Rule, byte: u8) -> Bool {
   is_among(rule.classes, rule.symbols.bytes, byte)
 }
 
-spec fn is_among(classes: [CharClass], symbols: [u8], byte: u8) -> Bool {
+pub spec fn is_among(classes: [CharClass], symbols: [u8], byte: u8) -> Bool {
   classes.has(:digits) and '0' <= byte <= '9'
     or classes.has(:uppercase) and 'A' <= byte <= 'Z'
     or classes.has(:lowercase) and 'a' <= byte <= 'z'
     or classes.has(:non_ascii) and byte > 127
     or symbols.has(byte)
+}
+
+// Whether this text, in a marked value or an allowance, makes its field allow the byte.
+pub spec fn brings(text: [u8], byte: u8) -> Bool {
+  any shown in text { stands_for(shown, byte) }
+}
+
+pub spec fn stands_for(shown: u8, byte: u8) -> Bool {
+  match shown {
+    '0'..='9' => byte is '0'..='9'
+    'A'..='Z' => byte is 'A'..='Z'
+    'a'..='z' => byte is 'A'..='Z' | 'a'..='z' | 128..=255
+    128..=255 => byte > 127
+    else => byte == shown
+  }
 }
 
 // Whether the anchor on this side would touch a value, or its padding, that starts or ends at `at`.
