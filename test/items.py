@@ -3,6 +3,7 @@
 import csv
 import os
 import random
+import string
 import subprocess
 import time
 
@@ -26,12 +27,12 @@ def run(*arguments):
 
 
 # Returns the summary, the rows of items.csv, and the kind of each reason in review.csv.
-def learn_and_extract(client, samples, notices):
+def learn_and_extract(client, samples, notices, options=()):
     for i, sample in enumerate(samples):
         write(f"{client}/samples/{i}", sample)
     for name, notice in notices.items():
         write(f"{client}/backlog/{name}", notice)
-    run("learn", f"{client}/samples", "-o", f"{client}/recipe.json")
+    run("learn", f"{client}/samples", "-o", f"{client}/recipe.json", *options)
     summary = run("extract", f"{client}/recipe.json", f"{client}/backlog", "-o", f"{client}/out")
     reasons = {row[0]: row[2].split(":")[0] for row in read_rows(f"{client}/out/review.csv")}
     return summary, read_rows(f"{client}/out/items.csv"), reasons
@@ -99,7 +100,21 @@ def check_many_starts():
     assert rows[LARGE:] == [["all", str(LARGE + 1), "z"], ["late", "1", "z"]]
 
 
+# The goods have every kind of punctuation, which only thousands of --allow options tell of.
+def check_allowed():
+    items = any_items(LARGE)
+    for item in items:
+        item[1] += rng.choice(string.punctuation)
+    notices = {"good": text_order(items), "refund": text_order(items + [["1", "Jug", "-6.00"]])}
+    options = [f"--allow=item.name={symbol}" for symbol in string.punctuation * 100]
+    samples = [text_sample(any_items(count)) for count in [LARGE, 1, 2, 3]]
+    _, rows, reasons = learn_and_extract("allowed", samples, notices, options)
+    assert rows == [["good", str(number), *item] for number, item in enumerate(items, 1)]
+    assert reasons == {"refund": "no value fits"}
+
+
 check_orders("text", text_order, [text_sample(any_items(count)) for count in [LARGE, 1, 2, 3]])
 check_orders("html", html_order, [html_order(marked(any_items(20)))])
 check_many_readings()
 check_many_starts()
+check_allowed()
