@@ -63,7 +63,8 @@ characters. A notice becomes a record if all of these hold:
   space, comma or full stop between two digits, unless a sample has that shape on that side.
 
 Any other notice is copied to review/. To deal with that pile, mark one of its notices as another
-sample, or as the first of a new layout, learn again, and use the pile as the backlog.
+sample, or as the first of a new layout, or else allow more characters, as below. Then learn again, and
+use the pile as the backlog.
 
 Values are written exactly as they appear. If the sheets will be opened in a spreadsheet, add
 `--spreadsheet`, which marks them as UTF-8 and puts a `'` before anything that could run as a formula.
@@ -117,10 +118,37 @@ its anchors has to read as whole items, in just one way, or else the whole notic
 values with just a space, comma or full stop between digits are `part of a number`, unless a sample
 has that shape there. items.csv is in the order of records.csv, and `--spreadsheet` covers it too.
 
+## Allow more characters
+
+A field or column only allows the kinds of character that its marked values have. If you expect others,
+give `learn` the option `--allow NAME=CHARACTERS`, as often as you like. This lets `Salt & pepper` in.
+
+    $ tmp/glean learn example/orders/samples -o tmp/orders.json --allow "total=," --allow "item.name=&,()"
+    field       before          after           characters
+    total       "\nTotal: £" *  "\n"            digits ",."
+    item list   "\nItems:\n" *  "\n\nTotal: £"  items
+    item.qty    "\n"            " x "           digits
+    item.name   " x "           " £"            digits uppercase lowercase non_ascii " &(),"
+    item.price  " £"            "\n"            digits "."
+
+    Learned 4 fields from 2 samples. An anchor with a * is a label, which has to occur just once.
+
+NAME ends at the first `=`. Each character after that stands for itself, with no ranges or escapes, and
+adds what it would in a marked value, so one digit allows every digit. The anchors, labels and padding
+stay as they'd be without the option. The characters are saved in the recipe, so `extract` needs no
+option, and learning again without `--allow` drops them.
+
+`learn` saves nothing, and exits with 2, if there's no `=`, nothing follows it, one of the characters
+is an ASCII control character, or no sample marks NAME. If the characters would give a sample a second
+value or reading, it saves nothing, names that sample and exits with 1.
+
 ## Limits
 
 Most of these can give a wrong or missing value with no warning.
 - **Wrapped values.** A value that wraps is cut at its line's end, unless a sample shows one that wraps.
+- **Allowed characters** let in any text that has them, so with `()` a name may be `Ann (cancelled)`.
+  The anchors don't grow to suit them, so allowing those of the text beside a value may also get a good
+  notice set aside, for `competing values`.
 - **A changing backlog.** Don't move or remove its notices during a run, or they may be missed.
 - **Padding** is only spaces, and only before a value. It isn't learned if the samples all have equally
   many, if one has none, or if they share no text before the spaces, so mark amounts of different
@@ -188,6 +216,9 @@ meant, in a notice that's unlike the samples.
 - Tuning the search to one notice changes no other notice's record or reasons.
 - With a recipe that the learner accepted, the search that `extract` uses turns each sample into a
   record of just its marked values and items. That rests on the learner's check, below.
+- In an accepted recipe, each field and column has the characters that were learned from the marks,
+  those that were allowed for its own name, and no others. The rest of the recipe is as it was learned
+  from the marks alone.
 
 **Proved, about files**
 - `learn` only saves a recipe that the learner has accepted.
@@ -204,15 +235,16 @@ meant, in a notice that's unlike the samples.
   before it's named.
 
 **Checked on every run**
-- Before the learner accepts a recipe, it applies it to every sample, and requires each value to be
-  found exactly where it was marked. Before `learn` saves it, its text has to read back as the same
-  recipe. A recipe that you edit by hand doesn't get these checks.
+- Before the learner accepts a recipe, it applies it to every sample, with any allowed characters, and
+  requires each value to be found exactly where it was marked. Before `learn` saves it, its text has to
+  read back as the same recipe. A recipe that you edit by hand doesn't get these checks.
 - Before the sheets are saved, the files that were sorted have to number the same as those found.
 - The program can only write to the path that `-o` names.
 
 **Only tested**
 - Reading the marks and refusing bad ones, leaving out a sample's byte-order mark, the order of the
   rows, and writing the CSV.
+- Reading each `--allow`, refusing the bad ones and no others, and the order of the table's characters.
 - Choosing good anchors, padding and exemptions, telling words from markup, and the warnings.
 - That a list's anchors keep a word of their own, and that 100,000 items are read quickly.
 - That a new output folder is private, and an old one keeps its permissions.
