@@ -196,48 +196,49 @@ A list's time grows with its length and its columns, and not with its number of 
 
 ## What's checked
 
-The *plain search* is src/meaning.stet, which says what a rule means without using the program's
-code. The proofs about answers cover calls that return. Only the pass that finds the labels is also
-proved never to crash or hang. Nothing proves that a recipe's anchors single out the value that you
-meant, in a notice that's unlike the samples.
+The *plain search* is src/meaning.stet. It says what a recipe means by considering every span of a
+notice, and uses none of the program's code. The proofs don't rule out a crash or a hang, except in the
+first pass over a notice, which looks for its fields' labels.
+
+Nothing proves that a recipe finds what you meant, in a notice that's unlike the samples. A value or a
+list that contains its own anchor may be cut there with no warning, as `Eva St. John` is by `". "`.
+"A second label" and "part of a number" have just the narrow meanings that Limits gives.
 
 **Proved, for any recipe and notice**
 - A record has a value for every field, and each is the exact span that the plain search finds. This
   covers all of the vector code.
-- A notice with a missing anchor, a second label or two competing values never becomes a record. That
-  includes a label's text that starts the notice, or is indented or quoted.
-- No value includes its padding, or is part of a number on a side that the recipe doesn't exempt.
-- With a list, a record has just the items that the plain search finds, in order, and each value is an
-  exact span on one line. They're the only reading of any text between the list's anchors. Each has
-  every column, and nothing lies between their values but the recipe's text and spaces.
-- A notice is only set aside if the plain search has no UTF-8 value for some field, or no such list,
-  and it then has at least one reason. The wording of the reasons, and which one a list gets, are only
-  tested.
-- Tuning the search to one notice changes no other notice's record or reasons.
-- With a recipe that the learner accepted, the search that `extract` uses turns each sample into a
-  record of just its marked values and items. That rests on the learner's check, below.
-- In an accepted recipe, each field and column has the characters that were learned from the marks,
-  those that were allowed for its own name, and no others. The rest of the recipe is as it was learned
-  from the marks alone.
+- A notice with a missing anchor, a second label or two competing values never becomes a record.
+- No value includes its padding. None is part of a number, unless the recipe permits that on that side.
+- With a list, a record has just the items that the plain search finds, in order, and there's no other
+  way to read whole items from one anchor to the other. Each item has every column, each value is an
+  exact span on one line, and only the recipe's text and spaces lie between values.
+- A notice is only set aside if the plain search fails to find some value or the list, or what it finds
+  isn't UTF-8. It then has at least one reason. The wording of the reasons, and which one a list gets,
+  are only tested.
+- glean speeds up its search by looking at a typical notice. That changes no record or reason.
+
+**Proved, about learning**
+- `--allow` adds its characters to the field or column that it names, and to no other. The rest of the
+  recipe is as the marks alone taught it.
+- `learn` only saves a recipe that has passed its checks, below.
 
 **Proved, about files**
-- `learn` only saves a recipe that the learner has accepted.
-- Once a folder's names have been read, none is dropped or repeated as they're put in order and handed
-  out. Each subfolder is visited, and is either listed or handed on to be reported. Listing a folder,
-  seeing that one has gone, and writing its row are only tested.
-- Each file that a core is handed gets one record, or a copy and some reasons, or just a reason if it
-  couldn't be read. It's searched without its byte-order mark, and copied with it. Reading the right
-  file, putting its copy in the right folder, and passing the work to the cores and back are only
-  tested.
-- A record's items are handed to the writer of items.csv once, and no other notice's are. Dividing
-  them into rows, numbering and counting them are only tested.
-- `extract` only saves records.csv after it has saved review.csv and any items.csv, and syncs each
-  before it's named.
+- Putting a folder's names in order, grouping them and handing out the groups each drop and repeat
+  nothing. Each subfolder that's queued is either listed or passed on to be reported.
+- Each file of a group gets one record, or a copy and some reasons, or just a reason if it couldn't be
+  read. It's searched without its byte-order mark, and copied with it.
+- A record's items are handed to the writer of items.csv once, and no other notice's are.
+- `extract` only saves records.csv after it has saved review.csv and any items.csv. It flushes each to
+  the disk before giving it its name.
+
+Those are proofs of single steps. The code that joins them is only tested, so it isn't proved that a
+whole run loses no notice.
 
 **Checked on every run**
-- Before the learner accepts a recipe, it applies it to every sample, with any allowed characters, and
-  requires each value to be found exactly where it was marked. Before `learn` saves it, its text has to
-  read back as the same recipe. A recipe that you edit by hand doesn't get these checks.
+- `learn` applies the recipe to every sample, with any allowed characters, and requires just the marked
+  values and items, exactly where they were marked. It's proved that `extract`'s search then finds the
+  same. The recipe's text also has to read back as the same recipe. One that you edit by hand doesn't
+  get these checks.
 - Before the sheets are saved, the files that were sorted have to number the same as those found.
 - The program can only write to the path that `-o` names.
 
@@ -247,6 +248,9 @@ meant, in a notice that's unlike the samples.
 - Reading each `--allow`, refusing the bad ones and no others, and the order of the table's characters.
 - Choosing good anchors, padding and exemptions, telling words from markup, and the warnings.
 - That a list's anchors keep a word of their own, and that 100,000 items are read quickly.
+- Listing a folder, seeing that one has gone, and writing its row.
+- Reading the right file, and putting its copy in the right folder.
+- Dividing an order's items into rows, and numbering and counting them.
 - That a new output folder is private, and an old one keeps its permissions.
 - That a run goes on past a subfolder that can't be listed, on a simulated disk.
 - That a whole run leaves each notice in exactly one place.
