@@ -863,3 +863,44 @@ test "learn's help shows --allow" with scenarios {
     expect run_command("learn --help").stdout.contains("--allow NAME=CHARACTERS")
   })
 }
+
+fn shipped(items: [Str], destination: Str, total: Str) -> Text {
+  marked("Items:\n{items.join("\n")}\nShipping {destination}\nTotal: £{total}\n")
+}
+
+test "an item that begins like the line after the list doesn't end the order" with scenarios {
+  mug = "[item.name=Blue mug]  £[item.price=4.00]"
+  tray = "[item.name=Tray]  £[item.price=12.50]"
+  jug = "Jug  £6.00"
+  files: List<(Text, Text)> = [
+    ("samples/1", shipped([mug, tray], "to Leeds", "[total=16.50]")),
+    ("samples/2", shipped(["[item.name=Jug]  £[item.price=6.00]"], "by courier", "[total=6.00]")),
+    ("backlog/a", shipped([jug, "Shipping box (large)  £9.00", "Tray  £1.00"], "to York", "16.00")),
+    (
+      "backlog/b",
+      shipped([jug, "Shipping box  £9.00", "Salt & pepper  £1.00"], "to York", "16.00"),
+    ),
+    ("backlog/c", shipped([jug, "Tray  £1.00"], "to York", "7.00")),
+  ]
+
+  with_files(files, () => {
+    expect_learned([
+      `field       before          after            characters`,
+      `total       "\nTotal: £" *  "\n"             digits "."`,
+      `item list   "Items:\n" *    "\nShipping " *  items`,
+      `item.name   "\n"            " £"             uppercase lowercase non_ascii " "`,
+      `item.price  " £"            "\n"             digits "."`,
+      "",
+      "Learned 3 fields from 2 samples. An anchor with a * is a label, which has to occur just once.",
+    ])
+    expect_extracted(
+      "1 record with 2 items, 2 set aside for review",
+      ["c,7.00"],
+      [
+        `a,item list,"repeated label: ""Jug  £6.00"" on line 2 and ""Tray  £1.00"" on line 4"`,
+        `b,item list,"repeated label: ""Jug  £6.00"" on line 2 and ""Salt & pepper  £1.00"" on line 4"`,
+      ],
+    )
+    expect item_lines()[1..] == ["c,1,Jug,6.00", "c,2,Tray,1.00"]
+  })
+}
