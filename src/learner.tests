@@ -387,6 +387,41 @@ test "wherever a blank line is put, an order is whole or set aside" {
   }
 }
 
+// Goods that begin like a line around their list, and others. No sample has an & or a bracket.
+table Goods | title: Str             | is_ordinary: Bool {
+  jug       | "Jug"                  | true
+  tray      | "Oak tray"             | true
+  pepper    | "Salt & pepper"        | false
+  box       | "Shipping box"         | false
+  large_box | "Shipping box (large)" | false
+  label     | "Goods label"          | false
+  odd_label | "Goods (label)"        | false
+}
+
+test "whatever its items are called, an order is whole or set aside" (
+  first: Goods,
+  rest: List<Goods>,
+) {
+  layout = each(
+    "Goods for you|ITEMS|Shipping ID|",
+    "ID|Goods for you\r|ITEMS\r|Shipping ID\r|",
+    "<p>Goods</p><p>ITEMS</p><p>Shipping ID</p>",
+  )
+
+  between = if layout.has('<') { "</p><p>" } else if layout.has('\r') { "\r|" } else { "|" }
+  recipe = learn(["1", "2"].map(id => {
+    items = "[name=Blue mug] £[price=4]{between}[name=Cup] £[price=5]"
+    Sample.parse("s", with_items(layout.replace("ID", id).replace("ITEMS", items)))
+  }))
+
+  goods = [first] + rest.first_items(4)
+  items = goods.map(item => "{item.title} £6").join(between)
+  match Extractor(recipe).read(lines(layout.replace("ID", "3").replace("ITEMS", items))) {
+    :record(_, found) => expect found.join(";") == goods.map(item => "{item.title};6").join(";")
+    :set_aside(_) => expect not goods.all(item => item.is_ordinary)
+  }
+}
+
 fn learn_allowing(arguments: [Str], texts: [Str]) -> Recipe {
   samples = List.filled_by(texts.size, i => Sample.parse("s{i + 1}", with_items(texts[i])))
   learn(samples, arguments.map(argument => Allowance.parse(argument)))
