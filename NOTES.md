@@ -1,10 +1,9 @@
 # Notes
 
 ## Open questions
-- What should `learn` do if `--allow` gives a sample a second value or reading, as `name=,` does in
-  `Hello {{name=Ann}}, thanks, Cy` if the anchor after it is `, `? The anchors mustn't change, and rule 1
-  forbids that recipe. For now it saves nothing, names the sample and what was allowed, and exits with
-  1, as for other samples that teach no recipe.
+- Should `learn` warn of a list whose last anchor has a word of its own, but occurs twice in a sample?
+  Rule 1 forbids making it a label, and its text mustn't change, so an item that begins like it can
+  still end an order, against rule 7. For now there's no warning, and only the missing `*` shows it.
 
 ## Rules that must always hold
 1. A recipe is only accepted if it finds exactly the values and items that I marked, in every sample.
@@ -15,8 +14,8 @@
    can't be read, or a folder that can't be listed, is reported.
 5. My samples, my backlog and my earlier results are never changed.
 6. A run that was cut short never looks finished.
-7. An order is whole or set aside. Every record has each item between its list's anchors, once and in
-   order, and no other notice has any.
+7. An order is whole or set aside, even if an item begins like the line after its list. Every record
+   has each item between its list's anchors, once and in order, and no other notice has any.
 8. What I allow for one field or column is added to no other. Only its characters grow, and without
    `--allow`, the recipe and the output are just what the samples teach.
 9. A bad `--allow` saves nothing, and leaves my earlier recipe as it was.
@@ -99,6 +98,8 @@
   a run of letters outside markup, and is the anchor's own unless the text from one item to the next
   has that very word. Case counts. If either has none, as at the notice's edge, that's the list's only
   warning.
+- The recipe has a list's other label as `second_label`, and one with no such member has none. A missing
+  anchor, or a repeat of the first label, is the reason before a repeat of the second is.
 - A doubt about the list has the field `item list`, and its row follows those of the ordinary fields.
   `competing values` quotes a value of each reading, where they first differ. `no value fits` quotes
   where the reading that covers the most text stopped, even partway through the text after a value.

@@ -95,12 +95,12 @@ one list, and it needs no ordinary fields.
 The table shows the list's anchors, and then the text on each side of each column.
 
     $ tmp/glean learn example/orders/samples -o tmp/orders.json
-    field       before          after           characters
-    total       "\nTotal: £" *  "\n"            digits "."
-    item list   "\nItems:\n" *  "\n\nTotal: £"  items
-    item.qty    "\n"            " x "           digits
-    item.name   " x "           " £"            digits uppercase lowercase non_ascii " "
-    item.price  " £"            "\n"            digits "."
+    field       before          after             characters
+    total       "\nTotal: £" *  "\n"              digits "."
+    item list   "\nItems:\n" *  "\n\nTotal: £" *  items
+    item.qty    "\n"            " x "             digits
+    item.name   " x "           " £"              digits uppercase lowercase non_ascii " "
+    item.price  " £"            "\n"              digits "."
 
     Learned 4 fields from 2 samples. An anchor with a * is a label, which has to occur just once.
     $ tmp/glean extract tmp/orders.json example/orders/backlog -o tmp/orders
@@ -118,18 +118,22 @@ its anchors has to read as whole items, in just one way, or else the whole notic
 values with just a space, comma or full stop between digits are `part of a number`, unless a sample
 has that shape there. items.csv is in the order of records.csv, and `--spreadsheet` covers it too.
 
+Both anchors can be labels. Either is one if it has a word of its own, which the text between items
+lacks, and occurs just once in every sample. So if a list ends at `"\nShipping " *`, an order that has a
+`Shipping box` is set aside for a `repeated label`, which quotes each place where the list could end.
+
 ## Allow more characters
 
 A field or column only allows the kinds of character that its marked values have. If you expect others,
 give `learn` the option `--allow NAME=CHARACTERS`, as often as you like. This lets `Salt & pepper` in.
 
     $ tmp/glean learn example/orders/samples -o tmp/orders.json --allow "total=," --allow "item.name=&,()"
-    field       before          after           characters
-    total       "\nTotal: £" *  "\n"            digits ",."
-    item list   "\nItems:\n" *  "\n\nTotal: £"  items
-    item.qty    "\n"            " x "           digits
-    item.name   " x "           " £"            digits uppercase lowercase non_ascii " &(),"
-    item.price  " £"            "\n"            digits "."
+    field       before          after             characters
+    total       "\nTotal: £" *  "\n"              digits ",."
+    item list   "\nItems:\n" *  "\n\nTotal: £" *  items
+    item.qty    "\n"            " x "             digits
+    item.name   " x "           " £"              digits uppercase lowercase non_ascii " &(),"
+    item.price  " £"            "\n"              digits "."
 
     Learned 4 fields from 2 samples. An anchor with a * is a label, which has to occur just once.
 
@@ -163,11 +167,14 @@ Most of these can give a wrong or missing value with no warning.
   digits. It isn't seen at an apostrophe, a no-break space or a longer anchor, nor on a side where any
   sample has that shape.
 
-A list has these limits too. The first three can give wrong or missing items, and the rest only get a
+A list has these limits too. The first four can give wrong or missing items, and the rest only get a
 sample refused or a notice set aside.
 - **An anchor with no word of its own** may match inside the list, at a blank line or beside an item
   that doesn't fit, and the items beyond it are then missed. `learn` warns of this. It happens if the
   samples share no word there, apart from those between one item and the next.
+- **An anchor with no `*`** may do the same at an item that begins like it. It has none if some sample
+  has it twice, and `learn` doesn't warn of that. Even a label does so if the notice lacks the real line.
+  Where it's there, an item that begins like it sets a good order aside.
 - **Only the items between the anchors** are read. If the list goes on under another heading, or after
   a subtotal that matches its anchor, the rest is missed.
 - **Any line that fits is an item,** even a delivery charge. If only spaces divide two columns of

@@ -77,12 +77,17 @@ fn label_warning(title: Str, label: Side?) -> Text {
   "\nCheck {title}: {weakness}, so a change of layout may go unnoticed."
 }
 
-fn anchored_row(title: Str, rule: Rule, characters: Str) -> List<Text> {
-  [title, anchor_cell(rule, :before), anchor_cell(rule, :after), characters]
+fn anchored_row(title: Str, rule: Rule, characters: Str, second_label: Side? = none) -> List<Text> {
+  [
+    title,
+    anchor_cell(rule, :before, second_label),
+    anchor_cell(rule, :after, second_label),
+    characters,
+  ]
 }
 
 fn list_rows(list: ListRule) -> List<List<Text>> {
-  var rows: List<List<Text>> = [anchored_row(list_title, list.frame(), "items")]
+  var rows: List<List<Text>> = [anchored_row(list_title, list.frame(), "items", list.second_label)]
   var before = json.quote(list.columns[list.columns.size - 1].gap)
   for column in list.columns {
     after = json.quote(column.gap)
@@ -94,12 +99,12 @@ fn list_rows(list: ListRule) -> List<List<Text>> {
   rows
 }
 
-fn anchor_cell(rule: Rule, side: Side) -> Text {
+fn anchor_cell(rule: Rule, side: Side, second_label: Side?) -> Text {
   anchor = rule.anchor(side)
   edge = if side is :before { "the start" } else { "the end" }
   var cell: Text = if anchor.is_empty() { edge } else { json.quote(anchor) }
   if side is :before and rule.padded { cell.add(" padded") }
-  if rule.label == side { cell.add(" *") }
+  if rule.label == side or second_label == side { cell.add(" *") }
   cell
 }
 

@@ -91,7 +91,7 @@ fn learn_from_marks(samples: [Sample]) -> Recipe {
   var list: ListRule? = none
   if learn_columns(samples) is some(columns) {
     target = Target.list(columns, words_between_items(samples, columns))
-    list = ListRule(learn_rule(target, list_examples(samples)), columns)
+    list = with_second_label(ListRule(learn_rule(target, list_examples(samples)), columns), samples)
   }
 
   if names.is_empty() and list is none { fail Refusal.no_marks }
@@ -277,10 +277,25 @@ fn size_with_own_word(side: Side, examples: [Example], between_items: Set<Text>)
 
 // The list has to have been learned from these samples.
 pub fn anchors_have_own_words(list: ListRule, samples: [Sample]) -> Bool {
+  Side.all.all(side => has_own_word(list, side, samples))
+}
+
+fn has_own_word(list: ListRule, side: Side, samples: [Sample]) -> Bool {
   examples =
     list_examples(samples).map(each => if list.padded { each.without_padding() } else { each })
-  between_items = words_between_items(samples, list.columns)
-  Side.all.all(side => size_with_own_word(side, examples, between_items) is not none)
+  size_with_own_word(side, examples, words_between_items(samples, list.columns)) is not none
+}
+
+// The list's other anchor is a label too, if it has a word of its own and the samples allow that.
+fn with_second_label(take list: ListRule, samples: [Sample]) -> ListRule {
+  list.second_label = Side.all.first_where(side => {
+    matcher = Matcher(Rule { ..list.frame(), label: side })
+    list.label != side
+      and has_own_word(list, side, samples)
+      and samples.all(sample => matcher.label_doubt(sample.notice) is none)
+  })
+
+  list
 }
 
 // The kinds of label, best first. Words say more about a value than punctuation or markup does, and

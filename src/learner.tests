@@ -317,11 +317,12 @@ test "a list that has a second reading, or no fixed text, is refused" {
 test "the final check rejects a list that's wrong in any way" {
   text = "a=[n=1],[n=2]; b=1,2;"
   sample = Sample.parse("s", with_items(text))
-  list = ListRule { ..list_from([text]), after: ";" }
+  list = ListRule { ..list_from([text]), after: ";", second_label: none }
   expect reproduces_items(list, sample)
   expect not reproduces_items(none, sample)
   expect not reproduces_items(ListRule { ..list, before: "b=" }, sample)
   expect not reproduces_items(ListRule { ..list, after: "," }, sample)
+  expect not reproduces_items(ListRule { ..list, second_label: :after }, sample)
   expect not reproduces_items(list, Sample.parse("s", with_items(text.replace("n", "m"))))
 }
 
@@ -367,6 +368,14 @@ test "part of a word isn't an anchor's own word" {
   expect learn(samples).list is some(list)
     and list.after == "\nT"
     and not anchors_have_own_words(list, samples)
+}
+
+test "a list's other anchor is a label just if it has its own word, and occurs once in each sample" {
+  tail = each("", "x|End|", "> End|")
+  list = list_from(["Items:|[n=1]|[n=2]|End|", "Items:|[n=3]|End|{tail}"])
+  expect list.label == :before and list.after == "\nEnd\n"
+  expect list.second_label == if tail == "" { :after } else { none }
+  expect list_from(["Items:|[n=1] kg|[n=2] kg;"]).second_label == none
 }
 
 test "wherever a blank line is put, an order is whole or set aside" {

@@ -1,7 +1,7 @@
 // Finds a list's items in a notice, in time that's linear in the notice's size.
 //
 // A *reading* divides all the text between the list's anchors into one or more whole items. A
-// notice has a list if the label occurs once, there's exactly one reading, and that cuts no number
+// notice has a list if each label occurs once, there's exactly one reading, and that cuts no number
 // in two.
 part proofs/list_matcher
 
@@ -9,23 +9,29 @@ import ./column { ColumnMatcher, starts_at }
 import ./matcher { Doubt, Matcher, Span }
 import ./meaning {
   begins_reading, begins_value, column_after, cuts_number, frame_of, gap_end, is_list,
-  is_only_reading, is_reading, is_start, leads_to, share_number,
+  is_only_reading, is_reading, is_start, leads_to, second_frame_of, share_number,
 }
-import ./recipe { ListRule }
+import ./recipe { ListRule, Rule }
 import ./scout { Cell, Scout, are_for, finishes, lives, lives_longer, lives_next, next_start }
 
 // The cells are the first item's values, then the second's, and so on.
 pub type ListFinding = cells(List<Cell>) | doubt(Doubt)
 
 // A list's rule that's prepared for searching.
-pub type ListMatcher { pub readonly rule: ListRule, frame: Matcher, columns: List<ColumnMatcher> }
-  claim are_for(@frame, @columns, @rule)
+pub type ListMatcher {
+  pub readonly rule: ListRule,
+  frame: Matcher,
+  second_frame: Matcher,
+  columns: List<ColumnMatcher>,
+}
+  claim are_for(@frame, @columns, @rule) and @second_frame.rule == second_frame_of(@rule)
 
 pub fn ListMatcher.new(rule: ListRule) -> ListMatcher {
   claim result.rule == rule
 
   columns = rule.columns.map(column => ColumnMatcher(column))
-  ListMatcher { rule, frame: Matcher(rule.frame()), columns }
+  second_frame = Matcher(Rule { ..rule.frame(), label: rule.second_label })
+  ListMatcher { rule, frame: Matcher(rule.frame()), second_frame, columns }
 }
 
 pub fn ListMatcher.find(self, notice: [u8]) -> ListFinding {
@@ -36,6 +42,7 @@ pub fn ListMatcher.find(self, notice: [u8]) -> ListFinding {
   }
 
   if @frame.anchor_doubt(notice) is some(doubt) { return :doubt(doubt) }
+  if @second_frame.label_doubt(notice) is some(doubt) { return :doubt(doubt) }
   finding = @only_reading(notice)
   if finding is :cells(cells) and @split_number(notice, cells) is some(doubt) {
     return :doubt(doubt)

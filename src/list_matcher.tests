@@ -49,6 +49,12 @@ test "two readings compete, whether they differ inside, at the end or at the sta
     == "1 or 2"
 }
 
+test "a second label has to occur once, even indented or quoted" {
+  notice = "Items:\n1 x Jug\nEnd\n{each("", "  ", "> ")}End"
+  expect found(goods, notice) == "1|Jug"
+  expect found(ListRule { ..goods, second_label: :after }, notice).contains("repeated_l")
+}
+
 test "of several starts, the doubt is about the longest reading" {
   rule = ListRule { ..goods, before: "\n\n", label: :after }
   expect found(rule, "\n\n1?\n\n2 x Jug\n3 x &\n\n4?\nEnd") == "stopped at &\n\n4?\nEnd"
@@ -80,7 +86,10 @@ fn expect_plain_answer(matcher: ListMatcher, notice: [u8]) {
     }
     :part_of_number(..) => expect readings.size == 1
     :nothing_fits(_) => expect readings.is_empty()
-    else => expect Matcher(rule.frame()).find(notice) == :doubt(doubt)
+    :missing_anchor(_) => expect Matcher(rule.frame()).find(notice) == :doubt(doubt)
+    else => expect [rule.label, rule.second_label].any(label => {
+      Matcher(Rule { ..rule.frame(), label }).find(notice) == :doubt(doubt)
+    })
   }
 }
 
@@ -102,7 +111,15 @@ const texts: List<Text> = [" ", ".", "\n", " x ", "; ", " ;", "\nNo ", "1"]
 fn text_for(pick: u8) -> Text { texts[pick % texts.size] }
 
 data AnyColumn { gap: u8, has_symbols: Bool, may_split_number: Bool }
-data AnyFrame { before: u8, after: u8, label: Side?, padded: Bool, may_split_number: List<Side> }
+
+data AnyFrame {
+  before: u8,
+  after: u8,
+  label: Side?,
+  second_label: Side?,
+  padded: Bool,
+  may_split_number: List<Side>,
+}
 
 test "any list, whole or damaged, gets the plain search's items" (
   frame: AnyFrame,
@@ -121,6 +138,7 @@ test "any list, whole or damaged, gets the plain search's items" (
     before: text_for(frame.before),
     after: text_for(frame.after),
     label: frame.label,
+    second_label: frame.second_label,
     padded: frame.padded and text_for(frame.before).ends_with(" "),
     may_split_number: frame.may_split_number,
     columns,

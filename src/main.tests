@@ -539,13 +539,13 @@ fn with_orders(notices: [(Text, Text)], scene: fn()) {
     write_file("samples/1", order("[order=11]", [mug, tray], "[total=20.50]"))
     write_file("samples/2", order("[order=207]", [jam], "[total=31.00]"))
     expect_learned([
-      `field       before          after           characters`,
-      `order       "Order " *      "\n"            digits`,
-      `total       "\nTotal: £" *  "\n"            digits "."`,
-      `item list   "\nItems:\n" *  "\n\nTotal: £"  items`,
-      `item.qty    "\n"            " x "           digits`,
-      `item.name   " x "           " £"            digits uppercase lowercase non_ascii " "`,
-      `item.price  " £"            "\n"            digits "."`,
+      `field       before          after             characters`,
+      `order       "Order " *      "\n"              digits`,
+      `total       "\nTotal: £" *  "\n"              digits "."`,
+      `item list   "\nItems:\n" *  "\n\nTotal: £" *  items`,
+      `item.qty    "\n"            " x "             digits`,
+      `item.name   " x "           " £"              digits uppercase lowercase non_ascii " "`,
+      `item.price  " £"            "\n"              digits "."`,
       "",
       "Learned 5 fields from 2 samples. An anchor with a * is a label, which has to occur just once.",
     ])
@@ -711,10 +711,10 @@ test "two readings of the same text compete" with scenarios {
 
   with_files(files, () => {
     expect_learned([
-      `field        before        after      characters`,
-      `item list    "Items:\n" *  "\nEnd\n"  items`,
-      `item.name    "\n"          " "        uppercase lowercase non_ascii " "`,
-      `item.colour  " "           "\n"       uppercase lowercase non_ascii " "`,
+      `field        before        after        characters`,
+      `item list    "Items:\n" *  "\nEnd\n" *  items`,
+      `item.name    "\n"          " "          uppercase lowercase non_ascii " "`,
+      `item.colour  " "           "\n"         uppercase lowercase non_ascii " "`,
       "",
       learned_two_columns,
     ])
@@ -788,12 +788,12 @@ test "--allow adds characters to a column, and not to the field of the same name
   with_files(files, () => {
     expect_learned(
       [
-        `field       before          after      characters`,
-        `name        "Name: " *      "\n"       uppercase lowercase non_ascii " "`,
-        `item list   "\nItems:\n" *  "\nEnd\n"  items`,
-        `item.qty    "\n"            " x "      digits`,
-        `item.name   " x "           " £"       digits uppercase lowercase non_ascii " &()"`,
-        `item.price  " £"            "\n"       digits "."`,
+        `field       before          after        characters`,
+        `name        "Name: " *      "\n"         uppercase lowercase non_ascii " "`,
+        `item list   "\nItems:\n" *  "\nEnd\n" *  items`,
+        `item.qty    "\n"            " x "        digits`,
+        `item.name   " x "           " £"         digits uppercase lowercase non_ascii " &()"`,
+        `item.price  " £"            "\n"         digits "."`,
         "",
         "Learned 4 fields from 1 sample. An anchor with a * is a label, which has to occur just once.",
       ],

@@ -215,6 +215,14 @@ fn Matcher.find_label(self, notice: [u8], side: Side) -> LabelFinding {
   :once(at)
 }
 
+// Returns the doubt if the rule has a label, and that's missing or repeated.
+pub fn Matcher.label_doubt(self, notice: [u8]) -> Doubt? {
+  claim (result is none) == has_one_label(@rule, notice)
+  claim if result is some(doubt) { doubt.is_true(@rule, notice) }
+
+  if @find_label(notice, try @label) is :doubt(doubt) { doubt } else { none }
+}
+
 // Returns a doubt that stands whatever lies between the anchors.
 pub fn Matcher.anchor_doubt(self, notice: [u8]) -> Doubt? {
   claim if result is some(doubt) {
@@ -224,7 +232,7 @@ pub fn Matcher.anchor_doubt(self, notice: [u8]) -> Doubt? {
     has_one_label(@rule, notice)
   }
 
-  if @label is some(side) and @find_label(notice, side) is :doubt(doubt) { return doubt }
+  if @label_doubt(notice) is some(doubt) { return doubt }
   if @before.next(notice, 0, notice.size) is none { return :missing_anchor(:before) }
   if @after.next(notice, 0, notice.size) is none { return :missing_anchor(:after) }
   none

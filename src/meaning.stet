@@ -188,6 +188,11 @@ pub spec fn frame_of(list: ListRule) -> Rule {
   }
 }
 
+// Its second label, if it has one, means what this rule's label does.
+pub spec fn second_frame_of(list: ListRule) -> Rule {
+  Rule { ..frame_of(list), label: list.second_label }
+}
+
 pub spec fn is_in_column(column: Column, byte: u8) -> Bool {
   is_among(column.classes, column.symbols.bytes, byte)
 }
@@ -265,11 +270,12 @@ pub spec fn cuts_number(list: ListRule, notice: [u8], cells: [Cell]) -> Bool {
     or any i in 1..cells.size { share_number(list, notice, cells[i - 1], cells[i]) }
 }
 
-// The list is the only reading, it cuts no number in two, and its label occurs nowhere else.
+// The list is the only reading, it cuts no number in two, and its labels occur nowhere else.
 pub spec fn is_list(list: ListRule, notice: [u8], cells: [Cell]) -> Bool {
   is_only_reading(list, notice, cells)
     and not cuts_number(list, notice, cells)
     and has_one_label(frame_of(list), notice)
+    and has_one_label(second_frame_of(list), notice)
 }
 
 pub spec fn are_texts_of(cells: [Cell], notice: [u8], texts: [Str]) -> Bool {

@@ -137,7 +137,10 @@ pub fn readings(list: ListRule, notice: [u8]) -> List<List<(Int, Int)>> {
 // Returns the start and end of each value of the list, or none if the notice has to be set aside.
 pub fn search_list(list: ListRule, notice: [u8]) -> List<(Int, Int)>? {
   rule = rule_of(list, list.columns[0])
-  if is_label_in_doubt(rule, notice) { return none }
+  for label in [list.label, list.second_label] {
+    if is_label_in_doubt(Rule { ..rule, label }, notice) { return none }
+  }
+
   [only] = readings(list, notice) else return none
   if not cut_sides(rule, notice, only[0].0, only[only.size - 1].1).is_empty() { return none }
   for i in 0..only.size - 1 {

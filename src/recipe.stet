@@ -108,11 +108,13 @@ pub const column_prefix = "item."
 // What messages call the list, in place of a field's name.
 pub const list_title = "item list"
 
-// How to find an order's items. Its other members are those of a Rule, for the whole list.
+// How to find an order's items. The members that a Rule has too apply to the whole list.
 pub data ListRule {
   before: Text,
   after: Text,
   label: Side?,
+  // Its other anchor, if that's a label too, so that the list can't be cut at an item that has it.
+  second_label: Side? = none,
   padded: Bool = false,
   may_split_number: List<Side> = [],
   columns: Columns,

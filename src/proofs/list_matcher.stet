@@ -237,6 +237,14 @@ pub proof fn order_is_whole(matcher: ListMatcher, notice: [u8], cells: List<Cell
   }
 }
 
+// Nor does an order stop at an item that begins like the line after it, if that line is a label.
+pub proof fn order_has_one_end(matcher: ListMatcher, notice: [u8], cells: List<Cell>, at: Size) {
+  require matcher.find(notice) == :cells(cells)
+  require matcher.rule.label == :after or matcher.rule.second_label == :after
+  require not matcher.rule.after.is_empty(), appears_at(notice, matcher.rule.after.bytes, at)
+  claim at == cells[cells.size - 1].end
+}
+
 spec fn without_spaces(text: [u8]) -> [u8] { text.filter(byte => byte != ' ') }
 
 proof fn columns_take_turns(list: ListRule, notice: [u8], cells: [Cell], i: Int) {
