@@ -904,3 +904,36 @@ test "an item that begins like the line after the list doesn't end the order" wi
     expect item_lines()[1..] == ["c,1,Jug,6.00", "c,2,Tray,1.00"]
   })
 }
+
+fn invoice(rows: Str) -> Text { marked("Hello\nTotal {rows}\nThank you\n") }
+
+test "a value isn't taken from a line that begins differently" with scenarios {
+  files: List<(Text, Text)> = [
+    ("samples/1", invoice("incl. 20% VAT: [gross=114.00]\nDue  £[due=114.00]")),
+    ("samples/2", invoice("incl. 20% VAT: [gross=22.00]\nDue    £[due=4.00]")),
+    ("backlog/a", invoice("incl. 20% VAT: 5.00\nDue   £14.00")),
+    ("backlog/b", invoice("incl. 20% VAT: 5.00\nDue   £14.00\nPaid  £20.00")),
+    ("backlog/c", invoice("excl. 20% VAT: 5.00\nDue   £14.00")),
+    ("backlog/d", invoice("incl. 5% VAT: 6.00\nDue    £7.00")),
+  ]
+
+  with_files(files, () => {
+    expect_learned([
+      `field  before       after              characters`,
+      `gross  "% VAT: " *  "\n"               digits "."`,
+      `due    "  £"        "\nThank you\n" *  digits "."`,
+      "",
+      "Learned 2 fields from 2 samples. An anchor with a * is a label, which has to occur just once.",
+      `The line of gross has to begin with "Total incl".`,
+      `The line of due has to begin with "Due".`,
+    ])
+    expect_extracted(
+      "2 records, 2 set aside for review",
+      ["a,5.00,14.00", "d,6.00,7.00"],
+      [
+        `b,due,"out of place: ""Paid  £20.00"" on line 4"`,
+        `c,gross,"out of place: ""Total excl. 20% VAT: 5.00"" on line 2"`,
+      ],
+    )
+  })
+}
