@@ -244,6 +244,47 @@ test "in any right-aligned column, the total comes from its own row" (
   expect extracted(recipe, notice) == total.map(amount => "{currency}{amount}")
 }
 
+// What may keep a row's title out of its value's anchors.
+const row_layouts: List<Text> = [
+  "TITLE SPACES£VALUE",
+  "TITLE ..SPACES.. VALUE",
+  "TITLE at 20% VAT: VALUE",
+  "TITLE amount of your order: VALUE",
+  "  TITLE for NAME: VALUE",
+  "<tr><td>TITLE</td><td>NAME</td><td>VALUE</td></tr>",
+]
+
+fn row_of(layout: Str, title: Str, name: Str, value: Str) -> Text {
+  spaces = " ".repeat(name.size)
+  layout
+    .replace("TITLE", title)
+    .replace("SPACES", spaces)
+    .replace("NAME", name)
+    .replace("VALUE", value)
+}
+
+test "whatever lies between its title and the total, no other row's amount is recorded" (
+  above: List<OtherRow>,
+  has_total: Bool,
+  below: List<OtherRow>,
+) {
+  layout = each(row_layouts)
+  line_break = each("\n", "\r\n")
+  recipe = learn([("Ann", `{{n=4}}`), ("Jo", `{{n=15}}`)].map(((name, mark)) => {
+    Sample.parse("s", ["Hello", row_of(layout, "Total", name, mark), "Thank you"].join(line_break))
+  }))
+
+  var rows: List<Text> = ["Hello"]
+  for row in above.first_items(2) { rows.push(row_of(layout, row.title, "Carl", "1")) }
+  if has_total { rows.push(row_of(layout, "Total", "Carl", "7")) }
+  for row in below.first_items(2) { rows.push(row_of(layout, row.title, "Carl", "2")) }
+  rows.push("Thank you")
+  match extracted(recipe, rows.join(line_break)) {
+    some(total) => expect total == "7"
+    none => expect not has_total or rows.size > 3
+  }
+}
+
 const markup_pieces: List<Text> = [
   "</td>",
   `<td style="text-align: right; font-weight: bold">`,
