@@ -6,10 +6,11 @@
   still end an order, against rule 7. For now there's no warning, and only the missing `*` shows it.
 
 ## Rules that must always hold
-1. A recipe is only accepted if it finds exactly the values and items that I marked, in every sample.
+1. A recipe is only accepted if it finds exactly the values and items that I marked, in every sample,
+   and none of them is out of place.
 2. A notice with a missing anchor or two competing values is set aside, and never guessed at.
 3. Each value of a record or an item is an exact span of its notice, and the one that a plain search
-   finds.
+   finds. No record has a value that's out of place.
 4. No notice is lost. Each is either one record or in the review pile, and never both. A file that
    can't be read, or a folder that can't be listed, is reported.
 5. My samples, my backlog and my earlier results are never changed.
@@ -56,6 +57,12 @@
   each side of it, the notice is set aside as `part of a number`. That side of the field is exempt if a
   sample has this shape there. The recipe lists such sides as `may_split_number`, and one with no such
   member has no exemption.
+- A value's line is the one on which it starts, and only an LF ends a line. An opening stops before a
+  digit of any script, or an item's value, and a word that touches one is whole. Its words have to be
+  words in every sample. It's only left out for the `before` anchor if that includes its first word, at
+  that very place, in every sample. A recipe with no `opening` member has none.
+- `out of place` is only said of a value that was found, so any other doubt comes first, apart from its
+  not being UTF-8. It quotes the value's line, as far as 200 bytes on each side of the value's start.
 - A value with no fixed text that sets it apart, such as the middle line of an address, can't be
   learned. Mark the whole address.
 - A digit in a marked value allows every digit, a capital every ASCII capital, and a non-ASCII

@@ -25,7 +25,7 @@ This learns from the samples in example/.
 
     Learned 5 fields from 3 samples. An anchor with a * is a label, which has to occur just once.
 
-Read that table, because glean only sees a change that touches an anchor or a value. A label that's
+Read that table, because glean only sees a change that touches an anchor, a value or an opening. A label that's
 the text of another line may one day stand beside some other value. So may one with no word, which
 `learn` warns of. The letters of tags (`<…>`) and entities (`&…;`) aren't words.
 
@@ -33,9 +33,15 @@ If the samples have different numbers of spaces between the same text and a valu
 right-aligned column, the table shows an anchor such as `"\nTotal " padded *`. Any further spaces
 after it are skipped.
 
-Recipes from earlier versions still open, but have no padding, and may have labels that are only
-markup. Learn one again to mend that, or if it sets good notices aside for `part of a number`, or
-for an anchor that has a byte-order mark.
+A field's *opening* is the text that every sample has at the start of the value's line, before any digit
+or marked value. It ends with its last whole word, or its third if it has more. There's none if that
+text has no word, or if the `before` anchor includes the first. `learn` names each below the table.
+
+    The line of gross has to begin with "Total incl".
+
+Recipes from earlier versions still open, and give their old answers. They may lack padding, openings
+or a list's second label, and may have labels that are only markup. Learn one again to mend that, or if
+it sets good notices aside for `part of a number`, or for an anchor that has a byte-order mark.
 
 ## Extract records
 
@@ -61,6 +67,8 @@ characters. A notice becomes a record if all of these hold:
   follows only spaces, tabs and `>` on another line. Such a line never supplies the value.
 - No value is part of a number, like the 200 of `1 200 items`. It is if one of its anchors is a single
   space, comma or full stop between two digits, unless a sample has that shape on that side.
+- No value is `out of place`, as it is if its line doesn't begin with its opening. That's checked once
+  the value has been found, so it never chooses between competing values.
 
 Any other notice is copied to review/. To deal with that pile, mark one of its notices as another
 sample, or as the first of a new layout, or else allow more characters, as below. Then learn again, and
@@ -157,6 +165,10 @@ Most of these can give a wrong or missing value with no warning.
 - **Padding** is only spaces, and only before a value. It isn't learned if the samples all have equally
   many, if one has none, or if they share no text before the spaces, so mark amounts of different
   widths. Where the words before an amount vary, a later line may still be its label.
+- **Openings** only tell lines apart by their first three words, so two lines that begin alike may be
+  confused. So may any two, if the samples' lines begin with a digit, a marked value or words that
+  vary. A digit in a tag ends an opening too. A word that the samples share by chance becomes part of it,
+  and sets good notices aside.
 - **Markup** is only known by its brackets, so the text inside `<style>` counts as words, and an address
   in `<…>` doesn't. A label may stop at its nearest word. If that's a currency, as in
   `Total</td><td>EUR 4.00`, a renamed row is still read.

@@ -4,6 +4,7 @@
 // thousands of notices. So an anchor runs to a line break, to a number, which is likely to vary, or
 // for at least three words.
 import unicode
+import ./matcher { Span }
 import ./recipe { Side }
 
 const min_words = 3
@@ -64,12 +65,17 @@ pub fn end_in_padding(contexts: [Str]) -> Bool {
   widths.size > 1 and not widths.has(0) and not propose(texts, :before, :part_words).is_empty()
 }
 
-// Returns each run of letters.
-pub fn words_of(text: Str) -> List<Text> {
-  var words = List<Text>(), previous = Char(' ')
-  for c in text.chars {
-    if begins_word(c, previous) { words.push("") }
-    if unicode.is_letter(c) { words[words.size - 1].push_char(c) }
+// Returns where each run of letters is.
+pub fn words_of(text: Str) -> List<Span> {
+  var words = List<Span>(), previous = Char(' ')
+  for (at, c) in unicode.char_indices(text) {
+    end = at + c.utf8_size()
+    if begins_word(c, previous) {
+      words.push(Span { start: at, end })
+    } else if unicode.is_letter(c) {
+      words[words.size - 1].end = end
+    }
+
     previous = c
   }
 

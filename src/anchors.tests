@@ -44,6 +44,8 @@ test "each anchor is in every sample, and extends the last" (shared: Text, a: Te
   }
 }
 
+fn words(text: Str) -> List<Text> { words_of(text).map(word => "{text[word.start..word.end]}") }
+
 test "a word is a run of letters, or one wide letter" {
-  expect words_of("2x Café-au 合計b") == ["x", "Café", "au", "合", "計", "b"]
+  expect words("2x Café-au 合計b") == ["x", "Café", "au", "合", "計", "b"]
 }

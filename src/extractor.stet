@@ -8,12 +8,16 @@ import ./meaning {
   are_texts_of, are_texts_of_list, has_anchor, has_no_usable_list, has_no_usable_value,
   is_text_of_value, is_value, label_of, line_text, opens_line,
 }
+import ./placement { line_has_opening }
 import ./recipe { Recipe, Rule, list_title }
 import ./sample { line_number }
 import ./sieve { Phrase, Places, Sieve }
 
 // How much of a notice a reason quotes on each side of a position.
 const excerpt_bytes = 40
+
+// The same, for a value that's out of place. That's enough for a whole line, unless it's very long.
+const line_bytes = 200
 
 pub data Problem { field: Text, reason: Text }
 
@@ -81,7 +85,8 @@ inline fn Field.find(self, notice: [u8], label_places: [Places]) -> Finding {
 }
 
 pub fn Extractor.read(self, notice: [u8]) -> Outcome {
-  // A record has every field, and each value is the exact span that a plain search finds.
+  // A record has every field, and each value is the exact span that a plain search finds, and
+  // is in place.
   claim if result is :record(values, _) {
     values.size == @rules.size
       and every i in 0..values.size { is_text_of_value(@rules[i], notice, values[i].bytes) }
@@ -127,7 +132,9 @@ inline fn read_fields(
     }
 
     match field.find(notice, label_places) {
-      :value(span) => if notice[span.start..span.end].utf8() is some(value) {
+      :value(span) => if not line_has_opening(field.rule, notice, span.start) {
+        problems.push(Problem { field: field.rule.name, reason: out_of_place(notice, span.start) })
+      } else if notice[span.start..span.end].utf8() is some(value) {
         values.push(value)
       } else {
         problems.push(Problem { field: field.rule.name, reason: not_utf8(notice, span.start) })
@@ -176,6 +183,10 @@ fn read_list(list: ListMatcher, notice: [u8]) -> ListOutcome {
   }
 }
 
+fn out_of_place(notice: [u8], start: Size) -> Text {
+  "out of place: {excerpt(notice, start, line_bytes)}"
+}
+
 fn not_utf8(notice: [u8], start: Size) -> Text {
   "the value on line {line_number(notice, start)} isn't UTF-8"
 }
@@ -195,9 +206,9 @@ fn explain(doubt: Doubt, rule: Rule, notice: [u8]) -> Text {
 }
 
 // Quotes the part of a line that's around a position.
-fn excerpt(notice: [u8], at: Size) -> Text {
-  left = notice[cut_point(notice, at - excerpt_bytes)..at]
-  right = notice[at..cut_point(notice, at + excerpt_bytes)]
+fn excerpt(notice: [u8], at: Size, reach: Size = excerpt_bytes) -> Text {
+  left = notice[cut_point(notice, at - reach)..at]
+  right = notice[at..cut_point(notice, at + reach)]
   start = at - (left.cut_last('\n').1 else left).size
   quote(notice, start, at + right.find_or_end('\n'))
 }

@@ -133,6 +133,44 @@ test "a whole recipe gets the plain search's answer" (
   }
 }
 
+// Returns the value, or else the reason for having none.
+fn read_due(notice: [u8]) -> Text {
+  due = Rule {
+    name: "due",
+    before: " £",
+    after: ";",
+    label: none,
+    classes: [:digits, :non_ascii],
+    symbols: "\n",
+    opening: "Due",
+  }
+
+  match Extractor(Recipe { fields: [due] }).read(notice) {
+    :record([value], _) => value
+    :set_aside([problem]) => problem.reason
+    else => panic("a field has one value or one reason")
+  }
+}
+
+test "a value is out of place unless the line that it starts on has its opening" {
+  expect read_due("Due £1;") == "1"
+  expect read_due("Hi\r\nDue now £1\n2;") == "1\n2"
+  expect read_due("Due\nPaid £1;") == `out of place: "Paid £1;" on line 2`
+  expect read_due("> Due £1;") == `out of place: "> Due £1;" on line 1`
+  latin_e: List<u8> = [0xe9]
+  expect read_due(concat([" £", latin_e, ";"])).starts_with("out of place")
+}
+
+test "an opening doesn't choose between competing values" {
+  expect read_due("Due £1;\nPaid £2;").starts_with("competing values")
+}
+
+test "a value that's out of place has its whole line quoted, unless that's very long" {
+  line = "Paid{".".repeat(100)} £1;"
+  expect read_due("{line}\n") == "out of place: \"{line}\" on line 1"
+  expect read_due("{".".repeat(5000)} £1;") == "out of place: \"{".".repeat(197)} £1;\" on line 1"
+}
+
 // What may come before "Total: " on a line, and whether that line is then a second total.
 const line_starts: List<(Text, Bool)> = [
   ("", true),

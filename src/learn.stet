@@ -58,6 +58,12 @@ fn summary(recipe: Recipe, samples: [Sample]) -> Text {
   text.add("from {samples.size.with_noun("sample", "samples")}. ")
   text.add("An anchor with a * is a label, which has to occur just once.")
   for rule in recipe.fields {
+    if rule.opening is some(opening) {
+      text.add("\nThe line of {rule.name} has to begin with {json.quote(opening)}.")
+    }
+  }
+
+  for rule in recipe.fields {
     if not learner.label_has_word(rule, samples) { text.add(label_warning(rule.name, rule.label)) }
   }
 

@@ -7,7 +7,9 @@ import ./items { learn_columns }
 import ./list_matcher { ListMatcher }
 import ./markup
 import ./matcher { Matcher, Span }
-import ./meaning { is_list, is_value }
+import ./meaning { has_opening, is_list, is_value }
+import ./openings { Head, shared_opening }
+import ./placement { line_has_opening }
 import ./recipe { Columns, FieldName, ListRule, Recipe, Rule, Side, column_prefix, list_title }
 import ./sample { Sample }
 import ./scout { Cell }
@@ -95,22 +97,30 @@ fn learn_from_marks(samples: [Sample]) -> Recipe {
   }
 
   if names.is_empty() and list is none { fail Refusal.no_marks }
-  Recipe {
-    fields: names.map(name => {
-      learn_rule(:field(name), samples.map(sample => example_of(sample, name)))
-    }),
-    list,
-  }
+  Recipe { fields: names.map(name => learn_field(name, samples)), list }
 }
 
-// Whether each mark has a rule, and a plain search finds each rule's value just where it's marked.
+fn learn_field(name: FieldName, samples: [Sample]) -> Rule {
+  examples = samples.map(sample => example_of(sample, name))
+  rule = learn_rule(:field(name), examples)
+  heads = List.filled_by(samples.size, i => {
+    Head(samples[i], examples[i].span.start, examples[i].range_of(rule.before, :before).0)
+  })
+
+  Rule { ..rule, opening: shared_opening(heads) }
+}
+
+// Whether each mark has a rule, and a plain search finds each rule's value just where it's marked,
+// and in place.
 spec fn is_reproduced(sample: Sample, rules: [Rule]) -> Bool {
   (every mark in sample.marks {
     any rule in rules { rule.name == mark.name }
   })
     and every rule in rules {
       any mark in sample.marks {
-        mark.name == rule.name and is_value(rule, sample.notice, mark.span.start, mark.span.end)
+        mark.name == rule.name
+          and is_value(rule, sample.notice, mark.span.start, mark.span.end)
+          and has_opening(rule, sample.notice, mark.span.start)
       }
     }
 }
@@ -121,6 +131,7 @@ fn reproduces(recipe: Recipe, sample: Sample) -> Bool {
   for rule in recipe.fields {
     mark = sample.marks.first_where(each => each.name == rule.name) else return false
     if Matcher(rule).find(sample.notice) != :value(mark.span) { return false }
+    if not line_has_opening(rule, sample.notice, mark.span.start) { return false }
   }
 
   sample.marks.all(mark => recipe.fields.any(rule => rule.name == mark.name))
@@ -253,7 +264,7 @@ pub fn label_has_word(rule: Rule, samples: [Sample]) -> Bool {
 }
 
 fn words_in(notice: Str, from: Size, to: Size) -> List<Text> {
-  markup.texts_outside(notice, from, to).flat_map(text => anchors.words_of(text))
+  markup.words_in(notice, from, to).map(word => "{notice[word.start..word.end]}")
 }
 
 fn words_between_items(samples: [Sample], columns: Columns) -> Set<Text> {

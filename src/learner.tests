@@ -116,6 +116,45 @@ test "a side may only split a number if a sample does so there" {
   expect extracted(recipe, "Cy 1 200.50") == none
 }
 
+// Returns the opening of the field n.
+fn opening_from(texts: [Str]) -> Text? {
+  samples = texts.map(text => Sample.parse("s", with_items(text.replace("#", `{{n=5}}`))))
+  (learn(samples).fields.first_where(rule => rule.name == "n") else panic("n is marked")).opening
+}
+
+test "an opening ends with its last whole word, or its third" {
+  expect opening_from(["Hi|Sum for Ann: #;", "Hi|Sum for Bob: #;"]) == "Sum for"
+  expect opening_from(["Sum for Ann: #;", "Sum for Anna: #;"]) == "Sum for"
+  expect opening_from(["  - Sum, (net) a: #;", "  - Sum, (net) b: #;"]) == "  - Sum, (net"
+  expect opening_from(["One two three four five six: #;"]) == "One two three"
+  expect opening_from(["合計金額です：#;"]) == "合計金"
+}
+
+test "an opening stops before a digit or a marked value" {
+  expect opening_from(["Sum at {each("2", "٢")} per cent: #;"]) == "Sum at"
+  expect opening_from(["Ref7 is: #;"]) == "Ref"
+  expect opening_from([`Sum {{to=Ann}} is: #;`]) == "Sum"
+  expect opening_from([`Goods:|Item [a=x]|Item [a=y]; sum #;`]) == "Item"
+  expect opening_from([`To: {{to=Ann|Leeds}} pays #;`]) == none
+}
+
+test "markup has no words for an opening" {
+  expect opening_from(["<p>Sum&nbsp;due</p><p>a: #;", "<p>Sum&nbsp;due</p><p>b: #;"])
+    == "<p>Sum&nbsp;due"
+  expect opening_from(["<td class>a: #;", "<td class>b: #;"]) == none
+  expect opening_from(["<td|class a>: #;", "<td|class b>: #;"]) == none
+  expect opening_from(["<Sum a: #;", "<Sum b>: #;"]) == none
+}
+
+test "there's no opening without a whole word, or if the anchor includes the first" {
+  expect opening_from(["Ann: #;", "Anna: #;"]) == none
+  expect opening_from(["Sum|#;"]) == none
+  expect opening_from(["Hi|Sum due: #;"]) == none
+  expect opening_from(["** Sum now due: #;"]) == none
+  expect opening_from(["Sum   #;", "Sum #;"]) == none
+  expect opening_from(["Sum 1 Sum: #;"]) == "Sum"
+}
+
 test "samples that teach no recipe are refused" {
   expect learn_from([]) fails :no_marks
   expect learn_from(["plain"]) fails :no_marks
@@ -131,6 +170,7 @@ test "the final check rejects a recipe that's wrong in any way" {
   expect reproduces(Recipe { fields: [rule] }, sample)
   expect not reproduces(Recipe { fields: [Rule { ..rule, before: "b=" }] }, sample)
   expect not reproduces(Recipe { fields: [Rule { ..rule, name: "m" }] }, sample)
+  expect not reproduces(Recipe { fields: [Rule { ..rule, opening: "b" }] }, sample)
   expect not reproduces(Recipe { fields: [rule, Rule { ..rule, name: "m" }] }, sample)
   expect not reproduces(Recipe { fields: [rule] }, Sample.parse("s", `a={{n=1}}; b={{m=1}};`))
 }
@@ -164,6 +204,7 @@ test "by a plain search, an accepted recipe finds every marked value" (
   for sample in samples {
     span = sample.marks[0].span
     expect plain.search(recipe.fields[0], sample.notice) == (span.start, span.end)
+    expect plain.has_opening(recipe.fields[0], sample.notice, span.start)
   }
 }
 
@@ -179,6 +220,7 @@ test "with any spaces before or in the values, an accepted recipe finds them" (
   for sample in samples {
     span = sample.marks[0].span
     expect plain.search(recipe.fields[0], sample.notice) == (span.start, span.end)
+    expect plain.has_opening(recipe.fields[0], sample.notice, span.start)
   }
 }
 

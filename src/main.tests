@@ -937,3 +937,14 @@ test "a value isn't taken from a line that begins differently" with scenarios {
     )
   })
 }
+
+test "learn names the openings before any warning" with scenarios {
+  sample = marked("[a=1] NAME\n\"Sum\" NAME = [b=2];")
+  with_files(["Ann", "Bob"].map(name => ("samples/{name}", sample.replace("NAME", name))), () => {
+    expect run_command("learn samples -o recipe").stdout.lines()[5..] == [
+      `The line of b has to begin with "\"Sum".`,
+      "Check a: its label has no word, so a change of layout may go unnoticed.",
+      "Check b: its label has no word, so a change of layout may go unnoticed.",
+    ]
+  })
+}

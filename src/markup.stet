@@ -1,5 +1,7 @@
 // Tells a notice's words from the letters of its tags and entities.
 import unicode
+import ./anchors { words_of }
+import ./matcher { Span }
 
 const openers = ascii_set("<&")
 const brackets = ascii_set("<>")
@@ -7,20 +9,29 @@ const entity_chars = ascii_set_where(c => c is 'a'..='z' | 'A'..='Z' | '0'..='9'
 
 // Whether from..to has a letter outside all markup.
 pub fn has_word(notice: Str, from: Size, to: Size) -> Bool {
-  texts_outside(notice, from, to).any(text => text.chars.any(c => unicode.is_letter(c)))
+  ranges_outside(notice, from, to)
+    .any(((start, end)) => notice[start..end].chars.any(c => unicode.is_letter(c)))
+}
+
+// Returns where in the notice the words of from..to are.
+pub fn words_in(notice: Str, from: Size, to: Size) -> List<Span> {
+  ranges_outside(notice, from, to).flat_map(((start, end)) => {
+    words_of(notice[start..end])
+      .map(word => Span { start: start + word.start, end: start + word.end })
+  })
 }
 
 // Returns the parts of from..to that are outside all markup. That takes the whole notice, since the
 // range may begin or end inside a tag.
-pub fn texts_outside(notice: Str, from: Size, to: Size) -> List<Str> {
-  var texts = List<Str>(), at: Size = 0
+fn ranges_outside(notice: Str, from: Size, to: Size) -> List<(Size, Size)> {
+  var ranges = List<(Size, Size)>(), at: Size = 0
   while at < to {
     (start, end) = next_markup(notice, at) else (to, to)
-    if from < start { texts.push(notice[max(at, from)..min(start, to)]) }
+    if from < start { ranges.push((max(at, from), min(start, to))) }
     at = end
   }
 
-  texts
+  ranges
 }
 
 // Returns the start and end of the first tag or entity that's at or after `from`.

@@ -157,19 +157,37 @@ pub spec fn has_no_value(rule: Rule, notice: [u8]) -> Bool {
   }
 }
 
+// Whether the line that has the byte at `at` starts at `line`.
+pub spec fn is_line_of(notice: [u8], at: Int, line: Int) -> Bool {
+  0 <= line <= at <= notice.size
+    and (line == 0 or notice[line - 1] == '\n')
+    and every i in line..at { notice[i] != '\n' }
+}
+
+pub spec fn has_opening(rule: Rule, notice: [u8], start: Int) -> Bool {
+  some(opening) = rule.opening else return true
+  any line: Size {
+    is_line_of(notice, start, line) and appears_at(notice, opening.bytes, line)
+  }
+}
+
 pub spec fn is_text_of_value(rule: Rule, notice: [u8], text: [u8]) -> Bool {
   any start: Size {
     any end: Size {
-      is_value(rule, notice, start, end) and notice[start..end] == text
+      is_value(rule, notice, start, end)
+        and has_opening(rule, notice, start)
+        and notice[start..end] == text
     }
   }
 }
 
-// A value that isn't UTF-8 can't go in a sheet.
+// A value that's out of place, or isn't UTF-8, can't go in a sheet.
 pub spec fn has_no_usable_value(rule: Rule, notice: [u8]) -> Bool {
   every start: Size {
     every end: Size {
-      not (is_value(rule, notice, start, end) and is_utf8(notice[start..end]))
+      not (is_value(rule, notice, start, end)
+        and has_opening(rule, notice, start)
+        and is_utf8(notice[start..end]))
     }
   }
 }

@@ -80,6 +80,13 @@ pub fn search(rule: Rule, notice: [u8]) -> (Int, Int)? {
   if cut_sides(rule, notice, only.0, only.1).is_empty() { only } else { none }
 }
 
+// Whether the line on which a value starts begins with the rule's opening, if it has one.
+pub fn has_opening(rule: Rule, notice: [u8], start: Int) -> Bool {
+  opening = rule.opening else return true
+  lines = notice.split('\n').list()
+  lines[notice[..start].count(byte => byte == '\n')].starts_with(opening)
+}
+
 // A rule with the list's anchors, and the column's characters.
 fn rule_of(list: ListRule, column: Column) -> Rule {
   Rule {

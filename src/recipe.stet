@@ -43,6 +43,8 @@ pub data Rule {
   padded: Bool = false,
   // The sides whose anchor may stand between two digits, though it's only a space, comma or point.
   may_split_number: List<Side> = [],
+  // What the line on which the value starts has to begin with.
+  opening: Text? = none,
 } where not padded or before.ends_with(" "), "a padded anchor has to end with a space"
 
 pub fn Rule.anchor(self, side: Side) -> Str {

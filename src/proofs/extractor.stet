@@ -13,6 +13,19 @@ pub proof fn record_is_no_guess(extractor: Extractor, notice: [u8], values: List
   // None of the padding is in the value.
   claim if rule.padded { values[i].bytes.first() != ' ' }
 
+  // The value is on a line that begins with its opening.
+  claim if rule.opening is some(opening) {
+    any line: Size {
+      any start: Size {
+        line <= start
+          and (line == 0 or notice.get(line - 1) == '\n')
+          and appears_at(notice, opening.bytes, line)
+          and appears_at(notice, values[i].bytes, start)
+          and not notice[line..start].has('\n')
+      }
+    }
+  }
+
   // It doesn't have the label twice.
   claim if rule.label is some(side) and not rule.anchor(side).is_empty() {
     every a: Size {
