@@ -948,3 +948,53 @@ test "learn names the openings before any warning" with scenarios {
     ]
   })
 }
+
+fn dispatch(name: Str, address: Str, total: Str) -> Text {
+  marked("Hello\nShip to {name} by courier\nAddress: {address}\nTotal: {total}\nThank you\n")
+}
+
+test "two values that share an anchor neither overlap nor drop the text between them"
+    with scenarios {
+  ann = "[first=Ann] [last=Lee]"
+  bo = "[first=Bo] [last=Chen]"
+  york = "9 Oak Lane, York"
+  files: List<(Text, Text)> = [
+    (
+      "samples/1",
+      dispatch(ann, "[street=3 Mill Road], [town=Leeds]", "[currency=EUR] [total=4.00]"),
+    ),
+    ("samples/2", dispatch(bo, "[street=12 High St], [town=Hull]", "[currency=GBP] [total=12.50]")),
+    ("backlog/a", dispatch("Eva Wood", york, "EUR 14.00")),
+    ("backlog/b", dispatch("Cher", york, "EUR 14.00")),
+    ("backlog/c", dispatch("Mary Ann Wood", york, "EUR 14.00")),
+    ("backlog/d", dispatch("Eva Wood", "Flat 2, {york}", "EUR 14.00")),
+    ("backlog/e", dispatch("Eva Wood", york, "EUR 14.00\nPaid: GBP 20.00")),
+  ]
+
+  with_files(files, () => {
+    expect_learned([
+      `field     before           after              characters`,
+      `first     "\nShip to " *   " "                uppercase lowercase non_ascii`,
+      `last      " "              " by courier\n" *  uppercase lowercase non_ascii`,
+      `street    "\nAddress: " *  ", "               digits uppercase lowercase non_ascii " "`,
+      `town      ", "             "\nTotal: " *      uppercase lowercase non_ascii`,
+      `currency  "\nTotal: " *    " "                uppercase`,
+      `total     " "              "\nThank you\n" *  digits "."`,
+      "",
+      "Learned 6 fields from 2 samples. An anchor with a * is a label, which has to occur just once.",
+      `The line of last has to begin with "Ship to".`,
+      `The line of town has to begin with "Address".`,
+      `The line of total has to begin with "Total".`,
+    ])
+    expect_extracted(
+      "1 record, 4 set aside for review",
+      ["a,Eva,Wood,9 Oak Lane,York,EUR,14.00"],
+      [
+        `b,last,"out of place: ""Ship to Cher by courier"" on line 2"`,
+        `c,last,"out of place: ""Ship to Mary Ann Wood by courier"" on line 2"`,
+        `d,town,"out of place: ""Address: Flat 2, 9 Oak Lane, York"" on line 3"`,
+        `e,total,"out of place: ""Paid: GBP 20.00"" on line 5"`,
+      ],
+    )
+  })
+}
