@@ -369,6 +369,20 @@ test "a number with any separators is read whole, or not at all" (
   expect extracted(recipe, notice) == if groups.is_empty() { number } else { none }
 }
 
+test "however many parts a line has, its record has each of them once" (picks: List<u8>) {
+  (separator, padding) = each((" ", ""), (", ", ""), (" | ", "   "), ("</td><td>", ""), ("\n", ""))
+  recipe = learn(["", padding].map(spaces => {
+    Sample.parse("s", "Hi\nShip to \{\{a=Ann}}{separator}{spaces}\{\{b=Lee}} by courier\n")
+  }))
+
+  parts = picks.first_items(4).map(pick => ["Eva", "Mary", "Wood"][pick % 3])
+  notice = "Hi\nShip to {parts.join(separator + padding)} by courier\n"
+  match Extractor(recipe).read(notice) {
+    :record(values, _) => expect values.join(";") == parts.join(";")
+    :set_aside(_) => expect parts.size != 2
+  }
+}
+
 // A sample with | for each line break, and [a=1] for an item's mark.
 fn with_items(text: Str) -> Text { lines(text).replace("[", `{{item.`).replace("]", "}}") }
 
