@@ -61,6 +61,9 @@
   digit of any script, or an item's value, and a word that touches one is whole. Its words have to be
   words in every sample. It's only left out for the `before` anchor if that includes its first word, at
   that very place, in every sample. A recipe with no `opening` member has none.
+- A field's neighbour is the one before it in the recipe, and `shares_anchor` marks the second of the two.
+  One with no such member shares none, nor does the first. Padding may follow a shared anchor. A value
+  that's out of place, or isn't UTF-8, still counts as found for its neighbour.
 - `out of place` is only said of a value that was found, so any other doubt comes first, apart from its
   not being UTF-8. It quotes the value's line, as far as 200 bytes on each side of the value's start.
 - A value with no fixed text that sets it apart, such as the middle line of an address, can't be

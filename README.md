@@ -39,9 +39,9 @@ text has no word, or if the `before` anchor includes the first. `learn` names ea
 
     The line of gross has to begin with "Total incl".
 
-Recipes from earlier versions still open, and give their old answers. They may lack padding, openings
-or a list's second label, and may have labels that are only markup. Learn one again to mend that, or if
-it sets good notices aside for `part of a number`, or for an anchor that has a byte-order mark.
+Recipes from earlier versions still open, and give their old answers. They may lack padding, openings,
+shared anchors or a list's second label, and may have labels that are only markup. Learn one again to mend
+that, or if it sets good notices aside for `part of a number`, or for an anchor that has a byte-order mark.
 
 ## Extract records
 
@@ -67,8 +67,10 @@ characters. A notice becomes a record if all of these hold:
   follows only spaces, tabs and `>` on another line. Such a line never supplies the value.
 - No value is part of a number, like the 200 of `1 200 items`. It is if one of its anchors is a single
   space, comma or full stop between two digits, unless a sample has that shape on that side.
-- No value is `out of place`, as it is if its line doesn't begin with its opening. That's checked once
-  the value has been found, so it never chooses between competing values.
+- No value is `out of place`. It is if its line doesn't begin with its opening. And where one field's
+  `after` anchor and the next one's `before` anchor are the very same stretch of every sample, as the
+  space is in `{{first=Ann}} {{last=Lee}}`, the second value is out of place unless they're so in the
+  notice. Both are checked once the values are found, and never choose between competing ones.
 
 Any other notice is copied to review/. To deal with that pile, mark one of its notices as another
 sample, or as the first of a new layout, or else allow more characters, as below. Then learn again, and
@@ -169,6 +171,9 @@ Most of these can give a wrong or missing value with no warning.
   confused. So may any two, if the samples' lines begin with a digit, a marked value or words that
   vary. A digit in a tag ends an opening too. A word that the samples share by chance becomes part of it,
   and sets good notices aside.
+- **Neighbours** are only kept together if the text between them is the whole of both anchors, apart from
+  padding. They aren't if it varies, even in its number of spaces, or either anchor is just a part of it,
+  or one of them is the list. `Mary Ann`, with no last name, is still read as `Mary` and `Ann`.
 - **Markup** is only known by its brackets, so the text inside `<style>` counts as words, and an address
   in `<…>` doesn't. A label may stop at its nearest word. If that's a currency, as in
   `Total</td><td>EUR 4.00`, a renamed row is still read.

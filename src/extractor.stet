@@ -5,10 +5,10 @@ import json
 import ./list_matcher { ListMatcher }
 import ./matcher { Doubt, Finding, Matcher, Span }
 import ./meaning {
-  are_texts_of, are_texts_of_list, has_anchor, has_no_usable_list, has_no_usable_value,
+  are_texts_of, are_texts_of_list, come_apart, has_anchor, has_no_usable_list, has_no_usable_value,
   is_text_of_value, is_value, label_of, line_text, opens_line,
 }
-import ./placement { line_has_opening }
+import ./placement { is_in_place }
 import ./recipe { Recipe, Rule, list_title }
 import ./sample { line_number }
 import ./sieve { Phrase, Places, Sieve }
@@ -92,6 +92,10 @@ pub fn Extractor.read(self, notice: [u8]) -> Outcome {
       and every i in 0..values.size { is_text_of_value(@rules[i], notice, values[i].bytes) }
   }
 
+  claim if result is :record(..) {
+    every i in 1..@rules.size { not come_apart(@rules[i - 1], @rules[i], notice) }
+  }
+
   // It has the items of the plain search's list, all of them and in order.
   claim if result is :record(_, item_values) {
     if @list is some(list) {
@@ -101,12 +105,13 @@ pub fn Extractor.read(self, notice: [u8]) -> Outcome {
     }
   }
 
-  // A notice is only set aside if a plain search has no usable list, or value for some field, and
-  // then a reason is given.
+  // A notice is only set aside if a plain search has no usable list, or value for some field, or
+  // two values come apart, and then a reason is given.
   claim if result is :set_aside(problems) {
     problems.size > 0
       and (@list is some(list) and has_no_usable_list(list.rule, notice)
-        or any i in 0..@rules.size { has_no_usable_value(@rules[i], notice) })
+        or (any i in 0..@rules.size { has_no_usable_value(@rules[i], notice) })
+        or any i in 1..@rules.size { come_apart(@rules[i - 1], @rules[i], notice) })
   }
 
   read_fields(@fields, @list, notice, @sieve.find(notice))
@@ -121,18 +126,27 @@ inline fn read_fields(
 ) -> Outcome {
   proved require every i in 0..fields.size { fields[i].has_places_in(label_places, notice) }
 
-  var values = List<Str>(), problems = List<Problem>()
+  var values = List<Str>(), problems = List<Problem>(), previous: Span? = none
   values.reserve(fields.size)
   for at, field in fields {
     invariant values.size + problems.size == at
     invariant if problems.is_empty() {
-      every i in 0..at { is_text_of_value(fields[i].rule, notice, values[i].bytes) }
+      (every i in 0..at { is_text_of_value(fields[i].rule, notice, values[i].bytes) })
+        and every i in 1..at { not come_apart(fields[i - 1].rule, fields[i].rule, notice) }
     } else {
-      any i in 0..at { has_no_usable_value(fields[i].rule, notice) }
+      (any i in 0..at { has_no_usable_value(fields[i].rule, notice) })
+        or any i in 1..at { come_apart(fields[i - 1].rule, fields[i].rule, notice) }
     }
 
-    match field.find(notice, label_places) {
-      :value(span) => if not line_has_opening(field.rule, notice, span.start) {
+    invariant if previous is some(span) {
+      at > 0 and is_value(fields[at - 1].rule, notice, span.start, span.end)
+    } else {
+      at == 0 or not problems.is_empty()
+    }
+
+    finding = field.find(notice, label_places)
+    match finding {
+      :value(span) => if not is_in_place(field.rule, notice, span, previous) {
         problems.push(Problem { field: field.rule.name, reason: out_of_place(notice, span.start) })
       } else if notice[span.start..span.end].utf8() is some(value) {
         values.push(value)
@@ -146,6 +160,8 @@ inline fn read_fields(
         })
       }
     }
+
+    previous = if finding is :value(span) { span } else { none }
   }
 
   var item_values = List<Str>()

@@ -171,6 +171,52 @@ test "a value that's out of place has its whole line quoted, unless that's very 
   expect read_due("{".".repeat(5000)} £1;") == "out of place: \"{".".repeat(197)} £1;\" on line 1"
 }
 
+// A first and a last name, whose line begins with "To".
+fn name_rules(padded: Bool) -> List<Rule> {
+  first = Rule {
+    name: "first",
+    before: ":",
+    after: " ",
+    label: :before,
+    classes: [:lowercase],
+    symbols: "",
+    opening: "To",
+  }
+
+  last = Rule { ..first, name: "last", before: " ", after: ";", label: :after, padded }
+  [first, Rule { ..last, shares_anchor: true }]
+}
+
+fn name_problems(notice: Str) -> List<Text> {
+  :set_aside(found) = Extractor(Recipe { fields: name_rules(false) }).read(notice) else return []
+  found.map(problem => "{problem.field}: {problem.reason.cut(':').0}")
+}
+
+test "a value is only out of place for its neighbour if both are found, and has one reason" {
+  expect name_problems("To:a b;") == []
+  expect name_problems("To:a b c;") == ["last: out of place"]
+  expect name_problems("To a b c;") == ["first: missing anchor"]
+  expect name_problems("To:a \nBy c;") == ["last: out of place"]
+  expect name_problems("By:a \nTo c;") == ["first: out of place", "last: out of place"]
+}
+
+test "in every short notice, just the plain search's misplaced values are out of place" {
+  rules = name_rules(each(false, true))
+  reader = Extractor(Recipe { fields: rules })
+  var middles: List<Text> = [""]
+  for _ in 0..5 {
+    middles = middles.flat_map(middle => ["a", " ", "\n", "To"].map(next => "{middle}{next}"))
+    for notice in middles.flat_map(middle => ["To:{middle};", "To{middle};{middle}:a "]) {
+      var misplaced = List<Text>()
+      if reader.read(notice) is :set_aside(found) {
+        misplaced = found.filter(each => each.reason.starts_with("out of")).map(each => each.field)
+      }
+
+      expect misplaced == plain.misplaced(rules, notice).map(i => "{rules[i].name}")
+    }
+  }
+}
+
 // What may come before "Total: " on a line, and whether that line is then a second total.
 const line_starts: List<(Text, Bool)> = [
   ("", true),

@@ -7,9 +7,9 @@ import ./items { learn_columns }
 import ./list_matcher { ListMatcher }
 import ./markup
 import ./matcher { Matcher, Span }
-import ./meaning { has_opening, is_list, is_value }
+import ./meaning { come_apart, has_opening, is_list, is_value }
 import ./openings { Head, shared_opening }
-import ./placement { line_has_opening }
+import ./placement { follows, is_in_place }
 import ./recipe { Columns, FieldName, ListRule, Recipe, Rule, Side, column_prefix, list_title }
 import ./sample { Sample }
 import ./scout { Cell }
@@ -97,7 +97,19 @@ fn learn_from_marks(samples: [Sample]) -> Recipe {
   }
 
   if names.is_empty() and list is none { fail Refusal.no_marks }
-  Recipe { fields: names.map(name => learn_field(name, samples)), list }
+  var fields = names.map(name => learn_field(name, samples))
+  for i in 1..fields.size {
+    fields[i].shares_anchor = share_anchor(fields[i - 1], fields[i], samples)
+  }
+
+  Recipe { fields, list }
+}
+
+// Whether one's anchor after it and the next's before it are the same stretch of every sample.
+fn share_anchor(first: Rule, second: Rule, samples: [Sample]) -> Bool {
+  first.after == second.before and samples.all(sample => {
+    follows(second, sample.notice, span_of(sample, first.name), span_of(sample, second.name))
+  })
 }
 
 fn learn_field(name: FieldName, samples: [Sample]) -> Rule {
@@ -116,6 +128,7 @@ spec fn is_reproduced(sample: Sample, rules: [Rule]) -> Bool {
   (every mark in sample.marks {
     any rule in rules { rule.name == mark.name }
   })
+    and (every i in 1..rules.size { not come_apart(rules[i - 1], rules[i], sample.notice) })
     and every rule in rules {
       any mark in sample.marks {
         mark.name == rule.name
@@ -128,10 +141,21 @@ spec fn is_reproduced(sample: Sample, rules: [Rule]) -> Bool {
 fn reproduces(recipe: Recipe, sample: Sample) -> Bool {
   claim if result { is_reproduced(sample, recipe.fields) }
 
-  for rule in recipe.fields {
+  var previous: Span? = none
+  for at, rule in recipe.fields {
+    invariant every i in 1..at {
+      not come_apart(recipe.fields[i - 1], recipe.fields[i], sample.notice)
+    }
+
+    invariant if at > 0 {
+      previous is some(span)
+        and is_value(recipe.fields[at - 1], sample.notice, span.start, span.end)
+    }
+
     mark = sample.marks.first_where(each => each.name == rule.name) else return false
     if Matcher(rule).find(sample.notice) != :value(mark.span) { return false }
-    if not line_has_opening(rule, sample.notice, mark.span.start) { return false }
+    if not is_in_place(rule, sample.notice, mark.span, previous) { return false }
+    previous = mark.span
   }
 
   sample.marks.all(mark => recipe.fields.any(rule => rule.name == mark.name))
@@ -207,10 +231,12 @@ fn Example.without_padding(self) -> Example {
   Example { ..self, before: @before[..@before.trim_end_chars(" ").size + 1] }
 }
 
-fn example_of(sample: Sample, name: Str) -> Example {
+fn span_of(sample: Sample, name: Str) -> Span {
   mark = sample.marks.first_where(each => each.name == name)
-  example_at(sample, mark?.span else fail Refusal.unmarked(name, sample.file))
+  mark?.span else fail Refusal.unmarked(name, sample.file)
 }
+
+fn example_of(sample: Sample, name: Str) -> Example { example_at(sample, span_of(sample, name)) }
 
 fn list_examples(samples: [Sample]) -> List<Example> {
   samples.map(

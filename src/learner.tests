@@ -155,6 +155,20 @@ test "there's no opening without a whole word, or if the anchor includes the fir
   expect opening_from(["Sum 1 Sum: #;"]) == "Sum"
 }
 
+// Returns whether the second field shares its anchor with the first. A and B stand for their marks.
+fn is_shared(texts: [Str]) -> Bool {
+  marked = texts.map(text => lines(text).replace("A", `{{a=1}}`).replace("B", `{{b=2}}`))
+  learn(marked.map(text => Sample.parse("s", text))).fields[1].shares_anchor
+}
+
+test "two fields only share an anchor that's the very same stretch of every sample" {
+  expect is_shared(["from A to B days"])
+  expect is_shared(["from A to B days", "from A to   B days"])
+  expect not is_shared(["from A to B days", "from A to x to B days"])
+  expect not is_shared(["from A|to B days"])
+  expect not is_shared(["from A; B days;", "x; B days; from A; x"])
+}
+
 test "samples that teach no recipe are refused" {
   expect learn_from([]) fails :no_marks
   expect learn_from(["plain"]) fails :no_marks
@@ -173,6 +187,13 @@ test "the final check rejects a recipe that's wrong in any way" {
   expect not reproduces(Recipe { fields: [Rule { ..rule, opening: "b" }] }, sample)
   expect not reproduces(Recipe { fields: [rule, Rule { ..rule, name: "m" }] }, sample)
   expect not reproduces(Recipe { fields: [rule] }, Sample.parse("s", `a={{n=1}}; b={{m=1}};`))
+}
+
+test "the final check rejects a shared anchor that a sample lacks" {
+  sample = Sample.parse("s", `a={{n=1}};` + "\n\n" + `b={{m=1}};`)
+  var recipe = learn([sample])
+  recipe.fields[1].shares_anchor = true
+  expect not reproduces(recipe, sample)
 }
 
 table Bit | text: Str {
@@ -204,7 +225,7 @@ test "by a plain search, an accepted recipe finds every marked value" (
   for sample in samples {
     span = sample.marks[0].span
     expect plain.search(recipe.fields[0], sample.notice) == (span.start, span.end)
-    expect plain.has_opening(recipe.fields[0], sample.notice, span.start)
+    expect plain.misplaced(recipe.fields, sample.notice) == []
   }
 }
 
@@ -220,7 +241,7 @@ test "with any spaces before or in the values, an accepted recipe finds them" (
   for sample in samples {
     span = sample.marks[0].span
     expect plain.search(recipe.fields[0], sample.notice) == (span.start, span.end)
-    expect plain.has_opening(recipe.fields[0], sample.notice, span.start)
+    expect plain.misplaced(recipe.fields, sample.notice) == []
   }
 }
 
@@ -234,6 +255,30 @@ test "extract gets every marked value back from the saved recipe" (
   extractor = Extractor(Recipe.from_json(recipe.to_json()))
   for i, sample in samples {
     expect extractor.read(sample.notice) is :record([value], []) and value == fillings[i].value()
+  }
+}
+
+test "extract gets two marked values back, whatever is around and between them" (
+  before: List<Bit>,
+  between: List<Bit>,
+  after: List<Bit>,
+  fillings: List<(Filling, Filling)>,
+) {
+  samples = fillings.first_items(3).map(((a, b)) => {
+    values = "\{\{a={a.value()}}}{text_of(between)};\{\{b={b.value()}}}"
+    Sample.parse(
+      "s",
+      "{text_of(a.head)}{text_of(before)}={values}.{text_of(after)}{text_of(b.tail)}",
+    )
+  })
+
+  recipe = learn(samples) catch _ { return }
+  extractor = Extractor(Recipe.from_json(recipe.to_json()))
+  for i, sample in samples {
+    expect plain.misplaced(recipe.fields, sample.notice) == []
+    expect extractor.read(sample.notice) is :record([a, b], [])
+      and a == fillings[i].0.value()
+      and b == fillings[i].1.value()
   }
 }
 

@@ -1,5 +1,6 @@
 // What a rule means. This is the plain search that the real one is proved to agree with, so it
 // considers every span of a notice, and calls none of the program's code.
+import ./matcher { Span }
 import ./recipe { CharClass, Column, ListRule, Rule, Side }
 import ./scout { Cell }
 
@@ -168,6 +169,25 @@ pub spec fn has_opening(rule: Rule, notice: [u8], start: Int) -> Bool {
   some(opening) = rule.opening else return true
   any line: Size {
     is_line_of(notice, start, line) and appears_at(notice, opening.bytes, line)
+  }
+}
+
+// Whether the anchor before a value that starts at `start` begins just where another value ends.
+pub spec fn is_joined(rule: Rule, notice: [u8], other_end: Int, start: Int) -> Bool {
+  anchor_end = other_end + rule.before.size
+  appears_at(notice, rule.before.bytes, other_end)
+    and anchor_end <= start <= notice.size
+    and (start == anchor_end or rule.padded and every at in anchor_end..start { notice[at] == ' ' })
+}
+
+// Whether both values are found, but not on the two sides of an anchor that they have to share.
+pub spec fn come_apart(previous: Rule, rule: Rule, notice: [u8]) -> Bool {
+  rule.shares_anchor and any first: Span {
+    any second: Span {
+      is_value(previous, notice, first.start, first.end)
+        and is_value(rule, notice, second.start, second.end)
+        and not is_joined(rule, notice, first.end, second.start)
+    }
   }
 }
 

@@ -80,8 +80,22 @@ pub fn search(rule: Rule, notice: [u8]) -> (Int, Int)? {
   if cut_sides(rule, notice, only.0, only.1).is_empty() { only } else { none }
 }
 
+// Returns the positions of the fields whose value is found, but is out of place.
+pub fn misplaced(rules: [Rule], notice: [u8]) -> List<Int> {
+  List.filled_by(rules.size, i => i).filter(i => {
+    (start, _) = search(rules[i], notice) else return false
+    if not has_opening(rules[i], notice, start) { return true }
+    if i == 0 or not rules[i].shares_anchor { return false }
+    (_, previous_end) = search(rules[i - 1], notice) else return false
+    not starts(rules[i], notice).any(anchor_end => {
+      anchor_end - rules[i].before.size == previous_end
+        and start == if rules[i].padded { notice.skip(anchor_end, " ") } else { anchor_end }
+    })
+  })
+}
+
 // Whether the line on which a value starts begins with the rule's opening, if it has one.
-pub fn has_opening(rule: Rule, notice: [u8], start: Int) -> Bool {
+fn has_opening(rule: Rule, notice: [u8], start: Int) -> Bool {
   opening = rule.opening else return true
   lines = notice.split('\n').list()
   lines[notice[..start].count(byte => byte == '\n')].starts_with(opening)

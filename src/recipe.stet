@@ -45,6 +45,8 @@ pub data Rule {
   may_split_number: List<Side> = [],
   // What the line on which the value starts has to begin with.
   opening: Text? = none,
+  // Whether the anchor before the value has to be the very text that follows the previous field's.
+  shares_anchor: Bool = false,
 } where not padded or before.ends_with(" "), "a padded anchor has to end with a space"
 
 pub fn Rule.anchor(self, side: Side) -> Str {

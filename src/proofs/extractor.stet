@@ -63,6 +63,33 @@ spec fn has_piece(rule: Rule, notice: [u8], value: [u8]) -> Bool {
   }
 }
 
+// Two values that share an anchor don't overlap, and nothing else between them is dropped.
+pub proof fn neighbours_stay_together(
+  extractor: Extractor,
+  notice: [u8],
+  values: List<Str>,
+  i: Size,
+) {
+  require extractor.read(notice) is :record(found, _) and found == values
+  require 0 < i < extractor.rules.size, extractor.rules[i].shares_anchor
+
+  spec rule = extractor.rules[i]
+  spec first = values[i - 1].bytes
+
+  claim any at: Size {
+    any start: Size {
+      anchor_end = at + first.size + rule.before.size
+      appears_at(notice, first, at)
+        and appears_at(notice, rule.before.bytes, at + first.size)
+        and appears_at(notice, values[i].bytes, start)
+        and (start == anchor_end
+          or rule.padded
+            and start > anchor_end
+            and every k in anchor_end..start { notice[k] == ' ' })
+    }
+  }
+}
+
 // If a value's label begins a line, its notice neither starts with the rest of it nor quotes that.
 pub proof fn value_has_no_twin(rule: Rule, notice: [u8], span: Span, rest: [u8], at: Size) {
   require is_value(rule, notice, span.start, span.end)
