@@ -998,3 +998,59 @@ test "two values that share an anchor neither overlap nor drop the text between 
     )
   })
 }
+
+test "a Korean label isn't cut inside a word" with scenarios {
+  files: List<(Text, Text)> = [
+    ("samples/1", marked("안내\n총 결제금액: [total=12,000]원\n")),
+    ("samples/2", marked("안내\n총 결제금액: [total=8,500]원\n")),
+    ("backlog/a", "안내\n포인트 공제금액: 500원\n합계: 9,000원\n"),
+    ("backlog/b", "안내\n포인트 공제금액: 500원\n총 결제금액: 9,000원\n"),
+    ("backlog/c", "안내\n총 결제금액: 700원\n포인트 공제금액: 50원\n"),
+  ]
+
+  with_files(files, () => {
+    expect_learned([
+      `field  before               after   characters`,
+      `total  "\n총 결제금액: " *  "원\n"  digits ","`,
+      "",
+      learned_one_field,
+    ])
+    expect_extracted(
+      "2 records, 1 set aside for review",
+      [`b,"9,000"`, "c,700"],
+      [`a,total,"missing anchor: ""\n총 결제금액: """`],
+    )
+  })
+}
+
+test "a combining mark doesn't cut a label short" with scenarios {
+  general = "ge\u{301}ne\u{301}ral"
+  (label, other) =
+    each(("ऑर्डर की तारीख", "डिलीवरी की तारीख"), ("Total {general}", "Rabais {general}"))
+  files: List<(Text, Text)> = [
+    ("samples/1", marked("Hi\n{label}: [n=120]\n")),
+    ("backlog/a", "Hi\n{other}: 5\n"),
+    ("backlog/b", "Hi\n{other}: 5\n{label}: 7\n"),
+  ]
+
+  with_files(files, () => {
+    expect run_command("learn samples -o recipe").exit_code == 0
+    expect_extracted(
+      "1 record, 1 set aside for review",
+      ["b,7"],
+      ["a,n,\"missing anchor: \"\"\\n{label}: \"\"\""],
+    )
+  })
+}
+
+test "part of a Korean word isn't a list's own word" with scenarios {
+  list = "Items:\n[item.n=1]\n[item.n=2]\n"
+  files: List<(Text, Text)> = [
+    ("samples/1", marked("{list}배송비: 5")),
+    ("samples/2", marked("{list}배달료: 7")),
+  ]
+
+  with_files(files, () => {
+    expect run_command("learn samples -o recipe").stdout.ends_with("{own_word_warning}\n")
+  })
+}
