@@ -37,6 +37,9 @@
 - An anchor is the shortest that works of those that reach a line break, a number or a third word, or
   else is all the text that the samples share there. It never includes another marked value, and
   includes part of a word only if nothing else works.
+- Wherever words count, a word is a run of letters with their combining marks, even if it mixes Korean
+  letters with others. Any other wide letter, as in Chinese or Japanese, is a word by itself. A mark that
+  follows no letter is in no word.
 - When every sample has spaces right before a value, but not equally many, and they share text before
   those, that's padding, provided that it reproduces the samples. The anchor is taken from that text
   and the first space. Further spaces are skipped, and are never part of the value. Equally wide
@@ -104,8 +107,8 @@
 - Two readings compete, even of the same text, and even if one of them has part of a number. Identical
   items are separate items.
 - Each column's gap has its own exemption from `part of a number`, and so has each of the list's anchors.
-- Each of the list's anchors keeps a word of its own, if the samples share a whole one there. A word is
-  a run of letters outside markup, and is the anchor's own unless the text from one item to the next
+- Each of the list's anchors keeps a word of its own, if the samples share a whole one there. A word
+  outside markup is the anchor's own unless the text from one item to the next
   has that very word. Case counts. If either has none, as at the notice's edge, that's the list's only
   warning.
 - The recipe has a list's other label as `second_label`, and one with no such member has none. A missing

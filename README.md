@@ -27,7 +27,8 @@ This learns from the samples in example/.
 
 Read that table, because glean only sees a change that touches an anchor, a value or an opening. A label that's
 the text of another line may one day stand beside some other value. So may one with no word, which
-`learn` warns of. The letters of tags (`<…>`) and entities (`&…;`) aren't words.
+`learn` warns of. The letters of tags (`<…>`) and entities (`&…;`) aren't words. A run of Korean
+letters is one word, and a combining mark belongs to its letter's word.
 
 If the samples have different numbers of spaces between the same text and a value, as in a
 right-aligned column, the table shows an anchor such as `"\nTotal " padded *`. Any further spaces
@@ -40,7 +41,7 @@ text has no word, or if the `before` anchor includes the first. `learn` names ea
     The line of gross has to begin with "Total incl".
 
 Recipes from earlier versions still open, and give their old answers. They may lack padding, openings,
-shared anchors or a list's second label, and may have labels that are only markup. Learn one again to mend
+shared anchors or a list's second label, and may have labels that are only markup or part of a word. Learn one again to mend
 that, or if it sets good notices aside for `part of a number`, or for an anchor that has a byte-order mark.
 
 ## Extract records
@@ -174,6 +175,9 @@ Most of these can give a wrong or missing value with no warning.
 - **Neighbours** are only kept together if the text between them is the whole of both anchors, apart from
   padding. They aren't if it varies, even in its number of spaces, or either anchor is just a part of it,
   or one of them is the list. `Mary Ann`, with no last name, is still read as `Mary` and `Ann`.
+- **Words.** A label may stop at its third word, and each Chinese or Japanese letter is one, so `合計金額`
+  may be learned as `計金額`. Only an opening then tells it from `小計金額`. An apostrophe, a hyphen or a
+  zero-width joiner ends a word. An accent that's a separate character doesn't match one that isn't.
 - **Markup** is only known by its brackets, so the text inside `<style>` counts as words, and an address
   in `<…>` doesn't. A label may stop at its nearest word. If that's a currency, as in
   `Total</td><td>EUR 4.00`, a renamed row is still read.

@@ -4,8 +4,8 @@
 // thousands of notices. So an anchor runs to a line break, to a number, which is likely to vary, or
 // for at least three words.
 import unicode
-import ./matcher { Span }
 import ./recipe { Side }
+import ./words { Cluster, begins_word, clusters_of, is_in_word, is_inside_word }
 
 const min_words = 3
 
@@ -18,33 +18,53 @@ pub type Reach = whole_words | part_words
 pub fn propose(contexts: [Str], side: Side, reach: Reach) -> List<Str> {
   require contexts.size > 0
 
-  outward = contexts.map(context => {
-    if side is :before { context.char_list().reversed() } else { context.char_list() }
+  shared = shared_text(contexts, side)
+  is_word_cut = contexts.any(context => {
+    is_inside_word(context, if side is :before { context.size - shared.size } else { shared.size })
   })
 
-  var shared = 0
-  while shared < outward[0].size and outward.all(chars => chars.get(shared) == outward[0][shared]) {
-    shared += 1
+  var fixed = clusters_of(shared)
+  if side is :before { fixed.reverse() }
+  anchor_sizes(fixed, is_word_cut, reach).map(size => {
+    if side is :before { shared.last_bytes(size) } else { shared.first_bytes(size) }
+  })
+}
+
+// Returns the text that the contexts all end with, if they're before a value, or else begin with.
+pub fn shared_text(contexts: [Str], side: Side) -> Str {
+  require contexts.size > 0
+
+  model = contexts[0]
+  var size = 0
+  while size < model.size
+      and contexts.all(
+        context => outward_byte(context, side, size) == outward_byte(model, side, size)
+      ) {
+    size += 1
   }
 
-  is_word_cut = outward.any(chars => chars.get(shared) is some(next) and is_in_word(next))
-  context = contexts[0]
-  anchor_sizes(outward[0][..shared], is_word_cut, reach).map(size => {
-    if side is :before { context.last_bytes(size) } else { context.first_bytes(size) }
-  })
+  if side is :before { model.last_bytes(size) } else { model.first_bytes(size) }
+}
+
+fn outward_byte(context: Str, side: Side, distance: Int) -> u8? {
+  context.get(if side is :before { context.size - 1 - distance } else { distance })
 }
 
 // `fixed` is the shared text, starting at the value and reading away from it. Returns the sizes, in
 // bytes, at which an anchor may stop.
-fn anchor_sizes(fixed: [Char], is_word_cut: Bool, reach: Reach) -> List<Int> {
-  var sizes = List<Int>(), size = 0, outside_word = 0, words = 0, previous = Char(' ')
-  for c in fixed {
+fn anchor_sizes(fixed: [Cluster], is_word_cut: Bool, reach: Reach) -> List<Int> {
+  var sizes = List<Int>(), size = 0, outside_word = 0, word_count = 0, previous = Char(' ')
+  for i, cluster in fixed {
+    c = cluster.base
     if unicode.is_digit(c) and not unicode.is_digit(previous) { sizes.push(size) }
-    if begins_word(c, previous) { words += 1 }
-    size += c.utf8_size()
-    if not is_in_word(c) {
+    if begins_word(c, previous) { word_count += 1 }
+    size += cluster.size
+
+    // What's cut may be a wide letter without its marks, or marks without their letter.
+    is_cut = is_word_cut and i == fixed.size - 1
+    if not is_in_word(c) and not is_cut {
       outside_word = size
-      if c == '\n' or words >= min_words { sizes.push(size) }
+      if c == '\n' or word_count >= min_words { sizes.push(size) }
     }
 
     previous = c
@@ -64,29 +84,3 @@ pub fn end_in_padding(contexts: [Str]) -> Bool {
   texts = contexts.map(context => context.trim_end_chars(" "))
   widths.size > 1 and not widths.has(0) and not propose(texts, :before, :part_words).is_empty()
 }
-
-// Returns where each run of letters is.
-pub fn words_of(text: Str) -> List<Span> {
-  var words = List<Span>(), previous = Char(' ')
-  for (at, c) in unicode.char_indices(text) {
-    end = at + c.utf8_size()
-    if begins_word(c, previous) {
-      words.push(Span { start: at, end })
-    } else if unicode.is_letter(c) {
-      words[words.size - 1].end = end
-    }
-
-    previous = c
-  }
-
-  words
-}
-
-fn begins_word(c: Char, previous: Char) -> Bool {
-  unicode.is_letter(c) and not (is_spelling(c) and is_spelling(previous))
-}
-
-// Chinese and Japanese have no spaces, so each of their wide letters counts as a word by itself.
-fn is_spelling(c: Char) -> Bool { unicode.is_letter(c) and unicode.char_width(c) < 2 }
-
-fn is_in_word(c: Char) -> Bool { is_spelling(c) or unicode.is_digit(c) }

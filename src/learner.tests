@@ -128,6 +128,8 @@ test "an opening ends with its last whole word, or its third" {
   expect opening_from(["  - Sum, (net) a: #;", "  - Sum, (net) b: #;"]) == "  - Sum, (net"
   expect opening_from(["One two three four five six: #;"]) == "One two three"
   expect opening_from(["合計金額です：#;"]) == "合計金"
+  expect opening_from(["총 결제금액 김철수: #;", "총 결제금액 김영희: #;"]) == "총 결제금액"
+  expect opening_from(["Paye\u{301} le\u{301} a: #;", "Paye\u{301} le a: #;"]) == "Paye\u{301}"
 }
 
 test "an opening stops before a digit or a marked value" {

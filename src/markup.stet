@@ -1,7 +1,7 @@
 // Tells a notice's words from the letters of its tags and entities.
 import unicode
-import ./anchors { words_of }
 import ./matcher { Span }
+import ./words { words_of }
 
 const openers = ascii_set("<&")
 const brackets = ascii_set("<>")

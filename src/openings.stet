@@ -1,5 +1,6 @@
 // Learns a field's opening: the words that begin its value's line in every sample.
 import unicode
+import ./anchors { shared_text }
 import ./markup
 import ./matcher { Span }
 import ./placement { line_start }
@@ -29,14 +30,9 @@ pub fn Head.new(sample: Sample, value_start: Size, anchor_start: Size) -> Head {
 pub fn shared_opening(heads: [Head]) -> Text? {
   require heads.size > 0
 
-  text = heads[0].text
-  var shared = 0
-  while shared < text.size and heads.all(head => head.text.get(shared) == text[shared]) {
-    shared += 1
-  }
-
+  text = shared_text(heads.map(head => head.text), :after)
   words = heads[0].words.keys()
-    .filter(word => word.end <= shared and heads.all(head => head.words.has(word)))
+    .filter(word => word.end <= text.size and heads.all(head => head.words.has(word)))
   first = try words.first()
   if heads.all(head => head.anchor_start <= first.start) { return none }
   text[..words[min(words.size, max_words) - 1].end]
