@@ -47,6 +47,15 @@ a.txt,1,1,Tea towel,5.00
 a.txt,2,12,Spoon,0.50
 END
 
+# A full standard output is a problem like any other, and what was finished is kept.
+to_full_output() { "$PROGRAM" "$@" > /dev/full; }
+expect_exit 2 to_full_output extract recipe.json "$example/backlog" -o unseen
+expect_text err "glean: couldn't write to standard output"
+diff -r results unseen
+expect_exit 2 to_full_output learn "$example/samples" -o unseen.json
+cmp recipe.json unseen.json
+expect_exit 2 to_full_output --help
+
 # The pile is a backlog too.
 expect_exit 0 "$PROGRAM" extract recipe.json results/review -o again
 expect_text out '0 records, 3 set aside for review'
