@@ -82,8 +82,9 @@ Values are written exactly as they appear. If the sheets will be opened in a spr
 
 glean exits with 0 when it has finished, even if notices were set aside. It exits with 1 if the
 samples teach no recipe, a notice can't be read, or a subfolder can't be listed or has gone before its
-turn. It exits with 2 for any other problem. If there's no records.csv, the run didn't finish, so
-remove the folder and run it again.
+turn. It exits with 2 for any other problem, even a full standard output once its work is saved. Only a
+pipe whose reader has gone gives 141, as for other commands. If there's no records.csv, the run didn't
+finish, so remove the folder and run it again.
 
 ## Extract each order's items
 

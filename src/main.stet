@@ -39,7 +39,15 @@ fn report_error(exit_code: u8, message: Str) -> u8 {
 }
 
 fn main() -> u8 {
-  command = cli.read<Command>("glean") catch e { return cli.report(e) }
+  exit_code = run()
+
+  // A print doesn't say if it failed, and the runtime would exit with 101 for that.
+  if Stdout.flush() is :failed(_) { return report_error(2, "couldn't write to standard output") }
+  exit_code
+}
+
+fn run() -> u8 {
+  command = cli.read<Command>("glean", prints_help: false) catch e { return cli.report(e) }
   match command {
     :learn(samples, options) => run_learn(samples.path(), options.out.path(), options.allow)
     :extract(recipe, backlog, options) => {
