@@ -8,7 +8,7 @@ import ./meaning {
   are_texts_of, are_texts_of_list, come_apart, has_anchor, has_no_usable_list, has_no_usable_value,
   is_text_of_value, is_value, label_of, line_text, opens_line,
 }
-import ./placement { is_in_place }
+import ./placement { Lines, is_in_place }
 import ./recipe { Recipe, Rule, list_title }
 import ./sample { line_number }
 import ./sieve { Phrase, Places, Sieve }
@@ -126,7 +126,8 @@ inline fn read_fields(
 ) -> Outcome {
   proved require every i in 0..fields.size { fields[i].has_places_in(label_places, notice) }
 
-  var values = List<Str>(), problems = List<Problem>(), previous: Span? = none
+  var values = List<Str>(), problems = List<Problem>()
+  var lines = Lines(notice), previous: Span? = none
   values.reserve(fields.size)
   for at, field in fields {
     invariant values.size + problems.size == at
@@ -146,7 +147,7 @@ inline fn read_fields(
 
     finding = field.find(notice, label_places)
     match finding {
-      :value(span) => if not is_in_place(field.rule, notice, span, previous) {
+      :value(span) => if not is_in_place(field.rule, edit lines, span, previous) {
         problems.push(Problem { field: field.rule.name, reason: out_of_place(notice, span.start) })
       } else if notice[span.start..span.end].utf8() is some(value) {
         values.push(value)

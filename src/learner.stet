@@ -9,7 +9,7 @@ import ./markup
 import ./matcher { Matcher, Span }
 import ./meaning { come_apart, has_opening, is_list, is_value }
 import ./openings { Head, shared_opening }
-import ./placement { follows, is_in_place }
+import ./placement { Lines, follows, is_in_place }
 import ./recipe { Columns, FieldName, ListRule, Recipe, Rule, Side, column_prefix, list_title }
 import ./sample { Sample }
 import ./scout { Cell }
@@ -141,7 +141,7 @@ spec fn is_reproduced(sample: Sample, rules: [Rule]) -> Bool {
 fn reproduces(recipe: Recipe, sample: Sample) -> Bool {
   claim if result { is_reproduced(sample, recipe.fields) }
 
-  var previous: Span? = none
+  var lines = Lines(sample.notice), previous: Span? = none
   for at, rule in recipe.fields {
     invariant every i in 1..at {
       not come_apart(recipe.fields[i - 1], recipe.fields[i], sample.notice)
@@ -154,7 +154,7 @@ fn reproduces(recipe: Recipe, sample: Sample) -> Bool {
 
     mark = sample.marks.first_where(each => each.name == rule.name) else return false
     if Matcher(rule).find(sample.notice) != :value(mark.span) { return false }
-    if not is_in_place(rule, sample.notice, mark.span, previous) { return false }
+    if not is_in_place(rule, edit lines, mark.span, previous) { return false }
     previous = mark.span
   }
 

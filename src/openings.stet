@@ -3,7 +3,6 @@ import unicode
 import ./anchors { shared_text }
 import ./markup
 import ./matcher { Span }
-import ./placement { line_start }
 import ./sample { Sample }
 
 const max_words = 3
@@ -14,7 +13,7 @@ pub type Head { text: Str, words: Set<Span>, anchor_start: Int }
 
 pub fn Head.new(sample: Sample, value_start: Size, anchor_start: Size) -> Head {
   notice = sample.notice
-  line = line_start(notice, value_start)
+  line = notice.bytes[..value_start].find_last('\n').map(at => at + 1) else 0
   var end = value_start
   for mark in sample.marks + sample.item_marks {
     if mark.span.end > line { end = min(end, max(mark.span.start, line)) }

@@ -160,6 +160,17 @@ def check_hostile_spaces():
     assert read_rows("spaces/out/records.csv")[1:] == [["n", "7", "8"]]
 
 
+# Every value is at the end of one long line, whose start is only looked for once.
+def check_hostile_line():
+    rule = {"after": ";", "label": "before", "classes": ["digits"], "symbols": "", "opening": "Dear"}
+    fields = [{**rule, "name": f"f{i}", "before": f" No {i}: "} for i in range(2000)]
+    values = "".join(f" No {i}: {i};" for i in range(2000))
+    write("line/recipe.json", json.dumps({"fields": fields}))
+    write("line/backlog/n", "Dear" + "-" * 50_000_000 + values)
+    run("extract", "line/recipe.json", "line/backlog", "-o", "line/out")
+    assert read_rows("line/out/records.csv")[1:] == [["n", *map(str, range(2000))]]
+
+
 # Files lie between subfolders of all sizes, so several cores make the same folders of the pile.
 def check_ragged_tree():
     rule = {"name": "n", "before": "No: ", "after": "", "label": "before", "classes": ["digits"]}
@@ -201,6 +212,7 @@ check_client("html", 4_000)
 check_hostile_notice()
 check_hostile_label()
 check_hostile_spaces()
+check_hostile_line()
 check_ragged_tree()
 check_large_samples()
 check_large_markup()
