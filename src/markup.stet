@@ -13,12 +13,16 @@ pub fn has_word(notice: Str, from: Size, to: Size) -> Bool {
     .any(((start, end)) => notice[start..end].chars.any(c => unicode.is_letter(c)))
 }
 
-// Returns where in the notice the words of from..to are.
-pub fn words_in(notice: Str, from: Size, to: Size) -> List<Span> {
-  ranges_outside(notice, from, to).flat_map(((start, end)) => {
-    words_of(notice[start..end])
-      .map(word => Span { start: start + word.start, end: start + word.end })
-  })
+// Returns where in the notice the first words of from..to are.
+pub fn words_in(notice: Str, from: Size, to: Size, max_count: Int = Int.max_value()) -> List<Span> {
+  var words = List<Span>()
+  for (start, end) in ranges_outside(notice, from, to) {
+    for word in words_of(notice[start..end], max_count - words.size) {
+      words.push(Span { start: start + word.start, end: start + word.end })
+    }
+  }
+
+  words
 }
 
 // Returns the parts of from..to that are outside all markup. That takes the whole notice, since the

@@ -20,18 +20,19 @@ pub fn clusters_of(text: Str) -> List<Cluster> {
   clusters
 }
 
-pub fn words_of(text: Str) -> List<Span> {
-  var words = List<Span>(), at: Size = 0, previous = Char(' ')
-  for cluster in clusters_of(text) {
-    end = at + cluster.size
-    if begins_word(cluster.base, previous) {
+// Returns where the first words are, and reads no further.
+pub fn words_of(text: Str, max_count: Int = Int.max_value()) -> List<Span> {
+  var words = List<Span>(), base = Char(' ')
+  for (at, c) in unicode.char_indices(text) {
+    end = at + c.utf8_size()
+    if begins_word(c, base) {
+      if words.size >= max_count { break }
       words.push(Span { start: at, end })
-    } else if unicode.is_letter(cluster.base) {
+    } else if unicode.is_letter(c) or is_mark(c) and unicode.is_letter(base) {
       words[words.size - 1].end = end
     }
 
-    at = end
-    previous = cluster.base
+    if not is_mark(c) { base = c }
   }
 
   words

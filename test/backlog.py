@@ -197,6 +197,14 @@ def check_large_samples():
     assert json.loads(read("large.json"))["fields"][0]["before"] == "\nTotal: "
 
 
+# Only the first words of a line can be an opening, however many more it has.
+def check_large_line():
+    rows = "".join("Row %s: {{%s=1}}; " % (name, name) for name in "abcdefghijklmnopqrst")
+    write("wordy/sample", "ab cd " * 700_000 + rows)
+    run("learn", "wordy", "-o", "wordy.json", stdout=subprocess.DEVNULL)
+    assert [rule["opening"] for rule in json.loads(read("wordy.json"))["fields"]] == ["ab cd ab"] * 20
+
+
 # The label's word lies beyond a megabyte of tags, and as many brackets that are never closed.
 def check_large_markup():
     label = "Total" + "<&" * 500_000 + "<b c>" * 200_000
@@ -215,4 +223,5 @@ check_hostile_spaces()
 check_hostile_line()
 check_ragged_tree()
 check_large_samples()
+check_large_line()
 check_large_markup()
