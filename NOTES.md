@@ -64,9 +64,9 @@
   digit of any script, or an item's value, and a word that touches one is whole. Its words have to be
   words in every sample. It's only left out for the `before` anchor if that includes its first word, at
   that very place, in every sample. A recipe with no `opening` member has none.
-- A field's neighbour is the one before it in the recipe, and `shares_anchor` marks the second of the two.
-  One with no such member shares none, nor does the first. Padding may follow a shared anchor. A value
-  that's out of place, or isn't UTF-8, still counts as found for its neighbour.
+- A field's neighbour is the one before it in the recipe, and `shares_anchor` marks the second of the
+  two. One with no such member shares none, nor does the first. Padding may follow a shared anchor. A
+  value that's out of place, or isn't UTF-8, still counts as found for its neighbour.
 - `out of place` is only said of a value that was found, so any other doubt comes first, apart from its
   not being UTF-8. It quotes the value's line, as far as 200 bytes on each side of the value's start.
 - A value with no fixed text that sets it apart, such as the middle line of an address, can't be
@@ -92,6 +92,7 @@
 - Each folder of the backlog is listed when its turn comes, so a notice that arrives during a run may
   or may not be included. The backlog mustn't be rearranged during a run. What's moved into a folder
   that has been listed is missed in silence, and what's moved the other way appears under both names.
+- If standard output can't be written, either command exits with 2, even where it would have with 1.
 - A run that's cut short leaves its rows so far in .records.csv.unfinished and .review.csv.unfinished,
   and any items in .items.csv.unfinished. Only records.csv shows that a run finished.
 
@@ -108,9 +109,8 @@
   items are separate items.
 - Each column's gap has its own exemption from `part of a number`, and so has each of the list's anchors.
 - Each of the list's anchors keeps a word of its own, if the samples share a whole one there. A word
-  outside markup is the anchor's own unless the text from one item to the next
-  has that very word. Case counts. If either has none, as at the notice's edge, that's the list's only
-  warning.
+  outside markup is the anchor's own unless the text from one item to the next has that very word. Case
+  counts. If either has none, as at the notice's edge, that's the list's only warning.
 - The recipe has a list's other label as `second_label`, and one with no such member has none. A missing
   anchor, or a repeat of the first label, is the reason before a repeat of the second is.
 - A doubt about the list has the field `item list`, and its row follows those of the ordinary fields.

@@ -25,9 +25,9 @@ This learns from the samples in example/.
 
     Learned 5 fields from 3 samples. An anchor with a * is a label, which has to occur just once.
 
-Read that table, because glean only sees a change that touches an anchor, a value or an opening. A label that's
-the text of another line may one day stand beside some other value. So may one with no word, which
-`learn` warns of. The letters of tags (`<…>`) and entities (`&…;`) aren't words. A run of Korean
+Read that table, because glean only sees a change that touches an anchor, a value or an opening. A label
+that's the text of another line may one day stand beside some other value. So may one with no word,
+which `learn` warns of. The letters of tags (`<…>`) and entities (`&…;`) aren't words. A run of Korean
 letters is one word, and a combining mark belongs to its letter's word.
 
 If the samples have different numbers of spaces between the same text and a value, as in a
@@ -41,8 +41,9 @@ text has no word, or if the `before` anchor includes the first. `learn` names ea
     The line of gross has to begin with "Total incl".
 
 Recipes from earlier versions still open, and give their old answers. They may lack padding, openings,
-shared anchors or a list's second label, and may have labels that are only markup or part of a word. Learn one again to mend
-that, or if it sets good notices aside for `part of a number`, or for an anchor that has a byte-order mark.
+shared anchors or a list's second label, and may have labels that are only markup or part of a word.
+Learn one again to mend that, or if it sets good notices aside for `part of a number`, or for an anchor
+that has a byte-order mark.
 
 ## Extract records
 
@@ -161,6 +162,12 @@ value or reading, it saves nothing, names that sample and exits with 1.
 ## Limits
 
 Most of these can give a wrong or missing value with no warning.
+- **Its own anchor.** A value or a list that contains its anchor may be cut there, as `Eva St. John` is
+  by `". "`.
+- **A file that's cut short** in its last value gives part of it, if the samples end with that value.
+- **A label on the first line** has no line break, so it may match in mid-line, as `"Total: "` does in
+  `Sub Total: 3.00`.
+- **A sign or a unit** beyond an anchor isn't seen, so if that's `"£"`, `-£3.00` is read as 3.00.
 - **Wrapped values.** A value that wraps is cut at its line's end, unless a sample shows one that wraps.
 - **Allowed characters** let in any text that has them, so with `()` a name may be `Ann (cancelled)`.
   The anchors don't grow to suit them, so allowing those of the text beside a value may also get a good
@@ -181,10 +188,11 @@ Most of these can give a wrong or missing value with no warning.
   zero-width joiner ends a word. An accent that's a separate character doesn't match one that isn't.
 - **Markup** is only known by its brackets, so the text inside `<style>` counts as words, and an address
   in `<…>` doesn't. A label may stop at its nearest word. If that's a currency, as in
-  `Total</td><td>EUR 4.00`, a renamed row is still read.
+  `Total</td><td>EUR 4.00`, a renamed row is still read, unless the field has an opening.
 - **A second label** has to match byte for byte, so `TOTAL: `, `Sub Total: ` and `| Total: ` don't
   compete with `"\nTotal: "`. Nor does a line that lacks an indent that the label has, or a quoted copy
-  of a label that has several lines.
+  of a label that has several lines. One that follows a form feed, a byte-order mark or a no-break space
+  isn't seen either.
 - **Part of a number** is only seen at an anchor of just one space, comma or full stop, between ASCII
   digits. It isn't seen at an apostrophe, a no-break space or a longer anchor, nor on a side where any
   sample has that shape.
@@ -195,8 +203,8 @@ sample refused or a notice set aside.
   that doesn't fit, and the items beyond it are then missed. `learn` warns of this. It happens if the
   samples share no word there, apart from those between one item and the next.
 - **An anchor with no `*`** may do the same at an item that begins like it. It has none if some sample
-  has it twice, and `learn` doesn't warn of that. Even a label does so if the notice lacks the real line.
-  Where it's there, an item that begins like it sets a good order aside.
+  has it twice, and `learn` doesn't warn of that. With a `*`, such an item gets its order set aside,
+  even a good one, unless the notice also lacks the line that the anchor stands for.
 - **Only the items between the anchors** are read. If the list goes on under another heading, or after
   a subtotal that matches its anchor, the rest is missed.
 - **Any line that fits is an item,** even a delivery charge. If only spaces divide two columns of
@@ -229,21 +237,24 @@ The *plain search* is src/meaning.stet. It says what a recipe means by consideri
 notice, and uses none of the program's code. The proofs don't rule out a crash or a hang, except in the
 first pass over a notice, which looks for its fields' labels.
 
-Nothing proves that a recipe finds what you meant, in a notice that's unlike the samples. A value or a
-list that contains its own anchor may be cut there with no warning, as `Eva St. John` is by `". "`.
-"A second label" and "part of a number" have just the narrow meanings that Limits gives.
+Nothing proves that a recipe finds what you meant, in a notice that's unlike the samples.
+"A second label", "part of a number" and "out of place" have just the narrow meanings given above.
 
 **Proved, for any recipe and notice**
 - A record has a value for every field, and each is the exact span that the plain search finds. This
   covers all of the vector code.
 - A notice with a missing anchor, a second label or two competing values never becomes a record.
 - No value includes its padding. None is part of a number, unless the recipe permits that on that side.
+- No record has a value whose line lacks the recipe's opening for it. Where the recipe has two fields
+  share an anchor, only that anchor and any padding lie between their values.
 - With a list, a record has just the items that the plain search finds, in order, and there's no other
   way to read whole items from one anchor to the other. Each item has every column, each value is an
   exact span on one line, and only the recipe's text and spaces lie between values.
+- Each of a list's labels occurs just once in a record's notice. So if its last anchor is a label, the
+  order ends at the only place that has that text.
 - A notice is only set aside if the plain search fails to find some value or the list, or what it finds
-  isn't UTF-8. It then has at least one reason. The wording of the reasons, and which one a list gets,
-  are only tested.
+  is out of place or isn't UTF-8. It then has at least one reason. The wording of the reasons, which
+  field is called out of place, and which reason a list gets, are only tested.
 - glean speeds up its search by looking at a typical notice. That changes no record or reason.
 
 **Proved, about learning**
@@ -265,9 +276,9 @@ whole run loses no notice.
 
 **Checked on every run**
 - `learn` applies the recipe to every sample, with any allowed characters, and requires just the marked
-  values and items, exactly where they were marked. It's proved that `extract`'s search then finds the
-  same. The recipe's text also has to read back as the same recipe. One that you edit by hand doesn't
-  get these checks.
+  values and items, exactly where they were marked and in place. It's proved that `extract`'s search
+  then finds the same. The recipe's text also has to read back as the same recipe. One that you edit by
+  hand doesn't get these checks.
 - Before the sheets are saved, the files that were sorted have to number the same as those found.
 - The program can only write to the path that `-o` names.
 
@@ -276,7 +287,10 @@ whole run loses no notice.
   rows, and writing the CSV.
 - Reading each `--allow`, refusing the bad ones and no others, and the order of the table's characters.
 - Choosing good anchors, padding and exemptions, telling words from markup, and the warnings.
-- That a list's anchors keep a word of their own, and that 100,000 items are read quickly.
+- Where words end in each script, and learning the openings and the shared anchors.
+- The exit codes.
+- That a list's anchors keep a word of their own, which of them are labels, and that 100,000 items are
+  read quickly.
 - Listing a folder, seeing that one has gone, and writing its row.
 - Reading the right file, and putting its copy in the right folder.
 - Dividing an order's items into rows, and numbering and counting them.
