@@ -1,7 +1,9 @@
+import ./marking { lines, marked, sample_of, samples_of }
 import ./plain
 
-fn learn_from(texts: [Str]) -> Recipe {
-  learn(List.filled_by(texts.size, i => Sample.parse("s{i + 1}", texts[i])))
+// `options` are the arguments of --allow.
+fn learn_from(texts: [Str], options: [Str] = []) -> Recipe {
+  learn(samples_of(texts), options.map(option => Allowance.parse(option)))
 }
 
 // Returns the first field's anchors and label.
@@ -10,13 +12,10 @@ fn anchors_from(texts: [Str]) -> (Text, Text, Side?) {
   (rule.before, rule.after, rule.label)
 }
 
-// A sample with | for each line break.
-fn lines(text: Str) -> Text { text.replace("|", "\n") }
-
 test "a rule has short anchors and its values' characters" {
   recipe = learn_from([
-    lines(`Hello Ann|Your order|Number: {{id=A-17}}|For: {{name=Ann Lee}}|Thanks`),
-    lines(`Hello Bob|Your order|Number: {{id=B-2}}|For: {{name=Bob O'Day}}|Thanks`),
+    "Hello Ann|Your order|Number: [id=A-17]|For: [name=Ann Lee]|Thanks",
+    "Hello Bob|Your order|Number: [id=B-2]|For: [name=Bob O'Day]|Thanks",
   ])
 
   expect recipe.fields == [
@@ -40,52 +39,47 @@ test "a rule has short anchors and its values' characters" {
 }
 
 test "a label grows until it's unique in every sample" {
-  expect anchors_from([
-    lines(`.|Ship to|Name: {{to=Ann}}|`),
-    lines(`.|Bill to|Name: Cy|Ship to|Name: {{to=Bob}}|`),
-  ]) == ("\nShip to\nName: ", "\n", :before)
-}
-
-test "a label grows if its text opens another line of a sample" {
-  expect anchors_from([lines(`Name: Cy|Ship to|Name: {{to=Bob}}|`)])
+  expect anchors_from([".|Ship to|Name: [to=Ann]|", ".|Bill to|Name: Cy|Ship to|Name: [to=Bob]|"])
     == ("\nShip to\nName: ", "\n", :before)
 }
 
+test "a label grows if its text opens another line of a sample" {
+  expect anchors_from(["Name: Cy|Ship to|Name: [to=Bob]|"]) == ("\nShip to\nName: ", "\n", :before)
+}
+
 test "the other anchor grows until the value has one end" {
-  expect anchors_from([lines(`To:|{{address=1 High St|Leeds}}|Phone|Fax|`)])
+  expect anchors_from(["To:|[address=1 High St|Leeds]|Phone|Fax|"])
     == ("To:\n", "\nPhone\n", :before)
 }
 
 test "words after a value are its label if there are none before it" {
-  expect anchors_from([lines(`Ann|{{n=2}} items|`), lines(`Bob|{{n=13}} items|`)])
-    == ("\n", " items\n", :after)
+  expect anchors_from(["Ann|[n=2] items|", "Bob|[n=13] items|"]) == ("\n", " items\n", :after)
 }
 
 test "words after a value are preferred to markup before it" {
-  expect anchors_from([`Ann<b>{{n=2}}</b> items`, `Bob<b>{{n=13}}</b> items`])
+  expect anchors_from(["Ann<b>[n=2]</b> items", "Bob<b>[n=13]</b> items"])
     == ("<b>", "</b> items", :after)
 }
 
 test "part of a word is a last resort" {
-  expect anchors_from([lines(`Ann|{{n=2}} items|`), lines(`Jan|{{n=13}} items|`)])
-    == ("\n", " items\n", :after)
-  expect anchors_from([`xID{{n=2}}.`, `yID{{n=3}}.`]) == ("ID", ".", :before)
+  expect anchors_from(["Ann|[n=2] items|", "Jan|[n=13] items|"]) == ("\n", " items\n", :after)
+  expect anchors_from(["xID[n=2].", "yID[n=3]."]) == ("ID", ".", :before)
 }
 
 test "punctuation is the label if there are no words" {
-  expect anchors_from([lines(`Ann @ {{n=2}}|`), lines(`Bob @ {{n=3}}|`)]) == (" @ ", "\n", :before)
+  expect anchors_from(["Ann @ [n=2]|", "Bob @ [n=3]|"]) == (" @ ", "\n", :before)
 }
 
 test "a pair of anchors can be unique when neither is" {
-  expect anchors_from([`Ann;{{n=2}};x;y`, `Bob;{{n=13}};z;w`]) == (";", ";", none)
+  expect anchors_from(["Ann;[n=2];x;y", "Bob;[n=13];z;w"]) == (";", ";", none)
 }
 
 test "a value may be at the notice's edge" {
-  expect anchors_from([`{{n=12}}`, `{{n=3}}`]) == ("", "", :before)
+  expect anchors_from(["[n=12]", "[n=3]"]) == ("", "", :before)
 }
 
 test "an anchor never includes another marked value" {
-  recipe = learn_from([`Pay {{currency=EUR}} {{total=5}}.`, `Pay {{currency=EUR}} {{total=6}}.`])
+  recipe = learn_from(["Pay [currency=EUR] [total=5].", "Pay [currency=EUR] [total=6]."])
   expect recipe.fields[1].before == " "
 }
 
@@ -96,103 +90,100 @@ fn padding_from(texts: [Str]) -> (Text, Bool) {
 }
 
 test "spaces are padding if every sample has some, after shared text, and not equally many" {
-  expect padding_from([`Sum   {{n=1}};`, `Sum {{n=123}};`]) == ("Sum ", true)
-  expect padding_from([`Sum  {{n=1}};`, `Sum  {{n=123}};`]) == ("Sum  ", false)
-  expect padding_from([`Ann   {{n=1}};`, `Bob  {{n=12}};`]) == ("  ", false)
-  expect padding_from([`   {{n=1}};`, `  {{n=12}};`]) == ("  ", false)
-  expect learn_from([`Sum: {{n=1}};`, `Sum:{{n=12}};`]) fails :no_fixed_text("n", :before)
+  expect padding_from(["Sum   [n=1];", "Sum [n=123];"]) == ("Sum ", true)
+  expect padding_from(["Sum  [n=1];", "Sum  [n=123];"]) == ("Sum  ", false)
+  expect padding_from(["Ann   [n=1];", "Bob  [n=12];"]) == ("  ", false)
+  expect padding_from(["   [n=1];", "  [n=12];"]) == ("  ", false)
+  expect learn_from(["Sum: [n=1];", "Sum:[n=12];"]) fails :no_fixed_text("n", :before)
 }
 
 test "spaces aren't padding if that wouldn't reproduce the samples" {
-  expect padding_from([`Sum  {{n=1}};Sum 5;`, `Sum   {{n=2}};`]) == ("  ", false)
+  expect padding_from(["Sum  [n=1];Sum 5;", "Sum   [n=2];"]) == ("  ", false)
 }
 
 test "a side may only split a number if a sample does so there" {
-  expect learn_from([`Ann {{n=3}}.a`, `Bob {{n=4}}.b`]).fields[0].may_split_number == []
-  expect learn_from([`Ann {{n=3}}.a`, `B2 {{n=4}}.b`]).fields[0].may_split_number == [:before]
+  expect learn_from(["Ann [n=3].a", "Bob [n=4].b"]).fields[0].may_split_number == []
+  expect learn_from(["Ann [n=3].a", "B2 [n=4].b"]).fields[0].may_split_number == [:before]
 
-  recipe = learn_from([`Ann {{n=3}}.a`, `Bob {{n=4}}.50`])
+  recipe = learn_from(["Ann [n=3].a", "Bob [n=4].50"])
   expect extracted(recipe, "Cy 200.50") == "200"
   expect extracted(recipe, "Cy 1 200.50") == none
 }
 
 // Returns the opening of the field n.
 fn opening_from(texts: [Str]) -> Text? {
-  samples = texts.map(text => Sample.parse("s", with_items(text.replace("#", `{{n=5}}`))))
-  (learn(samples).fields.first_where(rule => rule.name == "n") else panic("n is marked")).opening
+  (learn_from(texts).fields.first_where(rule => rule.name == "n") else panic("n is marked")).opening
 }
 
 test "an opening ends with its last whole word, or its third" {
-  expect opening_from(["Hi|Sum for Ann: #;", "Hi|Sum for Bob: #;"]) == "Sum for"
-  expect opening_from(["Sum for Ann: #;", "Sum for Anna: #;"]) == "Sum for"
-  expect opening_from(["  - Sum, (net) a: #;", "  - Sum, (net) b: #;"]) == "  - Sum, (net"
-  expect opening_from(["One two three four five six: #;"]) == "One two three"
-  expect opening_from(["合計金額です：#;"]) == "合計金"
-  expect opening_from(["총 결제금액 김철수: #;", "총 결제금액 김영희: #;"]) == "총 결제금액"
-  expect opening_from(["Paye\u{301} le\u{301} a: #;", "Paye\u{301} le a: #;"]) == "Paye\u{301}"
+  expect opening_from(["Hi|Sum for Ann: [n=5];", "Hi|Sum for Bob: [n=5];"]) == "Sum for"
+  expect opening_from(["Sum for Ann: [n=5];", "Sum for Anna: [n=5];"]) == "Sum for"
+  expect opening_from(["  - Sum, (net) a: [n=5];", "  - Sum, (net) b: [n=5];"]) == "  - Sum, (net"
+  expect opening_from(["One two three four five six: [n=5];"]) == "One two three"
+  expect opening_from(["合計金額です：[n=5];"]) == "合計金"
+  expect opening_from(["총 결제금액 김철수: [n=5];", "총 결제금액 김영희: [n=5];"]) == "총 결제금액"
+  expect opening_from(["Paye\u{301} le\u{301} a: [n=5];", "Paye\u{301} le a: [n=5];"])
+    == "Paye\u{301}"
 }
 
 test "an opening stops before a digit or a marked value" {
-  expect opening_from(["Sum at {each("2", "٢")} per cent: #;"]) == "Sum at"
-  expect opening_from(["Ref7 is: #;"]) == "Ref"
-  expect opening_from([`Sum {{to=Ann}} is: #;`]) == "Sum"
-  expect opening_from([`Goods:|Item [a=x]|Item [a=y]; sum #;`]) == "Item"
-  expect opening_from([`To: {{to=Ann|Leeds}} pays #;`]) == none
+  expect opening_from(["Sum at {each("2", "٢")} per cent: [n=5];"]) == "Sum at"
+  expect opening_from(["Ref7 is: [n=5];"]) == "Ref"
+  expect opening_from(["Sum [to=Ann] is: [n=5];"]) == "Sum"
+  expect opening_from(["Goods:|Item [item.a=x]|Item [item.a=y]; sum [n=5];"]) == "Item"
+  expect opening_from(["To: [to=Ann|Leeds] pays [n=5];"]) == none
 }
 
 test "markup has no words for an opening" {
-  expect opening_from(["<p>Sum&nbsp;due</p><p>a: #;", "<p>Sum&nbsp;due</p><p>b: #;"])
+  expect opening_from(["<p>Sum&nbsp;due</p><p>a: [n=5];", "<p>Sum&nbsp;due</p><p>b: [n=5];"])
     == "<p>Sum&nbsp;due"
-  expect opening_from(["<td class>a: #;", "<td class>b: #;"]) == none
-  expect opening_from(["<td|class a>: #;", "<td|class b>: #;"]) == none
-  expect opening_from(["<Sum a: #;", "<Sum b>: #;"]) == none
+  expect opening_from(["<td class>a: [n=5];", "<td class>b: [n=5];"]) == none
+  expect opening_from(["<td|class a>: [n=5];", "<td|class b>: [n=5];"]) == none
+  expect opening_from(["<Sum a: [n=5];", "<Sum b>: [n=5];"]) == none
 }
 
 test "there's no opening without a whole word, or if the anchor includes the first" {
-  expect opening_from(["Ann: #;", "Anna: #;"]) == none
-  expect opening_from(["Sum|#;"]) == none
-  expect opening_from(["Hi|Sum due: #;"]) == none
-  expect opening_from(["** Sum now due: #;"]) == none
-  expect opening_from(["Sum   #;", "Sum #;"]) == none
-  expect opening_from(["Sum 1 Sum: #;"]) == "Sum"
+  expect opening_from(["Ann: [n=5];", "Anna: [n=5];"]) == none
+  expect opening_from(["Sum|[n=5];"]) == none
+  expect opening_from(["Hi|Sum due: [n=5];"]) == none
+  expect opening_from(["** Sum now due: [n=5];"]) == none
+  expect opening_from(["Sum   [n=5];", "Sum [n=5];"]) == none
+  expect opening_from(["Sum 1 Sum: [n=5];"]) == "Sum"
 }
 
-// Returns whether the second field shares its anchor with the first. A and B stand for their marks.
-fn is_shared(texts: [Str]) -> Bool {
-  marked = texts.map(text => lines(text).replace("A", `{{a=1}}`).replace("B", `{{b=2}}`))
-  learn(marked.map(text => Sample.parse("s", text))).fields[1].shares_anchor
-}
+// Returns whether the second field shares its anchor with the first.
+fn is_shared(texts: [Str]) -> Bool { learn_from(texts).fields[1].shares_anchor }
 
 test "two fields only share an anchor that's the very same stretch of every sample" {
-  expect is_shared(["from A to B days"])
-  expect is_shared(["from A to B days", "from A to   B days"])
-  expect not is_shared(["from A to B days", "from A to x to B days"])
-  expect not is_shared(["from A|to B days"])
-  expect not is_shared(["from A; B days;", "x; B days; from A; x"])
+  expect is_shared(["from [a=1] to [b=2] days"])
+  expect is_shared(["from [a=1] to [b=2] days", "from [a=1] to   [b=2] days"])
+  expect not is_shared(["from [a=1] to [b=2] days", "from [a=1] to x to [b=2] days"])
+  expect not is_shared(["from [a=1]|to [b=2] days"])
+  expect not is_shared(["from [a=1]; [b=2] days;", "x; [b=2] days; from [a=1]; x"])
 }
 
 test "samples that teach no recipe are refused" {
   expect learn_from([]) fails :no_marks
   expect learn_from(["plain"]) fails :no_marks
-  expect learn_from([`a {{n=1}}.`, "a 1."]) fails :unmarked("n", "s2")
-  expect learn_from([`a{{n=1}}.`, `b{{n=1}}.`]) fails :no_fixed_text("n", :before)
-  expect learn_from([`a {{n=1}}{{unit=kg}}.`]) fails :no_fixed_text("n", :after)
-  expect learn_from([`a,{{n=1}},x`, `b,{{n=2}},3,y`]) fails :ambiguous("n", "s2")
+  expect learn_from(["a [n=1].", "a 1."]) fails :unmarked("n", "s2")
+  expect learn_from(["a[n=1].", "b[n=1]."]) fails :no_fixed_text("n", :before)
+  expect learn_from(["a [n=1][unit=kg]."]) fails :no_fixed_text("n", :after)
+  expect learn_from(["a,[n=1],x", "b,[n=2],3,y"]) fails :ambiguous("n", "s2")
 }
 
 test "the final check rejects a recipe that's wrong in any way" {
-  sample = Sample.parse("s", `a={{n=1}}; b=1;`)
+  sample = sample_of("a=[n=1]; b=1;")
   rule = learn([sample]).fields[0]
   expect reproduces(Recipe { fields: [rule] }, sample)
   expect not reproduces(Recipe { fields: [Rule { ..rule, before: "b=" }] }, sample)
   expect not reproduces(Recipe { fields: [Rule { ..rule, name: "m" }] }, sample)
   expect not reproduces(Recipe { fields: [Rule { ..rule, opening: "b" }] }, sample)
   expect not reproduces(Recipe { fields: [rule, Rule { ..rule, name: "m" }] }, sample)
-  expect not reproduces(Recipe { fields: [rule] }, Sample.parse("s", `a={{n=1}}; b={{m=1}};`))
+  expect not reproduces(Recipe { fields: [rule] }, sample_of("a=[n=1]; b=[m=1];"))
 }
 
 test "the final check rejects a shared anchor that a sample lacks" {
-  sample = Sample.parse("s", `a={{n=1}};` + "\n\n" + `b={{m=1}};`)
+  sample = sample_of("a=[n=1];||b=[m=1];")
   var recipe = learn([sample])
   recipe.fields[1].shares_anchor = true
   expect not reproduces(recipe, sample)
@@ -214,7 +205,7 @@ data Filling { head: List<Bit>, first: Bit, rest: List<Bit>, tail: List<Bit> }
 fn Filling.value(self) -> Text { "{@first.text}{text_of(@rest)}" }
 
 fn Filling.sample(self, before: Str, after: Str) -> Sample {
-  Sample.parse("s", "{text_of(@head)}{before}\{\{v={@value()}}}{after}{text_of(@tail)}")
+  sample_of("{text_of(@head)}{before}[v={@value()}]{after}{text_of(@tail)}")
 }
 
 test "by a plain search, an accepted recipe finds every marked value" (
@@ -267,11 +258,8 @@ test "extract gets two marked values back, whatever is around and between them" 
   fillings: List<(Filling, Filling)>,
 ) {
   samples = fillings.first_items(3).map(((a, b)) => {
-    values = "\{\{a={a.value()}}}{text_of(between)};\{\{b={b.value()}}}"
-    Sample.parse(
-      "s",
-      "{text_of(a.head)}{text_of(before)}={values}.{text_of(after)}{text_of(b.tail)}",
-    )
+    values = "[a={a.value()}]{text_of(between)};[b={b.value()}]"
+    sample_of("{text_of(a.head)}{text_of(before)}={values}.{text_of(after)}{text_of(b.tail)}")
   })
 
   recipe = learn(samples) catch _ { return }
@@ -316,8 +304,8 @@ test "in any right-aligned column, the total comes from its own row" (
   line_break = each("\n", "\r\n")
   recipe = learn(["4", "115"].map(amount => {
     value = "{currency}{amount}"
-    row = "{"Total".pad_end(width - value.char_count())}\{\{total={value}}}"
-    Sample.parse("s", ["Order {amount}", row, "", "Thank you"].join(line_break))
+    row = "{"Total".pad_end(width - value.char_count())}[total={value}]"
+    sample_of(["Order {amount}", row, "", "Thank you"].join(line_break))
   }))
 
   var rows = above.map(((row, amount)) => (row.title, u32(amount)))
@@ -359,8 +347,8 @@ test "whatever lies between its title and the total, no other row's amount is re
 ) {
   layout = each(row_layouts)
   line_break = each("\n", "\r\n")
-  recipe = learn([("Ann", `{{n=4}}`), ("Jo", `{{n=15}}`)].map(((name, mark)) => {
-    Sample.parse("s", ["Hello", row_of(layout, "Total", name, mark), "Thank you"].join(line_break))
+  recipe = learn([("Ann", "[n=4]"), ("Jo", "[n=15]")].map(((name, mark)) => {
+    sample_of(["Hello", row_of(layout, "Total", name, mark), "Thank you"].join(line_break))
   }))
 
   var rows: List<Text> = ["Hello"]
@@ -394,8 +382,7 @@ test "whatever markup is around a value, its label reaches a word" (
 ) {
   cell = "{markup_of(before)}<b>VALUE</b>{markup_of(after)}"
   layout = each("<p>Total{cell}</p>", "<p>{cell}Total</p>")
-  recipe =
-    learn([`{{n=4}}`, `{{n=15}}`].map(mark => Sample.parse("s", layout.replace("VALUE", mark))))
+  recipe = learn(["[n=4]", "[n=15]"].map(mark => sample_of(layout.replace("VALUE", mark))))
   notice = layout.replace("VALUE", "9")
   expect extracted(recipe, notice) == "9"
   expect extracted(recipe, notice.replace("Total", "Refund")) == none
@@ -406,8 +393,8 @@ test "a number with any separators is read whole, or not at all" (
   groups: List<(u8, u16)>,
 ) {
   layout = each("NAME VALUE items", "NAME,VALUE items", "Paid VALUE.NAME", "Paid VALUE NAME")
-  recipe = learn([("Ann", `{{n=3}}`), ("Bob", `{{n=12}}`)].map(((name, mark)) => {
-    Sample.parse("s", layout.replace("NAME", name).replace("VALUE", mark))
+  recipe = learn([("Ann", "[n=3]"), ("Bob", "[n=12]")].map(((name, mark)) => {
+    sample_of(layout.replace("NAME", name).replace("VALUE", mark))
   }))
 
   var number = "{first}"
@@ -419,7 +406,8 @@ test "a number with any separators is read whole, or not at all" (
 test "however many parts a line has, its record has each of them once" (picks: List<u8>) {
   (separator, padding) = each((" ", ""), (", ", ""), (" | ", "   "), ("</td><td>", ""), ("\n", ""))
   recipe = learn(["", padding].map(spaces => {
-    Sample.parse("s", "Hi\nShip to \{\{a=Ann}}{separator}{spaces}\{\{b=Lee}} by courier\n")
+    // sample_of would take a separator's | for a line break.
+    Sample.parse("s", marked("Hi\nShip to [a=Ann]{separator}{spaces}[b=Lee] by courier\n"))
   }))
 
   parts = picks.first_items(4).map(pick => ["Eva", "Mary", "Wood"][pick % 3])
@@ -430,44 +418,41 @@ test "however many parts a line has, its record has each of them once" (picks: L
   }
 }
 
-// A sample with | for each line break, and [a=1] for an item's mark.
-fn with_items(text: Str) -> Text { lines(text).replace("[", `{{item.`).replace("]", "}}") }
-
-fn list_from(texts: [Str]) -> ListRule {
-  samples = List.filled_by(texts.size, i => Sample.parse("s{i + 1}", with_items(texts[i])))
-  learn(samples).list else panic("the recipe has no list")
-}
+fn list_from(texts: [Str]) -> ListRule { learn_from(texts).list else panic("there's no list") }
 
 test "the anchors of a list and of a field never include each other's values" {
-  recipe = learn_from([with_items(`No {{id=7}}: [a=1],[a=2]; {{sum=3}} in all`)])
+  recipe = learn_from(["No [id=7]: [item.a=1],[item.a=2]; [sum=3] in all"])
   expect recipe.fields[0].after == ": " and recipe.fields[1].before == "; "
   expect recipe.list is some(list) and list.before == ": " and list.after == "; "
 }
 
 test "a list has padding and exemptions as a value does" {
-  padded = list_from(["Items:|   [n=2]|  [n=10]|End", "Items:|  [n=12]|End"])
+  padded = list_from(["Items:|   [item.n=2]|  [item.n=10]|End", "Items:|  [item.n=12]|End"])
   expect padded.before == "Items:\n " and padded.padded
-  expect list_from(["Ann [n=1];[n=2].a", "Bob [n=4].5"]).may_split_number == [:after]
+  expect list_from(["Ann [item.n=1];[item.n=2].a", "Bob [item.n=4].5"]).may_split_number == [:after]
 }
 
 test "a list that has a second reading, or no fixed text, is refused" {
-  expect list_from(["Items:|[a=Blue mug] [b=Dark red]|[a=Jug] [b=Red]|End"]) fails :ambiguous_list(
-    "s1"
-  )
-  expect list_from(["Items:|[n=1]|", "Items:|[n=1]|[n=2]|"]) fails :ambiguous_list("s2")
-  expect list_from(["a[n=1],[n=2].", "b[n=1]."]) fails :no_fixed_text("item list", :before)
+  wordy = ["Items:|[item.a=Blue mug] [item.b=Dark red]|[item.a=Jug] [item.b=Red]|End"]
+  expect list_from(wordy) fails :ambiguous_list("s1")
+
+  open_ended = ["Items:|[item.n=1]|", "Items:|[item.n=1]|[item.n=2]|"]
+  expect list_from(open_ended) fails :ambiguous_list("s2")
+
+  unanchored = ["a[item.n=1],[item.n=2].", "b[item.n=1]."]
+  expect list_from(unanchored) fails :no_fixed_text("item list", :before)
 }
 
 test "the final check rejects a list that's wrong in any way" {
-  text = "a=[n=1],[n=2]; b=1,2;"
-  sample = Sample.parse("s", with_items(text))
+  text = "a=[item.n=1],[item.n=2]; b=1,2;"
+  sample = sample_of(text)
   list = ListRule { ..list_from([text]), after: ";", second_label: none }
   expect reproduces_items(list, sample)
   expect not reproduces_items(none, sample)
   expect not reproduces_items(ListRule { ..list, before: "b=" }, sample)
   expect not reproduces_items(ListRule { ..list, after: "," }, sample)
   expect not reproduces_items(ListRule { ..list, second_label: :after }, sample)
-  expect not reproduces_items(list, Sample.parse("s", with_items(text.replace("n", "m"))))
+  expect not reproduces_items(list, sample_of(text.replace("n=", "m=")))
 }
 
 data MarkedList { head: List<Bit>, values: List<(Bit, Bit)>, tail: List<Bit> }
@@ -482,9 +467,10 @@ test "extract and a plain search get every marked item back from the saved recip
   between_items = "{gaps.1.text}{gaps.2.text}"
   samples = lists.first_items(3).map(list => {
     pairs = [(Bit.digit, Bit.digit)] + list.values.first_items(3)
-    marked = pairs.map(((a, b)) => "[a={a.text.trim()}7]{between_columns}[b=7{b.text.trim()}]")
-    text = "{text_of(before)}={marked.join(between_items)}.{text_of(after)}"
-    Sample.parse("s", with_items("{text_of(list.head)}{text}{text_of(list.tail)}"))
+    items =
+      pairs.map(((a, b)) => "[item.a={a.text.trim()}7]{between_columns}[item.b=7{b.text.trim()}]")
+    text = "{text_of(before)}={items.join(between_items)}.{text_of(after)}"
+    sample_of("{text_of(list.head)}{text}{text_of(list.tail)}")
   })
 
   learned = learn(samples) catch _ { return }
@@ -498,17 +484,17 @@ test "extract and a plain search get every marked item back from the saved recip
 }
 
 test "each of a list's anchors reaches past the words that are between its items" {
-  list = list_from(["Hi|Items|-|Item [n=1] each|Item [n=2] each||Total|Bye"])
+  list = list_from(["Hi|Items|-|Item [item.n=1] each|Item [item.n=2] each||Total|Bye"])
   expect list.before == "\nItems\n-\nItem " and list.after == " each\n\nTotal\n"
 }
 
 test "letters in the markup between items don't take a word from an anchor" {
-  expect list_from(["Items:[n=1]<br Total>[n=2]||Total|Bye"]).after == "\n\nTotal\n"
+  expect list_from(["Items:[item.n=1]<br Total>[item.n=2]||Total|Bye"]).after == "\n\nTotal\n"
 }
 
 test "part of a word isn't an anchor's own word" {
-  texts = ["Items:|[n=1]|[n=2]|Total", "Items:|[n=3]|Thanks"]
-  samples = texts.map(text => Sample.parse("s", with_items(text)))
+  texts = ["Items:|[item.n=1]|[item.n=2]|Total", "Items:|[item.n=3]|Thanks"]
+  samples = samples_of(texts)
   expect learn(samples).list is some(list)
     and list.after == "\nT"
     and not anchors_have_own_words(list, samples)
@@ -516,18 +502,18 @@ test "part of a word isn't an anchor's own word" {
 
 test "a list's other anchor is a label just if it has its own word, and occurs once in each sample" {
   tail = each("", "x|End|", "> End|")
-  list = list_from(["Items:|[n=1]|[n=2]|End|", "Items:|[n=3]|End|{tail}"])
+  list = list_from(["Items:|[item.n=1]|[item.n=2]|End|", "Items:|[item.n=3]|End|{tail}"])
   expect list.label == :before and list.after == "\nEnd\n"
   expect list.second_label == if tail == "" { :after } else { none }
-  expect list_from(["Items:|[n=1] kg|[n=2] kg;"]).second_label == none
+  expect list_from(["Items:|[item.n=1] kg|[item.n=2] kg;"]).second_label == none
 }
 
 test "wherever a blank line is put, an order is whole or set aside" {
   (opening, closing) = each(("", ""), ("Item ", " each"), ("<p>", "</p>"))
   above = each("", "|Goods||{opening}?")  // The second makes the list's end its label.
   recipe = learn(["a", "b"].map(name => {
-    marked = "{opening}[n=1]{closing}|{opening}[n=2]{closing}"
-    Sample.parse("s", with_items("{above}{name}|Goods||{marked}||Total|"))
+    items = "{opening}[item.n=1]{closing}|{opening}[item.n=2]{closing}"
+    sample_of("{above}{name}|Goods||{items}||Total|")
   }))
 
   var rows = ["4", "5", "6"].map(n => "{opening}{n}{closing}")
@@ -563,8 +549,8 @@ test "whatever its items are called, an order is whole or set aside" (
 
   between = if layout.has('<') { "</p><p>" } else if layout.has('\r') { "\r|" } else { "|" }
   recipe = learn(["1", "2"].map(id => {
-    items = "[name=Blue mug] £[price=4]{between}[name=Cup] £[price=5]"
-    Sample.parse("s", with_items(layout.replace("ID", id).replace("ITEMS", items)))
+    items = "[item.name=Blue mug] £[item.price=4]{between}[item.name=Cup] £[item.price=5]"
+    sample_of(layout.replace("ID", id).replace("ITEMS", items))
   }))
 
   goods = [first] + rest.first_items(4)
@@ -575,33 +561,28 @@ test "whatever its items are called, an order is whole or set aside" (
   }
 }
 
-fn learn_allowing(arguments: [Str], texts: [Str]) -> Recipe {
-  samples = List.filled_by(texts.size, i => Sample.parse("s{i + 1}", with_items(texts[i])))
-  learn(samples, arguments.map(argument => Allowance.parse(argument)))
-}
-
 test "an allowance has to have the very name of some mark" {
   name = each("", "ID", "id ", "a", "item.id", "item.", "item.item.a", "list", "item list")
-  expect learn_allowing(
+  expect learn_from(
+    ["No [id=7]: [item.a=1],[item.a=2]; End"],
     ["id=-", "{name}=-", "item.a=-"],
-    [`No {{id=7}}: [a=1],[a=2]; End`],
   ) fails BadAllowance { problem: :unmarked, .. }
 }
 
 test "an allowance for a name that only some samples mark isn't the problem" {
-  expect learn_allowing(["n=-"], ["a 1.", `a {{n=1}}.`]) fails Refusal.unmarked("n", "s1")
+  expect learn_from(["a 1.", "a [n=1]."], ["n=-"]) fails Refusal.unmarked("n", "s1")
 }
 
 test "an allowance that gives a sample a second value is refused, and no anchor grows to suit it" {
-  greetings = [`Hello {{name=Ann}}, 1 item`, `Hello {{name=Bob}}, 1 item, Cy`]
-  expect learn_allowing(["name=, "], greetings).fields[0].after == ", "
-  expect learn_allowing(["name=, ", "name=1"], greetings) fails :allows_too_much(["name"], "s2")
+  greetings = ["Hello [name=Ann], 1 item", "Hello [name=Bob], 1 item, Cy"]
+  expect learn_from(greetings, ["name=, "]).fields[0].after == ", "
+  expect learn_from(greetings, ["name=, ", "name=1"]) fails :allows_too_much(["name"], "s2")
 }
 
 test "an allowance that gives a sample's list a second reading is refused" {
-  texts = [`No {{id=7}}|Items:|[a=Blue mug] [b=Red]|[a=Jug] [b=Oak]|End`]
-  expect learn_allowing(["item.b=-"], texts).list?.columns[1].symbols == "-"
-  expect learn_allowing(["id=-", "item.b=-", "item.b= "], texts) fails :allows_too_much(
+  texts = ["No [id=7]|Items:|[item.a=Blue mug] [item.b=Red]|[item.a=Jug] [item.b=Oak]|End"]
+  expect learn_from(texts, ["item.b=-"]).list?.columns[1].symbols == "-"
+  expect learn_from(texts, ["id=-", "item.b=-", "item.b= "]) fails :allows_too_much(
     ["item.b"],
     "s1",
   )

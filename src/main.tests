@@ -6,6 +6,7 @@ import server/scenarios {
   CommandResult, check_all_or_nothing, check_concurrent, main_host, power_loss, read_file,
   run_command, write_file,
 }
+import ./marking { marked }
 
 fn notice(id: Str, name: Str, total: Str) -> Text {
   "Thanks!\nOrder: {id}\nCustomer: {name}\nTotal: {total} EUR\n"
@@ -522,9 +523,6 @@ test "an output folder that's already there keeps its permissions" with scenario
     expect permissions_of("out") == mode
   })
 }
-
-// In a sample's text, [a=1] is short for a mark.
-fn marked(text: Str) -> Text { text.replace("[", `{{`).replace("]", "}}") }
 
 fn order(number: Str, items: [Str], total: Str) -> Text {
   marked("Order {number}\nItems:\n{items.join("\n")}\n\nTotal: £{total}\n")
