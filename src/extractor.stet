@@ -3,15 +3,16 @@ part proofs/extractor
 
 import json
 import ./list_matcher { ListMatcher }
-import ./matcher { Doubt, Finding, Matcher, Span }
+import ./matcher { Doubt, Finding, Matcher }
 import ./meaning {
   are_texts_of, are_texts_of_list, come_apart, has_anchor, has_no_usable_list, has_no_usable_value,
   is_text_of_value, is_value, label_of, line_text, opens_line,
 }
 import ./placement { Lines, is_in_place }
 import ./recipe { Recipe, Rule, list_title }
-import ./sample { line_number }
 import ./sieve { Phrase, Places, Sieve }
+import ./span { Span }
+import ./text_file { line_number }
 
 // How much of a notice a reason quotes on each side of a position.
 const excerpt_bytes = 40

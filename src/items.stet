@@ -3,7 +3,8 @@ import json
 import ./characters { characters_of }
 import ./list_matcher { is_in_number }
 import ./recipe { Column, Columns, FieldName, Gap, column_prefix }
-import ./sample { Sample, line_number }
+import ./sample { Sample }
+import ./text_file { line_number }
 
 pub data Location { file: Text, line: Int }
 

@@ -6,13 +6,13 @@ import ./extractor { Extractor }
 import ./items { learn_columns }
 import ./list_matcher { ListMatcher }
 import ./markup
-import ./matcher { Matcher, Span }
+import ./matcher { Matcher }
 import ./meaning { come_apart, has_opening, is_list, is_value }
 import ./openings { Head, shared_opening }
 import ./placement { Lines, follows, is_in_place }
 import ./recipe { Columns, FieldName, ListRule, Recipe, Rule, Side, column_prefix, list_title }
 import ./sample { Sample }
-import ./scout { Cell }
+import ./span { Cell, Span }
 
 pub type Refusal =
   | no_marks

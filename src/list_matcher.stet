@@ -6,13 +6,14 @@
 part proofs/list_matcher
 
 import ./column { ColumnMatcher, starts_at }
-import ./matcher { Doubt, Matcher, Span }
+import ./matcher { Doubt, Matcher }
 import ./meaning {
   begins_reading, begins_value, column_after, cuts_number, frame_of, gap_end, is_list,
-  is_only_reading, is_reading, is_start, leads_to, second_frame_of, share_number,
+  is_only_reading, is_reading, is_start, leads_to, second_frame_of,
 }
 import ./recipe { ListRule, Rule }
-import ./scout { Cell, Scout, are_for, finishes, lives, lives_longer, lives_next, next_start }
+import ./scout { Scout, are_for, finishes, lives, lives_longer, lives_next, next_start }
+import ./span { Cell, Span }
 
 // The cells are the first item's values, then the second's, and so on.
 pub type ListFinding = cells(List<Cell>) | doubt(Doubt)

@@ -1,6 +1,6 @@
 // Tells a notice's words from the letters of its tags and entities.
 import unicode
-import ./matcher { Span }
+import ./span { Span }
 import ./words { words_of }
 
 const openers = ascii_set("<&")

@@ -13,9 +13,7 @@ import ./meaning {
 import ./needle { Needle }
 import ./recipe { Rule, Side }
 import ./sieve { Places }
-
-// The bytes start..end of a notice.
-pub data Span { start: Size, end: Size } where start < end
+import ./span { Span }
 
 // Why a notice has no value for a rule.
 pub type Doubt =

@@ -1,8 +1,7 @@
 // What a rule means. This is the plain search that the real one is proved to agree with, so it
 // considers every span of a notice, and calls none of the program's code.
-import ./matcher { Span }
 import ./recipe { CharClass, Column, ListRule, Rule, Side }
-import ./scout { Cell }
+import ./span { Cell, Span }
 
 // A byte-order mark at the start of a file isn't part of its notice.
 pub spec fn notice_in(file: [u8]) -> [u8] {

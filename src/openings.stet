@@ -2,8 +2,8 @@
 import unicode
 import ./anchors { shared_text }
 import ./markup
-import ./matcher { Span }
 import ./sample { Sample }
+import ./span { Span }
 
 const max_words = 3
 

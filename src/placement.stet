@@ -1,8 +1,8 @@
 // Checks that a value stands where the samples had it. This comes after the search, so it can only
 // set a notice aside, and never chooses between values.
-import ./matcher { Span }
 import ./meaning { has_opening, is_joined, is_line_of }
 import ./recipe { Rule }
+import ./span { Span }
 
 // A notice may be one long line, so this keeps the last line that it looked for, which runs from
 // `start` at least as far as `seen_to`.

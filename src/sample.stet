@@ -1,9 +1,7 @@
 // Reads a sample: a notice in which each wanted value is marked as {{name=value}}.
-import ./matcher { Span }
 import ./recipe { FieldName, column_prefix }
-
-// Some editors put this at the start of a file, where it isn't part of the text.
-pub const byte_order_mark = "\u{feff}"
+import ./span { Span }
+import ./text_file { byte_order_mark, line_number }
 
 pub data Mark { name: FieldName, span: Span }
 
@@ -41,13 +39,6 @@ pub BadMark is Shown {
   fn text(self) -> Text {
     "{@file}: line {@line}: the mark for {@name} {@problem.message}"
   }
-}
-
-// Returns the number, from 1, of the line that has the byte at `at`.
-pub fn line_number(text: [u8], at: Size) -> Int {
-  require at <= text.size
-
-  1 + text[..at].count(byte => byte == '\n')
 }
 
 pub fn Sample.parse(file: Str, contents: Str) -> Sample {

@@ -6,14 +6,10 @@
 // many readings there are.
 import bitset { BitSet }
 import ./column { ColumnMatcher, grows_at, starts_at }
-import ./matcher { Matcher, Span }
+import ./matcher { Matcher }
 import ./meaning { column_after, frame_of, gap_end, has_anchor }
 import ./recipe { ListRule }
-
-// A value of a list: the bytes start..end of a notice, and the position of their column.
-pub data Cell { column: Size, start: Size, end: Size } where start < end
-
-pub fn Cell.span(self) -> Span { Span { start: @start, end: @end } }
+import ./span { Cell }
 
 spec fn is_place(list: ListRule, notice: [u8], column: Int, end: Int) -> Bool {
   0 <= column < list.columns.size and 0 < end <= notice.size

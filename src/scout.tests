@@ -1,5 +1,5 @@
 import ./plain
-import ./recipe { Column, ListRule }
+import ./recipe { Column }
 
 fn list_with(gaps: [Str], after: Str) -> ListRule {
   columns = List.filled_by(gaps.size, i => {

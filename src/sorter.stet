@@ -6,8 +6,8 @@ import ./backlog { Contents, Group, LostFolder }
 import ./extractor { Extractor }
 import ./meaning { notice_in }
 import ./pile { Shelf }
-import ./sample { byte_order_mark }
 import ./sheet { SheetStyle }
+import ./text_file { byte_order_mark }
 
 // A notice that's unreadable is listed for review too, but isn't counted as set aside.
 pub data Counts {

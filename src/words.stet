@@ -1,6 +1,6 @@
 // Says where words begin and end. A word is a run of letters, with their combining marks.
 import unicode
-import ./matcher { Span }
+import ./span { Span }
 
 // A letter with its combining marks, or any other character. Its size is in bytes.
 pub data Cluster { base: Char, size: Size }
