@@ -6,7 +6,7 @@ import ./list_matcher { ListMatcher }
 import ./matcher { Doubt, Finding, Matcher }
 import ./meaning {
   are_texts_of, are_texts_of_list, come_apart, has_anchor, has_no_usable_list, has_no_usable_value,
-  is_text_of_value, is_value, label_of, line_text, opens_line,
+  is_text_of_value, is_value, label_of, leads_line, line_text,
 }
 import ./placement { Lines, is_in_place }
 import ./recipe { Recipe, Rule, list_title }

@@ -509,14 +509,14 @@ test "a list's other anchor is a label just if it has its own word, and occurs o
 }
 
 test "wherever a blank line is put, an order is whole or set aside" {
-  (opening, closing) = each(("", ""), ("Item ", " each"), ("<p>", "</p>"))
-  above = each("", "|Goods||{opening}?")  // The second makes the list's end its label.
+  (prefix, suffix) = each(("", ""), ("Item ", " each"), ("<p>", "</p>"))
+  above = each("", "|Goods||{prefix}?")  // The second makes the list's end its label.
   recipe = learn(["a", "b"].map(name => {
-    items = "{opening}[item.n=1]{closing}|{opening}[item.n=2]{closing}"
+    items = "{prefix}[item.n=1]{suffix}|{prefix}[item.n=2]{suffix}"
     sample_of("{above}{name}|Goods||{items}||Total|")
   }))
 
-  var rows = ["4", "5", "6"].map(n => "{opening}{n}{closing}")
+  var rows = ["4", "5", "6"].map(n => "{prefix}{n}{suffix}")
   blank_at = each(0..=4)
   if blank_at <= rows.size { rows.insert(blank_at, "") }
   notice = lines("c|Goods||{rows.join("|")}||Total|")

@@ -1,23 +1,23 @@
-// Finds a phrase where it opens a line: after nothing but a *margin* of spaces, tabs and >.
+// Finds a phrase where it *leads* a line: after nothing but a *margin* of spaces, tabs and >.
 import ./byte_set { ByteSet }
-import ./meaning { is_after_margin, opens_line }
+import ./meaning { is_after_margin, leads_line }
 import ./needle { Needle }
 
 const margin_bytes = ByteSet(byte => byte is ' ' | '\t' | '>')
 
-// Returns the first position, at or after `from`, where the phrase opens a line.
-pub fn next_opening(needle: Needle, notice: [u8], from: Size) -> Size? {
-  claim if result is some(found) { from <= found and opens_line(needle.phrase, notice, found) }
-  claim every at in from..(result else notice.size) { not opens_line(needle.phrase, notice, at) }
+// Returns the first position, at or after `from`, where the phrase leads a line.
+pub fn next_leading(needle: Needle, notice: [u8], from: Size) -> Size? {
+  claim if result is some(found) { from <= found and leads_line(needle.phrase, notice, found) }
+  claim every at in from..(result else notice.size) { not leads_line(needle.phrase, notice, at) }
 
   var at = from
   loop {
-    invariant every i in from..at { not opens_line(needle.phrase, notice, i) }
+    invariant every i in from..at { not leads_line(needle.phrase, notice, i) }
 
     found = try needle.find(notice, at)
     if follows_margin(notice, found) { return found }
 
-    // No later place on this line could open it, and trying each would be quadratic.
+    // No later place on this line could lead it, and trying each would be quadratic.
     at = found + notice[found..].find_or_end('\n') + 1
   }
 }

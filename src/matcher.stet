@@ -8,7 +8,7 @@ import ./byte_set { ByteSet }
 import ./margin
 import ./meaning {
   fits, has_anchor, has_no_value, has_one_label, is_allowed, is_only_anchor, is_only_fit,
-  is_part_of_number, is_start, is_value, label_of, line_text, opens_line, repeats_line, touches,
+  is_part_of_number, is_start, is_value, label_of, leads_line, line_text, repeats_line, touches,
 }
 import ./needle { Needle }
 import ./recipe { Rule, Side }
@@ -32,8 +32,8 @@ pub spec fn Doubt.is_true(self, rule: Rule, notice: [u8]) -> Bool {
       and has_anchor(rule, side, notice, first)
       and has_anchor(rule, side, notice, second)
     :repeated_line(first, second) => first < second
-      and opens_line(line_text(label_of(rule)), notice, first)
-      and opens_line(line_text(label_of(rule)), notice, second)
+      and leads_line(line_text(label_of(rule)), notice, first)
+      and leads_line(line_text(label_of(rule)), notice, second)
     :competing(a, b) =>
       a != b and fits(rule, notice, a.start, a.end) and fits(rule, notice, b.start, b.end)
     :nothing_fits(_) => nothing_fits(rule, notice, 0, notice.size)
@@ -205,8 +205,8 @@ fn Matcher.find_label(self, notice: [u8], side: Side) -> LabelFinding {
   }
 
   if @line is some(text)
-      and margin.next_opening(text, notice, 0) is some(first)
-      and margin.next_opening(text, notice, first + 1) is some(second) {
+      and margin.next_leading(text, notice, 0) is some(first)
+      and margin.next_leading(text, notice, first + 1) is some(second) {
     return :doubt(:repeated_line(first, second))
   }
 

@@ -100,7 +100,7 @@ pub spec fn is_after_margin(notice: [u8], at: Int) -> Bool {
   }
 }
 
-pub spec fn opens_line(text: [u8], notice: [u8], at: Int) -> Bool {
+pub spec fn leads_line(text: [u8], notice: [u8], at: Int) -> Bool {
   not text.is_empty() and appears_at(notice, text, at) and is_after_margin(notice, at)
 }
 
@@ -112,12 +112,12 @@ pub spec fn label_of(rule: Rule) -> [u8] {
   }
 }
 
-// The label's own text opens a line, so any second place is a repeat.
+// The label's own text leads a line, so any second place is a repeat.
 pub spec fn repeats_line(rule: Rule, notice: [u8]) -> Bool {
   text = line_text(label_of(rule))
   any first: Size {
     any second: Size {
-      first < second and opens_line(text, notice, first) and opens_line(text, notice, second)
+      first < second and leads_line(text, notice, first) and leads_line(text, notice, second)
     }
   }
 }

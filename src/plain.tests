@@ -39,7 +39,7 @@ pub fn fits(rule: Rule, notice: [u8]) -> List<(Int, Int)> {
   found
 }
 
-// If the label is a line break and more text, returns each place where that text opens a line.
+// If the label is a line break and more text, returns each place where that text leads a line.
 pub fn label_lines(rule: Rule, notice: [u8]) -> List<Int> {
   side = rule.label else return []
   (head, some(text)) =

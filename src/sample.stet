@@ -44,27 +44,27 @@ pub BadMark is Shown {
 pub fn Sample.parse(file: Str, contents: Str) -> Sample {
   marked = contents.trim_prefix(byte_order_mark)
   var notice = "", marks = List<Mark>(), item_marks = List<Mark>(), done: Size = 0
-  while next_opening(marked, done) is some(opening) {
-    name = FieldName.of(opening.name.trim_prefix(column_prefix))
-      else fail opening.refusal(file, marked, :misnamed)
-    (value, rest) = marked[opening.value_start..].cut_text("}}")
-    if rest is none or next_opening(value, 0) is not none {
-      fail opening.refusal(file, marked, :unclosed)
+  while next_mark_start(marked, done) is some(mark_start) {
+    name = FieldName.of(mark_start.name.trim_prefix(column_prefix))
+      else fail mark_start.refusal(file, marked, :misnamed)
+    (value, rest) = marked[mark_start.value_start..].cut_text("}}")
+    if rest is none or next_mark_start(value, 0) is not none {
+      fail mark_start.refusal(file, marked, :unclosed)
     }
 
-    if value.is_empty() { fail opening.refusal(file, marked, :empty) }
-    is_item = opening.name.starts_with(column_prefix)
+    if value.is_empty() { fail mark_start.refusal(file, marked, :empty) }
+    is_item = mark_start.name.starts_with(column_prefix)
     if is_item {
-      if item_problem(value) is some(problem) { fail opening.refusal(file, marked, problem) }
+      if item_problem(value) is some(problem) { fail mark_start.refusal(file, marked, problem) }
     } else if marks.any(mark => mark.name == name) {
-      fail opening.refusal(file, marked, :repeated)
+      fail mark_start.refusal(file, marked, :repeated)
     }
 
-    notice.add(marked[done..opening.start])
+    notice.add(marked[done..mark_start.at])
     span = Span { start: notice.size, end: notice.size + value.size }
     if is_item { item_marks.push(Mark { name, span }) } else { marks.push(Mark { name, span }) }
     notice.add(value)
-    done = opening.value_start + value.size + "}}".size
+    done = mark_start.value_start + value.size + "}}".size
   }
 
   notice.add(marked[done..])
@@ -101,23 +101,23 @@ pub fn Sample.list_span(self) -> Span? {
 }
 
 // The {{name= that begins a mark.
-data Opening { start: Size, name: Str, value_start: Size }
+data MarkStart { at: Size, name: Str, value_start: Size }
 
-fn Opening.refusal(self, file: Str, marked: Str, problem: MarkProblem) -> BadMark {
-  BadMark { file, line: line_number(marked, @start), name: @name, problem }
+fn MarkStart.refusal(self, file: Str, marked: Str, problem: MarkProblem) -> BadMark {
+  BadMark { file, line: line_number(marked, @at), name: @name, problem }
 }
 
 const name_ends = ascii_set("=\{}\n")
 
 // Braces that aren't followed by a name and = are ordinary text, as a notice may have its own. Any
 // name counts here, so that a mark with a bad one is refused, and isn't taken for such text.
-fn next_opening(text: Str, from: Size) -> Opening? {
+fn next_mark_start(text: Str, from: Size) -> MarkStart? {
   var at = from
   loop {
     start = at + (try text.bytes[at..].find_bytes(`{{`))
     name_end = start + 2 + (try text.bytes[start + 2..].find_in(name_ends))
     if name_end > start + 2 and text[name_end] == '=' {
-      return Opening { start, name: text[start + 2..name_end], value_start: name_end + 1 }
+      return MarkStart { at: start, name: text[start + 2..name_end], value_start: name_end + 1 }
     }
 
     at = start + 1

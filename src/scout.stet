@@ -61,21 +61,21 @@ pub spec fn are_for(frame: Matcher, columns: [ColumnMatcher], list: ListRule) ->
     and every i in 0..columns.size { columns[i].column == list.columns[i] }
 }
 
-// One column's places, by how far its value has been read.
-type Marks { settled: BitSet = BitSet(), live: BitSet = BitSet() }
+// What's known of one column's places, by how far its value has been read.
+type Verdicts { settled: BitSet = BitSet(), live: BitSet = BitSet() }
 
 pub type Scout {
   frame: read Matcher,
   columns: [ColumnMatcher],
   pub readonly notice: [u8],
-  marks: List<Marks>,
+  verdicts: List<Verdicts>,
   pub readonly list: read ListRule,
 }
-  claim are_for(@frame, @columns, @list) and @marks.size == @columns.size
-  claim every column in 0..@marks.size {
+  claim are_for(@frame, @columns, @list) and @verdicts.size == @columns.size
+  claim every column in 0..@verdicts.size {
     every end: Int {
-      @marks[column].live.has(end)
-        == (@marks[column].settled.has(end) and lives(@list, @notice, column, end))
+      @verdicts[column].live.has(end)
+        == (@verdicts[column].settled.has(end) and lives(@list, @notice, column, end))
     }
   }
 
@@ -88,7 +88,7 @@ pub fn Scout.new(
   proved require are_for(frame, columns, list)
   claim result.list == list and result.notice == notice
 
-  Scout { list, frame, columns, notice, marks: List.filled(columns.size, Marks {}) }
+  Scout { list, frame, columns, notice, verdicts: List.filled(columns.size, Verdicts {}) }
 }
 
 // Whether the list can end with a value of this column that ends here.
@@ -120,7 +120,7 @@ pub inline fn Scout.is_live(edit self, cell: Cell) -> Bool {
   claim result == lives(@list, @notice, cell.column, cell.end)
 
   if not @is_settled(cell.column, cell.end) { _ = @explore(cell) }
-  @marks[cell.column].live.has(cell.end)
+  @verdicts[cell.column].live.has(cell.end)
 }
 
 // Returns the cell with one more byte, if a reading can go on that way.
@@ -140,13 +140,13 @@ pub inline fn Scout.live_next(edit self, cell: Cell) -> Cell? {
 }
 
 inline fn Scout.is_settled(self, column: Size, end: Size) -> Bool {
-  @marks[column].settled.has(end)
+  @verdicts[column].settled.has(end)
 }
 
 // Settles the place at the cell's end, and all that it leads to. Returns the furthest position at
 // which a reading failed, leaving out what earlier calls explored.
 pub fn Scout.explore(edit self, first: Cell) -> Size {
-  claim @marks[first.column].settled.has(first.end)
+  claim @verdicts[first.column].settled.has(first.end)
 
   var cell = first, earlier = List<Cell>(), furthest = first.end
   while not @is_settled(first.column, first.end) {
@@ -164,10 +164,10 @@ pub fn Scout.explore(edit self, first: Cell) -> Size {
     }
 
     leads_on = @can_finish(cell.column, cell.end)
-      or can_grow and @marks[cell.column].live.has(cell.end + 1)
-      or following is some(next) and @marks[next.column].live.has(next.end)
-    if leads_on { @marks[cell.column].live.add(cell.end) }
-    @marks[cell.column].settled.add(cell.end)
+      or can_grow and @verdicts[cell.column].live.has(cell.end + 1)
+      or following is some(next) and @verdicts[next.column].live.has(next.end)
+    if leads_on { @verdicts[cell.column].live.add(cell.end) }
+    @verdicts[cell.column].settled.add(cell.end)
     if not leads_on { furthest = max(furthest, @stop_after(cell)) }
 
     if cell.end > cell.start + 1 {

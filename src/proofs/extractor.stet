@@ -97,11 +97,11 @@ pub proof fn value_has_no_twin(rule: Rule, notice: [u8], span: Span, rest: [u8],
   require appears_at(notice, rest, at)
   claim at > 0 and not appears_at(notice, "\n> ", at - 3)
 
-  // The label's own line is one that `rest` opens, so there can't be another.
+  // The label's own line is one that `rest` leads, so there can't be another.
   prove line_text(label_of(rule)) == rest
   prove every end: Size {
     if has_anchor(rule, :before, notice, end) {
-      notice[end - rest.size - 1] == '\n' and opens_line(rest, notice, end - rest.size)
+      notice[end - rest.size - 1] == '\n' and leads_line(rest, notice, end - rest.size)
     }
   }
 }
