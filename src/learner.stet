@@ -2,42 +2,17 @@
 import ./allowance { Allowance, BadAllowance, is_widened, widen }
 import ./anchors { Reach }
 import ./characters { characters_of }
-import ./extractor { Extractor }
+import ./final_check { Mismatch, are_items_reproduced, first_mismatch, is_reproduced }
 import ./items { learn_columns }
 import ./list_matcher { ListMatcher }
 import ./markup
 import ./matcher { Matcher }
-import ./meaning { come_apart, has_opening, is_list, is_value }
 import ./openings { Head, shared_opening }
-import ./placement { Lines, follows, is_in_place }
+import ./placement { follows }
 import ./recipe { Columns, FieldName, ListRule, Recipe, Rule, Side, column_prefix, list_title }
+import ./refusal { Refusal }
 import ./sample { Sample }
-import ./span { Cell, Span }
-
-pub type Refusal =
-  | no_marks
-  | unmarked(field: Text, file: Text)
-  | no_fixed_text(field: Text, side: Side)
-  | ambiguous(field: Text, file: Text)
-  | ambiguous_list(file: Text)
-  | allows_too_much(names: List<Text>, file: Text)
-
-pub Refusal is Shown {
-  fn text(self) -> Text {
-    match self {
-      :no_marks => `no sample has a mark, such as {{total=12.50}}`
-      :unmarked(field, file) => "{file}: {field} isn't marked here, though it is in another sample"
-      :no_fixed_text(field, side) => "the samples share no text right {side.name} {field}. "
-        + "Mark more of the value, or learn each layout by itself"
-      :ambiguous(field, file) => "{file}: the text around {field} also fits another value. "
-        + "Mark a larger value that's next to some fixed words"
-      :ambiguous_list(file) => "{file}: the {list_title} has a second reading, in which it starts "
-        + "or ends elsewhere, or its values are divided another way"
-      :allows_too_much(names, file) => "{file}: with --allow for {names.join(", ")}, this sample "
-        + "can be read in a second way. Allow fewer characters, or mark a sample that has them"
-    }
-  }
-}
+import ./span { Span }
 
 // The recipe's fields are in the order of the first sample's marks. The allowances are added last,
 // so that they can't affect its anchors.
@@ -61,27 +36,22 @@ pub fn learn(samples: [Sample], allowances: [Allowance] = []) -> Recipe {
 
   recipe = widen(learn_from_marks(samples), allowances)
   for sample in samples {
-    blamed = names_in_doubt(recipe, sample, allowances)
-    if not blamed.is_empty() { fail Refusal.allows_too_much(blamed, sample.file) }
-    if not reproduces(recipe, sample) { panic("each rule was tried on every sample") }
-    if not reproduces_items(recipe.list, sample) { panic("the list was tried on every sample") }
+    mismatch = first_mismatch(recipe, sample) else continue
+    blamed = names_to_blame(mismatch, allowances)
+    if blamed.is_empty() { panic("what the marks taught was tried on every sample") }
+    fail Refusal.allows_too_much(blamed, sample.file)
   }
 
   recipe
 }
 
-// More characters may give a sample a second value or reading. Returns the first widened field that
-// has one, or else all the widened columns if the list has one.
-fn names_in_doubt(recipe: Recipe, sample: Sample, allowances: [Allowance]) -> List<Text> {
-  names = Set.of(allowances.map(allowance => allowance.name))
-  for rule in recipe.fields {
-    if names.has(rule.name) and Matcher(rule).find(sample.notice) is :doubt(_) {
-      return [rule.name]
-    }
-  }
-
-  columns = names.keys().filter(name => name.starts_with(column_prefix))
-  if columns.is_empty() or reproduces_items(recipe.list, sample) { [] } else { columns }
+// More characters may give a sample a second value or reading. Returns the field if it was widened,
+// or for the list, all the columns that were.
+fn names_to_blame(mismatch: Mismatch, allowances: [Allowance]) -> List<Text> {
+  Set.of(allowances.map(allowance => allowance.name)).keys().filter(name => match mismatch {
+    :field(field) => name == field
+    :list => name.starts_with(column_prefix)
+  })
 }
 
 fn learn_from_marks(samples: [Sample]) -> Recipe {
@@ -120,93 +90,6 @@ fn learn_field(name: FieldName, samples: [Sample]) -> Rule {
   })
 
   Rule { ..rule, opening: shared_opening(heads) }
-}
-
-// Whether each mark has a rule, and a plain search finds each rule's value just where it's marked,
-// and in place.
-spec fn is_reproduced(sample: Sample, rules: [Rule]) -> Bool {
-  (every mark in sample.marks {
-    any rule in rules { rule.name == mark.name }
-  })
-    and (every i in 1..rules.size { not come_apart(rules[i - 1], rules[i], sample.notice) })
-    and every rule in rules {
-      any mark in sample.marks {
-        mark.name == rule.name
-          and is_value(rule, sample.notice, mark.span.start, mark.span.end)
-          and has_opening(rule, sample.notice, mark.span.start)
-      }
-    }
-}
-
-fn reproduces(recipe: Recipe, sample: Sample) -> Bool {
-  claim if result { is_reproduced(sample, recipe.fields) }
-
-  var lines = Lines(sample.notice), previous: Span? = none
-  for at, rule in recipe.fields {
-    invariant every i in 1..at {
-      not come_apart(recipe.fields[i - 1], recipe.fields[i], sample.notice)
-    }
-
-    invariant if at > 0 {
-      previous is some(span)
-        and is_value(recipe.fields[at - 1], sample.notice, span.start, span.end)
-    }
-
-    mark = sample.marks.first_where(each => each.name == rule.name) else return false
-    if Matcher(rule).find(sample.notice) != :value(mark.span) { return false }
-    if not is_in_place(rule, edit lines, mark.span, previous) { return false }
-    previous = mark.span
-  }
-
-  sample.marks.all(mark => recipe.fields.any(rule => rule.name == mark.name))
-}
-
-// Whether a plain search finds just the items that are marked, with each value in its own column.
-spec fn are_items_reproduced(sample: Sample, list: ListRule?) -> Bool {
-  marks = sample.item_marks
-  rule = list else return marks.is_empty()
-  any cells: List<Cell> {
-    is_list(rule, sample.notice, cells) and cells.size == marks.size and every i in 0..cells.size {
-      marks[i].name == rule.columns[cells[i].column].name
-        and marks[i].span.start == cells[i].start
-        and marks[i].span.end == cells[i].end
-    }
-  }
-}
-
-fn reproduces_items(list: ListRule?, sample: Sample) -> Bool {
-  claim if result { are_items_reproduced(sample, list) }
-
-  marks = sample.item_marks
-  rule = list else return marks.is_empty()
-  :cells(cells) = ListMatcher(rule).find(sample.notice) else return false
-  cells.size == marks.size and every i in 0..cells.size {
-    marks[i].name == rule.columns[cells[i].column].name and marks[i].span == cells[i].span()
-  }
-}
-
-// With an accepted recipe, extract makes each sample's notice a record of just its marked items and
-// values.
-pub proof fn extract_reproduces(sample: Sample, extractor: Extractor) {
-  require is_reproduced(sample, extractor.rules), are_items_reproduced(sample, extractor.list?.rule)
-
-  claim if extractor.read(sample.notice) returns outcome {
-    outcome is :record(_, values)
-      and values.size == sample.item_marks.size
-      and every i in 0..values.size {
-        span = sample.item_marks[i].span
-        sample.notice.bytes[span.start..span.end] == values[i].bytes
-      }
-  }
-
-  claim if extractor.read(sample.notice) returns outcome {
-    outcome is :record(values, _) and every i in 0..values.size {
-      any mark in sample.marks {
-        mark.name == extractor.rules[i].name
-          and sample.notice.bytes[mark.span.start..mark.span.end] == values[i].bytes
-      }
-    }
-  }
 }
 
 // What a pair of anchors is being learned for.

@@ -1,3 +1,4 @@
+import ./extractor { Extractor }
 import ./marking { lines, marked, sample_of, samples_of }
 import ./plain
 
@@ -169,24 +170,6 @@ test "samples that teach no recipe are refused" {
   expect learn_from(["a[n=1].", "b[n=1]."]) fails :no_fixed_text("n", :before)
   expect learn_from(["a [n=1][unit=kg]."]) fails :no_fixed_text("n", :after)
   expect learn_from(["a,[n=1],x", "b,[n=2],3,y"]) fails :ambiguous("n", "s2")
-}
-
-test "the final check rejects a recipe that's wrong in any way" {
-  sample = sample_of("a=[n=1]; b=1;")
-  rule = learn([sample]).fields[0]
-  expect reproduces(Recipe { fields: [rule] }, sample)
-  expect not reproduces(Recipe { fields: [Rule { ..rule, before: "b=" }] }, sample)
-  expect not reproduces(Recipe { fields: [Rule { ..rule, name: "m" }] }, sample)
-  expect not reproduces(Recipe { fields: [Rule { ..rule, opening: "b" }] }, sample)
-  expect not reproduces(Recipe { fields: [rule, Rule { ..rule, name: "m" }] }, sample)
-  expect not reproduces(Recipe { fields: [rule] }, sample_of("a=[n=1]; b=[m=1];"))
-}
-
-test "the final check rejects a shared anchor that a sample lacks" {
-  sample = sample_of("a=[n=1];||b=[m=1];")
-  var recipe = learn([sample])
-  recipe.fields[1].shares_anchor = true
-  expect not reproduces(recipe, sample)
 }
 
 table Bit | text: Str {
@@ -418,7 +401,7 @@ test "however many parts a line has, its record has each of them once" (picks: L
   }
 }
 
-fn list_from(texts: [Str]) -> ListRule { learn_from(texts).list else panic("there's no list") }
+pub fn list_from(texts: [Str]) -> ListRule { learn_from(texts).list else panic("there's no list") }
 
 test "the anchors of a list and of a field never include each other's values" {
   recipe = learn_from(["No [id=7]: [item.a=1],[item.a=2]; [sum=3] in all"])
@@ -441,18 +424,6 @@ test "a list that has a second reading, or no fixed text, is refused" {
 
   unanchored = ["a[item.n=1],[item.n=2].", "b[item.n=1]."]
   expect list_from(unanchored) fails :no_fixed_text("item list", :before)
-}
-
-test "the final check rejects a list that's wrong in any way" {
-  text = "a=[item.n=1],[item.n=2]; b=1,2;"
-  sample = sample_of(text)
-  list = ListRule { ..list_from([text]), after: ";", second_label: none }
-  expect reproduces_items(list, sample)
-  expect not reproduces_items(none, sample)
-  expect not reproduces_items(ListRule { ..list, before: "b=" }, sample)
-  expect not reproduces_items(ListRule { ..list, after: "," }, sample)
-  expect not reproduces_items(ListRule { ..list, second_label: :after }, sample)
-  expect not reproduces_items(list, sample_of(text.replace("n=", "m=")))
 }
 
 data MarkedList { head: List<Bit>, values: List<(Bit, Bit)>, tail: List<Bit> }
@@ -602,4 +573,16 @@ test "by a plain search, an allowance is refused just if it would lose a marked 
   } else {
     expect learn(samples, allowances) fails :allows_too_much(["v"], "s")
   }
+}
+
+test "if allowances spoil several parts of a sample, the first field is blamed before the list" {
+  texts = [
+    "A [a=1], 2, x|B [b=1], 2, y|Items:|[item.c=Oak cup] [item.d=Red]|[item.c=Jug] [item.d=Oak]|End",
+  ]
+  expect learn_from(texts, ["item.d= ", "b=, ", "a=, "]) fails :allows_too_much(["a"], "s1")
+  expect learn_from(texts, ["item.d= ", "b=, ", "a=-"]) fails :allows_too_much(["b"], "s1")
+  expect learn_from(texts, ["item.d= ", "item.c=-"]) fails :allows_too_much(
+    ["item.d", "item.c"],
+    "s1",
+  )
 }

@@ -7,8 +7,8 @@ import ./allowance { Allowance, BadAllowance }
 import ./extract
 import ./items { BadItems }
 import ./learn
-import ./learner { Refusal }
 import ./recipe { Recipe }
+import ./refusal { Refusal }
 import ./sample { BadMark }
 import ./sheet { SheetStyle }
 
