@@ -6,6 +6,7 @@ import ./allowance { Allowance }
 import ./learner
 import ./recipe { CharClass, ListRule, Recipe, Rule, Side, column_prefix, list_title }
 import ./sample { Sample }
+import ./warnings { warnings_about }
 
 pub type OutputProblem = among_samples | not_a_recipe
 
@@ -63,24 +64,8 @@ fn summary(recipe: Recipe, samples: [Sample]) -> Text {
     }
   }
 
-  for rule in recipe.fields {
-    if not learner.label_has_word(rule, samples) { text.add(label_warning(rule.name, rule.label)) }
-  }
-
-  if recipe.list is some(list) {
-    if not learner.anchors_have_own_words(list, samples) {
-      text.add("\nCheck {list_title}: an anchor has no word of its own, so items may be missed.")
-    } else if list.label is none {
-      text.add(label_warning(list_title, none))
-    }
-  }
-
+  for warning in warnings_about(recipe, samples) { text.add("\n{warning}") }
   text
-}
-
-fn label_warning(title: Str, label: Side?) -> Text {
-  weakness = if label is none { "it has no label" } else { "its label has no word" }
-  "\nCheck {title}: {weakness}, so a change of layout may go unnoticed."
 }
 
 fn anchored_row(title: Str, rule: Rule, characters: Str, second_label: Side? = none) -> List<Text> {

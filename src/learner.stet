@@ -2,17 +2,17 @@
 import ./allowance { Allowance, BadAllowance, is_widened, widen }
 import ./anchors { Reach }
 import ./characters { characters_of }
+import ./examples { Example, example_of, has_word_in_all, list_examples }
 import ./final_check { Mismatch, are_items_reproduced, first_mismatch, is_reproduced }
 import ./items { learn_columns }
 import ./list_matcher { ListMatcher }
-import ./markup
 import ./matcher { Matcher }
+import ./neighbours { share_anchor }
 import ./openings { Head, shared_opening }
-import ./placement { follows }
+import ./own_words { has_own_word, size_with_own_word, words_between_items }
 import ./recipe { Columns, FieldName, ListRule, Recipe, Rule, Side, column_prefix, list_title }
 import ./refusal { Refusal }
 import ./sample { Sample }
-import ./span { Span }
 
 // The recipe's fields are in the order of the first sample's marks. The allowances are added last,
 // so that they can't affect its anchors.
@@ -75,13 +75,6 @@ fn learn_from_marks(samples: [Sample]) -> Recipe {
   Recipe { fields, list }
 }
 
-// Whether one's anchor after it and the next's before it are the same stretch of every sample.
-fn share_anchor(first: Rule, second: Rule, samples: [Sample]) -> Bool {
-  first.after == second.before and samples.all(sample => {
-    follows(second, sample.notice, span_of(sample, first.name), span_of(sample, second.name))
-  })
-}
-
 fn learn_field(name: FieldName, samples: [Sample]) -> Rule {
   examples = samples.map(sample => example_of(sample, name))
   rule = learn_rule(:field(name), examples)
@@ -97,113 +90,6 @@ type Target = field(FieldName) | list(columns: Columns, between_items: Set<Text>
 
 fn Target.title(self) -> Str {
   if self is :field(name) { name } else { list_title }
-}
-
-// One field of one sample, or its whole list. `before` and `after` reach to the next marks, since
-// an anchor mustn't depend on another value.
-data Example { file: Str, notice: Str, span: Span, before: Str, after: Str }
-
-fn Example.value(self) -> Str { @notice[@span.start..@span.end] }
-
-fn Example.context(self, side: Side) -> Str {
-  if side is :before { @before } else { @after }
-}
-
-// Keeps just the first of the spaces that `before` ends with.
-fn Example.without_padding(self) -> Example {
-  Example { ..self, before: @before[..@before.trim_end_chars(" ").size + 1] }
-}
-
-fn span_of(sample: Sample, name: Str) -> Span {
-  mark = sample.marks.first_where(each => each.name == name)
-  mark?.span else fail Refusal.unmarked(name, sample.file)
-}
-
-fn example_of(sample: Sample, name: Str) -> Example { example_at(sample, span_of(sample, name)) }
-
-fn list_examples(samples: [Sample]) -> List<Example> {
-  samples.map(
-    sample => example_at(sample, sample.list_span() else panic("each sample has an item"))
-  )
-}
-
-fn example_at(sample: Sample, span: Span) -> Example {
-  var marked = sample.marks.map(mark => mark.span)
-  if sample.list_span() is some(list) { marked.push(list) }
-
-  var from: Size = 0, to: Size = sample.notice.size
-  for other in marked {
-    if other.end <= span.start { from = max(from, other.end) }
-    if other.start >= span.end { to = min(to, other.start) }
-  }
-
-  Example {
-    file: sample.file,
-    notice: sample.notice,
-    span,
-    before: sample.notice[from..span.start],
-    after: sample.notice[span.end..to],
-  }
-}
-
-// Returns where the anchor starts and ends in the notice.
-fn Example.range_of(self, anchor: Str, side: Side) -> (Size, Size) {
-  match side {
-    :before => {
-      // The spaces are left out, since padding may have more than the anchor does.
-      end = @notice[..@span.start].trim_end_chars(" ").size
-      (end - anchor.trim_end_chars(" ").size, end)
-    }
-    :after => (@span.end, @span.end + anchor.size)
-  }
-}
-
-// Whether the anchor has a word where it stands, in every example.
-fn has_word(anchor: Str, side: Side, examples: [Example]) -> Bool {
-  examples.all(example => {
-    (from, to) = example.range_of(anchor, side)
-    markup.has_word(example.notice, from, to)
-  })
-}
-
-// The rule has to have been learned from these samples.
-pub fn label_has_word(rule: Rule, samples: [Sample]) -> Bool {
-  side = rule.label else return false
-  has_word(rule.anchor(side), side, samples.map(sample => example_of(sample, rule.name)))
-}
-
-fn words_in(notice: Str, from: Size, to: Size) -> List<Text> {
-  markup.words_in(notice, from, to).map(word => "{notice[word.start..word.end]}")
-}
-
-fn words_between_items(samples: [Sample], columns: Columns) -> Set<Text> {
-  sample = samples.first_where(each => each.item_marks.size > columns.size)
-    else panic("some sample has two items")
-  marks = sample.item_marks
-  Set.of(words_in(sample.notice, marks[columns.size - 1].span.end, marks[columns.size].span.start))
-}
-
-// Returns the size of a list's shortest anchor that has a word of its own. Without one, an anchor
-// may also match inside the list, as at a blank line.
-fn size_with_own_word(side: Side, examples: [Example], between_items: Set<Text>) -> Size? {
-  options = anchors.propose(examples.map(example => example.context(side)), side, :whole_words)
-  shortest = options.partition_point(anchor => examples.any(example => {
-    (from, to) = example.range_of(anchor, side)
-    words_in(example.notice, from, to).all(word => between_items.has(word))
-  }))
-
-  options.get(shortest)?.size
-}
-
-// The list has to have been learned from these samples.
-pub fn anchors_have_own_words(list: ListRule, samples: [Sample]) -> Bool {
-  Side.all.all(side => has_own_word(list, side, samples))
-}
-
-fn has_own_word(list: ListRule, side: Side, samples: [Sample]) -> Bool {
-  examples =
-    list_examples(samples).map(each => if list.padded { each.without_padding() } else { each })
-  size_with_own_word(side, examples, words_between_items(samples, list.columns)) is not none
 }
 
 // The list's other anchor is a label too, if it has a word of its own and the samples allow that.
@@ -272,7 +158,10 @@ fn learn_within(reach: Reach, target: Target, examples: [Example], padded: Bool)
 
   var rule = longest
   for kind in LabelKind.all {
-    if kind.needs_word and not has_word(longest.anchor(kind.side), kind.side, examples) { continue }
+    if kind.needs_word and not has_word_in_all(longest.anchor(kind.side), kind.side, examples) {
+      continue
+    }
+
     labeled = Rule { ..longest, label: kind.side }
     if first_miss(target, labeled, examples) is none {
       rule = labeled
@@ -313,9 +202,9 @@ fn possible_anchors(target: Target, examples: [Example], side: Side, reach: Reac
 // Gives a rule that works the shortest of `options` with which it still does. A label that has a
 // word keeps one. A longer anchor never does worse, which allows a binary search.
 fn shorten(target: Target, edit rule: Rule, side: Side, options: [Str], examples: [Example]) {
-  needs_word = rule.label == side and has_word(rule.anchor(side), side, examples)
+  needs_word = rule.label == side and has_word_in_all(rule.anchor(side), side, examples)
   best = options.partition_point(anchor => {
-    needs_word and not has_word(anchor, side, examples)
+    needs_word and not has_word_in_all(anchor, side, examples)
       or first_miss(target, with_anchor(copy rule, side, anchor), examples) is not none
   })
 

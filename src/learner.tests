@@ -1,9 +1,9 @@
 import ./extractor { Extractor }
-import ./marking { lines, marked, sample_of, samples_of }
+import ./marking { lines, sample_of, samples_of }
 import ./plain
 
 // `options` are the arguments of --allow.
-fn learn_from(texts: [Str], options: [Str] = []) -> Recipe {
+pub fn learn_from(texts: [Str], options: [Str] = []) -> Recipe {
   learn(samples_of(texts), options.map(option => Allowance.parse(option)))
 }
 
@@ -150,17 +150,6 @@ test "there's no opening without a whole word, or if the anchor includes the fir
   expect opening_from(["** Sum now due: [n=5];"]) == none
   expect opening_from(["Sum   [n=5];", "Sum [n=5];"]) == none
   expect opening_from(["Sum 1 Sum: [n=5];"]) == "Sum"
-}
-
-// Returns whether the second field shares its anchor with the first.
-fn is_shared(texts: [Str]) -> Bool { learn_from(texts).fields[1].shares_anchor }
-
-test "two fields only share an anchor that's the very same stretch of every sample" {
-  expect is_shared(["from [a=1] to [b=2] days"])
-  expect is_shared(["from [a=1] to [b=2] days", "from [a=1] to   [b=2] days"])
-  expect not is_shared(["from [a=1] to [b=2] days", "from [a=1] to x to [b=2] days"])
-  expect not is_shared(["from [a=1]|to [b=2] days"])
-  expect not is_shared(["from [a=1]; [b=2] days;", "x; [b=2] days; from [a=1]; x"])
 }
 
 test "samples that teach no recipe are refused" {
@@ -386,21 +375,6 @@ test "a number with any separators is read whole, or not at all" (
   expect extracted(recipe, notice) == if groups.is_empty() { number } else { none }
 }
 
-test "however many parts a line has, its record has each of them once" (picks: List<u8>) {
-  (separator, padding) = each((" ", ""), (", ", ""), (" | ", "   "), ("</td><td>", ""), ("\n", ""))
-  recipe = learn(["", padding].map(spaces => {
-    // sample_of would take a separator's | for a line break.
-    Sample.parse("s", marked("Hi\nShip to [a=Ann]{separator}{spaces}[b=Lee] by courier\n"))
-  }))
-
-  parts = picks.first_items(4).map(pick => ["Eva", "Mary", "Wood"][pick % 3])
-  notice = "Hi\nShip to {parts.join(separator + padding)} by courier\n"
-  match Extractor(recipe).read(notice) {
-    :record(values, _) => expect values.join(";") == parts.join(";")
-    :set_aside(_) => expect parts.size != 2
-  }
-}
-
 pub fn list_from(texts: [Str]) -> ListRule { learn_from(texts).list else panic("there's no list") }
 
 test "the anchors of a list and of a field never include each other's values" {
@@ -454,47 +428,12 @@ test "extract and a plain search get every marked item back from the saved recip
   }
 }
 
-test "each of a list's anchors reaches past the words that are between its items" {
-  list = list_from(["Hi|Items|-|Item [item.n=1] each|Item [item.n=2] each||Total|Bye"])
-  expect list.before == "\nItems\n-\nItem " and list.after == " each\n\nTotal\n"
-}
-
-test "letters in the markup between items don't take a word from an anchor" {
-  expect list_from(["Items:[item.n=1]<br Total>[item.n=2]||Total|Bye"]).after == "\n\nTotal\n"
-}
-
-test "part of a word isn't an anchor's own word" {
-  texts = ["Items:|[item.n=1]|[item.n=2]|Total", "Items:|[item.n=3]|Thanks"]
-  samples = samples_of(texts)
-  expect learn(samples).list is some(list)
-    and list.after == "\nT"
-    and not anchors_have_own_words(list, samples)
-}
-
 test "a list's other anchor is a label just if it has its own word, and occurs once in each sample" {
   tail = each("", "x|End|", "> End|")
   list = list_from(["Items:|[item.n=1]|[item.n=2]|End|", "Items:|[item.n=3]|End|{tail}"])
   expect list.label == :before and list.after == "\nEnd\n"
   expect list.second_label == if tail == "" { :after } else { none }
   expect list_from(["Items:|[item.n=1] kg|[item.n=2] kg;"]).second_label == none
-}
-
-test "wherever a blank line is put, an order is whole or set aside" {
-  (prefix, suffix) = each(("", ""), ("Item ", " each"), ("<p>", "</p>"))
-  above = each("", "|Goods||{prefix}?")  // The second makes the list's end its label.
-  recipe = learn(["a", "b"].map(name => {
-    items = "{prefix}[item.n=1]{suffix}|{prefix}[item.n=2]{suffix}"
-    sample_of("{above}{name}|Goods||{items}||Total|")
-  }))
-
-  var rows = ["4", "5", "6"].map(n => "{prefix}{n}{suffix}")
-  blank_at = each(0..=4)
-  if blank_at <= rows.size { rows.insert(blank_at, "") }
-  notice = lines("c|Goods||{rows.join("|")}||Total|")
-  match Extractor(recipe).read(notice) {
-    :record(_, found) => expect found == ["4", "5", "6"]
-    :set_aside(_) => expect rows.has("")
-  }
 }
 
 // Goods that begin like a line around their list, and others. No sample has an & or a bracket.
