@@ -7,12 +7,6 @@ pub fn learn_from(texts: [Str], options: [Str] = []) -> Recipe {
   learn(samples_of(texts), options.map(option => Allowance.parse(option)))
 }
 
-// Returns the first field's anchors and label.
-fn anchors_from(texts: [Str]) -> (Text, Text, Side?) {
-  rule = learn_from(texts).fields[0]
-  (rule.before, rule.after, rule.label)
-}
-
 test "a rule has short anchors and its values' characters" {
   recipe = learn_from([
     "Hello Ann|Your order|Number: [id=A-17]|For: [name=Ann Lee]|Thanks",
@@ -37,119 +31,6 @@ test "a rule has short anchors and its values' characters" {
       symbols: " '",
     },
   ]
-}
-
-test "a label grows until it's unique in every sample" {
-  expect anchors_from([".|Ship to|Name: [to=Ann]|", ".|Bill to|Name: Cy|Ship to|Name: [to=Bob]|"])
-    == ("\nShip to\nName: ", "\n", :before)
-}
-
-test "a label grows if its text opens another line of a sample" {
-  expect anchors_from(["Name: Cy|Ship to|Name: [to=Bob]|"]) == ("\nShip to\nName: ", "\n", :before)
-}
-
-test "the other anchor grows until the value has one end" {
-  expect anchors_from(["To:|[address=1 High St|Leeds]|Phone|Fax|"])
-    == ("To:\n", "\nPhone\n", :before)
-}
-
-test "words after a value are its label if there are none before it" {
-  expect anchors_from(["Ann|[n=2] items|", "Bob|[n=13] items|"]) == ("\n", " items\n", :after)
-}
-
-test "words after a value are preferred to markup before it" {
-  expect anchors_from(["Ann<b>[n=2]</b> items", "Bob<b>[n=13]</b> items"])
-    == ("<b>", "</b> items", :after)
-}
-
-test "part of a word is a last resort" {
-  expect anchors_from(["Ann|[n=2] items|", "Jan|[n=13] items|"]) == ("\n", " items\n", :after)
-  expect anchors_from(["xID[n=2].", "yID[n=3]."]) == ("ID", ".", :before)
-}
-
-test "punctuation is the label if there are no words" {
-  expect anchors_from(["Ann @ [n=2]|", "Bob @ [n=3]|"]) == (" @ ", "\n", :before)
-}
-
-test "a pair of anchors can be unique when neither is" {
-  expect anchors_from(["Ann;[n=2];x;y", "Bob;[n=13];z;w"]) == (";", ";", none)
-}
-
-test "a value may be at the notice's edge" {
-  expect anchors_from(["[n=12]", "[n=3]"]) == ("", "", :before)
-}
-
-test "an anchor never includes another marked value" {
-  recipe = learn_from(["Pay [currency=EUR] [total=5].", "Pay [currency=EUR] [total=6]."])
-  expect recipe.fields[1].before == " "
-}
-
-// Returns the first field's anchor before its value, and whether that's padded.
-fn padding_from(texts: [Str]) -> (Text, Bool) {
-  rule = learn_from(texts).fields[0]
-  (rule.before, rule.padded)
-}
-
-test "spaces are padding if every sample has some, after shared text, and not equally many" {
-  expect padding_from(["Sum   [n=1];", "Sum [n=123];"]) == ("Sum ", true)
-  expect padding_from(["Sum  [n=1];", "Sum  [n=123];"]) == ("Sum  ", false)
-  expect padding_from(["Ann   [n=1];", "Bob  [n=12];"]) == ("  ", false)
-  expect padding_from(["   [n=1];", "  [n=12];"]) == ("  ", false)
-  expect learn_from(["Sum: [n=1];", "Sum:[n=12];"]) fails :no_fixed_text("n", :before)
-}
-
-test "spaces aren't padding if that wouldn't reproduce the samples" {
-  expect padding_from(["Sum  [n=1];Sum 5;", "Sum   [n=2];"]) == ("  ", false)
-}
-
-test "a side may only split a number if a sample does so there" {
-  expect learn_from(["Ann [n=3].a", "Bob [n=4].b"]).fields[0].may_split_number == []
-  expect learn_from(["Ann [n=3].a", "B2 [n=4].b"]).fields[0].may_split_number == [:before]
-
-  recipe = learn_from(["Ann [n=3].a", "Bob [n=4].50"])
-  expect extracted(recipe, "Cy 200.50") == "200"
-  expect extracted(recipe, "Cy 1 200.50") == none
-}
-
-// Returns the opening of the field n.
-fn opening_from(texts: [Str]) -> Text? {
-  (learn_from(texts).fields.first_where(rule => rule.name == "n") else panic("n is marked")).opening
-}
-
-test "an opening ends with its last whole word, or its third" {
-  expect opening_from(["Hi|Sum for Ann: [n=5];", "Hi|Sum for Bob: [n=5];"]) == "Sum for"
-  expect opening_from(["Sum for Ann: [n=5];", "Sum for Anna: [n=5];"]) == "Sum for"
-  expect opening_from(["  - Sum, (net) a: [n=5];", "  - Sum, (net) b: [n=5];"]) == "  - Sum, (net"
-  expect opening_from(["One two three four five six: [n=5];"]) == "One two three"
-  expect opening_from(["合計金額です：[n=5];"]) == "合計金"
-  expect opening_from(["총 결제금액 김철수: [n=5];", "총 결제금액 김영희: [n=5];"]) == "총 결제금액"
-  expect opening_from(["Paye\u{301} le\u{301} a: [n=5];", "Paye\u{301} le a: [n=5];"])
-    == "Paye\u{301}"
-}
-
-test "an opening stops before a digit or a marked value" {
-  expect opening_from(["Sum at {each("2", "٢")} per cent: [n=5];"]) == "Sum at"
-  expect opening_from(["Ref7 is: [n=5];"]) == "Ref"
-  expect opening_from(["Sum [to=Ann] is: [n=5];"]) == "Sum"
-  expect opening_from(["Goods:|Item [item.a=x]|Item [item.a=y]; sum [n=5];"]) == "Item"
-  expect opening_from(["To: [to=Ann|Leeds] pays [n=5];"]) == none
-}
-
-test "markup has no words for an opening" {
-  expect opening_from(["<p>Sum&nbsp;due</p><p>a: [n=5];", "<p>Sum&nbsp;due</p><p>b: [n=5];"])
-    == "<p>Sum&nbsp;due"
-  expect opening_from(["<td class>a: [n=5];", "<td class>b: [n=5];"]) == none
-  expect opening_from(["<td|class a>: [n=5];", "<td|class b>: [n=5];"]) == none
-  expect opening_from(["<Sum a: [n=5];", "<Sum b>: [n=5];"]) == none
-}
-
-test "there's no opening without a whole word, or if the anchor includes the first" {
-  expect opening_from(["Ann: [n=5];", "Anna: [n=5];"]) == none
-  expect opening_from(["Sum|[n=5];"]) == none
-  expect opening_from(["Hi|Sum due: [n=5];"]) == none
-  expect opening_from(["** Sum now due: [n=5];"]) == none
-  expect opening_from(["Sum   [n=5];", "Sum [n=5];"]) == none
-  expect opening_from(["Sum 1 Sum: [n=5];"]) == "Sum"
 }
 
 test "samples that teach no recipe are refused" {
@@ -255,7 +136,7 @@ test "a value between a clear label and a clear end is always learned" (
 }
 
 // Returns the first field's value, or none if the notice is set aside.
-fn extracted(recipe: Recipe, notice: Str) -> Text? {
+pub fn extracted(recipe: Recipe, notice: Str) -> Text? {
   if Extractor(recipe).read(notice) is :record(values, _) { values[0] } else { none }
 }
 
@@ -377,18 +258,6 @@ test "a number with any separators is read whole, or not at all" (
 
 pub fn list_from(texts: [Str]) -> ListRule { learn_from(texts).list else panic("there's no list") }
 
-test "the anchors of a list and of a field never include each other's values" {
-  recipe = learn_from(["No [id=7]: [item.a=1],[item.a=2]; [sum=3] in all"])
-  expect recipe.fields[0].after == ": " and recipe.fields[1].before == "; "
-  expect recipe.list is some(list) and list.before == ": " and list.after == "; "
-}
-
-test "a list has padding and exemptions as a value does" {
-  padded = list_from(["Items:|   [item.n=2]|  [item.n=10]|End", "Items:|  [item.n=12]|End"])
-  expect padded.before == "Items:\n " and padded.padded
-  expect list_from(["Ann [item.n=1];[item.n=2].a", "Bob [item.n=4].5"]).may_split_number == [:after]
-}
-
 test "a list that has a second reading, or no fixed text, is refused" {
   wordy = ["Items:|[item.a=Blue mug] [item.b=Dark red]|[item.a=Jug] [item.b=Red]|End"]
   expect list_from(wordy) fails :ambiguous_list("s1")
@@ -426,14 +295,6 @@ test "extract and a plain search get every marked item back from the saved recip
     expect Extractor(recipe).read(sample.notice)
       == :record([], spans.map(((start, end)) => sample.notice[start..end]))
   }
-}
-
-test "a list's other anchor is a label just if it has its own word, and occurs once in each sample" {
-  tail = each("", "x|End|", "> End|")
-  list = list_from(["Items:|[item.n=1]|[item.n=2]|End|", "Items:|[item.n=3]|End|{tail}"])
-  expect list.label == :before and list.after == "\nEnd\n"
-  expect list.second_label == if tail == "" { :after } else { none }
-  expect list_from(["Items:|[item.n=1] kg|[item.n=2] kg;"]).second_label == none
 }
 
 // Goods that begin like a line around their list, and others. No sample has an & or a bracket.
