@@ -1,7 +1,7 @@
 // Learns the shape of a list's items: their columns, and the text that follows each.
 import json
 import ./characters { characters_of }
-import ./list_matcher { is_in_number }
+import ./numbers { is_in_number }
 import ./recipe { Column, Columns, FieldName, Gap, column_prefix }
 import ./sample { Sample }
 import ./text_file { line_number }

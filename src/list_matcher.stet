@@ -11,6 +11,7 @@ import ./meaning {
   begins_reading, begins_value, column_after, cuts_number, frame_of, gap_end, is_list,
   is_only_reading, is_reading, is_start, leads_to, second_frame_of,
 }
+import ./numbers { is_in_number }
 import ./recipe { ListRule, Rule }
 import ./scout { Scout, are_for, finishes, lives, lives_longer, lives_next, next_start }
 import ./span { Cell, Span }
@@ -150,11 +151,4 @@ fn ListMatcher.split_number(self, notice: [u8], cells: [Cell]) -> Doubt? {
   }
 
   none
-}
-
-// Whether the text between two values is just a space, comma or point, with a digit on each side.
-pub fn is_in_number(notice: [u8], from: Size, to: Size) -> Bool {
-  notice.slice(from - 1, to + 1) is some([left, ' ' | ',' | '.', right])
-    and left.is_digit()
-    and right.is_digit()
 }

@@ -11,6 +11,7 @@ import ./meaning {
   is_part_of_number, is_start, is_value, label_of, leads_line, line_text, repeats_line, touches,
 }
 import ./needle { Needle }
+import ./numbers { is_in_number }
 import ./recipe { Rule, Side }
 import ./sieve { Places }
 import ./span { Span }
@@ -68,22 +69,22 @@ pub spec fn Finding.is_right(self, rule: Rule, notice: [u8]) -> Bool {
 type Anchor {
   side: Side,
   needle: Needle?,
-  separator: u8?,  // its only byte, if that mustn't stand between two digits
+  lone_byte: u8?,  // its only byte, unless it's exempt from cutting a number
 }
 
 spec fn Anchor.phrase(self) -> [u8] {
   if @needle is some(needle) { needle.phrase } else { [] }
 }
 
-fn separator_of(rule: Rule, side: Side) -> u8? {
+fn lone_byte_of(rule: Rule, side: Side) -> u8? {
   [byte] = rule.anchor(side).bytes else return none
-  if byte is ' ' | ',' | '.' and not rule.may_split_number.has(side) { byte } else { none }
+  if rule.may_split_number.has(side) { none } else { byte }
 }
 
 fn Anchor.new(rule: Rule, side: Side) -> Anchor {
   phrase = rule.anchor(side)
   needle = if phrase.is_empty() { none } else { Needle(phrase) }
-  Anchor { side, needle, separator: separator_of(rule, side) }
+  Anchor { side, needle, lone_byte: lone_byte_of(rule, side) }
 }
 
 // Returns the anchor's first position in from..=to.
@@ -119,13 +120,9 @@ inline fn Anchor.is_at(self, notice: [u8], at: Size) -> Bool {
   }
 }
 
-// Whether the byte at `at` is the anchor's separator, and has a digit on each side.
+// Whether the anchor is the byte at `at`, and cuts a number there that it mustn't.
 inline fn Anchor.splits_number(self, notice: [u8], at: Int) -> Bool {
-  @separator is some(separator)
-    and notice.slice(at - 1, at + 2) is some([left, middle, right])
-    and left.is_digit()
-    and middle == separator
-    and right.is_digit()
+  @lone_byte is some(byte) and is_in_number(notice, at, at + 1) and notice[at] == byte
 }
 
 const spaces = ByteSet(byte => byte == ' ')
@@ -144,8 +141,8 @@ pub type Matcher {
 }
   claim @before.side is :before and @before.phrase() == @rule.before.bytes
   claim @after.side is :after and @after.phrase() == @rule.after.bytes
-  claim @before.separator == separator_of(@rule, :before)
-  claim @after.separator == separator_of(@rule, :after)
+  claim @before.lone_byte == lone_byte_of(@rule, :before)
+  claim @after.lone_byte == lone_byte_of(@rule, :after)
   claim @label == @rule.label and @padded == @rule.padded
   claim @break_size == @rule.break_size() and (@line is none) == (@break_size == 0)
   claim if @line is some(needle) { needle.phrase == @rule.label_text() }
