@@ -2,14 +2,15 @@
 part proofs/extractor
 
 import json
+import ./doubt { Doubt }
 import ./list_matcher { ListMatcher }
-import ./matcher { Doubt, Finding, Matcher }
+import ./matcher { Finding, Matcher }
 import ./meaning {
-  are_texts_of, are_texts_of_list, come_apart, has_anchor, has_no_usable_list, has_no_usable_value,
-  is_text_of_value, is_value, label_of, leads_line, line_text,
+  are_texts_of, are_texts_of_list, come_apart, frame_of, has_anchor, has_no_usable_list,
+  has_no_usable_value, is_text_of_value, is_value, leads_line, line_text,
 }
 import ./placement { Lines, is_in_place }
-import ./recipe { Recipe, Rule, list_title }
+import ./recipe { Frame, Recipe, Rule, list_title }
 import ./sieve { Phrase, Places, Sieve }
 import ./span { Span }
 import ./text_file { line_number }
@@ -158,7 +159,7 @@ inline fn read_fields(
       :doubt(doubt) => {
         problems.push(Problem {
           field: field.rule.name,
-          reason: explain(doubt, field.rule, notice),
+          reason: explain(doubt, field.matcher.anchors.frame, notice),
         })
       }
     }
@@ -209,9 +210,9 @@ fn not_utf8(notice: [u8], start: Size) -> Text {
   "the value on line {line_number(notice, start)} isn't UTF-8"
 }
 
-fn explain(doubt: Doubt, rule: Rule, notice: [u8]) -> Text {
+fn explain(doubt: Doubt, frame: Frame, notice: [u8]) -> Text {
   match doubt {
-    :missing_anchor(side) => "missing anchor: {json.quote(rule.anchor(side))}"
+    :missing_anchor(side) => "missing anchor: {json.quote(frame.anchor(side))}"
     :repeated_label(_, first, second) | :repeated_line(first, second) => {
       "repeated label: {excerpt(notice, first)} and {excerpt(notice, second)}"
     }

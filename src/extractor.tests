@@ -128,7 +128,7 @@ test "a whole recipe gets the plain search's answer" (
     }
     :set_aside(found) => expect found == doubtful.map(rule => {
       :doubt(doubt) = Matcher(rule).find(notice) else panic("a doubtful field has a value")
-      Problem { field: rule.name, reason: explain(doubt, rule, notice) }
+      Problem { field: rule.name, reason: explain(doubt, rule.frame(), notice) }
     })
   }
 }

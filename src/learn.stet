@@ -4,7 +4,7 @@ import json
 import unicode
 import ./allowance { Allowance }
 import ./learner
-import ./recipe { CharClass, ListRule, Recipe, Rule, Side, column_prefix, list_title }
+import ./recipe { CharClass, Frame, ListRule, Recipe, Side, column_prefix, list_title }
 import ./sample { Sample }
 import ./warnings { warnings_about }
 
@@ -48,7 +48,7 @@ fn save(recipe: Recipe, file: Path) {
 fn summary(recipe: Recipe, samples: [Sample]) -> Text {
   var rows: List<List<Text>> = [["field", "before", "after", "characters"]]
   for rule in recipe.fields {
-    rows.push(anchored_row(rule.name, rule, characters_cell(rule.classes, rule.symbols)))
+    rows.push(anchored_row(rule.name, rule.frame(), characters_cell(rule.classes, rule.symbols)))
   }
 
   if recipe.list is some(list) { rows.append(list_rows(list)) }
@@ -68,17 +68,12 @@ fn summary(recipe: Recipe, samples: [Sample]) -> Text {
   text
 }
 
-fn anchored_row(title: Str, rule: Rule, characters: Str, second_label: Side? = none) -> List<Text> {
-  [
-    title,
-    anchor_cell(rule, :before, second_label),
-    anchor_cell(rule, :after, second_label),
-    characters,
-  ]
+fn anchored_row(title: Str, frame: Frame, characters: Str) -> List<Text> {
+  [title, anchor_cell(frame, :before), anchor_cell(frame, :after), characters]
 }
 
 fn list_rows(list: ListRule) -> List<List<Text>> {
-  var rows: List<List<Text>> = [anchored_row(list_title, list.frame(), "items", list.second_label)]
+  var rows: List<List<Text>> = [anchored_row(list_title, list.frame(), "items")]
   var before = json.quote(list.columns[list.columns.size - 1].gap)
   for column in list.columns {
     after = json.quote(column.gap)
@@ -90,12 +85,12 @@ fn list_rows(list: ListRule) -> List<List<Text>> {
   rows
 }
 
-fn anchor_cell(rule: Rule, side: Side, second_label: Side?) -> Text {
-  anchor = rule.anchor(side)
+fn anchor_cell(frame: Frame, side: Side) -> Text {
+  anchor = frame.anchor(side)
   edge = if side is :before { "the start" } else { "the end" }
   var cell: Text = if anchor.is_empty() { edge } else { json.quote(anchor) }
-  if side is :before and rule.padded { cell.add(" padded") }
-  if rule.label == side or second_label == side { cell.add(" *") }
+  if side is :before and frame.padded { cell.add(" padded") }
+  if frame.is_label(side) { cell.add(" *") }
   cell
 }
 

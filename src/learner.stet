@@ -2,13 +2,13 @@
 import ./allowance { Allowance, BadAllowance, is_widened, widen }
 import ./examples { example_of, list_examples }
 import ./final_check { Mismatch, are_items_reproduced, first_mismatch, is_reproduced }
+import ./frame_matcher { FrameMatcher }
 import ./framing { Target, learn_rule }
 import ./items { learn_columns }
-import ./matcher { Matcher }
 import ./neighbours { share_anchor }
 import ./openings { Head, shared_opening }
 import ./own_words { has_own_word, words_between_items }
-import ./recipe { FieldName, ListRule, Recipe, Rule, Side, column_prefix }
+import ./recipe { FieldName, Frame, ListRule, Recipe, Rule, Side, column_prefix }
 import ./refusal { Refusal }
 import ./sample { Sample }
 
@@ -86,10 +86,10 @@ fn learn_field(name: FieldName, samples: [Sample]) -> Rule {
 // The list's other anchor is a label too, if it has a word of its own and the samples allow that.
 fn with_second_label(take list: ListRule, samples: [Sample]) -> ListRule {
   list.second_label = Side.all.first_where(side => {
-    matcher = Matcher(Rule { ..list.frame(), label: side })
+    anchors = FrameMatcher(Frame { ..list.frame(), label: side })
     list.label != side
       and has_own_word(list, side, samples)
-      and samples.all(sample => matcher.label_doubt(sample.notice) is none)
+      and samples.all(sample => anchors.find_label(sample.notice, side) is :once(_))
   })
 
   list

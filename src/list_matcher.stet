@@ -6,13 +6,14 @@
 part proofs/list_matcher
 
 import ./column { ColumnMatcher, starts_at }
-import ./matcher { Doubt, Matcher }
+import ./doubt { Doubt }
+import ./frame_matcher { FrameMatcher }
 import ./meaning {
-  begins_reading, begins_value, column_after, cuts_number, frame_of, gap_end, is_list,
-  is_only_reading, is_reading, is_start, leads_to, second_frame_of,
+  begins_reading, begins_value, column_after, cuts_number, gap_end, is_list, is_only_reading,
+  is_reading, is_start, leads_to, list_frame,
 }
 import ./numbers { is_in_number }
-import ./recipe { ListRule, Rule }
+import ./recipe { ListRule }
 import ./scout { Scout, are_for, finishes, lives, lives_longer, lives_next, next_start }
 import ./span { Cell, Span }
 
@@ -22,18 +23,16 @@ pub type ListFinding = cells(List<Cell>) | doubt(Doubt)
 // A list's rule that's prepared for searching.
 pub type ListMatcher {
   pub readonly rule: ListRule,
-  frame: Matcher,
-  second_frame: Matcher,
+  anchors: FrameMatcher,
   columns: List<ColumnMatcher>,
 }
-  claim are_for(@frame, @columns, @rule) and @second_frame.rule == second_frame_of(@rule)
+  claim are_for(@anchors, @columns, @rule)
 
 pub fn ListMatcher.new(rule: ListRule) -> ListMatcher {
   claim result.rule == rule
 
   columns = rule.columns.map(column => ColumnMatcher(column))
-  second_frame = Matcher(Rule { ..rule.frame(), label: rule.second_label })
-  ListMatcher { rule, frame: Matcher(rule.frame()), second_frame, columns }
+  ListMatcher { rule, anchors: FrameMatcher(rule.frame()), columns }
 }
 
 pub fn ListMatcher.find(self, notice: [u8]) -> ListFinding {
@@ -43,8 +42,7 @@ pub fn ListMatcher.find(self, notice: [u8]) -> ListFinding {
     :doubt(_) => every cells: List<Cell> { not is_list(@rule, notice, cells) }
   }
 
-  if @frame.anchor_doubt(notice) is some(doubt) { return :doubt(doubt) }
-  if @second_frame.label_doubt(notice) is some(doubt) { return :doubt(doubt) }
+  if @anchors.doubt_about(notice) is some(doubt) { return :doubt(doubt) }
   finding = @only_reading(notice)
   if finding is :cells(cells) and @split_number(notice, cells) is some(doubt) {
     return :doubt(doubt)
@@ -56,9 +54,9 @@ pub fn ListMatcher.find(self, notice: [u8]) -> ListFinding {
 fn ListMatcher.only_reading(self, notice: [u8]) -> ListFinding {
   claim result.is_right(@rule, notice)
 
-  var scout = Scout(@rule, @frame, @columns, notice)
+  var scout = Scout(@rule, @anchors, @columns, notice)
   var first: Cell? = none, longest = -1, stopped_at: Size = 0, from: Size = 0
-  while from <= notice.size and @frame.next_start(notice, from, notice.size) is some(start) {
+  while from <= notice.size and @anchors.next_start(notice, from, notice.size) is some(start) {
     invariant if first is some(cell) {
       cell.start < from
         and cell.column == 0
@@ -140,7 +138,7 @@ fn ListMatcher.split_number(self, notice: [u8], cells: [Cell]) -> Doubt? {
   claim (result is not none) == cuts_number(@rule, notice, cells)
 
   whole = Span { start: cells[0].start, end: cells[cells.size - 1].end }
-  if @frame.unless_part_of_number(notice, whole) is :doubt(doubt) { return doubt }
+  if @anchors.cut_in_number(notice, whole) is some(at) { return :part_of_number(whole, at) }
 
   for i in 1..cells.size {
     cell = cells[i - 1]

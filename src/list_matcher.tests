@@ -1,5 +1,6 @@
+import ./matcher { Matcher }
 import ./plain
-import ./recipe { Column, Side }
+import ./recipe { Column, Rule, Side }
 
 fn digits(name: Str, gap: Str, symbols: Str = "") -> Column {
   Column { name, classes: [:digits], symbols, gap }
@@ -79,6 +80,7 @@ fn expect_plain_answer(matcher: ListMatcher, notice: [u8]) {
 
   :doubt(doubt) = finding else panic("a doubtful notice has items")
   readings = plain.readings(rule, notice)
+  field = plain.rule_of(rule, rule.columns[0])
   match doubt {
     :competing(a, b) => {
       expect readings.size > 1 and a != b
@@ -86,9 +88,9 @@ fn expect_plain_answer(matcher: ListMatcher, notice: [u8]) {
     }
     :part_of_number(..) => expect readings.size == 1
     :nothing_fits(_) => expect readings.is_empty()
-    :missing_anchor(_) => expect Matcher(rule.frame()).find(notice) == :doubt(doubt)
+    :missing_anchor(_) => expect Matcher(field).find(notice) == :doubt(doubt)
     else => expect [rule.label, rule.second_label].any(label => {
-      Matcher(Rule { ..rule.frame(), label }).find(notice) == :doubt(doubt)
+      Matcher(Rule { ..field, label }).find(notice) == :doubt(doubt)
     })
   }
 }

@@ -1,6 +1,6 @@
 // What a rule means. This is the plain search that the real one is proved to agree with, so it
 // considers every span of a notice, and calls none of the program's code.
-import ./recipe { CharClass, Column, ListRule, Rule, Side }
+import ./recipe { CharClass, Column, Frame, ListRule, Rule, Side }
 import ./span { Cell, Span }
 
 // A byte-order mark at the start of a file isn't part of its notice.
@@ -35,9 +35,24 @@ pub spec fn stands_for(shown: u8, byte: u8) -> Bool {
   }
 }
 
+pub spec fn frame_of(rule: Rule) -> Frame {
+  Frame {
+    before: rule.before,
+    after: rule.after,
+    label: rule.label,
+    second_label: none,
+    padded: rule.padded,
+    may_split_number: rule.may_split_number,
+  }
+}
+
+pub spec fn anchor_of(frame: Frame, side: Side) -> [u8] {
+  if side is :before { frame.before.bytes } else { frame.after.bytes }
+}
+
 // Whether the anchor on this side would touch a value, or its padding, that starts or ends at `at`.
-pub spec fn has_anchor(rule: Rule, side: Side, notice: [u8], at: Int) -> Bool {
-  touches(if side is :before { rule.before.bytes } else { rule.after.bytes }, side, notice, at)
+pub spec fn has_anchor(frame: Frame, side: Side, notice: [u8], at: Int) -> Bool {
+  touches(anchor_of(frame, side), side, notice, at)
 }
 
 pub spec fn touches(phrase: [u8], side: Side, notice: [u8], at: Int) -> Bool {
@@ -52,10 +67,10 @@ pub spec fn touches(phrase: [u8], side: Side, notice: [u8], at: Int) -> Bool {
 }
 
 // Whether a value could start here: right after its anchor, or else after all of its padding.
-pub spec fn is_start(rule: Rule, notice: [u8], start: Int) -> Bool {
-  if not rule.padded { return has_anchor(rule, :before, notice, start) }
+pub spec fn is_start(frame: Frame, notice: [u8], start: Int) -> Bool {
+  if not frame.padded { return has_anchor(frame, :before, notice, start) }
   any at: Size {
-    has_anchor(rule, :before, notice, at) and is_padding(notice, at, start)
+    has_anchor(frame, :before, notice, at) and is_padding(notice, at, start)
   }
 }
 
@@ -67,8 +82,8 @@ pub spec fn is_padding(notice: [u8], from: Int, to: Int) -> Bool {
 
 pub spec fn fits(rule: Rule, notice: [u8], start: Int, end: Int) -> Bool {
   0 <= start < end <= notice.size
-    and is_start(rule, notice, start)
-    and has_anchor(rule, :after, notice, end)
+    and is_start(frame_of(rule), notice, start)
+    and has_anchor(frame_of(rule), :after, notice, end)
     and every at in start..end { is_allowed(rule, notice[at]) }
 }
 
@@ -80,9 +95,9 @@ pub spec fn is_only_fit(rule: Rule, notice: [u8], start: Int, end: Int) -> Bool 
   }
 }
 
-pub spec fn is_only_anchor(rule: Rule, side: Side, notice: [u8], at: Int) -> Bool {
-  has_anchor(rule, side, notice, at) and every other: Size {
-    if has_anchor(rule, side, notice, other) { other == at }
+pub spec fn is_only_anchor(frame: Frame, side: Side, notice: [u8], at: Int) -> Bool {
+  has_anchor(frame, side, notice, at) and every other: Size {
+    if has_anchor(frame, side, notice, other) { other == at }
   }
 }
 
@@ -104,17 +119,9 @@ pub spec fn leads_line(text: [u8], notice: [u8], at: Int) -> Bool {
   not text.is_empty() and appears_at(notice, text, at) and is_after_margin(notice, at)
 }
 
-pub spec fn label_of(rule: Rule) -> [u8] {
-  match rule.label {
-    none => []
-    some(:before) => rule.before.bytes
-    some(:after) => rule.after.bytes
-  }
-}
-
 // The label's own text leads a line, so any second place is a repeat.
-pub spec fn repeats_line(rule: Rule, notice: [u8]) -> Bool {
-  text = line_text(label_of(rule))
+pub spec fn repeats_line(frame: Frame, side: Side, notice: [u8]) -> Bool {
+  text = line_text(anchor_of(frame, side))
   any first: Size {
     any second: Size {
       first < second and leads_line(text, notice, first) and leads_line(text, notice, second)
@@ -131,24 +138,27 @@ pub spec fn is_inside_number(anchor: [u8], notice: [u8], at: Int) -> Bool {
     and '0' <= notice[at + 1] <= '9'
 }
 
-pub spec fn is_part_of_number(rule: Rule, notice: [u8], start: Int, end: Int) -> Bool {
-  not rule.may_split_number.has(:before) and is_inside_number(rule.before.bytes, notice, start - 1)
-    or not rule.may_split_number.has(:after) and is_inside_number(rule.after.bytes, notice, end)
+pub spec fn is_part_of_number(frame: Frame, notice: [u8], start: Int, end: Int) -> Bool {
+  not frame.may_split_number.has(:before)
+      and is_inside_number(frame.before.bytes, notice, start - 1)
+    or not frame.may_split_number.has(:after) and is_inside_number(frame.after.bytes, notice, end)
 }
 
-pub spec fn has_one_label(rule: Rule, notice: [u8]) -> Bool {
-  not repeats_line(rule, notice) and match rule.label {
-    none => true
-    some(side) => any at: Size { is_only_anchor(rule, side, notice, at) }
-  }
+pub spec fn occurs_once(frame: Frame, side: Side, notice: [u8]) -> Bool {
+  not repeats_line(frame, side, notice) and any at: Size { is_only_anchor(frame, side, notice, at) }
+}
+
+pub spec fn has_each_label_once(frame: Frame, notice: [u8]) -> Bool {
+  (if frame.label is some(side) { occurs_once(frame, side, notice) })
+    and if frame.second_label is some(side) { occurs_once(frame, side, notice) }
 }
 
 // The value is the only span that fits, it cuts no number in two, and its label occurs nowhere
 // else.
 pub spec fn is_value(rule: Rule, notice: [u8], start: Int, end: Int) -> Bool {
   is_only_fit(rule, notice, start, end)
-    and not is_part_of_number(rule, notice, start, end)
-    and has_one_label(rule, notice)
+    and not is_part_of_number(frame_of(rule), notice, start, end)
+    and has_each_label_once(frame_of(rule), notice)
 }
 
 pub spec fn has_no_value(rule: Rule, notice: [u8]) -> Bool {
@@ -211,23 +221,15 @@ pub spec fn has_no_usable_value(rule: Rule, notice: [u8]) -> Bool {
   }
 }
 
-// A list's anchors, label and padding mean what they do in this rule.
-pub spec fn frame_of(list: ListRule) -> Rule {
-  Rule {
-    name: "list",
+pub spec fn list_frame(list: ListRule) -> Frame {
+  Frame {
     before: list.before,
     after: list.after,
     label: list.label,
-    classes: [],
-    symbols: "",
+    second_label: list.second_label,
     padded: list.padded,
     may_split_number: list.may_split_number,
   }
-}
-
-// Its second label, if it has one, means what this rule's label does.
-pub spec fn second_frame_of(list: ListRule) -> Rule {
-  Rule { ..frame_of(list), label: list.second_label }
 }
 
 pub spec fn is_in_column(column: Column, byte: u8) -> Bool {
@@ -274,7 +276,7 @@ pub spec fn leads_to(list: ListRule, notice: [u8], cell: Cell, next: Cell) -> Bo
 pub spec fn begins_reading(list: ListRule, notice: [u8], cells: [Cell]) -> Bool {
   cells.size > 0
     and cells[0].column == 0
-    and is_start(frame_of(list), notice, cells[0].start)
+    and is_start(list_frame(list), notice, cells[0].start)
     and (every i in 0..cells.size { is_cell(list, notice, cells[i]) })
     and every i in 1..cells.size { leads_to(list, notice, cells[i - 1], cells[i]) }
 }
@@ -283,7 +285,7 @@ pub spec fn begins_reading(list: ListRule, notice: [u8], cells: [Cell]) -> Bool 
 pub spec fn is_reading(list: ListRule, notice: [u8], cells: [Cell]) -> Bool {
   begins_reading(list, notice, cells)
     and cells[cells.size - 1].column == list.columns.size - 1
-    and has_anchor(frame_of(list), :after, notice, cells[cells.size - 1].end)
+    and has_anchor(list_frame(list), :after, notice, cells[cells.size - 1].end)
 }
 
 pub spec fn is_only_reading(list: ListRule, notice: [u8], cells: [Cell]) -> Bool {
@@ -303,7 +305,7 @@ pub spec fn share_number(list: ListRule, notice: [u8], cell: Cell, next: Cell) -
 
 pub spec fn cuts_number(list: ListRule, notice: [u8], cells: [Cell]) -> Bool {
   cells.size > 0
-      and is_part_of_number(frame_of(list), notice, cells[0].start, cells[cells.size - 1].end)
+      and is_part_of_number(list_frame(list), notice, cells[0].start, cells[cells.size - 1].end)
     or any i in 1..cells.size { share_number(list, notice, cells[i - 1], cells[i]) }
 }
 
@@ -311,8 +313,7 @@ pub spec fn cuts_number(list: ListRule, notice: [u8], cells: [Cell]) -> Bool {
 pub spec fn is_list(list: ListRule, notice: [u8], cells: [Cell]) -> Bool {
   is_only_reading(list, notice, cells)
     and not cuts_number(list, notice, cells)
-    and has_one_label(frame_of(list), notice)
-    and has_one_label(second_frame_of(list), notice)
+    and has_each_label_once(list_frame(list), notice)
 }
 
 pub spec fn are_texts_of(cells: [Cell], notice: [u8], texts: [Str]) -> Bool {

@@ -102,7 +102,7 @@ fn has_opening(rule: Rule, notice: [u8], start: Int) -> Bool {
 }
 
 // A rule with the list's anchors, and the column's characters.
-fn rule_of(list: ListRule, column: Column) -> Rule {
+pub fn rule_of(list: ListRule, column: Column) -> Rule {
   Rule {
     name: column.name,
     before: list.before,

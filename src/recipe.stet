@@ -28,26 +28,66 @@ pub type Symbols = Text
   where it.bytes.all(byte => class_of(byte) is none),
     "can only have spaces, control characters and ASCII punctuation"
 
-// How to find one value. It's one or more allowed characters, with an anchor right before it and
-// another right after it. An empty anchor stands for the start or the end of the notice.
-pub data Rule {
-  name: FieldName,
+// The fixed text around a field's value or a whole list: an anchor right before it, and another
+// right after it. An empty anchor stands for the start or the end of the notice.
+pub data Frame {
   before: Text,
   after: Text,
   // The anchor that says which value this is, and so has to occur exactly once in a notice. The
   // other only says where the value stops. With no label, just the pair of them has to be unique.
   label: Side?,
-  classes: List<CharClass>,
-  symbols: Symbols,
+  // A list's other anchor, if that's a label too, so that an item that has it can't cut the list.
+  second_label: Side? = none,
   // Whether any spaces that follow the anchor before the value are skipped.
   padded: Bool = false,
   // The sides whose anchor may stand between two digits, though it's only a space, comma or point.
+  may_split_number: List<Side> = [],
+} where not padded or before.ends_with(" "), "a padded anchor has to end with a space"
+
+pub fn Frame.anchor(self, side: Side) -> Str {
+  match side {
+    :before => @before
+    :after => @after
+  }
+}
+
+pub fn Frame.is_label(self, side: Side) -> Bool { @label == side or @second_label == side }
+
+// If the label is a line break and more text, returns the size of that break, and otherwise 0.
+pub fn break_size_of(label: [u8]) -> Size {
+  match label {
+    ['\n', _, ..] => 1
+    ['\r', '\n', _, ..] => 2
+    else => 0
+  }
+}
+
+// How to find one value. It's one or more allowed characters, inside a frame that has at most one
+// label. The members are in the order in which they're saved, so the frame's aren't together.
+pub data Rule {
+  name: FieldName,
+  before: Text,
+  after: Text,
+  label: Side?,
+  classes: List<CharClass>,
+  symbols: Symbols,
+  padded: Bool = false,
   may_split_number: List<Side> = [],
   // What the line on which the value starts has to begin with.
   opening: Text? = none,
   // Whether the anchor before the value has to be the very text that follows the previous field's.
   shares_anchor: Bool = false,
 } where not padded or before.ends_with(" "), "a padded anchor has to end with a space"
+
+pub fn Rule.frame(self) -> Frame {
+  Frame {
+    before: @before,
+    after: @after,
+    label: @label,
+    padded: @padded,
+    may_split_number: @may_split_number,
+  }
+}
 
 pub fn Rule.anchor(self, side: Side) -> Str {
   match side {
@@ -61,16 +101,9 @@ fn Rule.label_bytes(self) -> [u8] {
   if @label is some(side) { @anchor(side).bytes } else { [] }
 }
 
-// If the label is a line break and more text, returns the size of that break, and otherwise 0.
-pub fn Rule.break_size(self) -> Size {
-  match @label_bytes() {
-    ['\n', _, ..] => 1
-    ['\r', '\n', _, ..] => 2
-    else => 0
-  }
-}
+pub fn Rule.break_size(self) -> Size { break_size_of(@label_bytes()) }
 
-// The label without that line break.
+// The label without the line break that it begins with.
 pub fn Rule.label_text(self) -> [u8] { @label_bytes()[@break_size()..] }
 
 pub fn Rule.allows(self, byte: u8) -> Bool { is_among(@classes, @symbols, byte) }
@@ -135,15 +168,12 @@ pub fn ListRule.new(frame: Rule, columns: Columns) -> ListRule {
   }
 }
 
-// The list is anchored just as a value with this rule would be.
-pub fn ListRule.frame(self) -> Rule {
-  Rule {
-    name: "list",
+pub fn ListRule.frame(self) -> Frame {
+  Frame {
     before: @before,
     after: @after,
     label: @label,
-    classes: [],
-    symbols: "",
+    second_label: @second_label,
     padded: @padded,
     may_split_number: @may_split_number,
   }

@@ -6,8 +6,8 @@
 // many readings there are.
 import bitset { BitSet }
 import ./column { ColumnMatcher, grows_at, starts_at }
-import ./matcher { Matcher }
-import ./meaning { column_after, frame_of, gap_end, has_anchor }
+import ./frame_matcher { FrameMatcher }
+import ./meaning { column_after, gap_end, has_anchor, list_frame }
 import ./recipe { ListRule }
 import ./span { Cell }
 
@@ -20,7 +20,7 @@ pub spec fn finishes(list: ListRule, notice: [u8], column: Int, end: Int) -> Boo
   is_place(list, notice, column, end)
     and column == list.columns.size - 1
     and notice[end - 1] != ' '
-    and has_anchor(frame_of(list), :after, notice, end)
+    and has_anchor(list_frame(list), :after, notice, end)
 }
 
 // Where the next value starts, if one can follow a value that ends at this place.
@@ -55,8 +55,8 @@ pub spec fn lives_next(list: ListRule, notice: [u8], column: Int, end: Int) -> B
     and lives(list, notice, column_after(list, column), start + 1)
 }
 
-pub spec fn are_for(frame: Matcher, columns: [ColumnMatcher], list: ListRule) -> Bool {
-  frame.rule == frame_of(list)
+pub spec fn are_for(anchors: FrameMatcher, columns: [ColumnMatcher], list: ListRule) -> Bool {
+  anchors.frame == list_frame(list)
     and columns.size == list.columns.size
     and every i in 0..columns.size { columns[i].column == list.columns[i] }
 }
@@ -65,13 +65,13 @@ pub spec fn are_for(frame: Matcher, columns: [ColumnMatcher], list: ListRule) ->
 type Verdicts { settled: BitSet = BitSet(), live: BitSet = BitSet() }
 
 pub type Scout {
-  frame: read Matcher,
+  anchors: read FrameMatcher,
   columns: [ColumnMatcher],
   pub readonly notice: [u8],
   verdicts: List<Verdicts>,
   pub readonly list: read ListRule,
 }
-  claim are_for(@frame, @columns, @list) and @verdicts.size == @columns.size
+  claim are_for(@anchors, @columns, @list) and @verdicts.size == @columns.size
   claim every column in 0..@verdicts.size {
     every end: Int {
       @verdicts[column].live.has(end)
@@ -81,21 +81,21 @@ pub type Scout {
 
 pub fn Scout.new(
   list: read ListRule,
-  frame: read Matcher,
+  anchors: read FrameMatcher,
   columns: [ColumnMatcher],
   notice: [u8],
 ) -> Scout {
-  proved require are_for(frame, columns, list)
+  proved require are_for(anchors, columns, list)
   claim result.list == list and result.notice == notice
 
-  Scout { list, frame, columns, notice, verdicts: List.filled(columns.size, Verdicts {}) }
+  Scout { list, anchors, columns, notice, verdicts: List.filled(columns.size, Verdicts {}) }
 }
 
 // Whether the list can end with a value of this column that ends here.
 pub inline fn Scout.can_finish(self, column: Size, end: Size) -> Bool {
   claim result == finishes(@list, @notice, column, end)
 
-  column == @columns.size - 1 and @notice[end - 1] != ' ' and @frame.is_end(@notice, end)
+  column == @columns.size - 1 and @notice[end - 1] != ' ' and @anchors.after.is_at(@notice, end)
 }
 
 // Returns the first byte of the value that would follow one that ends here.

@@ -98,9 +98,9 @@ pub proof fn value_has_no_twin(rule: Rule, notice: [u8], span: Span, rest: [u8],
   claim at > 0 and not appears_at(notice, "\n> ", at - 3)
 
   // The label's own line is one that `rest` leads, so there can't be another.
-  prove line_text(label_of(rule)) == rest
+  prove line_text(rule.before.bytes) == rest
   prove every end: Size {
-    if has_anchor(rule, :before, notice, end) {
+    if has_anchor(frame_of(rule), :before, notice, end) {
       notice[end - rest.size - 1] == '\n' and leads_line(rest, notice, end - rest.size)
     }
   }

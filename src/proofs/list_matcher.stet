@@ -13,7 +13,7 @@ spec fn has_no_only_reading(list: ListRule, notice: [u8]) -> Bool {
 }
 
 spec fn is_live_start(list: ListRule, notice: [u8], at: Int) -> Bool {
-  is_start(frame_of(list), notice, at)
+  is_start(list_frame(list), notice, at)
     and starts_at(list.columns[0], notice, at)
     and lives(list, notice, 0, at + 1)
 }
@@ -41,7 +41,7 @@ spec fn is_partial(list: ListRule, notice: [u8], done: [Cell], cell: Cell) -> Bo
     and begins_value(list.columns[cell.column], notice, cell.start, cell.end)
     and lives(list, notice, cell.column, cell.end)
     and if done.is_empty() {
-      cell.column == 0 and is_start(frame_of(list), notice, cell.start)
+      cell.column == 0 and is_start(list_frame(list), notice, cell.start)
     } else {
       begins_reading(list, notice, done) and leads_to(list, notice, done[done.size - 1], cell)
     }
