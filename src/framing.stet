@@ -1,18 +1,83 @@
-// Chooses the anchors, label, padding and exemptions around a field's value or a whole list.
+// Chooses the frame around a field's value or a whole list: its anchors, labels, padding and
+// exemptions.
 import ./anchors { Reach }
-import ./characters { characters_of }
 import ./examples { Example, has_word_in_all }
-import ./list_matcher { ListMatcher }
-import ./matcher { Matcher }
-import ./own_words { size_with_own_word }
-import ./recipe { Columns, FieldName, ListRule, Rule, Side, list_title }
+import ./frame_matcher { FrameMatcher }
+import ./recipe { Frame, Side }
 import ./refusal { Refusal }
 
-// What a pair of anchors is being learned for.
-pub type Target = field(FieldName) | list(columns: Columns, between_items: Set<Text>)
+// What a frame is chosen for.
+pub trait Framed {
+  // What a refusal calls it.
+  title(self) -> Str
 
-fn Target.title(self) -> Str {
-  if self is :field(name) { name } else { list_title }
+  // Returns the position of the first example that isn't read as it's marked, in this frame.
+  first_miss(self, frame: Frame, examples: [Example]) -> Int?
+
+  // The refusal for a sample that's missed in every frame.
+  ambiguity(self, file: Str) -> Refusal
+
+  // The size of the shortest anchor on this side that has a word of its own, if it needs one and
+  // the examples share one. The anchor then keeps that word, and may be a second label.
+  own_word_size(self, side: Side, examples: [Example]) -> Size?
+}
+
+pub fn choose_frame(framed: any Framed, examples: [Example]) -> Frame {
+  if anchors.end_in_padding(examples.map(example => example.before)) {
+    trimmed = examples.map(example => example.without_padding())
+    padded: Frame? = choose_anchors(framed, trimmed, padded: true) catch _ { none }
+    if padded is some(frame) { return frame }
+  }
+
+  choose_anchors(framed, examples, padded: false)
+}
+
+fn choose_anchors(framed: any Framed, examples: [Example], padded: Bool) -> Frame {
+  choose_within(:whole_words, framed, examples, padded) catch _ {
+    choose_within(:part_words, framed, examples, padded)
+  }
+}
+
+fn choose_within(reach: Reach, framed: any Framed, examples: [Example], padded: Bool) -> Frame {
+  befores = options_on(:before, reach, framed, examples)
+  afters = options_on(:after, reach, framed, examples)
+  var frame = Frame {
+    before: befores.longest(),
+    after: afters.longest(),
+    label: none,
+    padded,
+    may_split_number: Side.all,  // This is narrowed once the anchors are chosen.
+  }
+
+  // If the longest anchors leave a value in doubt, so do all the others.
+  if framed.first_miss(frame, examples) is some(at) { fail framed.ambiguity(examples[at].file) }
+
+  frame.label = best_label(framed, frame, examples)
+  shorten(framed, edit frame, befores, examples)
+  shorten(framed, edit frame, afters, examples)
+  for side in Side.all { forbid_split_numbers(framed, edit frame, side, examples) }
+  frame.second_label =
+    second_label(frame, befores, examples) else second_label(frame, afters, examples)
+  frame
+}
+
+// What the anchor on one side could be. There's at least one, and the shortest is first.
+data Options { side: Side, anchors: List<Str>, has_own_word: Bool = false }
+
+fn Options.longest(self) -> Str { @anchors[@anchors.size - 1] }
+
+fn options_on(side: Side, reach: Reach, framed: any Framed, examples: [Example]) -> Options {
+  is_at_edge = examples.all(example => {
+    if side is :before { example.span.start == 0 } else { example.span.end == example.notice.size }
+  })
+
+  if is_at_edge { return Options { side, anchors: [""] } }
+
+  var proposed = anchors.propose(examples.map(example => example.context(side)), side, reach)
+  if proposed.is_empty() { fail Refusal.no_fixed_text(framed.title(), side) }
+  own_size = framed.own_word_size(side, examples)
+  if own_size is some(least) { proposed.retain(anchor => anchor.size >= least) }
+  Options { side, anchors: proposed, has_own_word: own_size is not none }
 }
 
 // The kinds of label, best first. Words say more about a value than punctuation or markup does, and
@@ -24,122 +89,49 @@ table LabelKind | side: Side | needs_word: Bool {
   other_after   | :after     | false
 }
 
-// A list only uses the rule's anchors, label, padding and exemptions.
-pub fn learn_rule(target: Target, examples: [Example]) -> Rule {
-  if anchors.end_in_padding(examples.map(example => example.before)) {
-    trimmed = examples.map(example => example.without_padding())
-    padded: Rule? = learn_anchors(target, trimmed, padded: true) catch _ { none }
-    if padded is some(rule) { return rule }
-  }
+fn best_label(framed: any Framed, frame: Frame, examples: [Example]) -> Side? {
+  best = LabelKind.all.first_where(kind => {
+    (not kind.needs_word or has_word_in_all(frame.anchor(kind.side), kind.side, examples))
+      and framed.first_miss(Frame { ..frame, label: kind.side }, examples) is none
+  })
 
-  learn_anchors(target, examples, padded: false)
+  best?.side
 }
 
-fn learn_anchors(target: Target, examples: [Example], padded: Bool) -> Rule {
-  learn_within(:whole_words, target, examples, padded) catch _ {
-    learn_within(:part_words, target, examples, padded)
-  }
+// Gives a frame that works the shortest of the options with which it still does. A label that has a
+// word keeps one. A longer anchor never does worse, which allows a binary search.
+fn shorten(framed: any Framed, edit frame: Frame, options: Options, examples: [Example]) {
+  side = options.side
+  needs_word = frame.label == side and has_word_in_all(frame.anchor(side), side, examples)
+  best = options.anchors.partition_point(anchor => {
+    needs_word and not has_word_in_all(anchor, side, examples)
+      or framed.first_miss(with_anchor(copy frame, side, anchor), examples) is not none
+  })
+
+  frame = with_anchor(frame, side, options.anchors[best])
 }
 
-fn learn_within(reach: Reach, target: Target, examples: [Example], padded: Bool) -> Rule {
-  befores = possible_anchors(target, examples, :before, reach)
-  afters = possible_anchors(target, examples, :after, reach)
-  (classes, symbols) = characters_of(examples.map(example => example.value()))
-
-  // If the longest anchors leave a value in doubt, so do all the others.
-  longest = Rule {
-    name: if target is :field(name) { name } else { "list" },
-    before: befores[befores.size - 1],
-    after: afters[afters.size - 1],
-    label: none,
-    classes,
-    symbols,
-    padded,
-    may_split_number: Side.all,  // This is narrowed once the anchors are chosen.
+fn with_anchor(take frame: Frame, side: Side, anchor: Str) -> Frame {
+  match side {
+    :before => Frame { ..frame, before: anchor }
+    :after => Frame { ..frame, after: anchor }
   }
-
-  if first_miss(target, longest, examples) is some(at) {
-    file = examples[at].file
-    fail if target is :field(name) {
-      Refusal.ambiguous(name, file)
-    } else {
-      Refusal.ambiguous_list(file)
-    }
-  }
-
-  var rule = longest
-  for kind in LabelKind.all {
-    if kind.needs_word and not has_word_in_all(longest.anchor(kind.side), kind.side, examples) {
-      continue
-    }
-
-    labeled = Rule { ..longest, label: kind.side }
-    if first_miss(target, labeled, examples) is none {
-      rule = labeled
-      break
-    }
-  }
-
-  shorten(target, edit rule, :before, befores, examples)
-  shorten(target, edit rule, :after, afters, examples)
-  for side in Side.all { forbid_split_numbers(target, edit rule, side, examples) }
-  rule
 }
 
 // Only a side on which some example splits a number stays exempt.
-fn forbid_split_numbers(target: Target, edit rule: Rule, side: Side, examples: [Example]) {
-  strict = Rule { ..rule, may_split_number: rule.may_split_number.filter(each => each != side) }
-  if first_miss(target, strict, examples) is none { rule = strict }
+fn forbid_split_numbers(framed: any Framed, edit frame: Frame, side: Side, examples: [Example]) {
+  strict = Frame { ..frame, may_split_number: frame.may_split_number.filter(each => each != side) }
+  if framed.first_miss(strict, examples) is none { frame = strict }
 }
 
-// Returns at least one anchor, shortest first.
-fn possible_anchors(target: Target, examples: [Example], side: Side, reach: Reach) -> List<Str> {
-  is_at_edge = examples.all(example => {
-    if side is :before { example.span.start == 0 } else { example.span.end == example.notice.size }
-  })
-
-  if is_at_edge { return [""] }
-
-  var proposed = anchors.propose(examples.map(example => example.context(side)), side, reach)
-  if proposed.is_empty() { fail Refusal.no_fixed_text(target.title(), side) }
-  if target is :list(_, between_items)
-      and size_with_own_word(side, examples, between_items) is some(least) {
-    proposed.retain(anchor => anchor.size >= least)
-  }
-
-  proposed
-}
-
-// Gives a rule that works the shortest of `options` with which it still does. A label that has a
-// word keeps one. A longer anchor never does worse, which allows a binary search.
-fn shorten(target: Target, edit rule: Rule, side: Side, options: [Str], examples: [Example]) {
-  needs_word = rule.label == side and has_word_in_all(rule.anchor(side), side, examples)
-  best = options.partition_point(anchor => {
-    needs_word and not has_word_in_all(anchor, side, examples)
-      or first_miss(target, with_anchor(copy rule, side, anchor), examples) is not none
-  })
-
-  rule = with_anchor(rule, side, options[best])
-}
-
-fn with_anchor(take rule: Rule, side: Side, anchor: Str) -> Rule {
-  match side {
-    :before => Rule { ..rule, before: anchor }
-    :after => Rule { ..rule, after: anchor }
-  }
-}
-
-// Returns the position of the first example whose marked value the rule doesn't find.
-fn first_miss(target: Target, rule: Rule, examples: [Example]) -> Int? {
-  match target {
-    :field(_) => {
-      matcher = Matcher(rule)
-      examples.find_where(example => matcher.find(example.notice) != :value(example.span))
-    }
-    // The marked items are one reading, so any other makes a doubt.
-    :list(columns, _) => {
-      matcher = ListMatcher(ListRule(rule, columns))
-      examples.find_where(example => matcher.find(example.notice) is :doubt(_))
-    }
+// The other anchor is a label too, if it has a word of its own and occurs once in every example.
+fn second_label(frame: Frame, options: Options, examples: [Example]) -> Side? {
+  side = options.side
+  if frame.label == side or not options.has_own_word { return none }
+  matcher = FrameMatcher(Frame { ..frame, label: side })
+  if examples.all(example => matcher.find_label(example.notice, side) is :once(_)) {
+    side
+  } else {
+    none
   }
 }

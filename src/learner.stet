@@ -1,14 +1,19 @@
 // Learns a recipe from marked samples.
 import ./allowance { Allowance, BadAllowance, is_widened, widen }
-import ./examples { example_of, list_examples }
+import ./characters { characters_of }
+import ./examples { Example, example_of, list_examples }
 import ./final_check { Mismatch, are_items_reproduced, first_mismatch, is_reproduced }
-import ./frame_matcher { FrameMatcher }
-import ./framing { Target, learn_rule }
+import ./framing { Framed, choose_frame }
 import ./items { learn_columns }
+import ./list_matcher { ListMatcher }
+import ./matcher { Matcher }
 import ./neighbours { share_anchor }
 import ./openings { Head, shared_opening }
-import ./own_words { has_own_word, words_between_items }
-import ./recipe { FieldName, Frame, ListRule, Recipe, Rule, Side, column_prefix }
+import ./own_words { size_with_own_word, words_between_items }
+import ./recipe {
+  CharClass, Columns, FieldName, Frame, ListRule, Recipe, Rule, Side, Symbols, column_prefix,
+  list_title,
+}
 import ./refusal { Refusal }
 import ./sample { Sample }
 
@@ -58,12 +63,7 @@ fn learn_from_marks(samples: [Sample]) -> Recipe {
     for mark in sample.marks { names.push_unique(mark.name) }
   }
 
-  var list: ListRule? = none
-  if learn_columns(samples) is some(columns) {
-    target = Target.list(columns, words_between_items(samples, columns))
-    list = with_second_label(ListRule(learn_rule(target, list_examples(samples)), columns), samples)
-  }
-
+  list = learn_list(samples)
   if names.is_empty() and list is none { fail Refusal.no_marks }
   var fields = names.map(name => learn_field(name, samples))
   for i in 1..fields.size {
@@ -75,7 +75,9 @@ fn learn_from_marks(samples: [Sample]) -> Recipe {
 
 fn learn_field(name: FieldName, samples: [Sample]) -> Rule {
   examples = samples.map(sample => example_of(sample, name))
-  rule = learn_rule(:field(name), examples)
+  (classes, symbols) = characters_of(examples.map(example => example.value()))
+  field = FramedField { name, classes, symbols }
+  rule = field.rule_in(choose_frame(field, examples))
   heads = List.filled_by(samples.size, i => {
     Head(samples[i], examples[i].span.start, examples[i].range_of(rule.before, :before).0)
   })
@@ -83,14 +85,57 @@ fn learn_field(name: FieldName, samples: [Sample]) -> Rule {
   Rule { ..rule, opening: shared_opening(heads) }
 }
 
-// The list's other anchor is a label too, if it has a word of its own and the samples allow that.
-fn with_second_label(take list: ListRule, samples: [Sample]) -> ListRule {
-  list.second_label = Side.all.first_where(side => {
-    anchors = FrameMatcher(Frame { ..list.frame(), label: side })
-    list.label != side
-      and has_own_word(list, side, samples)
-      and samples.all(sample => anchors.find_label(sample.notice, side) is :once(_))
-  })
+// All that's known of a field before its frame is chosen.
+data FramedField { name: FieldName, classes: List<CharClass>, symbols: Symbols }
 
-  list
+fn FramedField.rule_in(self, frame: Frame) -> Rule {
+  Rule {
+    name: @name,
+    before: frame.before,
+    after: frame.after,
+    label: frame.label,
+    classes: @classes,
+    symbols: @symbols,
+    padded: frame.padded,
+    may_split_number: frame.may_split_number,
+  }
+}
+
+FramedField is Framed {
+  fn title(self) -> Str { @name }
+
+  fn first_miss(self, frame: Frame, examples: [Example]) -> Int? {
+    matcher = Matcher(@rule_in(frame))
+    examples.find_where(example => matcher.find(example.notice) != :value(example.span))
+  }
+
+  fn ambiguity(self, file: Str) -> Refusal { :ambiguous(@name, file) }
+
+  fn own_word_size(self, _side: Side, _examples: [Example]) -> Size? { none }
+}
+
+// Returns none if no sample has an item.
+fn learn_list(samples: [Sample]) -> ListRule? {
+  columns = try learn_columns(samples)
+  list = FramedList { columns, between_items: words_between_items(samples, columns) }
+  ListRule(choose_frame(list, list_examples(samples)), columns)
+}
+
+// All that's known of the list before its frame is chosen.
+data FramedList { columns: Columns, between_items: Set<Text> }
+
+FramedList is Framed {
+  fn title(self) -> Str { list_title }
+
+  // The marked items are one reading, so any other makes a doubt.
+  fn first_miss(self, frame: Frame, examples: [Example]) -> Int? {
+    matcher = ListMatcher(ListRule(frame, @columns))
+    examples.find_where(example => matcher.find(example.notice) is :doubt(_))
+  }
+
+  fn ambiguity(self, file: Str) -> Refusal { :ambiguous_list(file) }
+
+  fn own_word_size(self, side: Side, examples: [Example]) -> Size? {
+    size_with_own_word(side, examples, @between_items)
+  }
 }

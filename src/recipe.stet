@@ -157,11 +157,12 @@ pub data ListRule {
   columns: Columns,
 } where not padded or before.ends_with(" "), "a padded anchor has to end with a space"
 
-pub fn ListRule.new(frame: Rule, columns: Columns) -> ListRule {
+pub fn ListRule.new(frame: Frame, columns: Columns) -> ListRule {
   ListRule {
     before: frame.before,
     after: frame.after,
     label: frame.label,
+    second_label: frame.second_label,
     padded: frame.padded,
     may_split_number: frame.may_split_number,
     columns,
