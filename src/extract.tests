@@ -5,7 +5,7 @@ import file_details
 import sim
 import system
 import server/scenarios { main_host, power_loss, read_file, run_command, write_file }
-import ./recipe { Column, Rule }
+import ./recipe { Column, Frame, Rule }
 
 const number = Rule {
   name: "n",
@@ -18,9 +18,7 @@ const number = Rule {
 
 // Each notice begins with its own path, whose names stand in for items.
 const path_names = ListRule {
-  before: "",
-  after: " No: ",
-  label: :after,
+  frame: Frame { before: "", after: " No: ", label: :after },
   columns: [Column { name: "name", classes: [:digits, :lowercase], symbols: "", gap: "/" }],
 }
 

@@ -187,7 +187,7 @@ fn read_list(list: ListMatcher, notice: [u8]) -> ListOutcome {
   }
 
   match list.find(notice) {
-    :doubt(doubt) => :doubtful(explain(doubt, list.rule.frame(), notice))
+    :doubt(doubt) => :doubtful(explain(doubt, list.rule.frame, notice))
     :cells(cells) => {
       var values = List<Str>()
       for at, cell in cells {

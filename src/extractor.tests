@@ -247,7 +247,11 @@ test "among any other lines, a total is read just if no other opens a line" (
 
 test "a doubt about the list or a field sets the whole notice aside" {
   goods = Column { name: "goods", classes: [:lowercase, :non_ascii], symbols: "", gap: "\n" }
-  list = ListRule { before: "Items:\n", after: "\nEnd", label: :before, columns: [goods] }
+  list = ListRule {
+    frame: Frame { before: "Items:\n", after: "\nEnd", label: :before },
+    columns: [goods],
+  }
+
   id = Rule {
     name: "id",
     before: "#",

@@ -1,5 +1,6 @@
 import ./learner { learn, list_from }
 import ./marking { sample_of }
+import ./recipe { Frame }
 
 test "the final check rejects a recipe that's wrong in any way" {
   sample = sample_of("a=[n=1]; b=1;")
@@ -22,11 +23,17 @@ test "the final check rejects a shared anchor that a sample lacks" {
 test "the final check rejects a list that's wrong in any way" {
   text = "a=[item.n=1],[item.n=2]; b=1,2;"
   sample = sample_of(text)
-  list = ListRule { ..list_from([text]), after: ";", second_label: none }
+  learned = list_from([text])
+  frame = Frame { ..learned.frame, after: ";", second_label: none }
+  list = ListRule { ..learned, frame }
   expect reproduces_items(list, sample)
   expect not reproduces_items(none, sample)
-  expect not reproduces_items(ListRule { ..list, before: "b=" }, sample)
-  expect not reproduces_items(ListRule { ..list, after: "," }, sample)
-  expect not reproduces_items(ListRule { ..list, second_label: :after }, sample)
   expect not reproduces_items(list, sample_of(text.replace("n=", "m=")))
+
+  wrong = each(
+    Frame { ..frame, before: "b=" },
+    Frame { ..frame, after: "," },
+    Frame { ..frame, second_label: :after },
+  )
+  expect not reproduces_items(ListRule { ..list, frame: wrong }, sample)
 }

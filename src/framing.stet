@@ -92,7 +92,7 @@ table LabelKind | side: Side | needs_word: Bool {
 fn best_label(framed: any Framed, frame: Frame, examples: [Example]) -> Side? {
   best = LabelKind.all.first_where(kind => {
     (not kind.needs_word or has_word_in_all(frame.anchor(kind.side), kind.side, examples))
-      and framed.first_miss(Frame { ..frame, label: kind.side }, examples) is none
+      and framed.first_miss(Frame { ..copy frame, label: kind.side }, examples) is none
   })
 
   best?.side

@@ -81,19 +81,20 @@ test "a side may only split a number if a sample does so there" {
 test "the anchors of a list and of a field never include each other's values" {
   recipe = learn_from(["No [id=7]: [item.a=1],[item.a=2]; [sum=3] in all"])
   expect recipe.fields[0].after == ": " and recipe.fields[1].before == "; "
-  expect recipe.list is some(list) and list.before == ": " and list.after == "; "
+  expect recipe.list is some(list) and list.frame.before == ": " and list.frame.after == "; "
 }
 
 test "a list has padding and exemptions as a value does" {
-  padded = list_from(["Items:|   [item.n=2]|  [item.n=10]|End", "Items:|  [item.n=12]|End"])
+  padded = list_from(["Items:|   [item.n=2]|  [item.n=10]|End", "Items:|  [item.n=12]|End"]).frame
   expect padded.before == "Items:\n " and padded.padded
-  expect list_from(["Ann [item.n=1];[item.n=2].a", "Bob [item.n=4].5"]).may_split_number == [:after]
+  expect list_from(["Ann [item.n=1];[item.n=2].a", "Bob [item.n=4].5"]).frame.may_split_number
+    == [:after]
 }
 
 test "a list's other anchor is a label just if it has its own word, and occurs once in each sample" {
   tail = each("", "x|End|", "> End|")
   list = list_from(["Items:|[item.n=1]|[item.n=2]|End|", "Items:|[item.n=3]|End|{tail}"])
-  expect list.label == :before and list.after == "\nEnd\n"
-  expect list.second_label == if tail == "" { :after } else { none }
-  expect list_from(["Items:|[item.n=1] kg|[item.n=2] kg;"]).second_label == none
+  expect list.frame.label == :before and list.frame.after == "\nEnd\n"
+  expect list.frame.second_label == if tail == "" { :after } else { none }
+  expect list_from(["Items:|[item.n=1] kg|[item.n=2] kg;"]).frame.second_label == none
 }

@@ -73,7 +73,7 @@ fn anchored_row(title: Str, frame: Frame, characters: Str) -> List<Text> {
 }
 
 fn list_rows(list: ListRule) -> List<List<Text>> {
-  var rows: List<List<Text>> = [anchored_row(list_title, list.frame(), "items")]
+  var rows: List<List<Text>> = [anchored_row(list_title, list.frame, "items")]
   var before = json.quote(list.columns[list.columns.size - 1].gap)
   for column in list.columns {
     after = json.quote(column.gap)

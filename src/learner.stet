@@ -118,7 +118,7 @@ FramedField is Framed {
 fn learn_list(samples: [Sample]) -> ListRule? {
   columns = try learn_columns(samples)
   list = FramedList { columns, between_items: words_between_items(samples, columns) }
-  ListRule(choose_frame(list, list_examples(samples)), columns)
+  ListRule { frame: choose_frame(list, list_examples(samples)), columns }
 }
 
 // All that's known of the list before its frame is chosen.
@@ -129,7 +129,7 @@ FramedList is Framed {
 
   // The marked items are one reading, so any other makes a doubt.
   fn first_miss(self, frame: Frame, examples: [Example]) -> Int? {
-    matcher = ListMatcher(ListRule(frame, @columns))
+    matcher = ListMatcher(ListRule { frame, columns: @columns })
     examples.find_where(example => matcher.find(example.notice) is :doubt(_))
   }
 

@@ -10,7 +10,7 @@ import ./doubt { Doubt }
 import ./frame_matcher { FrameMatcher }
 import ./meaning {
   begins_reading, begins_value, column_after, cuts_number, gap_end, is_list, is_only_reading,
-  is_reading, is_start, leads_to, list_frame,
+  is_reading, is_start, leads_to,
 }
 import ./numbers { is_in_number }
 import ./recipe { ListRule }
@@ -32,7 +32,7 @@ pub fn ListMatcher.new(rule: ListRule) -> ListMatcher {
   claim result.rule == rule
 
   columns = rule.columns.map(column => ColumnMatcher(column))
-  ListMatcher { rule, anchors: FrameMatcher(rule.frame()), columns }
+  ListMatcher { rule, anchors: FrameMatcher(rule.frame), columns }
 }
 
 pub fn ListMatcher.find(self, notice: [u8]) -> ListFinding {

@@ -1,6 +1,6 @@
 import ./matcher { Matcher }
 import ./plain
-import ./recipe { Column, Rule, Side }
+import ./recipe { Column, Frame, Rule, Side }
 
 fn digits(name: Str, gap: Str, symbols: Str = "") -> Column {
   Column { name, classes: [:digits], symbols, gap }
@@ -11,7 +11,7 @@ fn words(name: Str, gap: Str) -> Column {
 }
 
 fn list_of(columns: [Column]) -> ListRule {
-  ListRule { before: "Items:\n", after: "\nEnd", label: :before, columns }
+  ListRule { frame: Frame { before: "Items:\n", after: "\nEnd", label: :before }, columns }
 }
 
 // Returns the values with a | between them, or else the doubt.
@@ -26,6 +26,8 @@ fn found(rule: ListRule, notice: Str) -> Text {
 }
 
 const goods = list_of([digits("qty", " x "), words("name", "\n")])
+
+fn goods_in(frame: Frame) -> ListRule { ListRule { ..goods, frame } }
 
 test "a list is read as whole items, and identical ones are separate" {
   expect found(goods, "Items:\n1  x   Box 2 x 4\n2 x Jug\n2 x Jug\nEnd")
@@ -45,19 +47,23 @@ test "two readings compete, whether they differ inside, at the end or at the sta
   colours = list_of([words("name", " "), words("colour", "\n")])
   expect found(colours, "Items:\nTea towel  Red\nEnd") == "Tea towel|Red"
   expect found(colours, "Items:\nTea towel Red\nEnd") == "Tea or Tea towel"
-  expect found(ListRule { ..goods, after: "\n" }, "Items:\n1 x Jug\n2 x Cup\n") == "Jug or 2"
-  expect found(ListRule { ..goods, before: "\n", label: :after }, "\n1 x Jug\n2 x Cup\nEnd")
-    == "1 or 2"
+  expect found(goods_in(Frame { ..goods.frame, after: "\n" }), "Items:\n1 x Jug\n2 x Cup\n")
+    == "Jug or 2"
+  expect found(
+    goods_in(Frame { ..goods.frame, before: "\n", label: :after }),
+    "\n1 x Jug\n2 x Cup\nEnd",
+  ) == "1 or 2"
 }
 
 test "a second label has to occur once, even indented or quoted" {
   notice = "Items:\n1 x Jug\nEnd\n{each("", "  ", "> ")}End"
   expect found(goods, notice) == "1|Jug"
-  expect found(ListRule { ..goods, second_label: :after }, notice).contains("repeated_l")
+  expect found(goods_in(Frame { ..goods.frame, second_label: :after }), notice)
+    .contains("repeated_l")
 }
 
 test "of several starts, the doubt is about the longest reading" {
-  rule = ListRule { ..goods, before: "\n\n", label: :after }
+  rule = goods_in(Frame { ..goods.frame, before: "\n\n", label: :after })
   expect found(rule, "\n\n1?\n\n2 x Jug\n3 x &\n\n4?\nEnd") == "stopped at &\n\n4?\nEnd"
 }
 
@@ -89,7 +95,7 @@ fn expect_plain_answer(matcher: ListMatcher, notice: [u8]) {
     :part_of_number(..) => expect readings.size == 1
     :nothing_fits(_) => expect readings.is_empty()
     :missing_anchor(_) => expect Matcher(field).find(notice) == :doubt(doubt)
-    else => expect [rule.label, rule.second_label].any(label => {
+    else => expect [rule.frame.label, rule.frame.second_label].any(label => {
       Matcher(Rule { ..field, label }).find(notice) == :doubt(doubt)
     })
   }
@@ -98,8 +104,11 @@ fn expect_plain_answer(matcher: ListMatcher, notice: [u8]) {
 test "every short notice gets the plain search's items" {
   var columns: List<Column> = [digits("a", each(" ", ",", ", "), each("", " ,"))]
   if each(false, true) { columns.push(digits("b", each(" ", ","), " ")) }
-  matcher =
-    ListMatcher(ListRule { before: each("", ","), after: each("", " "), label: none, columns })
+  matcher = ListMatcher(ListRule {
+    frame: Frame { before: each("", ","), after: each("", " "), label: none },
+    columns,
+  })
+
   var notices: List<Text> = [""]
   for _ in 0..6 {
     notices = notices.flat_map(notice => ["1", " ", ","].map(next => "{notice}{next}"))
@@ -124,7 +133,7 @@ data AnyFrame {
 }
 
 test "any list, whole or damaged, gets the plain search's items" (
-  frame: AnyFrame,
+  drawn: AnyFrame,
   first: AnyColumn,
   rest: List<AnyColumn>,
   values: List<(u8, Bool)>,
@@ -136,24 +145,23 @@ test "any list, whole or damaged, gets the plain search's items" (
     may_split_number: picks[i].may_split_number,
   })
 
-  rule = ListRule {
-    before: text_for(frame.before),
-    after: text_for(frame.after),
-    label: frame.label,
-    second_label: frame.second_label,
-    padded: frame.padded and text_for(frame.before).ends_with(" "),
-    may_split_number: frame.may_split_number,
-    columns,
+  frame = Frame {
+    before: text_for(drawn.before),
+    after: text_for(drawn.after),
+    label: drawn.label,
+    second_label: drawn.second_label,
+    padded: drawn.padded and text_for(drawn.before).ends_with(" "),
+    may_split_number: drawn.may_split_number,
   }
 
-  var notice = "{each("", "2")}{rule.before}{if rule.padded { "  " } else { "" }}7"
+  var notice = "{each("", "2")}{frame.before}{if frame.padded { "  " } else { "" }}7"
   for i, (value, is_wide) in values.first_items(each(0..6)) {
     gap = columns[i % columns.size].gap
     notice.add(gap.replace(" ", if is_wide { "   " } else { " " }))
     notice.add(["7", "23", "4", "5 6", "8.1"][value % 5])
   }
 
-  notice.add("{rule.after}{each("", "3")}")
+  notice.add("{frame.after}{each("", "3")}")
   if damage is some((position, pick)) { notice.insert(position % notice.size, text_for(pick)) }
-  expect_plain_answer(ListMatcher(rule), notice)
+  expect_plain_answer(ListMatcher(ListRule { frame, columns }), notice)
 }

@@ -221,17 +221,6 @@ pub spec fn has_no_usable_value(rule: Rule, notice: [u8]) -> Bool {
   }
 }
 
-pub spec fn list_frame(list: ListRule) -> Frame {
-  Frame {
-    before: list.before,
-    after: list.after,
-    label: list.label,
-    second_label: list.second_label,
-    padded: list.padded,
-    may_split_number: list.may_split_number,
-  }
-}
-
 pub spec fn is_in_column(column: Column, byte: u8) -> Bool {
   is_among(column.classes, column.symbols.bytes, byte)
 }
@@ -276,7 +265,7 @@ pub spec fn leads_to(list: ListRule, notice: [u8], cell: Cell, next: Cell) -> Bo
 pub spec fn begins_reading(list: ListRule, notice: [u8], cells: [Cell]) -> Bool {
   cells.size > 0
     and cells[0].column == 0
-    and is_start(list_frame(list), notice, cells[0].start)
+    and is_start(list.frame, notice, cells[0].start)
     and (every i in 0..cells.size { is_cell(list, notice, cells[i]) })
     and every i in 1..cells.size { leads_to(list, notice, cells[i - 1], cells[i]) }
 }
@@ -285,7 +274,7 @@ pub spec fn begins_reading(list: ListRule, notice: [u8], cells: [Cell]) -> Bool 
 pub spec fn is_reading(list: ListRule, notice: [u8], cells: [Cell]) -> Bool {
   begins_reading(list, notice, cells)
     and cells[cells.size - 1].column == list.columns.size - 1
-    and has_anchor(list_frame(list), :after, notice, cells[cells.size - 1].end)
+    and has_anchor(list.frame, :after, notice, cells[cells.size - 1].end)
 }
 
 pub spec fn is_only_reading(list: ListRule, notice: [u8], cells: [Cell]) -> Bool {
@@ -305,7 +294,7 @@ pub spec fn share_number(list: ListRule, notice: [u8], cell: Cell, next: Cell) -
 
 pub spec fn cuts_number(list: ListRule, notice: [u8], cells: [Cell]) -> Bool {
   cells.size > 0
-      and is_part_of_number(list_frame(list), notice, cells[0].start, cells[cells.size - 1].end)
+      and is_part_of_number(list.frame, notice, cells[0].start, cells[cells.size - 1].end)
     or any i in 1..cells.size { share_number(list, notice, cells[i - 1], cells[i]) }
 }
 
@@ -313,7 +302,7 @@ pub spec fn cuts_number(list: ListRule, notice: [u8], cells: [Cell]) -> Bool {
 pub spec fn is_list(list: ListRule, notice: [u8], cells: [Cell]) -> Bool {
   is_only_reading(list, notice, cells)
     and not cuts_number(list, notice, cells)
-    and has_each_label_once(list_frame(list), notice)
+    and has_each_label_once(list.frame, notice)
 }
 
 pub spec fn are_texts_of(cells: [Cell], notice: [u8], texts: [Str]) -> Bool {

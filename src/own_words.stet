@@ -28,8 +28,8 @@ pub fn size_with_own_word(side: Side, examples: [Example], between_items: Set<Te
 
 // The list has to have been learned from these samples.
 pub fn has_own_word(list: ListRule, side: Side, samples: [Sample]) -> Bool {
-  examples =
-    list_examples(samples).map(each => if list.padded { each.without_padding() } else { each })
+  examples = list_examples(samples)
+    .map(each => if list.frame.padded { each.without_padding() } else { each })
   size_with_own_word(side, examples, words_between_items(samples, list.columns)) is not none
 }
 

@@ -4,18 +4,18 @@ import ./marking { lines, sample_of, samples_of }
 
 test "each of a list's anchors reaches past the words that are between its items" {
   list = list_from(["Hi|Items|-|Item [item.n=1] each|Item [item.n=2] each||Total|Bye"])
-  expect list.before == "\nItems\n-\nItem " and list.after == " each\n\nTotal\n"
+  expect list.frame.before == "\nItems\n-\nItem " and list.frame.after == " each\n\nTotal\n"
 }
 
 test "letters in the markup between items don't take a word from an anchor" {
-  expect list_from(["Items:[item.n=1]<br Total>[item.n=2]||Total|Bye"]).after == "\n\nTotal\n"
+  expect list_from(["Items:[item.n=1]<br Total>[item.n=2]||Total|Bye"]).frame.after == "\n\nTotal\n"
 }
 
 test "part of a word isn't an anchor's own word" {
   texts = ["Items:|[item.n=1]|[item.n=2]|Total", "Items:|[item.n=3]|Thanks"]
   samples = samples_of(texts)
   expect learn(samples).list is some(list)
-    and list.after == "\nT"
+    and list.frame.after == "\nT"
     and not has_own_word(list, :after, samples)
 }
 

@@ -105,13 +105,13 @@ fn has_opening(rule: Rule, notice: [u8], start: Int) -> Bool {
 pub fn rule_of(list: ListRule, column: Column) -> Rule {
   Rule {
     name: column.name,
-    before: list.before,
-    after: list.after,
-    label: list.label,
+    before: list.frame.before,
+    after: list.frame.after,
+    label: list.frame.label,
     classes: column.classes,
     symbols: column.symbols,
-    padded: list.padded,
-    may_split_number: list.may_split_number,
+    padded: list.frame.padded,
+    may_split_number: list.frame.may_split_number,
   }
 }
 
@@ -149,7 +149,7 @@ pub fn readings_from(
 pub fn readings(list: ListRule, notice: [u8]) -> List<List<(Int, Int)>> {
   var firsts = List<Int>()
   for anchor_end in starts(rule_of(list, list.columns[0]), notice) {
-    firsts.push_unique(if list.padded { notice.skip(anchor_end, " ") } else { anchor_end })
+    firsts.push_unique(if list.frame.padded { notice.skip(anchor_end, " ") } else { anchor_end })
   }
 
   firsts.flat_map(start => readings_from(list, notice, 0, start))
@@ -158,7 +158,7 @@ pub fn readings(list: ListRule, notice: [u8]) -> List<List<(Int, Int)>> {
 // Returns the start and end of each value of the list, or none if the notice has to be set aside.
 pub fn search_list(list: ListRule, notice: [u8]) -> List<(Int, Int)>? {
   rule = rule_of(list, list.columns[0])
-  for label in [list.label, list.second_label] {
+  for label in [list.frame.label, list.frame.second_label] {
     if is_label_in_doubt(Rule { ..rule, label }, notice) { return none }
   }
 

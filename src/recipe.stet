@@ -145,40 +145,8 @@ pub const column_prefix = "item."
 // What messages call the list, in place of a field's name.
 pub const list_title = "item list"
 
-// How to find an order's items. The members that a Rule has too apply to the whole list.
-pub data ListRule {
-  before: Text,
-  after: Text,
-  label: Side?,
-  // Its other anchor, if that's a label too, so that the list can't be cut at an item that has it.
-  second_label: Side? = none,
-  padded: Bool = false,
-  may_split_number: List<Side> = [],
-  columns: Columns,
-} where not padded or before.ends_with(" "), "a padded anchor has to end with a space"
-
-pub fn ListRule.new(frame: Frame, columns: Columns) -> ListRule {
-  ListRule {
-    before: frame.before,
-    after: frame.after,
-    label: frame.label,
-    second_label: frame.second_label,
-    padded: frame.padded,
-    may_split_number: frame.may_split_number,
-    columns,
-  }
-}
-
-pub fn ListRule.frame(self) -> Frame {
-  Frame {
-    before: @before,
-    after: @after,
-    label: @label,
-    second_label: @second_label,
-    padded: @padded,
-    may_split_number: @may_split_number,
-  }
-}
+// How to find an order's items.
+pub data ListRule { frame: Frame, columns: Columns }
 
 pub data Recipe { fields: List<Rule>, list: ListRule? = none }
   where not fields.is_empty() or list is not none, "a recipe needs at least one field",
@@ -187,6 +155,33 @@ pub data Recipe { fields: List<Rule>, list: ListRule? = none }
 fn has_distinct_names(rules: [Rule]) -> Bool {
   every i in 0..rules.size {
     every j in 0..i { rules[i].name != rules[j].name }
+  }
+}
+
+// A recipe's file has the members of a list's frame beside its columns. format.Flat would write the
+// same, but may report another of a damaged list's faults.
+pub data SavedList {
+  before: Text,
+  after: Text,
+  label: Side?,
+  second_label: Side? = none,
+  padded: Bool = false,
+  may_split_number: List<Side> = [],
+  columns: Columns,
+} where not padded or before.ends_with(" "), "a padded anchor has to end with a space"
+
+pub ListRule is StandIn {
+  fn stand_in(self) -> SavedList {
+    Frame { before, after, label, second_label, padded, may_split_number } = @frame
+    SavedList { before, after, label, second_label, padded, may_split_number, columns: @columns }
+  }
+
+  fn from_stand_in(take saved: SavedList) -> ListRule? {
+    SavedList { before, after, label, second_label, padded, may_split_number, columns } = take saved
+    ListRule {
+      frame: Frame { before, after, label, second_label, padded, may_split_number },
+      columns,
+    }
   }
 }
 

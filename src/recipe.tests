@@ -40,3 +40,33 @@ test "a list needs no ordinary field, and a damaged one is refused" {
 test "a recipe with no list is saved with no mention of one" {
   expect not read_fields(total).to_json().contains("list")
 }
+
+test "a list reads back as it was saved" (frame: Frame, column: Column) {
+  recipe = Recipe { fields: [], list: ListRule { frame, columns: [column] } }
+  expect Recipe.from_json(recipe.to_json()) == recipe
+}
+
+const whole_list = `{"fields":[],"list":{"before":"Items: ","after":".","label":"after",`
+  + `"second_label":"before","padded":true,"may_split_number":["after"],"columns":[{"name":"qty",`
+  + `"classes":["digits"],"symbols":"","gap":"; ","may_split_number":false}]}}`
+
+test "a list's frame is saved as members of the list, before its columns" {
+  recipe = Recipe.from_json(whole_list)
+  expect recipe.list?.frame == Frame {
+    before: "Items: ",
+    after: ".",
+    label: :after,
+    second_label: :before,
+    padded: true,
+    may_split_number: [:after],
+  }
+
+  expect json.encode(recipe) == whole_list
+}
+
+test "a list whose padded anchor has no space is refused" {
+  expect Recipe.from_json(whole_list.replace("Items: ", "Items:")) fails json.Error {
+    path: "list",
+    ..,
+  }
+}

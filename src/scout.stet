@@ -7,7 +7,7 @@
 import bitset { BitSet }
 import ./column { ColumnMatcher, grows_at, starts_at }
 import ./frame_matcher { FrameMatcher }
-import ./meaning { column_after, gap_end, has_anchor, list_frame }
+import ./meaning { column_after, gap_end, has_anchor }
 import ./recipe { ListRule }
 import ./span { Cell }
 
@@ -20,7 +20,7 @@ pub spec fn finishes(list: ListRule, notice: [u8], column: Int, end: Int) -> Boo
   is_place(list, notice, column, end)
     and column == list.columns.size - 1
     and notice[end - 1] != ' '
-    and has_anchor(list_frame(list), :after, notice, end)
+    and has_anchor(list.frame, :after, notice, end)
 }
 
 // Where the next value starts, if one can follow a value that ends at this place.
@@ -56,7 +56,7 @@ pub spec fn lives_next(list: ListRule, notice: [u8], column: Int, end: Int) -> B
 }
 
 pub spec fn are_for(anchors: FrameMatcher, columns: [ColumnMatcher], list: ListRule) -> Bool {
-  anchors.frame == list_frame(list)
+  anchors.frame == list.frame
     and columns.size == list.columns.size
     and every i in 0..columns.size { columns[i].column == list.columns[i] }
 }

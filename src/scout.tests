@@ -1,17 +1,17 @@
 import ./plain
-import ./recipe { Column }
+import ./recipe { Column, Frame }
 
 fn list_with(gaps: [Str], after: Str) -> ListRule {
   columns = List.filled_by(gaps.size, i => {
     Column { name: "c{i}", classes: [:digits], symbols: " ", gap: gaps[i] }
   })
 
-  ListRule { before: "", after, label: none, columns }
+  ListRule { frame: Frame { before: "", after, label: none }, columns }
 }
 
 test "a reading stops where the notice differs from a value or a gap" {
   list = list_with([" x ", ";\nNo "], "")
-  anchors = FrameMatcher(list.frame())
+  anchors = FrameMatcher(list.frame)
   columns = list.columns.map(column => ColumnMatcher(column))
   notice = each("12?", "1 2 ?", "1   x?", "1 x  2;\nN?", "1 x 2;\nNo ?", "1 x 2;\nNo 3?")
   var scout = Scout(list, anchors, columns, notice)
@@ -23,7 +23,7 @@ test "asked in any order, a value's start is live just if a plain search can rea
   questions: List<(u8, u8)>,
 ) {
   list = list_with([each(" ", ";", "; "), each(" ", " ;")], each("", ";"))
-  anchors = FrameMatcher(list.frame())
+  anchors = FrameMatcher(list.frame)
   columns = list.columns.map(column => ColumnMatcher(column))
   notice = "1{pieces.first_items(12).map(piece => ["1", " ", ";", " 1"][piece % 4]).join("")}"
   var scout = Scout(list, anchors, columns, notice)

@@ -14,7 +14,7 @@ pub fn warnings_about(recipe: Recipe, samples: [Sample]) -> List<Text> {
   if recipe.list is some(list) {
     if not Side.all.all(side => has_own_word(list, side, samples)) {
       warnings.push("Check {list_title}: an anchor has no word of its own, so items may be missed.")
-    } else if list.label is none {
+    } else if list.frame.label is none {
       warnings.push(label_warning(list_title, none))
     }
   }

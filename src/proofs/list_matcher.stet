@@ -13,7 +13,7 @@ spec fn has_no_only_reading(list: ListRule, notice: [u8]) -> Bool {
 }
 
 spec fn is_live_start(list: ListRule, notice: [u8], at: Int) -> Bool {
-  is_start(list_frame(list), notice, at)
+  is_start(list.frame, notice, at)
     and starts_at(list.columns[0], notice, at)
     and lives(list, notice, 0, at + 1)
 }
@@ -41,7 +41,7 @@ spec fn is_partial(list: ListRule, notice: [u8], done: [Cell], cell: Cell) -> Bo
     and begins_value(list.columns[cell.column], notice, cell.start, cell.end)
     and lives(list, notice, cell.column, cell.end)
     and if done.is_empty() {
-      cell.column == 0 and is_start(list_frame(list), notice, cell.start)
+      cell.column == 0 and is_start(list.frame, notice, cell.start)
     } else {
       begins_reading(list, notice, done) and leads_to(list, notice, done[done.size - 1], cell)
     }
@@ -240,8 +240,9 @@ pub proof fn order_is_whole(matcher: ListMatcher, notice: [u8], cells: List<Cell
 // Nor does an order stop at an item that begins like the line after it, if that line is a label.
 pub proof fn order_has_one_end(matcher: ListMatcher, notice: [u8], cells: List<Cell>, at: Size) {
   require matcher.find(notice) == :cells(cells)
-  require matcher.rule.label == :after or matcher.rule.second_label == :after
-  require not matcher.rule.after.is_empty(), appears_at(notice, matcher.rule.after.bytes, at)
+  require matcher.rule.frame.label == :after or matcher.rule.frame.second_label == :after
+  require not matcher.rule.frame.after.is_empty(),
+    appears_at(notice, matcher.rule.frame.after.bytes, at)
   claim at == cells[cells.size - 1].end
 }
 
