@@ -1,8 +1,6 @@
 // Applies a whole recipe to a notice, which gives either a record or the reasons for a review.
 part proofs/extractor
 
-import json
-import ./doubt { Doubt }
 import ./list_matcher { ListMatcher }
 import ./matcher { Finding, Matcher }
 import ./meaning {
@@ -10,18 +8,10 @@ import ./meaning {
   has_no_usable_value, is_text_of_value, is_value, leads_line, line_text,
 }
 import ./placement { Lines, is_in_place }
-import ./recipe { Frame, Recipe, Rule, list_title }
+import ./reasons { Flaw, Problem }
+import ./recipe { Recipe, Rule, list_title }
 import ./sieve { Phrase, Places, Sieve }
 import ./span { Span }
-import ./text_file { line_number }
-
-// How much of a notice a reason quotes on each side of a position.
-const excerpt_bytes = 40
-
-// The same, for a value that's out of place. That's enough for a whole line, unless it's very long.
-const line_bytes = 200
-
-pub data Problem { field: Text, reason: Text }
 
 // A record has a value for each of the recipe's fields, in order, and the values of one item after
 // another. They're all borrowed from the notice.
@@ -116,11 +106,11 @@ pub fn Extractor.read(self, notice: [u8]) -> Outcome {
         or any i in 1..@rules.size { come_apart(@rules[i - 1], @rules[i], notice) })
   }
 
-  read_fields(@fields, @list, notice, @sieve.find(notice))
+  read_notice(@fields, @list, notice, @sieve.find(notice))
 }
 
 // This can't see the sieve, so tuning could only change its answer by changing the places.
-inline fn read_fields(
+inline fn read_notice(
   fields: [Field],
   list: ListMatcher?,
   notice: [u8],
@@ -128,8 +118,29 @@ inline fn read_fields(
 ) -> Outcome {
   proved require every i in 0..fields.size { fields[i].has_places_in(label_places, notice) }
 
-  var values = List<Str>(), problems = List<Problem>()
-  var lines = Lines(notice), previous: Span? = none
+  var problems = List<Problem>(), item_values = List<Str>()
+  values = read_fields(fields, notice, label_places, edit problems)
+  if list is some(matcher) {
+    match read_list(matcher, notice) {
+      :usable(found) => item_values = found
+      :flawed(flaw) => problems.push(Problem(list_title, matcher.rule.frame, flaw, notice))
+    }
+  }
+
+  if problems.is_empty() { :record(values, item_values) } else { :set_aside(problems) }
+}
+
+// Returns the values that are usable, and adds a problem for each other field.
+inline fn read_fields(
+  fields: [Field],
+  notice: [u8],
+  label_places: [Places],
+  edit problems: List<Problem>,
+) -> List<Str> {
+  proved require problems.is_empty()
+  proved require every i in 0..fields.size { fields[i].has_places_in(label_places, notice) }
+
+  var values = List<Str>(), lines = Lines(notice), previous: Span? = none
   values.reserve(fields.size)
   for at, field in fields {
     invariant values.size + problems.size == at
@@ -148,99 +159,59 @@ inline fn read_fields(
     }
 
     finding = field.find(notice, label_places)
-    match finding {
-      :value(span) => if not is_in_place(field.rule, edit lines, span, previous) {
-        problems.push(Problem { field: field.rule.name, reason: out_of_place(notice, span.start) })
-      } else if notice[span.start..span.end].utf8() is some(value) {
-        values.push(value)
-      } else {
-        problems.push(Problem { field: field.rule.name, reason: not_utf8(notice, span.start) })
-      }
-      :doubt(doubt) => {
-        problems.push(Problem {
-          field: field.rule.name,
-          reason: explain(doubt, field.matcher.anchors.frame, notice),
-        })
-      }
+    match judge(finding, field.rule, notice, edit lines, previous) {
+      :usable(value) => values.push(value)
+      :flawed(flaw) =>
+        problems.push(Problem(field.rule.name, field.matcher.anchors.frame, flaw, notice))
     }
 
     previous = if finding is :value(span) { span } else { none }
   }
 
-  var item_values = List<Str>()
-  if list is some(matcher) {
-    match read_list(matcher, notice) {
-      :values(found) => item_values = found
-      :doubtful(reason) => problems.push(Problem { field: list_title, reason })
-    }
-  }
-
-  if problems.is_empty() { :record(values, item_values) } else { :set_aside(problems) }
+  values
 }
 
-type ListOutcome = values(List<Str>) | doubtful(reason: Text)
+// Whether a field's value, or the list's values, can go in a record.
+type Judgment<T> = usable(T) | flawed(Flaw)
 
-fn read_list(list: ListMatcher, notice: [u8]) -> ListOutcome {
+// `previous` is the value of the recipe's previous field, if one was found.
+inline fn judge(
+  finding: Finding,
+  rule: Rule,
+  notice: [u8],
+  edit lines: Lines,
+  previous: Span?,
+) -> Judgment<Str> {
+  match finding {
+    :doubt(doubt) => :flawed(:doubt(doubt))
+    :value(span) => {
+      if not is_in_place(rule, edit lines, span, previous) {
+        return :flawed(:out_of_place(span.start))
+      }
+
+      :usable(notice[span.start..span.end].utf8() else return :flawed(:not_utf8(span.start)))
+    }
+  }
+}
+
+fn read_list(list: ListMatcher, notice: [u8]) -> Judgment<List<Str>> {
   claim match result {
-    :values(values) => are_texts_of_list(list.rule, notice, values)
-    :doubtful(_) => has_no_usable_list(list.rule, notice)
+    :usable(values) => are_texts_of_list(list.rule, notice, values)
+    :flawed(_) => has_no_usable_list(list.rule, notice)
   }
 
   match list.find(notice) {
-    :doubt(doubt) => :doubtful(explain(doubt, list.rule.frame, notice))
+    :doubt(doubt) => :flawed(:doubt(doubt))
     :cells(cells) => {
       var values = List<Str>()
       for at, cell in cells {
         invariant are_texts_of(cells[..at], notice, values)
 
         value = notice[cell.start..cell.end].utf8()
-        values.push(value else return :doubtful(not_utf8(notice, cell.start)))
+        values.push(value else return :flawed(:not_utf8(cell.start)))
       }
 
-      :values(values)
+      :usable(values)
     }
   }
-}
-
-fn out_of_place(notice: [u8], start: Size) -> Text {
-  "out of place: {excerpt(notice, start, line_bytes)}"
-}
-
-fn not_utf8(notice: [u8], start: Size) -> Text {
-  "the value on line {line_number(notice, start)} isn't UTF-8"
-}
-
-fn explain(doubt: Doubt, frame: Frame, notice: [u8]) -> Text {
-  match doubt {
-    :missing_anchor(side) => "missing anchor: {json.quote(frame.anchor(side))}"
-    :repeated_label(_, first, second) | :repeated_line(first, second) => {
-      "repeated label: {excerpt(notice, first)} and {excerpt(notice, second)}"
-    }
-    :competing(first, second) => {
-      "competing values: {quote_span(notice, first)} and {quote_span(notice, second)}"
-    }
-    :nothing_fits(near) => "no value fits: {excerpt(notice, near)}"
-    :part_of_number(_, separator_at) => "part of a number: {excerpt(notice, separator_at)}"
-  }
-}
-
-// Quotes the part of a line that's around a position.
-fn excerpt(notice: [u8], at: Size, reach: Size = excerpt_bytes) -> Text {
-  left = notice[cut_point(notice, at - reach)..at]
-  right = notice[at..cut_point(notice, at + reach)]
-  start = at - (left.cut_last('\n').1 else left).size
-  quote(notice, start, at + right.find_or_end('\n'))
-}
-
-fn quote_span(notice: [u8], span: Span) -> Text {
-  quote(notice, span.start, min(span.end, cut_point(notice, span.start + 2 * excerpt_bytes)))
-}
-
-// Returns the position in the notice that's nearest to `at`, moved back if it's inside a character.
-fn cut_point(notice: [u8], at: Int) -> Size {
-  if at >= notice.size { notice.size } else { notice[..max(at, 0)].trim_partial_char().size }
-}
-
-fn quote(notice: [u8], start: Size, end: Size) -> Text {
-  "{json.quote(notice[start..end].utf8_lossy())} on line {line_number(notice, start)}"
 }

@@ -1,5 +1,5 @@
 import ./plain
-import ./recipe { Column, ListRule, Side }
+import ./recipe { Column, Frame, ListRule, Side }
 
 fn extractor() -> Extractor {
   name = Rule {
@@ -23,7 +23,7 @@ fn extractor() -> Extractor {
   Extractor(Recipe { fields: [name, total] })
 }
 
-fn problems(notice: [u8]) -> List<Text> {
+pub fn problems(notice: [u8]) -> List<Text> {
   match extractor().read(notice) {
     :record(..) => []
     :set_aside(found) => found.map(problem => "{problem.field}: {problem.reason}")
@@ -51,29 +51,6 @@ test "a value has to be UTF-8, but the rest of its notice needn't be" {
   expect problems(concat([latin_e, "For: Ann.\nTotal: 5\n"])) == []
   expect problems(concat(["For: Jos", latin_e, ".\nTotal: 5\n"]))
     == ["name: the value on line 1 isn't UTF-8"]
-}
-
-test "a reason quotes only a little of a long line" {
-  [reason] = problems("For: Ann.\nTotal: {"x".repeat(1000)}\n") else panic("one problem")
-  expect reason == "total: no value fits: \"Total: {"x".repeat(40)}\" on line 2"
-}
-
-test "a reason's quote doesn't end in part of a character" {
-  expect problems("For: Ann.\nTotal: {"円".repeat(20)}\n")
-    == ["total: no value fits: \"Total: {"円".repeat(13)}\" on line 2"]
-}
-
-const letters_of_each_size: List<Text> = ["x", "é", "円", "𠮷"]
-
-test "whatever a reason quotes is in the notice" (runs: List<(u8, u8)>) {
-  words =
-    runs.map(((letter, count)) => letters_of_each_size[letter % 4].repeat(count % 30)).join("")
-  name = each("For: A{words}.{words}.", "{words}For: {words}For: {words}", "{words}For: 7{words}.")
-  notice = "{name}\nTotal: 5\n"
-  [reason] = problems(notice) else panic("only the name is in doubt")
-  for i, piece in reason.split('"').list() {
-    if i % 2 == 1 { expect notice.contains(piece) }
-  }
 }
 
 test "a damaged notice gives a reason, or values that are in it" (position: u8, byte: u8?) {
@@ -128,13 +105,13 @@ test "a whole recipe gets the plain search's answer" (
     }
     :set_aside(found) => expect found == doubtful.map(rule => {
       :doubt(doubt) = Matcher(rule).find(notice) else panic("a doubtful field has a value")
-      Problem { field: rule.name, reason: explain(doubt, rule.frame(), notice) }
+      Problem(rule.name, rule.frame(), :doubt(doubt), notice)
     })
   }
 }
 
 // Returns the value, or else the reason for having none.
-fn read_due(notice: [u8]) -> Text {
+pub fn read_due(notice: [u8]) -> Text {
   due = Rule {
     name: "due",
     before: " £",
@@ -163,12 +140,6 @@ test "a value is out of place unless the line that it starts on has its opening"
 
 test "an opening doesn't choose between competing values" {
   expect read_due("Due £1;\nPaid £2;").starts_with("competing values")
-}
-
-test "a value that's out of place has its whole line quoted, unless that's very long" {
-  line = "Paid{".".repeat(100)} £1;"
-  expect read_due("{line}\n") == "out of place: \"{line}\" on line 1"
-  expect read_due("{".".repeat(5000)} £1;") == "out of place: \"{".".repeat(197)} £1;\" on line 1"
 }
 
 // A first and a last name, whose line begins with "To".
