@@ -8,15 +8,23 @@ import server/scenarios {
 }
 import ./marking { marked }
 
-fn notice(id: Str, name: Str, total: Str) -> Text {
+// Runs a test's commands on a machine that starts with these files.
+pub fn with_files(files: [(Text, Text)], scene: fn()) {
+  scenarios.run(main, autostart: false, () => {
+    for (path, text) in files { write_file(path, text) }
+    scene()
+  })
+}
+
+pub fn notice(id: Str, name: Str, total: Str) -> Text {
   "Thanks!\nOrder: {id}\nCustomer: {name}\nTotal: {total} EUR\n"
 }
 
-const first_sample = notice(`{{id=A-1}}`, `{{name=Ann Lee}}`, `{{total=12.50}}`)
-const second_sample = notice(`{{id=B-22}}`, `{{name=Bob}}`, `{{total=1,200.00}}`)
+pub const first_sample = notice(`{{id=A-1}}`, `{{name=Ann Lee}}`, `{{total=12.50}}`)
+pub const second_sample = notice(`{{id=B-22}}`, `{{name=Bob}}`, `{{total=1,200.00}}`)
 
 // Runs a test's commands on a machine that starts with two samples.
-fn with_samples(scene: fn()) {
+pub fn with_samples(scene: fn()) {
   scenarios.run(
     main,
     autostart: false,
@@ -25,8 +33,39 @@ fn with_samples(scene: fn()) {
   )
 }
 
-fn failure(exit_code: Int, message: Str) -> CommandResult {
+pub const old_recipe =
+  `{"fields":[{"name":"n","before":"#","after":";","classes":["digits"],"symbols":""}]}`
+
+pub const bom = "\u{feff}"
+
+pub fn failure(exit_code: Int, message: Str) -> CommandResult {
   CommandResult { exit_code, stderr: "glean: {message}\n" }
+}
+
+// The sentence below learn's table, for counts such as "1 field from 2 samples".
+pub fn learned(counts: Str) -> Text {
+  "Learned {counts}. An anchor with a * is a label, which has to occur just once."
+}
+
+pub const own_word_warning =
+  "Check item list: an anchor has no word of its own, so items may be missed."
+
+pub fn expect_learned(lines: [Str], options: Str = "") {
+  expect run_command("learn samples -o recipe {options}")
+    == CommandResult { stdout: "{lines.join("\n")}\n" }
+}
+
+pub const extract_all = "extract recipe backlog -o out"
+
+// `records` and `reasons` are the sheets' rows, without their headers.
+pub fn expect_extracted(summary: Str, records: [Str], reasons: [Str]) {
+  expect run_command(extract_all) == CommandResult { stdout: "{summary}\n" }
+  expect (read_file("out/records.csv") else "").lines()[1..] == records
+  expect (read_file("out/review.csv") else "").lines()[1..] == reasons
+}
+
+pub fn item_lines() -> List<Text> {
+  (read_file("out/items.csv") else panic("there's no items.csv")).lines().map(line => "{line}")
 }
 
 test "learn saves a recipe and describes it" with scenarios {
@@ -38,7 +77,7 @@ test "learn saves a recipe and describes it" with scenarios {
       `name   "\nCustomer: " *  "\n"      uppercase lowercase non_ascii " "`,
       `total  "\nTotal: " *     " EUR\n"  digits ",."`,
       "",
-      "Learned 3 fields from 2 samples. An anchor with a * is a label, which has to occur just once.",
+      learned("3 fields from 2 samples"),
     ]
     expect (read_file("recipe") else "").contains(`"before": "\nTotal: "`)
   })
@@ -61,9 +100,6 @@ test "learn warns of a label that has no word, or is the notice's edge" with sce
       == "Check n: its label has no word, so a change of layout may go unnoticed."
   })
 }
-
-const old_recipe =
-  `{"fields":[{"name":"n","before":"#","after":";","classes":["digits"],"symbols":""}]}`
 
 test "a new recipe replaces an old one, or an empty file" with scenarios {
   with_samples(() => {
@@ -121,7 +157,6 @@ const good_notice = notice("C-7", "Zoë Hart", "1,050.00")
 const changed_notice = good_notice.replace("Total", "Amount")
 const doubled_notice = good_notice + "Order: D-8\n"
 
-const extract_all = "extract recipe backlog -o out"
 const expected_records = "source file,id,name,total\ngood,C-7,Zoë Hart,\"1,050.00\"\n"
 
 // Runs a test's commands on a machine that has a recipe and three notices.
@@ -321,29 +356,6 @@ test "whatever fails, records only appear beside a whole pile" with scenarios {
   })
 }
 
-// Runs a test's commands on a machine that starts with these files.
-fn with_files(files: [(Text, Text)], scene: fn()) {
-  scenarios.run(main, autostart: false, () => {
-    for (path, text) in files { write_file(path, text) }
-    scene()
-  })
-}
-
-const learned_one_field =
-  "Learned 1 field from 2 samples. An anchor with a * is a label, which has to occur just once."
-
-fn expect_learned(lines: [Str], options: Str = "") {
-  expect run_command("learn samples -o recipe {options}")
-    == CommandResult { stdout: "{lines.join("\n")}\n" }
-}
-
-// `records` and `reasons` are the sheets' rows, without their headers.
-fn expect_extracted(summary: Str, records: [Str], reasons: [Str]) {
-  expect run_command(extract_all) == CommandResult { stdout: "{summary}\n" }
-  expect (read_file("out/records.csv") else "").lines()[1..] == records
-  expect (read_file("out/review.csv") else "").lines()[1..] == reasons
-}
-
 fn receipt(order: Int, rows: Str) -> Text { "Order {order}\n{rows}\n\nThank you for shopping\n" }
 
 test "a right-aligned total isn't taken from the line below it" with scenarios {
@@ -361,7 +373,7 @@ test "a right-aligned total isn't taken from the line below it" with scenarios {
       `field  before               after  characters`,
       `total  "\nTotal " padded *  "\n"   digits "."`,
       "",
-      learned_one_field,
+      learned("1 field from 2 samples"),
     ])
     expect_extracted(
       "3 records, 1 set aside for review",
@@ -389,7 +401,7 @@ test "an HTML row that's renamed isn't read as the total" with scenarios {
       `field  before                                                              after           characters`,
       `total  ">Total</td><td style=\"text-align: right; font-weight: bold\">" *  "</td></tr>\n"  digits "."`,
       "",
-      learned_one_field,
+      learned("1 field from 2 samples"),
     ])
     expect_extracted(
       "1 record, 1 set aside for review",
@@ -457,8 +469,6 @@ test "part of a number isn't taken for a value" with scenarios {
   )
 }
 
-const bom = "\u{feff}"
-
 test "a byte-order mark doesn't become an anchor" with scenarios {
   files: List<(Text, Text)> = [
     ("samples/1", bom + `{{count=3}} 12.00` + "\n"),
@@ -472,7 +482,7 @@ test "a byte-order mark doesn't become an anchor" with scenarios {
       `field  before       after  characters`,
       `count  the start *  " "    digits`,
       "",
-      learned_one_field,
+      learned("1 field from 2 samples"),
       "Check count: its label has no word, so a change of layout may go unnoticed.",
     ])
     expect_extracted("2 records, 0 set aside for review", ["a,5", "b,6"], [])
@@ -545,14 +555,10 @@ fn with_orders(notices: [(Text, Text)], scene: fn()) {
       `item.name   " x "           " £"              digits uppercase lowercase non_ascii " "`,
       `item.price  " £"            "\n"              digits "."`,
       "",
-      "Learned 5 fields from 2 samples. An anchor with a * is a label, which has to occur just once.",
+      learned("5 fields from 2 samples"),
     ])
     scene()
   })
-}
-
-fn item_lines() -> List<Text> {
-  (read_file("out/items.csv") else panic("there's no items.csv")).lines().map(line => "{line}")
 }
 
 const items_header = "source file,item number,qty,name,price"
@@ -657,12 +663,6 @@ test "samples that have one item each are refused" with scenarios {
   })
 }
 
-const own_word_warning =
-  "Check item list: an anchor has no word of its own, so items may be missed."
-
-const learned_two_columns =
-  "Learned 2 fields from 1 sample. An anchor with a * is a label, which has to occur just once."
-
 test "learn warns of a list that only markup ends" with scenarios {
   sample = "<tr><th>Goods</th></tr>\n<tr><td>[item.name=Mug]</td>\n<td>[item.qty=2]</td></tr>\n"
     + "<tr><td>[item.name=Oak tray]</td>\n<td>[item.qty=1]</td></tr>\n</table>\n"
@@ -673,7 +673,7 @@ test "learn warns of a list that only markup ends" with scenarios {
       `item.name  "</td></tr>\n<tr><td>"          "</td>\n<td>"           uppercase lowercase non_ascii " "`,
       `item.qty   "</td>\n<td>"                   "</td></tr>\n<tr><td>"  digits`,
       "",
-      learned_two_columns,
+      learned("2 fields from 1 sample"),
       own_word_warning,
     ])
   })
@@ -694,7 +694,7 @@ test "a list has at most one warning" with scenarios {
 
   with_files(files, () => {
     expect run_command("learn samples -o recipe").stdout
-      .ends_with("{learned_one_field}\n{warning}\n")
+      .ends_with("{learned("1 field from 2 samples")}\n{warning}\n")
   })
 }
 
@@ -714,7 +714,7 @@ test "two readings of the same text compete" with scenarios {
       `item.name    "\n"          " "          uppercase lowercase non_ascii " "`,
       `item.colour  " "           "\n"         uppercase lowercase non_ascii " "`,
       "",
-      learned_two_columns,
+      learned("2 fields from 1 sample"),
     ])
     expect_extracted(
       "1 record with 2 items, 1 set aside for review",
@@ -747,7 +747,7 @@ test "--allow adds characters to a field, and to no other" with scenarios {
         `customer  "\nCustomer: " *  "\n"   uppercase lowercase non_ascii " '-.="`,
         `total     "\nTotal: £" *    "\n"   digits ",."`,
         "",
-        "Learned 2 fields from 2 samples. An anchor with a * is a label, which has to occur just once.",
+        learned("2 fields from 2 samples"),
       ],
       allow,
     )
@@ -793,7 +793,7 @@ test "--allow adds characters to a column, and not to the field of the same name
         `item.name   " x "           " £"         digits uppercase lowercase non_ascii " &()"`,
         `item.price  " £"            "\n"         digits "."`,
         "",
-        "Learned 4 fields from 1 sample. An anchor with a * is a label, which has to occur just once.",
+        learned("4 fields from 1 sample"),
       ],
       "--allow 'item.name=)(&7'",
     )
@@ -889,7 +889,7 @@ test "an item that begins like the line after the list doesn't end the order" wi
       `item.name   "\n"            " £"             uppercase lowercase non_ascii " "`,
       `item.price  " £"            "\n"             digits "."`,
       "",
-      "Learned 3 fields from 2 samples. An anchor with a * is a label, which has to occur just once.",
+      learned("3 fields from 2 samples"),
     ])
     expect_extracted(
       "1 record with 2 items, 2 set aside for review",
@@ -921,7 +921,7 @@ test "a value isn't taken from a line that begins differently" with scenarios {
       `gross  "% VAT: " *  "\n"               digits "."`,
       `due    "  £"        "\nThank you\n" *  digits "."`,
       "",
-      "Learned 2 fields from 2 samples. An anchor with a * is a label, which has to occur just once.",
+      learned("2 fields from 2 samples"),
       `The line of gross has to begin with "Total incl".`,
       `The line of due has to begin with "Due".`,
     ])
@@ -979,7 +979,7 @@ test "two values that share an anchor neither overlap nor drop the text between 
       `currency  "\nTotal: " *    " "                uppercase`,
       `total     " "              "\nThank you\n" *  digits "."`,
       "",
-      "Learned 6 fields from 2 samples. An anchor with a * is a label, which has to occur just once.",
+      learned("6 fields from 2 samples"),
       `The line of last has to begin with "Ship to".`,
       `The line of town has to begin with "Address".`,
       `The line of total has to begin with "Total".`,
@@ -1011,7 +1011,7 @@ test "a Korean label isn't cut inside a word" with scenarios {
       `field  before               after   characters`,
       `total  "\n총 결제금액: " *  "원\n"  digits ","`,
       "",
-      learned_one_field,
+      learned("1 field from 2 samples"),
     ])
     expect_extracted(
       "2 records, 1 set aside for review",
