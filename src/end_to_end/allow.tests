@@ -125,6 +125,18 @@ test "an --allow that would lose a marked value is refused" with scenarios {
   })
 }
 
+test "an --allow that would give a list a second reading is refused" with scenarios {
+  sample =
+    "Items:\n[item.name=Blue mug] [item.colour=Red]\n[item.name=Jug] [item.colour=Oak]\nEnd\n"
+  with_files([("samples/1", marked(sample))], () => {
+    expect run_command("learn samples -o recipe --allow 'item.colour= '") == failure(
+      1,
+      "1: with --allow for item.colour, this sample can be read in a second way. "
+        + "Allow fewer characters, or mark a sample that has them",
+    )
+  })
+}
+
 test "learning again without --allow drops its characters" with scenarios {
   with_files(customer_files, () => {
     first = run_command("learn samples -o recipe")

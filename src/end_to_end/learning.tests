@@ -1,6 +1,8 @@
 // What learn prints, refuses and saves.
 import server/scenarios { check_all_or_nothing, read_file, run_command, write_file }
-import ../main { failure, first_sample, learned, notice, old_recipe, with_files, with_samples }
+import ../main {
+  expect_learned, failure, first_sample, learned, notice, old_recipe, with_files, with_samples,
+}
 import ../marking { marked }
 
 test "learn saves a recipe and describes it" with scenarios {
@@ -23,6 +25,21 @@ test "learn warns of a field that has no label" with scenarios {
     write_file("samples/1.txt", `a;{{n=1}};b;c`)
     write_file("samples/2.txt", `d;{{n=2}};e;f`)
     expect run_command("learn samples -o recipe").stdout.contains("Check n: it has no label")
+  })
+}
+
+test "a field that has an opening but no label still gets the warning" with scenarios {
+  with_samples(() => {
+    write_file("samples/1.txt", marked("Row;Ann;[n=2];x;y\n"))
+    write_file("samples/2.txt", marked("Row;Bob;[n=13];z;w\n"))
+    expect_learned([
+      `field  before  after  characters`,
+      `n      ";"     ";"    digits`,
+      "",
+      learned("1 field from 2 samples"),
+      `The line of n has to begin with "Row".`,
+      "Check n: it has no label, so a change of layout may go unnoticed.",
+    ])
   })
 }
 

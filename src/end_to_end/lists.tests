@@ -238,3 +238,26 @@ test "a list has at most one warning" with scenarios {
       .ends_with("{learned("1 field from 2 samples")}\n{warning}\n")
   })
 }
+
+test "a last anchor that a sample repeats is no label, and gets no warning" with scenarios {
+  files: List<(Text, Text)> = [
+    (
+      "samples/1",
+      marked(
+        "Items:\n   [item.qty=2] x [item.name=Mug]\n  [item.qty=10] x [item.name=Oak tray]\nEnd\n"
+      ),
+    ),
+    ("samples/2", marked("Items:\n  [item.qty=12] x [item.name=Jug]\nEnd\n> End\n")),
+  ]
+
+  with_files(files, () => {
+    expect_learned([
+      `field      before                after      characters`,
+      `item list  "Items:\n " padded *  "\nEnd\n"  items`,
+      `item.qty   "\n "                 " x "      digits`,
+      `item.name  " x "                 "\n "      uppercase lowercase non_ascii " "`,
+      "",
+      learned("2 fields from 2 samples"),
+    ])
+  })
+}

@@ -101,3 +101,27 @@ test "part of a Korean word isn't a list's own word" with scenarios {
     expect run_command("learn samples -o recipe").stdout.ends_with("{own_word_warning}\n")
   })
 }
+
+test "an opening tells apart two Japanese rows that share a label" with scenarios {
+  files: List<(Text, Text)> = [
+    ("samples/1", marked("ご案内\n合計金額：[total=120]円\n")),
+    ("samples/2", marked("ご案内\n合計金額：[total=8500]円\n")),
+    ("backlog/a", "ご案内\n合計金額：300円\n"),
+    ("backlog/b", "ご案内\n小計金額：5円\n"),
+  ]
+
+  with_files(files, () => {
+    expect_learned([
+      `field  before        after   characters`,
+      `total  "計金額：" *  "円\n"  digits`,
+      "",
+      learned("1 field from 2 samples"),
+      `The line of total has to begin with "合計金".`,
+    ])
+    expect_extracted(
+      "1 record, 1 set aside for review",
+      ["a,300"],
+      [`b,total,"out of place: ""小計金額：5円"" on line 2"`],
+    )
+  })
+}
