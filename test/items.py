@@ -1,41 +1,27 @@
 #!/usr/bin/env python3
 # Runs the built program on orders that have lists: many small ones, and some of 100,000 items.
-import csv
-import os
 import random
 import string
-import subprocess
-import time
 
-from loads import GOODS, money, write
+from harness import read_rows, run, write
+from loads import GOODS, money
 
 LARGE = 100_000
+TIME_LIMIT = 30
 rng = random.Random(1)
 
 
-def read_rows(path):
-    with open(path, newline="", encoding="utf-8") as file:
-        return list(csv.reader(file))[1:]
-
-
-def run(*arguments):
-    start = time.monotonic()
-    command = [os.environ["PROGRAM"], *arguments]
-    done = subprocess.run(command, stdout=subprocess.PIPE, check=True, timeout=30, text=True)
-    print(f"{arguments[0]} {arguments[1]} took {time.monotonic() - start:.2f} s")
-    return done.stdout
-
-
-# Returns the summary, the rows of items.csv, and the kind of each reason in review.csv.
+# Returns the summary, the rows of items.csv below its header, and the kind of each reason.
 def learn_and_extract(client, samples, notices, options=()):
     for i, sample in enumerate(samples):
         write(f"{client}/samples/{i}", sample)
     for name, notice in notices.items():
         write(f"{client}/backlog/{name}", notice)
-    run("learn", f"{client}/samples", "-o", f"{client}/recipe.json", *options)
-    summary = run("extract", f"{client}/recipe.json", f"{client}/backlog", "-o", f"{client}/out")
-    reasons = {row[0]: row[2].split(":")[0] for row in read_rows(f"{client}/out/review.csv")}
-    return summary, read_rows(f"{client}/out/items.csv"), reasons
+    recipe, out = f"{client}/recipe.json", f"{client}/out"
+    run("learn", f"{client}/samples", "-o", recipe, *options, seconds=TIME_LIMIT)
+    summary = run("extract", recipe, f"{client}/backlog", "-o", out, seconds=TIME_LIMIT)
+    reasons = {row[0]: row[2].split(":")[0] for row in read_rows(f"{out}/review.csv")[1:]}
+    return summary, read_rows(f"{out}/items.csv")[1:], reasons
 
 
 def any_items(count):

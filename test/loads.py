@@ -1,7 +1,8 @@
 # Generates two clients' samples and backlogs: short plain-text notices, and long HTML ones whose
 # values lie deep in table markup. About one notice in ten has to be set aside.
-import os
 import random
+
+from harness import write
 
 FOLDER_SIZE = 3000
 rng = random.Random(1)
@@ -118,12 +119,6 @@ def changed_notice(fill, values):
         return fill({**values, "total": "-" + values["total"]})
     text = fill(values)
     return text[: text.index("Subtotal")]
-
-
-def write(path, text):
-    os.makedirs(os.path.dirname(path), exist_ok=True)
-    with open(path, "wb") as file:
-        file.write(text.encode())
 
 
 # Fills the folders CLIENT/samples and CLIENT/backlog. Returns the rows that records.csv should
