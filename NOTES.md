@@ -40,9 +40,9 @@ These are the ones that neither SPEC.md nor README.md gives.
 - A label with words is preferred, and then one that comes before the value. A label that has a word
   keeps one when it's shortened. If neither anchor is unique but the pair is, there's no label. `learn`
   warns of that, and of a label that's the notice's edge.
-- Each of a list's anchors keeps a word of its own, if the samples share a whole one there. A word is
-  its own unless the text between items has that very word, in the same case. If either anchor has
-  none, as at the notice's edge, that's the list's only warning.
+- Each of a list's anchors keeps a word of its own, if the samples share a whole one there. A word
+  outside markup is its own unless the text between items has that very word, in the same case. If
+  either anchor has none, as at the notice's edge, that's the list's only warning.
 - An opening stops before a digit of any script, or an item's value, and a word that touches one is
   whole. It's only left out for the `before` anchor if that includes its first word, at that very
   place, in every sample.

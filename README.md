@@ -1,19 +1,30 @@
 # glean
 
-glean learns the fixed text around the values that you mark in a few order notices, and then pulls
-the same values from thousands more. It writes a CSV of records, and a pile of the notices whose
-layout seems to have changed. Build it with `stet build -o tmp/glean`.
+glean turns a folder of machine-written order notices into a spreadsheet. You mark the values that you
+want in a few samples, and it learns the fixed text around them. It then pulls the same values from
+thousands more notices. If a notice lacks that text, or has two values that fit, glean doesn't guess,
+but sets it aside for you to review.
 
-## Learn a recipe
+The search is proved to give the same answer as a slow, plain one. Choosing good text to search for,
+and the handling of a whole run's files, are only tested. [What's checked](#whats-checked) says more,
+and [Limits](#limits) lists the ways in which a value can still be wrong.
+
+## From samples to records
+
+These commands run from the project's top, on the files in example/. First build the program.
+
+    $ stet build -o tmp/glean
+
+### 1. Mark some samples
 
 Copy a few notices of one layout to a folder, and mark each wanted value as `{{name=value}}`. Every
 sample has to mark the same names, which are made of ASCII letters, digits and _. Choose samples that
-differ, since whatever they share is taken to be fixed.
+differ, since whatever they share is taken to be fixed. These two lines are from example/samples/1.txt.
 
     Order number: {{order=FK-10442}}
     Total: £{{total=42.45}}
 
-This learns from the samples in example/.
+### 2. Learn a recipe
 
     $ tmp/glean learn example/samples -o tmp/recipe.json
     field     before                after                characters
@@ -25,30 +36,15 @@ This learns from the samples in example/.
 
     Learned 5 fields from 3 samples. An anchor with a * is a label, which has to occur just once.
 
-Read that table, because glean only sees a change that touches an anchor, a value or an opening. A label
-that's the text of another line may one day stand beside some other value. So may one with no word,
-which `learn` warns of. The letters of tags (`<…>`) and entities (`&…;`) aren't words. A run of Korean
-letters is one word, and a combining mark belongs to its letter's word.
+Each name is a *field*. The recipe finds its value between two pieces of fixed text, called *anchors*,
+and allows it only the characters shown. A *label* is an anchor that says which value this is. Read the
+table, and any lines below it, because glean only notices a change to what they show. A label that's
+the text of another line may one day stand beside some other value.
 
-If the samples have different numbers of spaces between the same text and a value, as in a
-right-aligned column, the table shows an anchor such as `"\nTotal " padded *`. Any further spaces
-after it are skipped.
+### 3. Extract the records
 
-A field's *opening* is the text that every sample has at the start of the value's line, before any digit
-or marked value. It ends with its last whole word, or its third if it has more. There's none if that
-text has no word, or if the `before` anchor includes the first. `learn` names each below the table.
-
-    The line of gross has to begin with "Total incl".
-
-Recipes from earlier versions still open, and give their old answers. They may lack padding, openings,
-shared anchors or a list's second label, and may have labels that are only markup or part of a word.
-Learn one again to mend that, or if it sets good notices aside for `part of a number`, or for an anchor
-that has a byte-order mark.
-
-## Extract records
-
-Every file in the backlog and its subfolders is one notice. The output folder has to be new or empty.
-A new one is open only to you.
+Every file in the *backlog* folder and its subfolders is one notice. The output folder has to be new or
+empty. A new one is open only to you.
 
     $ tmp/glean extract tmp/recipe.json example/backlog -o tmp/results
     2 records, 3 set aside for review
@@ -56,56 +52,39 @@ A new one is open only to you.
     source file,customer,order,date,items,total
     a.txt,José Núñez,FK-11210,2027-01-04,4,64.95
     b.txt,Priya Rao,FK-11211,2027-01-04,25,"2,310.00"
+
+Values are written exactly as they appear. If the sheets will be opened in a spreadsheet, add
+`--spreadsheet`, which marks them as UTF-8 and puts a `'` before anything that could run as a formula.
+
+### 4. Review the rest
+
+Any notice that doesn't become a record is copied to review/, and review.csv says why.
+
     $ cat tmp/results/review.csv
     source file,field,reason
     c.txt,total,"missing anchor: ""\nTotal: £"""
     d.txt,order,"repeated label: ""Order number: FK-11219"" on line 6 and ""Order number: FK-11102"" on line 14"
     e.txt,total,"no value fits: ""Total: £-15.00"" on line 11"
 
-A value lies right between its two anchors, apart from any padding, and has only its field's
-characters. A notice becomes a record if all of these hold:
-- Each field has exactly one such value.
-- Each label occurs once. One such as `"\nTotal: "` is also repeated if `Total: ` starts the notice, or
-  follows only spaces, tabs and `>` on another line. Such a line never supplies the value.
-- No value is part of a number, like the 200 of `1 200 items`. It is if one of its anchors is a single
-  space, comma or full stop between two digits, unless a sample has that shape on that side.
-- No value is `out of place`. It is if its line doesn't begin with its opening. And where one field's
-  `after` anchor and the next one's `before` anchor are the very same stretch of every sample, as the
-  space is in `{{first=Ann}} {{last=Lee}}`, the second value is out of place unless they're so in the
-  notice. Both are checked once the values are found, and never choose between competing ones.
-
-Any other notice is copied to review/. To deal with that pile, mark one of its notices as another
-sample, or as the first of a new layout, or else allow more characters, as below. Then learn again, and
-use the pile as the backlog.
-
-Values are written exactly as they appear. If the sheets will be opened in a spreadsheet, add
-`--spreadsheet`, which marks them as UTF-8 and puts a `'` before anything that could run as a formula.
-
-glean exits with 0 when it has finished, even if notices were set aside. It exits with 1 if the
-samples teach no recipe, a notice can't be read, or a subfolder can't be listed or has gone before its
-turn. It exits with 2 for any other problem, even a full standard output once its work is saved. Only a
-pipe whose reader has gone gives 141, as for other commands. If there's no records.csv, the run didn't
-finish, so remove the folder and run it again.
+To deal with that pile, mark one of its notices as another sample, or as the first of a new layout, or
+else [allow more characters](#allow-more-characters). Then learn again, and use the pile as the backlog.
 
 ## Extract each order's items
 
 Mark every item of each sample, with names that begin `item.`. Those are the columns of the recipe's
-one list, and it needs no ordinary fields.
+one list, and it needs no ordinary fields. At least one sample needs two items, as
+example/orders/samples/1.txt has.
 
+    Order 11
     Items:
     {{item.qty=2}} x {{item.name=Blue mug}}   £{{item.price=4.00}}
     {{item.qty=1}} x {{item.name=Tray}}      £{{item.price=12.50}}
 
     Total: £{{total=20.50}}
 
-`learn` refuses the samples unless all of these hold:
-- Each has an item, and one has at least two. No ordinary mark is inside the list.
-- All the items have the same columns, in the same order. An item may span lines.
-- Each value is on one line, with no space at either end, and no two in a row.
-- There's text between any two columns, and from one item to the next, and it's the same each time.
-  In that text, a run of spaces matches any run of one or more.
-
-The table shows the list's anchors, and then the text on each side of each column.
+The table shows the list's anchors, and then the text on each side of each column. The items go to
+items.csv, in the order of records.csv, and `--spreadsheet` covers that too. An item that doesn't fit
+gets its whole order set aside, apart from the cases under [Limits](#limits).
 
     $ tmp/glean learn example/orders/samples -o tmp/orders.json
     field       before          after             characters
@@ -126,15 +105,6 @@ The table shows the list's anchors, and then the text on each side of each colum
     source file,field,reason
     b.txt,item list,"no value fits: ""1 x Salt & pepper £9.00"" on line 4"
 
-The whole list is found as one value is, with anchors, a label and any padding. All the text between
-its anchors has to read as whole items, in just one way, or else the whole notice is set aside. Two
-values with just a space, comma or full stop between digits are `part of a number`, unless a sample
-has that shape there. items.csv is in the order of records.csv, and `--spreadsheet` covers it too.
-
-Both anchors can be labels. Either is one if it has a word of its own, which the text between items
-lacks, and occurs just once in every sample. So if a list ends at `"\nShipping " *`, an order that has a
-`Shipping box` is set aside for a `repeated label`, which quotes each place where the list could end.
-
 ## Allow more characters
 
 A field or column only allows the kinds of character that its marked values have. If you expect others,
@@ -150,18 +120,91 @@ give `learn` the option `--allow NAME=CHARACTERS`, as often as you like. This le
 
     Learned 4 fields from 2 samples. An anchor with a * is a label, which has to occur just once.
 
-NAME ends at the first `=`. Each character after that stands for itself, with no ranges or escapes, and
-adds what it would in a marked value, so one digit allows every digit. The anchors, labels and padding
-stay as they'd be without the option. The characters are saved in the recipe, so `extract` needs no
-option, and learning again without `--allow` drops them.
+The characters are saved in the recipe, so `extract` needs no option, and learning again without
+`--allow` drops them.
+
+## The finer rules
+
+### When a notice becomes a record
+
+A value lies right between its two anchors, apart from any padding, and has only its field's
+characters. A notice becomes a record if all of these hold:
+- Each field has exactly one such value.
+- Each label occurs once. One such as `"\nTotal: "` is also repeated if `Total: ` starts the notice, or
+  follows only spaces, tabs and `>` on another line. Such a line never supplies the value.
+- No value is part of a number, like the 200 of `1 200 items`. It is if one of its anchors is a single
+  space, comma or full stop between two digits, unless a sample has that shape on that side.
+- No value is `out of place`. It is if its line doesn't begin with its opening. And where one field's
+  `after` anchor and the next one's `before` anchor are the very same stretch of every sample, as the
+  space is in `{{first=Ann}} {{last=Lee}}`, the second value is out of place unless they're so in the
+  notice. Both are checked once the values are found, and never choose between competing ones.
+
+### Labels and words
+
+A label that has no word may one day stand beside some other value, so `learn` warns of it. The letters
+of tags (`<…>`) and entities (`&…;`) aren't words. A run of Korean letters is one word, and a combining
+mark belongs to its letter's word.
+
+### Padding
+
+If the samples have different numbers of spaces between the same text and a value, as in a
+right-aligned column, the table shows an anchor such as `"\nTotal " padded *`. Any further spaces
+after it are skipped.
+
+### Openings
+
+A field's *opening* is the text that every sample has at the start of the value's line, before any digit
+or marked value. It ends with its last whole word, or its third if it has more. There's none if that
+text has no word, or if the `before` anchor includes the first. `learn` names each below the table, in
+a line such as `The line of gross has to begin with "Total incl".`
+
+### Lists
+
+`learn` refuses the samples unless all of these hold:
+- Each has an item, and one has at least two. No ordinary mark is inside the list.
+- All the items have the same columns, in the same order. An item may span lines.
+- Each value is on one line, with no space at either end, and no two in a row.
+- There's text between any two columns, and from one item to the next, and it's the same each time.
+  In that text, a run of spaces matches any run of one or more.
+
+The whole list is found as one value is, with anchors, a label and any padding. All the text between
+its anchors has to read as whole items, in just one way, or else the whole notice is set aside. Two
+values with just a space, comma or full stop between digits are `part of a number`, unless a sample
+has that shape there.
+
+Both anchors can be labels. Either is one if it has a word of its own, which the text between items
+lacks, and occurs just once in every sample. So if a list ends at `"\nShipping " *`, an order that has a
+`Shipping box` is set aside for a `repeated label`, which quotes each place where the list could end.
+
+### Allowed characters
+
+In `--allow NAME=CHARACTERS`, NAME ends at the first `=`. Each character after that stands for itself,
+with no ranges or escapes, and adds what it would in a marked value, so one digit allows every digit.
+The anchors, labels and padding stay as they'd be without the option.
 
 `learn` saves nothing, and exits with 2, if there's no `=`, nothing follows it, one of the characters
 is an ASCII control character, or no sample marks NAME. If the characters would give a sample a second
 value or reading, it saves nothing, names that sample and exits with 1.
 
+### Exit codes
+
+glean exits with 0 when it has finished, even if notices were set aside. It exits with 1 if the
+samples teach no recipe, a notice can't be read, or a subfolder can't be listed or has gone before its
+turn. It exits with 2 for any other problem, even a full standard output once its work is saved. Only a
+pipe whose reader has gone gives 141, as for other commands. If there's no records.csv, the run didn't
+finish, so remove the folder and run it again.
+
+### Recipes from earlier versions
+
+Recipes from earlier versions still open, and give their old answers. They may lack padding, openings,
+shared anchors or a list's second label, and may have labels that are only markup or part of a word.
+Learn one again to mend that, or if it sets good notices aside for `part of a number`, or for an anchor
+that has a byte-order mark.
+
 ## Limits
 
-Most of these can give a wrong or missing value with no warning.
+Most of these can give a wrong or missing value with no warning. glean only sees a change that touches
+an anchor, a value or an opening.
 - **Its own anchor.** A value or a list that contains its anchor may be cut there, as `Eva St. John` is
   by `". "`.
 - **A file that's cut short** in its last value gives part of it, if the samples end with that value.
@@ -283,22 +326,21 @@ whole run loses no notice.
 - The program can only write to the path that `-o` names.
 
 **Only tested**
-- Reading the marks and refusing bad ones, leaving out a sample's byte-order mark, the order of the
-  rows, and writing the CSV.
-- Reading each `--allow`, refusing the bad ones and no others, and the order of the table's characters.
-- Choosing good anchors, padding and exemptions, telling words from markup, and the warnings.
-- Where words end in each script, and learning the openings and the shared anchors.
-- The exit codes.
-- That a list's anchors keep a word of their own, which of them are labels, and that 100,000 items are
-  read quickly.
-- Listing a folder, seeing that one has gone, and writing its row.
-- Reading the right file, and putting its copy in the right folder.
-- Dividing an order's items into rows, and numbering and counting them.
-- That a new output folder is private, and an old one keeps its permissions.
-- That a run goes on past a subfolder that can't be listed, on a simulated disk.
-- That a whole run leaves each notice in exactly one place.
-- That neither command changes a sample, a notice or an earlier result, wherever `-o` leads.
-- That a crash, a failing disk or a second run never leaves records.csv beside a partial pile. Crashes
-  and failing disks are also tried on a backlog of several batches, with and without items.
-- That a folder which is renamed at any point of a run is read or reported.
-- That the built program agrees with regular expressions, on 20,000 generated notices.
+- Marks are read and bad ones are refused, and a sample's byte-order mark is left out.
+- Each `--allow` is read, the bad ones and no others are refused, and the table's characters are in order.
+- `learn` chooses good anchors, padding and exemptions, tells words from markup, and gives its warnings.
+- Words end in the right place in each script, and the openings and shared anchors are learned.
+- A list's anchors keep a word of their own, the right ones are labels, and 100,000 items are read quickly.
+- The exit codes are as given above.
+- Each folder is listed, and one that has gone is noticed and gets its row.
+- The right file is read, and its copy is put in the right folder.
+- The rows are in order, and are written as valid CSV.
+- An order's items are divided into rows, numbered and counted.
+- A new output folder is private, and an old one keeps its permissions.
+- A run goes on past a subfolder that can't be listed. That's tried on a simulated disk.
+- A whole run leaves each notice in exactly one place.
+- Neither command changes a sample, a notice or an earlier result, wherever `-o` leads.
+- A crash, a failing disk or a second run never leaves records.csv beside a partial pile. Crashes and
+  failing disks are also tried on a backlog of several batches, with and without items.
+- A folder that's renamed at any point of a run is read or reported.
+- The built program agrees with regular expressions, on 20,000 generated notices.
